@@ -1,0 +1,39 @@
+# Notes
+
+## Open questions
+The brief leaves these open. Each says what the app does today.
+
+- **Who is "everyone" when a drill ends?** Its controller and its players. Anyone can make an account, so people outside a drill never see it.
+- **May the controller read messages during the drill?** No. They see who has passed which fact to whom, so that they can pace the drill, and read the words with everyone else at the end.
+- **Is sending a fact back to someone who already has it "passing it along"?** Yes. The debrief shows that message, and says that its reader already knew.
+- **Is a fact missed if the drill ends before its allowance does?** No. It's "cut short", and isn't counted for or against the team.
+
+## Rules that always hold
+
+### Who may do what
+- A **member** sees only the drills that they're in.
+- A **controller** can also create drills, invite members and disable them. An **admin** can also give roles. Neither role shows them more of someone else's drill.
+- Only a drill's own controller can choose its players, prepare its facts, start it, release a fact or end it.
+- Nobody plays in a drill that they control, since they know where its facts have to go.
+
+### During a drill
+- A drill is prepared, then runs, and then ends. It never goes back, and once it has ended, its players, facts and messages never change.
+- A fact's first recipient and the person who needs it are two different players.
+- A fact is released once, by hand, while the drill runs. It goes to its first recipient and to nobody else, and can't be changed or removed afterward.
+- A message goes from one player to one other, while the drill runs. Nobody can send one in another's name, and it can't be edited or taken back.
+- A player can pass on only facts that they have received.
+- A player receives a fact only by its release, or by a message on which it's ticked.
+
+### Until a drill ends
+- Nobody can read a message that they didn't send or receive.
+- No player can see who needs a fact or how long it's allowed, even if they need it themselves.
+- No player can see a fact that they haven't received.
+
+### When it ends
+- Everyone in it sees the same debrief, with each fact's route, its delay, and who held it without passing it along.
+- A fact's delay runs from its release to the first message that brings it to the person who needs it.
+- The person who needs a fact is never listed for holding it.
+
+## Other rules
+- Writing about a fact doesn't pass it on. Only the tick does.
+- A fact that arrives exactly as its allowance runs out is on time.
