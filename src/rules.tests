@@ -1,0 +1,43 @@
+// These tests break each rule on purpose. The mutations never do, so nothing else would notice if a
+// rule were weakened or removed.
+import server/saved_state
+import ./state { Drill, Phase }
+
+const now = Moment.from_seconds(600)
+
+fn drill_in(phase: Phase) -> Drill {
+  Drill { controller_id: "cora", title: "Night shift", briefing: "", phase }
+}
+
+// Cora controls the drill "d".
+fn sample(phase: Phase) -> State {
+  var db = State {}
+  db.drills.put("d", drill_in(phase))
+  db
+}
+
+// Returns the name of the first rule that the edit breaks, or "" if it's allowed. Cora and Dev have
+// the controller's role.
+fn broken_by(user_id: Str, phase: Phase, make_edit: fn(edit State)) -> Text {
+  role = if user_id is "cora" | "dev" { Role.controller } else { Role.member }
+  before = sample(phase)
+  var after = copy before, tx = saved_state.fake_tx(user_id, now, role.rank())
+  make_edit(edit after)
+  saved_state.run_rules(before, after, edit tx)
+  if tx.broken_rule is some(rule) { "{rule.text()}" } else { "" }
+}
+
+test "only a controller can set someone else's name" {
+  expect broken_by(each("ana", "cora"), :preparing, db => db.names.put("ana", "Ana")) == ""
+  expect broken_by("bo", :preparing, db => db.names.put("ana", "Ana")).contains("else's name")
+}
+
+test "only a controller can create a drill, and only they can change it" {
+  rule = "only a controller can create a drill, and only they can change it"
+  anas = Drill { ..drill_in(:preparing), controller_id: "ana" }
+  renamed = Drill { ..drill_in(:preparing), title: "Day shift" }
+  expect broken_by("cora", :preparing, db => db.drills.put(each("d", "new"), renamed)) == ""
+  expect broken_by("dev", :preparing, db => db.drills.put(each("d", "new"), renamed)) == rule
+  expect broken_by("dev", :preparing, db => db.drills.remove("d")) == rule
+  expect broken_by("ana", :preparing, db => db.drills.put("new", anas)) == rule
+}
