@@ -20,3 +20,8 @@ main, dialog { overflow-wrap: anywhere }
 .sign-in-again > .row { order: -1 }
 .sign-in-again::backdrop { background: var(--background) }
 fieldset[name=code] { display: contents }
+
+/* Text that someone typed keeps its line breaks. */
+.typed { white-space: pre-line }
+
+.card > header { display: flex; flex-wrap: wrap; align-items: center; justify-content: space-between; gap: .5rem }

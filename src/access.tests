@@ -2,22 +2,29 @@ import server/access_test { Customer }
 import server/scenarios { anonymous }
 import server/two_worlds
 import ./account { joined, signed_in }
+import ./drills { Details }
 import ./main { play }
 import ./people { invited }
+import ./team { hire }
+import ./players
 
-// This fails if a user can see or change what's another's, or use what's only for staff. It finds
-// each export by itself.
-test "each route keeps users apart" with scenarios {
+// This fails if a team can see or change another's drill, or a role can use what isn't for it. It
+// finds each export by itself.
+test "each route keeps teams apart" with scenarios {
   set_time_limit(5m)
-  access_test.run(play, set_up_users, [
+  access_test.run(play, set_up_team, [
     :shared("/_calls/account/join"),
     :shared("/_calls/reset/*"),
+    // Controllers share one list of accounts, and may put anyone on it in a drill.
+    :shared("/_calls/people/*"),
+    :shared_reply("/_calls/players/candidates"),
+    :shared_input("/_calls/players/add", "person_id"),
   ])
 }
 
 // The test above lets a `:shared` route send anything. This one plays a scene twice, changing only
 // a secret, and fails if any route then sends an outsider something different.
-test "only staff can tell what a member's email address is" with scenarios {
+test "only controllers can tell what a member's email address is" with scenarios {
   set_time_limit(5m)
   two_worlds.run(play, worlds => {
     (admin, (bo, _)) = (signed_in("admin"), invited("bo"))
@@ -36,18 +43,31 @@ const only_for_admins = """
   /_calls/people/set_disabled
   """
 
-// This is called for each of two users, on one server. If the test can't make an export work, it
-// prints a line to add here, and a release waits for that.
-fn set_up_users(name: Str) -> Customer {
-  (user, signed_out, admin) = (joined(name), joined("old-{name}"), signed_in("admin"))
+const not_for_players = """
+  /_calls/people/* /_calls/players/* /_calls/drills/* except /_calls/drills/list
+  /_calls/drills/overview
+  """
+
+// This is called for each of two teams, on one server. A team is a controller and their players.
+fn set_up_team(name: Str) -> Customer {
+  (signed_out, admin) = (joined("old-{name}"), signed_in("admin"))
   expect signed_out.post("/_calls/sign_out", "").status() == 204
-  ((clerk, _), (leaver, leaver_id)) =
-    (invited("clerk-{name}", :controller), invited("left-{name}", :controller))
+  (controller, leaver) = (hire("chief-{name}", :controller), hire("left-{name}"))
+  (player, spare) = (hire(name), hire("spare-{name}"))
+
+  drill = controller.client.send(Server.drills.create(Details { title: name, briefing: name }))
+  for person in [copy player, copy leaver, spare] {
+    controller.client.send(Server.players.add(drill, person.id, name))
+  }
+
   Customer {
-    people: [user],
-    staff: [copy admin, copy clerk],  // They may see every user's data.
-    staff_only: ["/_calls/people/*", "/_calls/drills/create"],
-    refused: [(signed_out, "/_calls/account/my_name"), (clerk, only_for_admins)],
-    leavers: [(leaver, admin.new_call(Server.people.set_disabled(leaver_id, true)))],
+    people: [copy controller.client, copy player.client],
+    staff: [copy admin],
+    refused: [
+      (signed_out, "/_calls/account/my_name"),
+      (copy controller.client, only_for_admins),
+      (copy player.client, not_for_players),
+    ],
+    leavers: [(copy leaver.client, admin.new_call(Server.people.set_disabled(leaver.id, true)))],
   }
 }

@@ -1,12 +1,28 @@
-// Drills: listing them, and creating one.
+// Drills: listing them, and setting one up.
+import calls { Edit }
 import server/backend { Staff, Tx, User }
 import ./access
 import ./account
+import ./players { Participant }
+import ./players
 import ./state { Drill, Phase, Prose, State, Title }
 
 pub data Details { title: Title, briefing: Prose }
 
-pub data Summary { key id: Text, title: Text, phase: Phase, controller: Text }
+pub data Summary { key id: Text, title: Text, phase: Phase, controller: Text, my_post: Text? }
+
+// What everyone in a drill may know of it.
+pub data Overview {
+  key id: Text,
+  details: Details,
+  phase: Phase,
+  controller: Text,
+  players: List<Participant>,
+  // This is none for the controller.
+  me: Participant?,
+}
+
+fn Details.new(drill: Drill) -> Details { Details { title: drill.title, briefing: drill.briefing } }
 
 // Gives the newest first.
 export query list(user: User, db: State) -> List<Summary> {
@@ -15,10 +31,24 @@ export query list(user: User, db: State) -> List<Summary> {
     title: drill.title,
     phase: drill.phase,
     controller: account.name_of(db, drill.controller_id),
+    my_post: db.players.get((id, user.id))?.post,
   })
 
   summaries.sort_by(summary => summary.id[..])
   summaries.reversed()
+}
+
+export query overview(user: User, db: State, id: Text) -> Overview {
+  drill = access.drill(db, user, id)
+  roster = players.roster(db, id)
+  Overview {
+    id,
+    details: Details(drill),
+    phase: drill.phase,
+    controller: account.name_of(db, drill.controller_id),
+    me: roster.first_where(player => player.id == user.id),
+    players: roster,
+  }
 }
 
 export mutation create(_: Staff, edit db: State, edit tx: Tx, details: Details) -> Text {
@@ -26,4 +56,20 @@ export mutation create(_: Staff, edit db: State, edit tx: Tx, details: Details) 
   Details { title, briefing } = details
   db.drills.insert(id, Drill { controller_id: tx.user_id, title, briefing })
   id
+}
+
+export mutation update(user: User, edit db: State, id: Text, change: Edit<Details>) -> Details {
+  drill = access.drill_to_change(db, user, id)
+  details = change.over(Details(drill))
+  db.drills.put(id, Drill { ..drill, title: details.title, briefing: details.briefing })
+  details
+}
+
+export mutation delete(user: User, edit db: State, id: Text) {
+  if access.drill_to_change(db, user, id).phase is not :preparing {
+    fail calls.invalid("This drill has started, so it can't be deleted.")
+  }
+
+  _ = db.players.remove_range(:under(id))
+  db.drills.remove(id)
 }

@@ -1,8 +1,9 @@
-import test_tabs { css }
+import test_tabs { becomes_true, css }
 import server/scenarios
-import ./account { joined }
+import ./account { joined, signed_in }
 import ./main { play }
 import ./people { invited }
+import ./team { gather }
 
 with scenarios
 
@@ -29,5 +30,40 @@ test "a member can't create a drill" with test_tabs {
     expect tab.is_visible("You aren't in a drill yet") and not tab.is_visible("New drill")
     creating = Server.drills.create(Details { title: "Mine", briefing: "" })
     expect ana.send(creating) fails e and e.kind is :forbidden
+  })
+}
+
+test "a controller rewrites the briefing, and a waiting player sees it" with test_tabs {
+  play(() => {
+    team = gather()
+    (desk, lobby) = (team.cora.open(team), team.ana.open(team))
+    desk.click("Edit briefing")
+    desk.type("Briefing for the players", "It is 03:10.")
+    desk.click("Save")
+    expect becomes_true(2s, () => lobby.is_visible("It is 03:10."))
+    expect not lobby.is_visible("Edit briefing") and not lobby.is_visible("Delete drill")
+  })
+}
+
+test "deleting a drill takes it off its players' lists, and leaves nothing behind" with test_tabs {
+  play(() => {
+    team = gather()
+    expect team.ana.client.send(Server.drills.delete(team.drill)) fails e and e.kind is :forbidden
+    desk = team.cora.open(team)
+    desk.click("Delete drill")
+    desk.click("Delete")
+    expect desk.address() == "/" and team.ana.client.send(Server.drills.list()).is_empty()
+    expect not scenarios.stored_rows().any(row => row.key.contains(team.drill))
+  })
+}
+
+test "someone outside a drill can't tell that it exists, even if they're an admin" {
+  play(() => {
+    team = gather()
+    for outsider in [joined("Mal"), signed_in("admin")] {
+      expect outsider.send(Server.drills.list()).is_empty()
+      expect outsider.send(Server.drills.overview(team.drill)) fails e and e.kind is :not_found
+      expect outsider.send(Server.drills.delete(team.drill)) fails e and e.kind is :not_found
+    }
   })
 }

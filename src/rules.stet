@@ -16,3 +16,18 @@ pub fn drills_are_own(before: State, after: State, tx: Tx) -> Bool {
       id => id == tx.user_id and tx.role >= Role.controller.rank(),
     )
 }
+
+pub fn players_are_chosen(before: State, after: State, tx: Tx) -> Bool {
+  after.players.all_changes(before.players, (key, _, player) => {
+    // The drill is in only one of the two if it's being created or deleted.
+    drill = before.drills.get(key.0) else after.drills.get(key.0) else return false
+    drill.controller_id == tx.user_id
+      and (drill.phase is :preparing or (drill.phase is :running(_) and player is not none))
+  })
+}
+
+pub fn controllers_do_not_play(before: State, after: State) -> Bool {
+  after.players.all_changes(before.players, (key, _, player) => {
+    player is none or (after.drills.get(key.0) is some(drill) and drill.controller_id != key.1)
+  })
+}

@@ -1,18 +1,22 @@
 // These tests break each rule on purpose. The mutations never do, so nothing else would notice if a
 // rule were weakened or removed.
 import server/saved_state
-import ./state { Drill, Phase }
+import ./state { Drill, Phase, Player }
 
 const now = Moment.from_seconds(600)
+const running = Phase.running(Moment.epoch())
+const ended = Phase.ended(Moment.epoch(), Moment.from_seconds(300))
+const player = Player { post: "Seismologist" }
 
 fn drill_in(phase: Phase) -> Drill {
   Drill { controller_id: "cora", title: "Night shift", briefing: "", phase }
 }
 
-// Cora controls the drill "d".
+// Cora controls the drill "d", in which Ana, Bo and Cy play.
 fn sample(phase: Phase) -> State {
   var db = State {}
   db.drills.put("d", drill_in(phase))
+  for id in ["ana", "bo", "cy"] { db.players.put(("d", id), player) }
   db
 }
 
@@ -40,4 +44,19 @@ test "only a controller can create a drill, and only they can change it" {
   expect broken_by("dev", :preparing, db => db.drills.put(each("d", "new"), renamed)) == rule
   expect broken_by("dev", :preparing, db => db.drills.remove("d")) == rule
   expect broken_by("ana", :preparing, db => db.drills.put("new", anas)) == rule
+}
+
+test "only a drill's controller can choose its players, who stay once it has started" {
+  rule = "only a drill's controller can choose its players, who stay once it has started"
+  expect broken_by("cora", each(:preparing, running), db => db.players.put(("d", "di"), player))
+    == ""
+  expect broken_by("cora", :preparing, db => db.players.remove(("d", "cy"))) == ""
+  expect broken_by(each("dev", "di"), :preparing, db => db.players.put(("d", "di"), player)) == rule
+  expect broken_by("cora", ended, db => db.players.put(("d", "di"), player)) == rule
+  expect broken_by("cora", running, db => db.players.remove(("d", "cy"))) == rule
+}
+
+test "nobody plays in a drill that they control" {
+  expect broken_by("cora", :preparing, db => db.players.put(("d", "cora"), player))
+    == "nobody plays in a drill that they control"
 }

@@ -28,12 +28,27 @@ pub DrillIndexes is store.Indexes<Text, Drill> {
   fn add_keys(edit self, _id: Text, drill: Drill) { @controller.add(drill.controller_id) }
 }
 
+// A player's job in one drill. It's how the others work out who needs a fact.
+pub type Post = Text
+  where not it.is_blank() and it.char_count() <= 60, "Enter a post of up to 60 characters."
+
+pub data Player { post: Post }
+
+pub data PlayerIndexes { person: store.Index<Text> }
+
+pub PlayerIndexes is store.Indexes<(Text, Text), Player> {
+  fn add_keys(edit self, key: (Text, Text), _player: Player) { @person.add(key.1) }
+}
+
 // ## The store
 
 pub type State {
   // By user id. Show these to others, and not email addresses.
   pub names: store.Table<Text, UserName> = store.Table(),
   pub drills: store.Table<Text, Drill, store.InMemory, DrillIndexes> = store.Table(),
+
+  // By drill and user id.
+  pub players: store.Table<(Text, Text), Player, store.InMemory, PlayerIndexes> = store.Table(),
 }
 
 pub State is store.Tables
@@ -58,7 +73,7 @@ pub State is saved_state.Stored {
   // nothing is saved. rules.stet spells each one out.
   fn rules(before: State, after: State, edit tx: saved_state.Tx) {
     // A new table won't compile until it's listed here, which is the time to give it a rule.
-    State { names: _, drills: _ } = after
+    State { names: _, drills: _, players: _ } = after
 
     tx.guard_rule(
       "only a controller can set someone else's name",
@@ -70,5 +85,17 @@ pub State is saved_state.Stored {
       rules.drills_are_own(before, after, tx),
     )
     proved require kept_drills
+
+    kept_players = tx.keeps_rule(
+      "only a drill's controller can choose its players, who stay once it has started",
+      rules.players_are_chosen(before, after, tx),
+    )
+    proved require kept_players
+
+    kept_apart = tx.keeps_rule(
+      "nobody plays in a drill that they control",
+      rules.controllers_do_not_play(before, after),
+    )
+    proved require kept_apart
   }
 }

@@ -3,7 +3,8 @@ import icons { Icon }
 import locale
 import ../../src/account
 import ../../src/drills { Summary }
-import ./layout { Field, FormButtons, FormDialog, Shell, TextField }
+import ./drill_forms { NewDrillDialog }
+import ./layout { Shell }
 
 view DrillsScreen() at "/" in Shell {
   live summaries = await Server.drills.list()
@@ -60,7 +61,13 @@ view DrillTile(summary: Summary) {
     aria-label={summary.title}
   >
     <h3>{summary.title}</h3>
-    <p class="muted">"Controlled by {summary.controller}"</p>
+    <p class="muted">
+      if summary.my_post is some(post) {
+        "Your post: {post} · Controller: {summary.controller}"
+      } else {
+        "You're the controller"
+      }
+    </p>
     match summary.phase {
       :preparing => <span class="status">"Being prepared"</span>
       :running(started) => <span class="status warning">
@@ -69,23 +76,4 @@ view DrillTile(summary: Summary) {
       :ended(_, ended) => <span class="status success">"Ended {locale.date_time(ended)}"</span>
     }
   </a>
-}
-
-view NewDrillDialog(on.close) {
-  <FormDialog title="New drill" on.close={on.close()}>
-    <form
-      on.submit={
-        _ = await Server.drills.create(form)
-        on.close()
-      }
-    >
-      <Field label="Title" name="title" placeholder="Offshore quake, night shift" required/>
-      <TextField
-        label="Briefing for the players"
-        name="briefing"
-        placeholder="Set the scene. Every player can read this, so give no facts away."
-      />
-      <FormButtons submit="Create drill" on.cancel={on.close()}/>
-    </form>
-  </FormDialog>
 }

@@ -1,0 +1,87 @@
+// Who plays in a drill, and in what post.
+import calls { Edit }
+import unicode
+import server/backend { Staff, Tx, User }
+import ./access
+import ./account
+import ./state { database, Player, State }
+
+pub type Post = state.Post
+
+pub data Participant { key id: Text, name: Text, post: Post }
+
+// A drill's players, in the order of their names. Call this once `access` has let the user in.
+pub fn roster(db: State, drill_id: Str) -> List<Participant> {
+  var everyone = db.players.all().under(drill_id).map(row => Participant {
+    id: row.key().1,
+    name: account.name_of(db, row.key().1),
+    post: row.value().post,
+  })
+
+  everyone.sort_by(player => unicode.lower(player.name))
+  everyone
+}
+
+// Anyone can call themselves anything, so the controller chooses by address too.
+pub data Candidate { key id: Text, name: Text, email: Text }
+
+// The people who could still be added.
+export query candidates(staff: Staff, drill_id: Text) -> List<Candidate> {
+  db = database.state()
+  _ = access.controlled_drill(db, User.of_staff(staff), drill_id)
+  database.members()
+    .list().items
+    .filter(it => not it.disabled and it.id != staff.id and not db.players.has((drill_id, it.id)))
+    .map(it => Candidate { id: it.id, name: account.name_of(db, it.id), email: it.name })
+}
+
+// A latecomer can be added while the drill runs.
+export mutation add(
+  user: User,
+  edit db: State,
+  edit tx: Tx,
+  drill_id: Text,
+  person_id: Text,
+  post: Post,
+) {
+  _ = access.drill_to_change(db, user, drill_id)
+  if person_id == user.id {
+    fail calls.invalid(
+      "You know where the facts have to go, so you can't play.",
+      field: "person_id",
+    )
+  }
+
+  if tx.members.get(person_id)?.disabled != false {
+    fail calls.invalid("That person can't sign in any more.", field: "person_id")
+  }
+
+  if db.players.has((drill_id, person_id)) {
+    fail calls.invalid("They're already playing.", field: "person_id")
+  }
+
+  db.players.insert((drill_id, person_id), Player { post })
+}
+
+export mutation set_post(
+  user: User,
+  edit db: State,
+  drill_id: Text,
+  person_id: Text,
+  change: Edit<Post>,
+) -> Post {
+  _ = access.drill_to_change(db, user, drill_id)
+  player =
+    db.players.get((drill_id, person_id)) else fail calls.not_found("They're no longer playing.")
+  post = change.over(player.post)
+  db.players.put((drill_id, person_id), Player { post })
+  post
+}
+
+export mutation remove(user: User, edit db: State, drill_id: Text, person_id: Text) {
+  if access.drill_to_change(db, user, drill_id).phase is not :preparing {
+    fail calls.invalid("The drill has started, so its players have to stay.")
+  }
+
+  db.players.remove((drill_id, person_id))
+}
