@@ -2,7 +2,8 @@
 // test the user themselves.
 import calls
 import server/backend { User }
-import ./state { Drill, State }
+import server/private_rows
+import ./state { Drill, Fact, State }
 
 // ## Drills
 
@@ -39,4 +40,23 @@ pub fn drill_to_change(db: State, user: User, id: Str) -> Drill {
   }
 
   found
+}
+
+// ## Facts
+
+// A whole fact, which says who needs it.
+pub fn fact(db: State, user: User, drill_id: Str, number: Int) -> Fact? {
+  claim if result is not none {
+    db.drills.get(drill_id) is some(its) and its.controller_id == user.id
+  }
+
+  if db.drills.get(drill_id)?.controller_id != user.id { return none }
+  stored = try db.facts.get((drill_id, number))
+  stored.read(private_rows.read_as(drill_id))
+}
+
+// The whole facts that the user may see, by number.
+pub fn facts(db: State, user: User, drill_id: Str) -> List<(Int, Fact)> {
+  keys = db.facts.all().under(drill_id).keys()
+  keys.filter_map(key => (key.1, try fact(db, user, drill_id, key.1)))
 }

@@ -1,3 +1,4 @@
+import calls { Edit }
 import server/access_test { Customer }
 import server/scenarios { anonymous }
 import server/two_worlds
@@ -5,8 +6,9 @@ import ./account { joined, signed_in }
 import ./drills { Details }
 import ./main { play }
 import ./people { invited }
-import ./team { hire }
+import ./team { hire, plan }
 import ./players
+import ./facts
 
 // This fails if a team can see or change another's drill, or a role can use what isn't for it. It
 // finds each export by itself.
@@ -44,7 +46,7 @@ const only_for_admins = """
   """
 
 const not_for_players = """
-  /_calls/people/* /_calls/players/* /_calls/drills/* except /_calls/drills/list
+  /_calls/people/* /_calls/players/* /_calls/facts/* /_calls/drills/* except /_calls/drills/list
   /_calls/drills/overview
   """
 
@@ -60,6 +62,9 @@ fn set_up_team(name: Str) -> Customer {
     controller.client.send(Server.players.add(drill, person.id, name))
   }
 
+  planned = plan("{name} fact", player, leaver)
+  number = controller.client.send(Server.facts.add(drill, planned))
+  _ = controller.client.send(Server.facts.update(drill, number, Edit.of(planned, planned)))
   Customer {
     people: [copy controller.client, copy player.client],
     staff: [copy admin],

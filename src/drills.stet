@@ -70,6 +70,7 @@ export mutation delete(user: User, edit db: State, id: Text) {
     fail calls.invalid("This drill has started, so it can't be deleted.")
   }
 
+  _ = db.facts.remove_range(:under(id))
   _ = db.players.remove_range(:under(id))
   db.drills.remove(id)
 }

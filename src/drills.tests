@@ -3,7 +3,7 @@ import server/scenarios
 import ./account { joined, signed_in }
 import ./main { play }
 import ./people { invited }
-import ./team { gather }
+import ./team { gather, plan }
 
 with scenarios
 
@@ -48,6 +48,7 @@ test "a controller rewrites the briefing, and a waiting player sees it" with tes
 test "deleting a drill takes it off its players' lists, and leaves nothing behind" with test_tabs {
   play(() => {
     team = gather()
+    _ = team.prepare(plan("Station down", team.ana, team.bo))
     expect team.ana.client.send(Server.drills.delete(team.drill)) fails e and e.kind is :forbidden
     desk = team.cora.open(team)
     desk.click("Delete drill")

@@ -83,5 +83,11 @@ export mutation remove(user: User, edit db: State, drill_id: Text, person_id: Te
     fail calls.invalid("The drill has started, so its players have to stay.")
   }
 
+  for (_, fact) in access.facts(db, user, drill_id) {
+    if fact.plan.first_recipient == person_id or fact.plan.needed_by == person_id {
+      fail calls.invalid("“{fact.plan.headline}” involves them. Change or remove that fact first.")
+    }
+  }
+
   db.players.remove((drill_id, person_id))
 }

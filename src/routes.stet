@@ -4,6 +4,7 @@ import server/http
 import ./account
 import ./account_mail
 import ./drills
+import ./facts
 import ./people
 import ./players
 import ./reset
@@ -20,6 +21,7 @@ pub fn config() -> http.Config {
 pub fn add(edit router: backend.Router) {
   account.add_routes(edit router)
   drills.add_routes(edit router)
+  facts.add_routes(edit router)
   people.add_routes(edit router)
   players.add_routes(edit router)
   reset.add_routes(edit router)

@@ -1,7 +1,7 @@
 // These tests break each rule on purpose. The mutations never do, so nothing else would notice if a
 // rule were weakened or removed.
 import server/saved_state
-import ./state { Drill, Phase, Player }
+import ./state { Drill, Fact, Phase, Plan, Player }
 
 const now = Moment.from_seconds(600)
 const running = Phase.running(Moment.epoch())
@@ -12,11 +12,20 @@ fn drill_in(phase: Phase) -> Drill {
   Drill { controller_id: "cora", title: "Night shift", briefing: "", phase }
 }
 
-// Cora controls the drill "d", in which Ana, Bo and Cy play.
+fn fact_for(first_recipient: Str, released: Moment? = none) -> Private<Fact> {
+  needed_by = if first_recipient == "cy" { "ana" } else { "cy" }
+  plan = Plan { headline: "Station down", detail: "", first_recipient, needed_by, minutes: 5.0 }
+  Private("d", Fact { plan, released })
+}
+
+// Cora controls the drill "d", in which Ana, Bo and Cy play. Fact 1 has been released to Ana, and
+// fact 2 hasn't been released.
 fn sample(phase: Phase) -> State {
   var db = State {}
   db.drills.put("d", drill_in(phase))
   for id in ["ana", "bo", "cy"] { db.players.put(("d", id), player) }
+  db.facts.put(("d", 1), fact_for("ana", released: Moment.epoch()))
+  db.facts.put(("d", 2), fact_for("ana"))
   db
 }
 
@@ -59,4 +68,13 @@ test "only a drill's controller can choose its players, who stay once it has sta
 test "nobody plays in a drill that they control" {
   expect broken_by("cora", :preparing, db => db.players.put(("d", "cora"), player))
     == "nobody plays in a drill that they control"
+}
+
+test "only a drill's controller can change its facts, and none once it's released" {
+  rule = "only a drill's controller can change its facts, and none once it's released"
+  expect broken_by("cora", running, db => db.facts.put(("d", each(2, 3)), fact_for("bo"))) == ""
+  expect broken_by(each("ana", "dev"), running, db => db.facts.remove(("d", 2))) == rule
+  expect broken_by("cora", ended, db => db.facts.put(("d", 3), fact_for("bo"))) == rule
+  expect broken_by("cora", running, db => db.facts.put(("d", 1), fact_for("bo"))) == rule
+  expect broken_by("cora", running, db => db.facts.remove(("d", 1))) == rule
 }

@@ -1,8 +1,10 @@
 // What the server saves, and the rules that every change has to follow. Rows are held in memory,
 // and each change is synced to a log on disk before the reply is sent.
 import server/members
+import server/private_rows { Private }
 import server/saved_state
 import server/store
+import ../share/timing { Minutes }
 import ./roles { Role }
 import ./rules
 
@@ -40,6 +42,25 @@ pub PlayerIndexes is store.Indexes<(Text, Text), Player> {
   fn add_keys(edit self, key: (Text, Text), _player: Player) { @person.add(key.1) }
 }
 
+// ## Facts
+
+pub type Headline = Text
+  where not it.is_blank() and it.char_count() <= 140, "State the fact in up to 140 characters."
+
+pub type Allowance = Minutes where 0.1 <= it <= 1_440.0, "Allow from 0.1 to 1,440 minutes."
+
+// A fact as its controller prepares it. Until the drill ends, a player sees at most the first two
+// fields.
+pub data Plan {
+  headline: Headline,
+  detail: Prose,
+  first_recipient: Text,
+  needed_by: Text,
+  minutes: Allowance,
+} where first_recipient != needed_by, "Give it first to someone other than the person who needs it."
+
+pub data Fact { plan: Plan, released: Moment? = none }
+
 // ## The store
 
 pub type State {
@@ -49,6 +70,10 @@ pub type State {
 
   // By drill and user id.
   pub players: store.Table<(Text, Text), Player, store.InMemory, PlayerIndexes> = store.Table(),
+
+  // By drill and the fact's number. A private row's owner is its drill, and only access.stet and
+  // the rules can look inside it.
+  pub facts: store.Table<(Text, Int), Private<Fact>> = store.Table(),
 }
 
 pub State is store.Tables
@@ -73,7 +98,7 @@ pub State is saved_state.Stored {
   // nothing is saved. rules.stet spells each one out.
   fn rules(before: State, after: State, edit tx: saved_state.Tx) {
     // A new table won't compile until it's listed here, which is the time to give it a rule.
-    State { names: _, drills: _, players: _ } = after
+    State { names: _, drills: _, players: _, facts: _ } = after
 
     tx.guard_rule(
       "only a controller can set someone else's name",
@@ -97,5 +122,11 @@ pub State is saved_state.Stored {
       rules.controllers_do_not_play(before, after),
     )
     proved require kept_apart
+
+    kept_facts = tx.keeps_rule(
+      "only a drill's controller can change its facts, and none once it's released",
+      rules.facts_are_prepared(before, after, tx),
+    )
+    proved require kept_facts
   }
 }

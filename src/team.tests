@@ -2,9 +2,11 @@
 import test_tabs { BrowserTab }
 import server/scenarios { TestClient }
 import ./drills { Details }
+import ./facts
 import ./people { invited }
 import ./players
 import ./roles { Role }
+import ./state { Allowance, Headline, Plan }
 
 pub data Actor { id: Text, client: TestClient }
 
@@ -32,3 +34,12 @@ pub fn Team.seat(self, player: Actor, post: players.Post) {
 }
 
 pub fn Actor.open(self, team: Team) -> BrowserTab { @client.open_tab("/drills/{team.drill}") }
+
+pub fn plan(headline: Headline, from: Actor, to: Actor, minutes: Allowance = 5.0) -> Plan {
+  Plan { headline, detail: "", first_recipient: from.id, needed_by: to.id, minutes }
+}
+
+// Returns the fact's number.
+pub fn Team.prepare(self, planned: Plan) -> Int {
+  @cora.client.send(Server.facts.add(@drill, planned))
+}

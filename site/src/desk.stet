@@ -2,10 +2,14 @@
 import router
 import widgets/dialog
 import ../../src/drills { Overview }
+import ../../src/facts
 import ./drill_forms { EditDrillDialog }
+import ./prepared_facts { FactsCard }
 import ./roster { RosterCard }
 
 pub view ControlDesk(drill: Overview) {
+  live facts = Server.facts.list(drill.id)
+
   <main class="flow">
     <header>
       <hgroup>
@@ -15,6 +19,9 @@ pub view ControlDesk(drill: Overview) {
       <DeleteButton id={drill.id}/>
     </header>
     <div class="columns">
+      <div class="wide stack">
+        if @facts is some(listed) { <FactsCard drill={drill} facts={listed}/> }
+      </div>
       <div class="stack">
         <RosterCard drill={drill}/>
         <BriefingCard drill={drill}/>

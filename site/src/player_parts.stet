@@ -6,3 +6,7 @@ pub view NameAndPost(player: Participant) {
   <Avatar name={player.name}/>
   <div class="who"><b>{player.name}</b><small>{player.post}</small></div>
 }
+
+pub fn name_in(players: [Participant], id: Str) -> Text {
+  players.first_where(player => player.id == id)?.name else panic("a drill only names its players")
+}

@@ -83,6 +83,7 @@ view AddPlayerForm(drill: Overview) {
       .filter(option => text_search.contains(option.label, @search))
   )
 
+  // allow(unchecked-edit): the form only adds, and the query only supplies its choices.
   <form
     on.submit={
       await Server.players.add(drill.id, form)

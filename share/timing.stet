@@ -1,0 +1,21 @@
+// Lengths of time, as the server and the page both reckon them.
+
+// Tenths allow for the half minutes that matter in a warning center.
+pub type Minutes = Decimal(1)
+
+pub fn duration_of(minutes: Minutes) -> Duration { 6s * minutes.units }
+
+expect duration_of(2.5) == 150s
+
+// Writes a time as a stopwatch would, in whole seconds.
+pub fn stopwatch(time: Duration) -> Text {
+  seconds = time.seconds()
+  (hours, minutes) = (seconds / 3_600, seconds / 60 % 60)
+  start = if hours > 0 { "{hours}:{minutes.zero_pad(2)}" } else { "{minutes}" }
+  "{start}:{(seconds % 60).zero_pad(2)}"
+}
+
+expect stopwatch(0s) == "0:00"
+expect stopwatch(59.9s) == "0:59"
+expect stopwatch(754s) == "12:34"
+expect stopwatch(1h + 5s) == "1:00:05"

@@ -1,0 +1,115 @@
+// The form for a fact, whether it's new or being edited.
+import editing { Draft }
+import ../../src/drills { Overview }
+import ../../src/facts { Plan, PreparedFact }
+import ../../src/players { Participant }
+import ../../src/state { Allowance, Headline, Prose }
+import ./layout { Field, FormButtons, FormDialog, TextField }
+
+// A fact to start from. The controller still has to say who gets it and who needs it.
+data Example { key label: Text, headline: Headline, detail: Prose, minutes: Allowance }
+
+const examples: List<Example> = [
+  Example {
+    label: "Failed station",
+    headline: "Station KR-07 has stopped sending data",
+    detail: "Its last packet came four minutes ago. It's the nearest station to the offshore fault.",
+    minutes: 5.0,
+  },
+  Example {
+    label: "Clock drift",
+    headline: "The clock at station MT-02 is 1.8 seconds fast",
+    detail: "Any location that uses its picks will be off by about 10 km.",
+    minutes: 8.0,
+  },
+  Example {
+    label: "New magnitude",
+    headline: "The magnitude has been revised from 6.1 to 7.0",
+    detail: "The first bulletin has already gone out with the lower figure.",
+    minutes: 2.0,
+  },
+  Example {
+    label: "Silent sirens",
+    headline: "The harbor sirens failed this morning's test",
+    detail: "About 4,000 people live within their range.",
+    minutes: 6.0,
+  },
+  Example {
+    label: "False rumor",
+    headline: "A radio station is reporting a tsunami warning",
+    detail: "We haven't issued one. People are already driving inland.",
+    minutes: 3.0,
+  },
+]
+
+pub view NewFactDialog(drill: Overview, on.close) {
+  var draft = Draft<Plan>.blank()
+
+  fn fill_in(example: Example) {
+    @draft.headline.set(example.headline)
+    @draft.detail.set(example.detail)
+    @draft.minutes.set(example.minutes)
+  }
+
+  <FormDialog title="New fact" on.close={on.close()}>
+    <form
+      edits={edit @draft}
+      key={drill.id}
+      on.submit={
+        _ = await Server.facts.add(drill.id, form)
+        on.close()
+      }
+    >
+      <div class="row examples" role="group" aria-label="Start from an example">
+        for example in examples {
+          <button type="button" class="small" on.click={fill_in(example)}>{example.label}</button>
+        }
+      </div>
+      <PlanFields players={drill.players} plan={edit @draft}/>
+      <FormButtons submit="Save fact" on.cancel={on.close()}/>
+    </form>
+  </FormDialog>
+}
+
+pub view EditFactDialog(drill: Overview, fact: PreparedFact, on.close) {
+  var draft = Draft.of(fact.plan)
+
+  <FormDialog title="Edit fact" on.close={on.close()}>
+    <form
+      edits={edit @draft}
+      key={fact.number}
+      on.submit={
+        await Server.facts.update(drill.id, fact.number, form)
+        on.close()
+      }
+    >
+      <PlanFields players={drill.players} plan={edit @draft}/>
+      <FormButtons submit="Save fact" on.cancel={on.close()}/>
+    </form>
+  </FormDialog>
+}
+
+view PlanFields(players: [Participant], edit plan: Draft<Plan>) {
+  <Field label="The fact" value={edit @plan.headline} required autofocus/>
+  <TextField label="Details (optional)" value={edit @plan.detail}/>
+  <div class="pair">
+    <PlayerSelect label="First recipient" players={players} chosen={edit @plan.first_recipient}/>
+    <PlayerSelect label="Who needs it" players={players} chosen={edit @plan.needed_by}/>
+  </div>
+  <Field label="Allowance in minutes" inputmode="decimal" value={edit @plan.minutes} required/>
+  <p class="muted">"Players won't see who needs it, or the allowance, until the drill ends."</p>
+}
+
+view PlayerSelect(label: Str, players: [Participant], edit chosen: Draft<Text>) {
+  <div>
+    <label>
+      {label}
+      <select value={edit @chosen} required>
+        <option value="">"Choose a player"</option>
+        for player in players {
+          <option value={player.id}>"{player.name}, {player.post}"</option>
+        }
+      </select>
+    </label>
+  </div>
+}

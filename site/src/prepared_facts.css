@@ -1,0 +1,2 @@
+.prepared > div { display: grid; gap: .25rem; flex: 1 1 14rem }
+.plan b { font-weight: 600 }

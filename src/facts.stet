@@ -1,0 +1,67 @@
+// The facts that a controller prepares. Until a fact is released they can change it, even while
+// the drill runs.
+import calls { Edit, Seen }
+import server/backend { User }
+import server/private_rows { Private }
+import ./access
+import ./state { Fact, State }
+
+pub type Plan = state.Plan
+
+pub data PreparedFact { key number: Int, plan: Plan }
+
+// The facts that haven't been released.
+export query list(user: User, db: State, drill_id: Text) -> List<PreparedFact> {
+  _ = access.controlled_drill(db, user, drill_id)
+  access.facts(db, user, drill_id)
+    .filter(((_, fact)) => fact.released is none)
+    .map(((number, fact)) => PreparedFact { number, plan: fact.plan })
+}
+
+// Returns the new fact's number. Players see these, and an id from `tx.new_id()` would tell them
+// how much everyone else had been doing.
+export mutation add(user: User, edit db: State, drill_id: Text, plan: Plan) -> Int {
+  _ = access.drill_to_change(db, user, drill_id)
+  check_people(db, drill_id, plan)
+  last_key = db.facts.all().under(drill_id).reversed().limit(1).keys().first()
+  number = (last_key.map(key => key.1) else 0) + 1
+  db.facts.insert((drill_id, number), Private(drill_id, Fact { plan }))
+  number
+}
+
+export mutation update(
+  user: User,
+  edit db: State,
+  drill_id: Text,
+  number: Int,
+  change: Edit<Plan>,
+) -> Plan {
+  plan = change.over(unreleased_plan(db, user, drill_id, number))
+  check_people(db, drill_id, plan)
+  db.facts.put((drill_id, number), Private(drill_id, Fact { plan }))
+  plan
+}
+
+export mutation remove(user: User, edit db: State, drill_id: Text, seen: Seen<PreparedFact>) {
+  number = seen.value.number
+  seen.check_unchanged(PreparedFact { number, plan: unreleased_plan(db, user, drill_id, number) })
+  db.facts.remove((drill_id, number))
+}
+
+fn unreleased_plan(db: State, user: User, drill_id: Str, number: Int) -> Plan {
+  _ = access.drill_to_change(db, user, drill_id)
+  fact =
+    access.fact(db, user, drill_id, number) else fail calls.not_found("That fact has been removed.")
+  if fact.released is not none { fail calls.invalid("That fact has already been released.") }
+  fact.plan
+}
+
+fn check_people(db: State, drill_id: Str, plan: Plan) {
+  if not db.players.has((drill_id, plan.first_recipient)) {
+    fail calls.invalid("Choose one of the players.", field: "first_recipient")
+  }
+
+  if not db.players.has((drill_id, plan.needed_by)) {
+    fail calls.invalid("Choose one of the players.", field: "needed_by")
+  }
+}

@@ -1,0 +1,83 @@
+import test_tabs { BrowserTab, css }
+import server/scenarios
+import ./main { play }
+import ./players
+import ./team { gather, hire, plan }
+
+with scenarios
+
+fn choose_route(desk: BrowserTab, first: Str, needed_by: Str) {
+  desk.type("First recipient", first)
+  desk.type("Who needs it", needed_by)
+}
+
+test "a controller prepares a fact, edits it and removes it" with test_tabs {
+  play(() => {
+    team = gather()
+    desk = team.cora.open(team)
+    desk.click("Add a fact")
+    desk.type("The fact", "Station down")
+    choose_route(desk, "Ana, Field technician", "Bo, Duty seismologist")
+    desk.type("Allowance in minutes", "2.5")
+    desk.click("Save fact")
+    expect desk.texts(css(".prepared .plan")) == ["Ana gets it first · Bo needs it within 2:30"]
+
+    desk.click("Edit Station down")
+    desk.type("Who needs it", "Cy, Press officer")
+    desk.click("Save fact")
+    expect desk.texts(css(".prepared .plan")) == ["Ana gets it first · Cy needs it within 2:30"]
+
+    desk.click("Remove Station down")
+    desk.click("Remove")
+    expect desk.count(css(".prepared")) == 0
+  })
+}
+
+test "an example fills in the form, and each mistake in it is explained" with test_tabs {
+  play(() => {
+    team = gather()
+    desk = team.cora.open(team)
+    desk.click("Add a fact")
+    desk.click("Failed station")
+    expect desk.value("The fact") == "Station KR-07 has stopped sending data"
+
+    choose_route(desk, "Ana, Field technician", "Ana, Field technician")
+    desk.click("Save fact")
+    expect desk.has_text(css("dialog"), "someone other than the person who needs it")
+
+    desk.type("Who needs it", "Bo, Duty seismologist")
+    desk.type("Allowance in minutes", "0")
+    desk.click("Save fact")
+    expect desk.is_visible("Allow from 0.1 to 1,440 minutes.")
+    expect team.cora.client.send(Server.facts.list(team.drill)).is_empty()
+  })
+}
+
+test "a fact names only players, and they can't be removed while it does" {
+  play(() => {
+    (team, di) = (gather(), hire("Di"))
+    expect team.prepare(plan("Leak", di, team.ana)) fails e and e.kind is :invalid
+    expect team.prepare(plan("Leak", team.ana, team.cora)) fails e and e.kind is :invalid
+
+    _ = team.prepare(plan("Station down", team.ana, team.bo))
+    for named in [copy team.ana, copy team.bo] {
+      expect team.cora.client.send(Server.players.remove(team.drill, named.id)) fails e
+        and e.message.contains("“Station down” involves them")
+    }
+
+    team.cora.client.send(Server.players.remove(team.drill, team.cy.id))
+  })
+}
+
+test "a player can't read or change the prepared facts" {
+  play(() => {
+    team = gather()
+    (ana, planned) = (team.ana.client, plan("Station down", team.ana, team.bo))
+    seen = Seen.of(PreparedFact { number: team.prepare(planned), plan: planned })
+    expect ana.send(Server.facts.list(team.drill)) fails e and e.kind is :forbidden
+    expect ana.send(Server.facts.add(team.drill, planned)) fails e and e.kind is :forbidden
+    expect ana.send(Server.facts.remove(team.drill, seen)) fails e and e.kind is :forbidden
+    expect ana.send(Server.facts.update(team.drill, 1, Edit.of(planned, planned))) fails e
+      and e.kind is :forbidden
+  })
+}
