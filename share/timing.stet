@@ -7,6 +7,13 @@ pub fn duration_of(minutes: Minutes) -> Duration { 6s * minutes.units }
 
 expect duration_of(2.5) == 150s
 
+// The server's clock may be set back during a drill, but nothing takes less than no time.
+pub fn time_between(start: Moment, end: Moment) -> Duration {
+  claim result == if end >= start { end - start } else { 0s }
+
+  max(end - start, 0s)
+}
+
 // Writes a time as a stopwatch would, in whole seconds.
 pub fn stopwatch(time: Duration) -> Text {
   seconds = time.seconds()

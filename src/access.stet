@@ -3,7 +3,7 @@
 import calls
 import server/backend { User }
 import server/private_rows
-import ./state { Drill, Fact, State }
+import ./state { Drill, Fact, Receipt, State }
 
 // ## Drills
 
@@ -42,6 +42,15 @@ pub fn drill_to_change(db: State, user: User, id: Str) -> Drill {
   found
 }
 
+pub fn played_drill(db: State, user: User, id: Str) -> Drill {
+  found = drill(db, user, id)
+  if not db.players.has((id, user.id)) {
+    fail calls.forbidden("Only this drill's players can do that.")
+  }
+
+  found
+}
+
 // ## Facts
 
 // A whole fact, which says who needs it.
@@ -59,4 +68,21 @@ pub fn fact(db: State, user: User, drill_id: Str, number: Int) -> Fact? {
 pub fn facts(db: State, user: User, drill_id: Str) -> List<(Int, Fact)> {
   keys = db.facts.all().under(drill_id).keys()
   keys.filter_map(key => (key.1, try fact(db, user, drill_id, key.1)))
+}
+
+// All that a player may see of a fact until the drill ends.
+pub data Wording { headline: Text, detail: Text }
+
+pub fn wording(db: State, user: User, drill_id: Str, number: Int) -> Wording? {
+  claim if result is not none { db.receipts.has((drill_id, user.id, number)) }
+
+  if not db.receipts.has((drill_id, user.id, number)) { return none }
+  stored = try db.facts.get((drill_id, number))
+  plan = (try stored.read(private_rows.read_as(drill_id))).plan
+  Wording { headline: plan.headline, detail: plan.detail }
+}
+
+// The user's own receipts, by the fact's number.
+pub fn receipts(db: State, user: User, drill_id: Str) -> List<(Int, Receipt)> {
+  db.receipts.all().under((drill_id, user.id)).map(row => (row.key().2, row.value()))
 }

@@ -6,8 +6,7 @@ import ./account { joined, signed_in }
 import ./drills { Details }
 import ./main { play }
 import ./people { invited }
-import ./team { hire, plan }
-import ./players
+import ./team { Team, hire, plan }
 import ./facts
 
 // This fails if a team can see or change another's drill, or a role can use what isn't for it. It
@@ -47,7 +46,7 @@ const only_for_admins = """
 
 const not_for_players = """
   /_calls/people/* /_calls/players/* /_calls/facts/* /_calls/drills/* except /_calls/drills/list
-  /_calls/drills/overview
+  /_calls/drills/overview /_calls/drills/server_time
   """
 
 // This is called for each of two teams, on one server. A team is a controller and their players.
@@ -57,14 +56,12 @@ fn set_up_team(name: Str) -> Customer {
   (controller, leaver) = (hire("chief-{name}", :controller), hire("left-{name}"))
   (player, spare) = (hire(name), hire("spare-{name}"))
 
-  drill = controller.client.send(Server.drills.create(Details { title: name, briefing: name }))
-  for person in [copy player, copy leaver, spare] {
-    controller.client.send(Server.players.add(drill, person.id, name))
-  }
+  team = Team { drill: "", cora: controller, ana: player, bo: leaver, cy: spare }
+  _ = prepared_drill(team, name)
+  running = prepared_drill(team, name)
+  running.start()
+  running.release(1)
 
-  planned = plan("{name} fact", player, leaver)
-  number = controller.client.send(Server.facts.add(drill, planned))
-  _ = controller.client.send(Server.facts.update(drill, number, Edit.of(planned, planned)))
   Customer {
     people: [copy controller.client, copy player.client],
     staff: [copy admin],
@@ -75,4 +72,16 @@ fn set_up_team(name: Str) -> Customer {
     ],
     leavers: [(copy leaver.client, admin.new_call(Server.people.set_disabled(leaver.id, true)))],
   }
+}
+
+fn prepared_drill(people: Team, name: Str) -> Team {
+  controller = people.cora.client
+  drill = controller.send(Server.drills.create(Details { title: name, briefing: name }))
+  team = Team { ..people, drill }
+  for player in [copy team.ana, copy team.bo, copy team.cy] { team.seat(player, name) }
+
+  planned = plan("{name} fact", team.ana, team.bo)
+  _ = team.prepare(planned)
+  _ = controller.send(Server.facts.update(drill, team.prepare(planned), Edit.of(planned, planned)))
+  team
 }

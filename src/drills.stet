@@ -1,6 +1,6 @@
-// Drills: listing them, and setting one up.
+// Drills: listing them, setting one up, and starting and ending it.
 import calls { Edit }
-import server/backend { Staff, Tx, User }
+import server/backend { Now, Staff, Tx, User }
 import ./access
 import ./account
 import ./players { Participant }
@@ -74,3 +74,24 @@ export mutation delete(user: User, edit db: State, id: Text) {
   _ = db.players.remove_range(:under(id))
   db.drills.remove(id)
 }
+
+export mutation start(user: User, edit db: State, edit tx: Tx, id: Text) {
+  drill = access.drill_to_change(db, user, id)
+  if drill.phase is not :preparing { fail calls.invalid("This drill has already started.") }
+
+  // A fact names two players, so a drill that has one has enough of those too.
+  if db.facts.count_under(id) == 0 { fail calls.invalid("Prepare at least one fact first.") }
+  db.drills.put(id, Drill { ..drill, phase: :running(tx.now) })
+}
+
+export mutation end(user: User, edit db: State, edit tx: Tx, id: Text) {
+  drill = access.controlled_drill(db, user, id)
+  match drill.phase {
+    :preparing => fail calls.invalid("This drill hasn't started.")
+    :running(started) => db.drills.put(id, Drill { ..drill, phase: :ended(started, tx.now) })
+    :ended(_, _) => fail calls.invalid("This drill has already ended.")
+  }
+}
+
+// The page's clocks go by this, since a device's own may be minutes out.
+export query server_time(_user: User, now: Now) -> Moment { now }

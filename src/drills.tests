@@ -1,9 +1,9 @@
-import test_tabs { becomes_true, css }
+import test_tabs { becomes_true, css, role }
 import server/scenarios
 import ./account { joined, signed_in }
 import ./main { play }
 import ./people { invited }
-import ./team { gather, plan }
+import ./team { gather, plan, under_way }
 
 with scenarios
 
@@ -66,5 +66,36 @@ test "someone outside a drill can't tell that it exists, even if they're an admi
       expect outsider.send(Server.drills.overview(team.drill)) fails e and e.kind is :not_found
       expect outsider.send(Server.drills.delete(team.drill)) fails e and e.kind is :not_found
     }
+  })
+}
+
+test "only its controller starts and ends a drill, once each, and in that order" {
+  play(() => {
+    team = gather()
+    expect team.start() fails e and e.message == "Prepare at least one fact first."
+    _ = team.prepare(plan("Station down", team.ana, team.bo))
+    expect team.end() fails e and e.message == "This drill hasn't started."
+    expect team.ana.client.send(Server.drills.start(team.drill)) fails e and e.kind is :forbidden
+
+    team.start()
+    expect team.start() fails e and e.message == "This drill has already started."
+    expect team.cora.client.send(Server.drills.delete(team.drill)) fails e and e.kind is :invalid
+    expect team.cora.client.send(Server.players.remove(team.drill, team.cy.id)) fails e
+      and e.message.contains("have to stay")
+    expect team.ana.client.send(Server.drills.end(team.drill)) fails e and e.kind is :forbidden
+
+    team.end()
+    expect team.end() fails e and e.message == "This drill has already ended."
+    expect team.start() fails e and e.message.contains("has ended")
+  })
+}
+
+test "the drill's clock goes by the server's, and not the device's" with test_tabs {
+  play(() => {
+    team = under_way()
+    scenarios.move_clock(10m)
+    tab = team.bo.open(team)
+    scenarios.wait(65.6s)
+    expect tab.texts(role(:timer)) == ["11:05"]
   })
 }

@@ -1,10 +1,10 @@
-// The facts that a controller prepares. Until a fact is released they can change it, even while
-// the drill runs.
+// The facts that a controller prepares and releases. Until a fact is released they can change it,
+// even while the drill runs.
 import calls { Edit, Seen }
-import server/backend { User }
+import server/backend { Tx, User }
 import server/private_rows { Private }
 import ./access
-import ./state { Fact, State }
+import ./state { Fact, Receipt, State }
 
 pub type Plan = state.Plan
 
@@ -46,6 +46,26 @@ export mutation remove(user: User, edit db: State, drill_id: Text, seen: Seen<Pr
   number = seen.value.number
   seen.check_unchanged(PreparedFact { number, plan: unreleased_plan(db, user, drill_id, number) })
   db.facts.remove((drill_id, number))
+}
+
+// `seen` keeps a controller from releasing a fact that they've since changed on another screen.
+export mutation release(
+  user: User,
+  edit db: State,
+  edit tx: Tx,
+  drill_id: Text,
+  seen: Seen<PreparedFact>,
+) {
+  if access.drill_to_change(db, user, drill_id).phase is :preparing {
+    fail calls.invalid("Start the drill first.")
+  }
+
+  number = seen.value.number
+  plan = unreleased_plan(db, user, drill_id, number)
+  seen.check_unchanged(PreparedFact { number, plan })
+  check_people(db, drill_id, plan)
+  db.learn(drill_id, plan.first_recipient, number, Receipt { at: tx.now })
+  db.facts.put((drill_id, number), Private(drill_id, Fact { plan, released: tx.now }))
 }
 
 fn unreleased_plan(db: State, user: User, drill_id: Str, number: Int) -> Plan {

@@ -1,4 +1,4 @@
-import test_tabs { BrowserTab, css }
+import test_tabs { BrowserTab, becomes_true, css }
 import server/scenarios
 import ./main { play }
 import ./players
@@ -79,5 +79,59 @@ test "a player can't read or change the prepared facts" {
     expect ana.send(Server.facts.remove(team.drill, seen)) fails e and e.kind is :forbidden
     expect ana.send(Server.facts.update(team.drill, 1, Edit.of(planned, planned))) fails e
       and e.kind is :forbidden
+  })
+}
+
+test "a released fact appears for its first recipient, and for nobody else" with test_tabs {
+  play(() => {
+    team = gather()
+    _ = team.prepare(Plan { ..plan("Station down", team.ana, team.bo), detail: "Since 03:10." })
+    (desk, ana, bo) = (team.cora.open(team), team.ana.open(team), team.bo.open(team))
+    expect not desk.is_visible("Release Station down")
+    desk.click("Start the drill")
+    desk.click("Start")
+    expect becomes_true(2s, () => ana.has_text(css("main"), "You don't know any facts yet"))
+
+    desk.click("Release Station down")
+    expect becomes_true(2s, () => ana.texts(css(".known h3")) == ["Station down"])
+    expect ana.is_visible("Since 03:10.") and ana.is_visible("New fact: Station down")
+    expect bo.count(css(".known")) == 0 and desk.count(css(".prepared")) == 0
+  })
+}
+
+test "a fact is released once, while the drill runs, and is then fixed" {
+  play(() => {
+    team = gather()
+    (cora, planned) = (team.cora.client, plan("Station down", team.ana, team.bo))
+    seen = Seen.of(PreparedFact { number: team.prepare(planned), plan: planned })
+    releasing = Server.facts.release(team.drill, seen)
+    expect cora.send(releasing) fails e and e.message == "Start the drill first."
+
+    team.start()
+    expect team.ana.client.send(releasing) fails e and e.kind is :forbidden
+    cora.send(releasing)
+    refusal = "That fact has already been released."
+    expect cora.send(releasing) fails e and e.message == refusal
+    expect cora.send(Server.facts.remove(team.drill, seen)) fails e and e.message == refusal
+    expect cora.send(Server.facts.update(team.drill, 1, Edit.of(planned, planned))) fails e
+      and e.message == refusal
+
+    late = team.prepare(planned)
+    team.end()
+    expect team.release(late) fails e and e.message.contains("has ended")
+  })
+}
+
+test "a fact that was changed on another screen isn't released unseen" {
+  play(() => {
+    team = gather()
+    (cora, planned) = (team.cora.client, plan("Station down", team.ana, team.bo))
+    seen = Seen.of(PreparedFact { number: team.prepare(planned), plan: planned })
+    team.start()
+    changed = plan("Station down", team.cy, team.bo)
+    _ = cora.send(Server.facts.update(team.drill, 1, Edit.of(planned, changed)))
+    expect cora.send(Server.facts.release(team.drill, seen)) fails e
+      and e.code == "changed_elsewhere"
+    expect team.ana.room(team).facts.is_empty() and team.cy.room(team).facts.is_empty()
   })
 }

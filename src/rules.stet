@@ -18,6 +18,19 @@ pub fn drills_are_own(before: State, after: State, tx: Tx) -> Bool {
     )
 }
 
+pub fn phases_go_forward(before: State, after: State, tx: Tx) -> Bool {
+  after.drills.all_changes(before.drills, (_, old_drill, drill) => {
+    match (old_drill?.phase, drill?.phase) {
+      (none, some(:preparing)) | (some(:preparing), some(:preparing) | none) => true
+      (some(:preparing), some(:running(started))) => started == tx.now
+      (some(:running(was_started)), some(:running(started))) => started == was_started
+      (some(:running(was_started)), some(:ended(started, ended))) =>
+        started == was_started and ended == tx.now
+      else => false
+    }
+  })
+}
+
 pub fn players_are_chosen(before: State, after: State, tx: Tx) -> Bool {
   after.players.all_changes(before.players, (key, _, player) => {
     drill = drill_in_either(before, after, key.0) else return false
@@ -40,6 +53,35 @@ pub fn facts_are_prepared(before: State, after: State, tx: Tx) -> Bool {
       and (drill.phase is :preparing
         or (drill.phase is :running(_) and opened(old_fact)?.released is none))
   })
+}
+
+pub fn releases_arrive(before: State, after: State, tx: Tx) -> Bool {
+  after.facts.all_changes(before.facts, (key, _, stored) => {
+    (drill_id, number) = key
+    fact = opened(stored) else return true
+    released = fact.released else return true
+    released == tx.now
+      and is_running(before, drill_id)
+      and before.players.has((drill_id, fact.plan.first_recipient))
+      and before.players.has((drill_id, fact.plan.needed_by))
+      and after.receipts.has((drill_id, fact.plan.first_recipient, number))
+  })
+}
+
+pub fn receipts_are_earned(before: State, after: State, tx: Tx) -> Bool {
+  after.receipts.all_changes(before.receipts, (key, old_receipt, receipt) => {
+    (drill_id, person_id, number) = key
+    fact = opened(after.facts.get((drill_id, number))) else return false
+    old_receipt is none
+      and receipt?.at == tx.now
+      and opened(before.facts.get((drill_id, number)))?.released is none
+      and fact.released is not none
+      and fact.plan.first_recipient == person_id
+  })
+}
+
+fn is_running(db: State, drill_id: Str) -> Bool {
+  db.drills.get(drill_id)?.phase is some(:running(_))
 }
 
 // A drill that's being created or deleted is in only one of the two.

@@ -1,7 +1,7 @@
 // These tests break each rule on purpose. The mutations never do, so nothing else would notice if a
 // rule were weakened or removed.
 import server/saved_state
-import ./state { Drill, Fact, Phase, Plan, Player }
+import ./state { Drill, Fact, Phase, Plan, Player, Receipt }
 
 const now = Moment.from_seconds(600)
 const running = Phase.running(Moment.epoch())
@@ -26,6 +26,7 @@ fn sample(phase: Phase) -> State {
   for id in ["ana", "bo", "cy"] { db.players.put(("d", id), player) }
   db.facts.put(("d", 1), fact_for("ana", released: Moment.epoch()))
   db.facts.put(("d", 2), fact_for("ana"))
+  db.receipts.put(("d", "ana", 1), Receipt { at: Moment.epoch() })
   db
 }
 
@@ -77,4 +78,41 @@ test "only a drill's controller can change its facts, and none once it's release
   expect broken_by("cora", ended, db => db.facts.put(("d", 3), fact_for("bo"))) == rule
   expect broken_by("cora", running, db => db.facts.put(("d", 1), fact_for("bo"))) == rule
   expect broken_by("cora", running, db => db.facts.remove(("d", 1))) == rule
+}
+
+test "a drill is prepared, then runs, then ends, and never goes back" {
+  rule = "a drill is prepared, then runs, then ends, and never goes back"
+  (starting, ending) = (drill_in(:running(now)), drill_in(:ended(Moment.epoch(), now)))
+  expect broken_by("cora", :preparing, db => db.drills.put("d", starting)) == ""
+  expect broken_by("cora", running, db => db.drills.put("d", ending)) == ""
+  expect broken_by("cora", :preparing, db => db.drills.put("d", ending)) == rule
+  expect broken_by("cora", each(running, ended), db => db.drills.put("d", starting)) == rule
+  expect broken_by("cora", each(running, ended), db => db.drills.remove("d")) == rule
+  expect broken_by("cora", ended, db => db.drills.put("d", ending)) == rule
+}
+
+fn release_to_bo(edit db: State, at: Moment = now) {
+  db.facts.put(("d", 2), fact_for("bo", released: at))
+  db.receipts.put(("d", "bo", 2), Receipt { at: now })
+}
+
+test "a fact is released while its drill runs, and reaches its first recipient" {
+  rule = "a fact is released while its drill runs, and reaches its first recipient"
+  expect broken_by("cora", running, db => release_to_bo(edit db)) == ""
+  expect broken_by("cora", :preparing, db => release_to_bo(edit db)) == rule
+  expect broken_by("cora", running, db => release_to_bo(edit db, at: now - 1m)) == rule
+  expect broken_by("cora", running, db => db.facts.put(("d", 2), fact_for("bo", released: now)))
+    == rule
+}
+
+test "a player learns a fact only when it's given to them, and never loses it" {
+  rule = "a player learns a fact only when it's given to them, and never loses it"
+  receipt = Receipt { at: now }
+  expect broken_by("bo", running, db => db.receipts.put(("d", "bo", each(1, 2)), receipt)) == rule
+  expect broken_by("ana", running, db => db.receipts.put(("d", "ana", each(1, 2)), receipt)) == rule
+  expect broken_by("cora", running, db => db.receipts.remove(("d", "ana", 1))) == rule
+  expect rule == broken_by("cora", running, db => {
+    release_to_bo(edit db)
+    db.receipts.put(("d", "cy", 2), receipt)
+  })
 }

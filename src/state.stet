@@ -61,6 +61,9 @@ pub data Plan {
 
 pub data Fact { plan: Plan, released: Moment? = none }
 
+// How a player first came to know a fact. A player knows just the facts that they have one for.
+pub data Receipt { at: Moment }
+
 // ## The store
 
 pub type State {
@@ -74,9 +77,18 @@ pub type State {
   // By drill and the fact's number. A private row's owner is its drill, and only access.stet and
   // the rules can look inside it.
   pub facts: store.Table<(Text, Int), Private<Fact>> = store.Table(),
+
+  // By drill, player and the fact's number.
+  pub receipts: store.Table<(Text, Text, Int), Receipt> = store.Table(),
 }
 
 pub State is store.Tables
+
+// Hearing a fact again changes nothing, since a receipt is for the first time.
+pub fn State.learn(edit self, drill_id: Str, person_id: Str, number: Int, receipt: Receipt) {
+  key = (Text(drill_id), Text(person_id), number)
+  if not @receipts.has(key) { @receipts.insert(key, receipt) }
+}
 
 pub const database = saved_state.Database<State>.new()
 
@@ -98,7 +110,7 @@ pub State is saved_state.Stored {
   // nothing is saved. rules.stet spells each one out.
   fn rules(before: State, after: State, edit tx: saved_state.Tx) {
     // A new table won't compile until it's listed here, which is the time to give it a rule.
-    State { names: _, drills: _, players: _, facts: _ } = after
+    State { names: _, drills: _, players: _, facts: _, receipts: _ } = after
 
     tx.guard_rule(
       "only a controller can set someone else's name",
@@ -110,6 +122,12 @@ pub State is saved_state.Stored {
       rules.drills_are_own(before, after, tx),
     )
     proved require kept_drills
+
+    kept_phases = tx.keeps_rule(
+      "a drill is prepared, then runs, then ends, and never goes back",
+      rules.phases_go_forward(before, after, tx),
+    )
+    proved require kept_phases
 
     kept_players = tx.keeps_rule(
       "only a drill's controller can choose its players, who stay once it has started",
@@ -128,5 +146,17 @@ pub State is saved_state.Stored {
       rules.facts_are_prepared(before, after, tx),
     )
     proved require kept_facts
+
+    kept_releases = tx.keeps_rule(
+      "a fact is released while its drill runs, and reaches its first recipient",
+      rules.releases_arrive(before, after, tx),
+    )
+    proved require kept_releases
+
+    kept_receipts = tx.keeps_rule(
+      "a player learns a fact only when it's given to them, and never loses it",
+      rules.receipts_are_earned(before, after, tx),
+    )
+    proved require kept_receipts
   }
 }

@@ -1,4 +1,5 @@
 // The people that most scenes begin with, and the steps that they take.
+import calls { Seen }
 import test_tabs { BrowserTab }
 import server/scenarios { TestClient }
 import ./drills { Details }
@@ -6,6 +7,7 @@ import ./facts
 import ./people { invited }
 import ./players
 import ./roles { Role }
+import ./room { Room }
 import ./state { Allowance, Headline, Plan }
 
 pub data Actor { id: Text, client: TestClient }
@@ -42,4 +44,24 @@ pub fn plan(headline: Headline, from: Actor, to: Actor, minutes: Allowance = 5.0
 // Returns the fact's number.
 pub fn Team.prepare(self, planned: Plan) -> Int {
   @cora.client.send(Server.facts.add(@drill, planned))
+}
+
+pub fn Team.start(self) { @cora.client.send(Server.drills.start(@drill)) }
+pub fn Team.end(self) { @cora.client.send(Server.drills.end(@drill)) }
+
+pub fn Team.release(self, number: Int) {
+  waiting = @cora.client.send(Server.facts.list(@drill))
+  fact = waiting.first_where(it => it.number == number) else panic("it isn't waiting")
+  @cora.client.send(Server.facts.release(@drill, Seen.of(fact)))
+}
+
+pub fn Actor.room(self, team: Team) -> Room { @client.send(Server.room.get(team.drill)) }
+
+// Starts a drill, and releases fact 1 to Ana. Cy needs it within five minutes.
+pub fn under_way() -> Team {
+  team = gather()
+  _ = team.prepare(plan("Station down", team.ana, team.cy))
+  team.start()
+  team.release(1)
+  team
 }

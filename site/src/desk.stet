@@ -1,8 +1,10 @@
 // The controller's desk, where they prepare a drill and run it.
+import icons { Icon }
 import router
 import widgets/dialog
 import ../../src/drills { Overview }
 import ../../src/facts
+import ./clock { ExerciseBanner }
 import ./drill_forms { EditDrillDialog }
 import ./prepared_facts { FactsCard }
 import ./roster { RosterCard }
@@ -11,12 +13,18 @@ pub view ControlDesk(drill: Overview) {
   live facts = Server.facts.list(drill.id)
 
   <main class="flow">
+    if drill.phase is :running(started) { <ExerciseBanner started={started}/> }
     <header>
       <hgroup>
         <h1>{drill.details.title}</h1>
         <p>"You're the controller. The players can see the briefing and each other's posts."</p>
       </hgroup>
-      <DeleteButton id={drill.id}/>
+      if drill.phase is :preparing {
+        <DeleteButton id={drill.id}/>
+        <StartButton id={drill.id} is_ready={@facts?.is_empty() == false}/>
+      } else {
+        <EndButton id={drill.id}/>
+      }
     </header>
     <div class="columns">
       <div class="wide stack">
@@ -28,6 +36,41 @@ pub view ControlDesk(drill: Overview) {
       </div>
     </div>
   </main>
+}
+
+view StartButton(id: Str, is_ready: Bool) {
+  <button
+    class="primary"
+    disabled={not is_ready}
+    on.click={
+      detail = "The players can then write to each other. No fact goes out until you release it."
+      if await dialog.confirm("Start the drill?", detail: detail, accept: "Start") {
+        await Server.drills.start(id)
+      }
+    }
+  >
+    <Icon name={icons.play}/>
+    "Start the drill"
+  </button>
+}
+
+view EndButton(id: Str) {
+  <button
+    on.click={
+      detail = "Messages stop, and everyone sees the debrief. It can't be started again."
+      if await dialog.confirm(
+        "End the drill?",
+        detail: detail,
+        accept: "End",
+        is_destructive: true,
+      ) {
+        await Server.drills.end(id)
+      }
+    }
+  >
+    <Icon name={icons.square}/>
+    "End the drill"
+  </button>
 }
 
 view DeleteButton(id: Str) {

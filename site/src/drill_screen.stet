@@ -4,14 +4,16 @@ import ../../src/drills
 import ./desk { ControlDesk }
 import ./layout { Shell }
 import ./lobby { Lobby }
+import ./room { MessageRoom }
 
 view DrillScreen(id: Text) at "/drills/{id}" in Shell {
   live drill = await Server.drills.overview(id)
 
   <title>{@drill.details.title}</title>
-  if @drill.me is some(me) {
-    <Lobby drill={@drill} me={me}/>
-  } else {
-    <ControlDesk drill={@drill}/>
+  match (@drill.phase, @drill.me) {
+    (:ended(_, _), _) => <main class="flow"><h1>"This drill has ended"</h1></main>
+    (_, none) => <ControlDesk drill={@drill}/>
+    (:preparing, some(me)) => <Lobby drill={@drill} me={me}/>
+    (:running(started), some(me)) => <MessageRoom drill={@drill} me={me} started={started}/>
   }
 }

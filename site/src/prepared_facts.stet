@@ -74,6 +74,15 @@ view FactRow(drill: Overview, fact: PreparedFact) {
     >
       <Icon name={icons.x}/>
     </button>
+    if drill.phase is :running(_) {
+      <button
+        class="primary"
+        aria-label="Release {@plan.headline}"
+        on.click={await Server.facts.release(drill.id, @decision.seen)}
+      >
+        "Release"
+      </button>
+    }
     if @is_editing {
       <EditFactDialog drill={drill} fact={fact} on.close={@is_editing = false}/>
     }
