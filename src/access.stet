@@ -3,7 +3,7 @@
 import calls
 import server/backend { User }
 import server/private_rows
-import ./state { Drill, Fact, Receipt, State }
+import ./state { Drill, Fact, Message, Receipt, State }
 
 // ## Drills
 
@@ -85,4 +85,30 @@ pub fn wording(db: State, user: User, drill_id: Str, number: Int) -> Wording? {
 // The user's own receipts, by the fact's number.
 pub fn receipts(db: State, user: User, drill_id: Str) -> List<(Int, Receipt)> {
   db.receipts.all().under((drill_id, user.id)).map(row => (row.key().2, row.value()))
+}
+
+// The refusal is the same whether or not such a fact exists, so a player learns nothing by trying.
+pub fn check_knows(db: State, user: User, drill_id: Str, numbers: [Int]) {
+  if not numbers.all(number => db.receipts.has((drill_id, user.id, number))) {
+    fail calls.forbidden("You can only pass on facts that you've received.")
+  }
+}
+
+// ## Messages
+
+pub fn message(db: State, user: User, drill_id: Str, number: Int) -> Message? {
+  claim if result is some(found) {
+    found.envelope.sender == user.id or found.envelope.recipient == user.id
+  }
+
+  stored = try db.messages.get((drill_id, number))
+  found = try stored.read(private_rows.read_as(drill_id))
+  if found.envelope.sender == user.id or found.envelope.recipient == user.id { found } else { none }
+}
+
+// The messages that the user may read, in the order that they were sent. Their numbers are left
+// out, since the gaps would count other people's.
+pub fn messages(db: State, user: User, drill_id: Str) -> List<Message> {
+  keys = db.messages.all().under(drill_id).keys()
+  keys.filter_map(key => message(db, user, drill_id, key.1))
 }

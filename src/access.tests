@@ -61,6 +61,7 @@ fn set_up_team(name: Str) -> Customer {
   running = prepared_drill(team, name)
   running.start()
   running.release(1)
+  running.tell(running.ana, running.bo, [1], text: "{name} message")
 
   Customer {
     people: [copy controller.client, copy player.client],

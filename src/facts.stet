@@ -64,7 +64,7 @@ export mutation release(
   plan = unreleased_plan(db, user, drill_id, number)
   seen.check_unchanged(PreparedFact { number, plan })
   check_people(db, drill_id, plan)
-  db.learn(drill_id, plan.first_recipient, number, Receipt { at: tx.now })
+  db.learn(drill_id, plan.first_recipient, [number], Receipt { at: tx.now })
   db.facts.put((drill_id, number), Private(drill_id, Fact { plan, released: tx.now }))
 }
 

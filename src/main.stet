@@ -17,8 +17,14 @@ import ./people
 import ./routes
 import ./state { database }
 
-// Only these can look inside a saved fact, and each in access.stet claims whom it does that for.
-claim never uses private_rows.read_as except [access.fact, access.wording, state.State.rules]
+// Only these can look inside a saved fact or message, and each in access.stet claims whom it does
+// that for.
+claim never uses private_rows.read_as except [
+  access.fact,
+  access.wording,
+  access.message,
+  state.State.rules,
+]
 
 fn main() {
   system.private_file_modes()  // so that this machine's other users can't read what it saves

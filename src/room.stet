@@ -1,20 +1,96 @@
-// A player's side of a drill.
-import server/backend { User }
+// A player's side of a drill: the facts that they know, and their own messages.
+import calls
+import server/backend { Tx, User }
+import server/private_rows { Private }
 import ./access
-import ./state { State }
+import ./state { Envelope, Message, Prose, Receipt, State }
 
-pub data KnownFact { key number: Int, headline: Text, detail: Text, received: Moment }
+// `source` is the colleague who first told them, or none if the controller did. `told` has those
+// whom they've passed it to.
+pub data KnownFact {
+  key number: Int,
+  headline: Text,
+  detail: Text,
+  received: Moment,
+  source: Text?,
+  told: List<Text>,
+}
 
-// `facts` has the latest first.
-pub data Room { facts: List<KnownFact> }
+// A message that the player sent to `colleague`, or got from them.
+pub data OwnMessage { colleague: Text, is_mine: Bool, sent: Moment, text: Text, facts: List<Int> }
+
+// The latest fact comes first, and the latest message last.
+pub data Room { facts: List<KnownFact>, messages: List<OwnMessage> }
 
 export query get(user: User, db: State, drill_id: Text) -> Room {
   _ = access.played_drill(db, user, drill_id)
+  messages = access.messages(db, user, drill_id).filter_map(message => as_own(message, user.id))
   var facts = access.receipts(db, user, drill_id).filter_map(((number, receipt)) => {
     wording = try access.wording(db, user, drill_id, number)
-    KnownFact { number, headline: wording.headline, detail: wording.detail, received: receipt.at }
+    known_fact(number, wording, receipt, messages)
   })
 
   facts.sort_by(fact => fact.received)
-  Room { facts: facts.reversed() }
+  Room { facts: facts.reversed(), messages }
+}
+
+fn as_own(message: Message, player_id: Str) -> OwnMessage? {
+  Envelope { sender, recipient, sent, facts } = message.envelope
+  is_mine = sender == player_id
+  if not is_mine and recipient != player_id { return none }
+  colleague = if is_mine { recipient } else { sender }
+  OwnMessage { colleague, is_mine, sent, text: message.text, facts }
+}
+
+fn known_fact(
+  number: Int,
+  wording: access.Wording,
+  receipt: Receipt,
+  messages: [OwnMessage],
+) -> KnownFact {
+  carriers = messages.filter(message => message.facts.has(number))
+  var told = List<Text>()
+  for message in carriers {
+    if message.is_mine { told.push_unique(message.colleague) }
+  }
+
+  KnownFact {
+    number,
+    headline: wording.headline,
+    detail: wording.detail,
+    received: receipt.at,
+    source: if receipt.message is none { none } else { carriers.first()?.colleague },
+    told,
+  }
+}
+
+// `facts` has the numbers of those that are ticked.
+export mutation send(
+  user: User,
+  edit db: State,
+  edit tx: Tx,
+  drill_id: Text,
+  recipient: Text,
+  text: Prose,
+  facts: List<Int>,
+) {
+  match access.played_drill(db, user, drill_id).phase {
+    :preparing => fail calls.invalid("The drill hasn't started yet.")
+    :ended(_, _) => fail calls.invalid("The drill has ended, so your message wasn't sent.")
+    :running(_) => {}
+  }
+
+  if recipient == user.id or not db.players.has((drill_id, recipient)) {
+    fail calls.invalid("Choose one of the other players to write to.")
+  }
+
+  if text.is_blank() and facts.is_empty() { fail calls.invalid("Write something, or tick a fact.") }
+  var ticked = facts.sorted()
+  ticked.dedup()
+  access.check_knows(db, user, drill_id, ticked)
+
+  number = db.messages.count_under(drill_id)
+  envelope = Envelope { sender: user.id, recipient, sent: tx.now, facts: ticked }
+  db.messages.insert((drill_id, number), Private(drill_id, Message { envelope, text }))
+  db.learn(drill_id, recipient, ticked, Receipt { at: tx.now, message: number })
 }

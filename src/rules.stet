@@ -69,14 +69,48 @@ pub fn releases_arrive(before: State, after: State, tx: Tx) -> Bool {
 }
 
 pub fn receipts_are_earned(before: State, after: State, tx: Tx) -> Bool {
-  after.receipts.all_changes(before.receipts, (key, old_receipt, receipt) => {
+  after.receipts.all_changes(before.receipts, (key, old_receipt, new_receipt) => {
     (drill_id, person_id, number) = key
-    fact = opened(after.facts.get((drill_id, number))) else return false
-    old_receipt is none
-      and receipt?.at == tx.now
-      and opened(before.facts.get((drill_id, number)))?.released is none
-      and fact.released is not none
-      and fact.plan.first_recipient == person_id
+    receipt = new_receipt else return false
+    if old_receipt is not none or receipt.at != tx.now { return false }
+
+    match receipt.message {
+      none => opened(before.facts.get((drill_id, number)))?.released is none
+        and opened(after.facts.get((drill_id, number))) is some(fact)
+        and fact.released is not none
+        and fact.plan.first_recipient == person_id
+      some(sent) => not before.messages.has((drill_id, sent))
+        and opened(after.messages.get((drill_id, sent))) is some(message)
+        and message.envelope.recipient == person_id
+        and message.envelope.facts.has(number)
+    }
+  })
+}
+
+pub fn messages_are_genuine(before: State, after: State, tx: Tx) -> Bool {
+  after.messages.all_changes(before.messages, (key, old_message, message) => {
+    envelope = opened(message)?.envelope else return false
+    old_message is none
+      and is_running(before, key.0)
+      and envelope.sent == tx.now
+      and envelope.sender == tx.user_id
+      and envelope.recipient != envelope.sender
+      and before.players.has((key.0, envelope.sender))
+      and before.players.has((key.0, envelope.recipient))
+  })
+}
+
+pub fn ticked_facts_are_known(before: State, after: State) -> Bool {
+  after.messages.all_changes(before.messages, (key, _, message) => {
+    envelope = opened(message)?.envelope else return true
+    envelope.facts.all(number => before.receipts.has((key.0, envelope.sender, number)))
+  })
+}
+
+pub fn ticked_facts_arrive(before: State, after: State) -> Bool {
+  after.messages.all_changes(before.messages, (key, _, message) => {
+    envelope = opened(message)?.envelope else return true
+    envelope.facts.all(number => after.receipts.has((key.0, envelope.recipient, number)))
   })
 }
 

@@ -1,7 +1,7 @@
 // These tests break each rule on purpose. The mutations never do, so nothing else would notice if a
 // rule were weakened or removed.
 import server/saved_state
-import ./state { Drill, Fact, Phase, Plan, Player, Receipt }
+import ./state { Drill, Envelope, Fact, Message, Phase, Plan, Player, Receipt }
 
 const now = Moment.from_seconds(600)
 const running = Phase.running(Moment.epoch())
@@ -18,8 +18,17 @@ fn fact_for(first_recipient: Str, released: Moment? = none) -> Private<Fact> {
   Private("d", Fact { plan, released })
 }
 
+fn message_from(
+  sender: Str,
+  recipient: Str,
+  facts: List<Int>,
+  sent: Moment = now,
+) -> Private<Message> {
+  Private("d", Message { envelope: Envelope { sender, recipient, sent, facts }, text: "Hello" })
+}
+
 // Cora controls the drill "d", in which Ana, Bo and Cy play. Fact 1 has been released to Ana, and
-// fact 2 hasn't been released.
+// fact 2 hasn't been released. Bo has written to Ana.
 fn sample(phase: Phase) -> State {
   var db = State {}
   db.drills.put("d", drill_in(phase))
@@ -27,6 +36,7 @@ fn sample(phase: Phase) -> State {
   db.facts.put(("d", 1), fact_for("ana", released: Moment.epoch()))
   db.facts.put(("d", 2), fact_for("ana"))
   db.receipts.put(("d", "ana", 1), Receipt { at: Moment.epoch() })
+  db.messages.put(("d", 0), message_from("bo", "ana", []))
   db
 }
 
@@ -115,4 +125,42 @@ test "a player learns a fact only when it's given to them, and never loses it" {
     release_to_bo(edit db)
     db.receipts.put(("d", "cy", 2), receipt)
   })
+
+  // The message is to Bo, and has only fact 1.
+  (person_id, number) = each(("cy", 1), ("bo", 2))
+  expect rule == broken_by("ana", running, db => {
+    tell(edit db, "ana", "bo", [1])
+    db.receipts.put(("d", person_id, number), Receipt { at: now, message: 1 })
+  })
+}
+
+// Saves a message as the server would, but with none of its checks.
+fn tell(edit db: State, sender: Str, recipient: Str, facts: List<Int>, sent: Moment = now) {
+  db.messages.put(("d", 1), message_from(sender, recipient, facts, sent: sent))
+  db.learn("d", recipient, facts, Receipt { at: now, message: 1 })
+}
+
+test "a message goes from its sender to another player while the drill runs, and never changes" {
+  rule = "a message goes from its sender to another player while the drill runs, and never changes"
+  expect broken_by("ana", running, db => tell(edit db, "ana", "bo", [])) == ""
+  expect broken_by("cy", running, db => tell(edit db, "ana", "bo", [])) == rule
+  expect broken_by("cora", running, db => tell(edit db, "cora", "bo", [])) == rule
+  expect broken_by("ana", running, db => tell(edit db, "ana", each("ana", "cora"), [])) == rule
+  expect broken_by("ana", each(:preparing, ended), db => tell(edit db, "ana", "bo", [])) == rule
+  expect broken_by("ana", running, db => tell(edit db, "ana", "bo", [], sent: now - 1m)) == rule
+  expect broken_by("bo", running, db => db.messages.put(("d", 0), message_from("bo", "cy", [])))
+    == rule
+  expect broken_by("bo", running, db => db.messages.remove(("d", 0))) == rule
+}
+
+test "a player passes on only facts that they have received" {
+  rule = "a player passes on only facts that they have received"
+  expect broken_by("ana", running, db => tell(edit db, "ana", "bo", [1])) == ""
+  expect broken_by("ana", running, db => tell(edit db, "ana", "bo", [1, 2])) == rule
+  expect broken_by("bo", running, db => tell(edit db, "bo", "cy", [1])) == rule
+}
+
+test "a message's recipient learns each fact that's ticked on it" {
+  expect broken_by("ana", running, db => db.messages.put(("d", 1), message_from("ana", "bo", [1])))
+    == "a message's recipient learns each fact that's ticked on it"
 }

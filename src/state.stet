@@ -62,7 +62,15 @@ pub data Plan {
 pub data Fact { plan: Plan, released: Moment? = none }
 
 // How a player first came to know a fact. A player knows just the facts that they have one for.
-pub data Receipt { at: Moment }
+// `message` is the number of the one that brought it, or none if it was released to them.
+pub data Receipt { at: Moment, message: Int? = none }
+
+// ## Messages
+
+// All of a message but its words. `facts` has the numbers of those that were ticked.
+pub data Envelope { sender: Text, recipient: Text, sent: Moment, facts: List<Int> }
+
+pub data Message { envelope: Envelope, text: Prose }
 
 // ## The store
 
@@ -80,14 +88,27 @@ pub type State {
 
   // By drill, player and the fact's number.
   pub receipts: store.Table<(Text, Text, Int), Receipt> = store.Table(),
+
+  // By drill and the message's number, which counts from 0 in the order that they were sent.
+  pub messages: store.Table<(Text, Int), Private<Message>> = store.Table(),
 }
 
 pub State is store.Tables
 
-// Hearing a fact again changes nothing, since a receipt is for the first time.
-pub fn State.learn(edit self, drill_id: Str, person_id: Str, number: Int, receipt: Receipt) {
-  key = (Text(drill_id), Text(person_id), number)
-  if not @receipts.has(key) { @receipts.insert(key, receipt) }
+// Gives a player these facts. Hearing one again changes nothing, since a receipt is for the first
+// time.
+pub fn State.learn(edit self, drill_id: Text, person_id: Text, numbers: [Int], receipt: Receipt) {
+  spec earlier = @receipts
+  for done, number in numbers {
+    invariant every key: (Text, Text, Int) {
+      is_given = key.0 == drill_id and key.1 == person_id and numbers[..done].has(key.2)
+      @receipts.row(key)
+        == if is_given and earlier.row(key) is none { some(receipt) } else { earlier.row(key) }
+    }
+
+    key = (drill_id, person_id, number)
+    if not @receipts.has(key) { @receipts.insert(key, receipt) }
+  }
 }
 
 pub const database = saved_state.Database<State>.new()
@@ -110,7 +131,7 @@ pub State is saved_state.Stored {
   // nothing is saved. rules.stet spells each one out.
   fn rules(before: State, after: State, edit tx: saved_state.Tx) {
     // A new table won't compile until it's listed here, which is the time to give it a rule.
-    State { names: _, drills: _, players: _, facts: _, receipts: _ } = after
+    State { names: _, drills: _, players: _, facts: _, receipts: _, messages: _ } = after
 
     tx.guard_rule(
       "only a controller can set someone else's name",
@@ -158,5 +179,23 @@ pub State is saved_state.Stored {
       rules.receipts_are_earned(before, after, tx),
     )
     proved require kept_receipts
+
+    kept_messages = tx.keeps_rule(
+      "a message goes from its sender to another player while the drill runs, and never changes",
+      rules.messages_are_genuine(before, after, tx),
+    )
+    proved require kept_messages
+
+    kept_ticks = tx.keeps_rule(
+      "a player passes on only facts that they have received",
+      rules.ticked_facts_are_known(before, after),
+    )
+    proved require kept_ticks
+
+    kept_deliveries = tx.keeps_rule(
+      "a message's recipient learns each fact that's ticked on it",
+      rules.ticked_facts_arrive(before, after),
+    )
+    proved require kept_deliveries
   }
 }

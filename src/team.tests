@@ -8,7 +8,7 @@ import ./people { invited }
 import ./players
 import ./roles { Role }
 import ./room { Room }
-import ./state { Allowance, Headline, Plan }
+import ./state { Allowance, Headline, Plan, Prose }
 
 pub data Actor { id: Text, client: TestClient }
 
@@ -56,6 +56,10 @@ pub fn Team.release(self, number: Int) {
 }
 
 pub fn Actor.room(self, team: Team) -> Room { @client.send(Server.room.get(team.drill)) }
+
+pub fn Team.tell(self, from: Actor, to: Actor, facts: List<Int>, text: Prose = "Heads up.") {
+  from.client.send(Server.room.send(@drill, to.id, text, facts))
+}
 
 // Starts a drill, and releases fact 1 to Ana. Cy needs it within five minutes.
 pub fn under_way() -> Team {

@@ -1,0 +1,107 @@
+import tasks
+import server/scenarios { kill, start }
+import ./main { play }
+import ./team { Team, gather, hire, plan, under_way }
+import ./drills
+
+with scenarios
+
+test "a ticked fact reaches the message's recipient, who can then pass it on" {
+  play(() => {
+    team = under_way()
+    team.tell(team.ana, team.bo, [1, 1])
+    team.tell(team.bo, team.cy, [1])
+    team.tell(team.cy, team.bo, [1])
+    team.tell(team.bo, team.cy, [1])
+
+    (ana, bo) = (team.ana.room(team), team.bo.room(team))
+    expect ana.facts.map(it => (it.source, it.told)) == [(none, [team.bo.id])]
+    expect bo.facts.map(it => (it.source, it.told)) == [(some(team.ana.id), [team.cy.id])]
+    expect ana.messages.map(it => it.facts) == [[1]]
+    expect bo.messages.map(it => it.is_mine) == [false, true, false, true]
+  })
+}
+
+test "a player can't pass on a fact that they haven't received, or have only read about" {
+  play(() => {
+    team = under_way()
+    unreleased = team.prepare(plan("Sirens failed", team.bo, team.cy))
+    team.tell(team.ana, team.bo, [], text: "Station down")
+    for number in [1, unreleased, 99] {
+      expect team.tell(team.bo, team.cy, [number]) fails e
+        and e.message == "You can only pass on facts that you've received."
+    }
+
+    expect team.tell(team.ana, team.cy, [1, unreleased]) fails e and e.kind is :forbidden
+    expect team.cy.room(team) == Room { facts: [], messages: [] }
+  })
+}
+
+test "knowing a fact in one drill is no use in another" {
+  play(() => {
+    first = under_way()
+    details = drills.Details { title: "Second", briefing: "" }
+    second = Team { ..first, drill: first.cora.client.send(Server.drills.create(details)) }
+    for player in [copy first.ana, copy first.bo] { second.seat(player, "Analyst") }
+    expect second.prepare(plan("Sirens failed", first.bo, first.ana)) == 1
+    second.start()
+    expect second.tell(first.ana, first.bo, [1]) fails e and e.kind is :forbidden
+    expect second.tell(first.ana, first.cy, []) fails e and e.kind is :invalid
+  })
+}
+
+test "messages go only between two players, and only while the drill runs" {
+  play(() => {
+    (team, di) = (gather(), hire("Di"))
+    _ = team.prepare(plan("Station down", team.ana, team.cy))
+    expect team.tell(team.ana, team.bo, []) fails e and e.message.contains("hasn't started")
+
+    team.start()
+    for recipient in [copy team.ana, copy team.cora, copy di] {
+      expect team.tell(team.ana, recipient, []) fails e and e.message.contains("other players")
+    }
+
+    expect team.tell(team.ana, team.bo, [], text: " ") fails e
+      and e.message.contains("Write something")
+    expect team.tell(team.cora, team.bo, []) fails e and e.kind is :forbidden
+    expect team.tell(di, team.bo, []) fails e and e.kind is :not_found
+    team.seat(di, "Latecomer")
+    team.tell(di, team.bo, [])
+
+    team.end()
+    expect team.tell(team.ana, team.bo, []) fails e and e.message.contains("wasn't sent")
+    expect team.bo.room(team).messages.size == 1
+  })
+}
+
+test "when everyone writes as the drill ends, just the accepted messages are saved" {
+  play(() => {
+    team = under_way()
+    simulate(only: [], () => {
+      senders = [copy team.ana, copy team.bo, copy team.ana, copy team.bo]
+      statuses = tasks.map_index(5, i => {
+        sender = senders.get(i)
+          else return team.cora.client.post_call(Server.drills.end(team.drill)).status()
+        sender.client.post_call(Server.room.send(team.drill, team.cy.id, "{i}", [])).status()
+      })
+
+      accepted = [0, 1, 2, 3].filter(i => statuses[i] == 200).map(i => "{i}")
+      expect statuses[4] == 200 and statuses.all(status => status is 200 | 400)
+      expect team.cy.room(team).messages.map(it => it.text).sorted() == accepted
+    })
+  })
+}
+
+test "a message is saved once, with its fact, even if the server crashes or its disk fails" {
+  play(() => {
+    team = under_way()
+    same_call = team.ana.client.with_header("idempotency-key", "first-message")
+    sending = Server.room.send(team.drill, team.bo.id, "Look at this.", [1])
+    _ = simulate(() => same_call.post_call(sending))
+    same_call.send(sending)
+    kill()
+    start([])
+    bo = team.bo.room(team)
+    expect bo.messages.size == 1 and bo.facts.size == 1
+  })
+}
