@@ -6,7 +6,14 @@
 :root {
   --night: #10233f;
   --signal: #fbbf24;
+  --primary-tint: color-mix(in oklab, var(--primary) 14%, var(--card));
 }
+
+/* Everything here is spaced by its parent's gap. */
+h1, h2, h3, p { margin-block: 0 }
+
+.shell { background: color-mix(in oklab, var(--primary) 4%, var(--background)) }
+.columns { --column-width: 21rem; gap: 1.25rem }
 
 /* People type names and titles, which may be one long word. */
 main, dialog { overflow-wrap: anywhere }

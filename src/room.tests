@@ -1,5 +1,6 @@
 import tasks
-import server/scenarios { kill, start }
+import test_tabs { becomes_true, css }
+import server/scenarios { kill, start, wait }
 import ./main { play }
 import ./team { Team, gather, hire, plan, under_way }
 import ./drills
@@ -103,5 +104,77 @@ test "a message is saved once, with its fact, even if the server crashes or its 
     start([])
     bo = team.bo.room(team)
     expect bo.messages.size == 1 and bo.facts.size == 1
+  })
+}
+
+// ## Through the page
+
+test "a player writes a message and ticks one of two facts, and only that one goes" with test_tabs {
+  play(() => {
+    team = under_way()
+    team.release(team.prepare(plan("Sirens failed", team.ana, team.bo)))
+    (ana, bo, cy) = (team.ana.open(team), team.bo.open(team), team.cy.open(team))
+    ana.click("Write to Bo")
+    ana.type("Message to Bo", "Can you take this?")
+    ana.click("Station down")
+    ana.click("Send with 1 fact")
+    expect ana.value("Message to Bo") == "" and not ana.is_checked("Station down")
+    expect ana.texts(css(".known h3")) == ["Sirens failed", "Station down"]
+    expect ana.texts(css(".known .status")) == ["You haven't passed this on", "You told Bo"]
+
+    wait(30.6s)
+    bo.click("Write to Ana")
+    expect bo.texts(css(".bubble p")) == ["Can you take this?", "Station down"]
+    expect bo.texts(css(".known")) == ["Station down From Ana, 0:30 ago You haven't passed this on"]
+    bo.click("Write to Cy")
+    expect bo.count(css(".bubble")) == 0 and bo.texts(css(".composer label")) == ["Station down"]
+
+    cy.click("Write to Ana")
+    expect cy.count(css(".bubble")) == 0 and cy.count(css(".known")) == 0
+  })
+}
+
+test "a half-written message and its ticks stay with their conversation" with test_tabs {
+  play(() => {
+    team = under_way()
+    ana = team.ana.open(team)
+    ana.click("Write to Bo")
+    ana.type("Message to Bo", "For Bo")
+    ana.click("Station down")
+    ana.click("Write to Cy")
+    ana.type("Message to Cy", "For Cy")
+    ana.press("enter")
+    expect team.cy.room(team).messages.map(it => (it.text, it.facts.size)) == [("For Cy", 0)]
+
+    ana.click("Write to Bo")
+    expect ana.value("Message to Bo") == "For Bo" and ana.is_checked("Station down")
+  })
+}
+
+test "a message is sent once, whatever the network does" with test_tabs {
+  set_time_limit(2m)
+  play(() => {
+    team = under_way()
+    ana = team.ana.open(team)
+    ana.click("Write to Bo")
+    ana.type("Message to Bo", "Hello")
+    ana.set_network(each(:lost_request(1), :lost_reply(1), :repeat(5s)))
+    ana.click("Send")
+    wait(45s)
+    expect team.bo.room(team).messages.size == 1 and ana.value("Message to Bo") == ""
+  })
+}
+
+test "a message that arrives after the end isn't saved, and its writer is told" with test_tabs {
+  play(() => {
+    team = under_way()
+    ana = team.ana.open(team)
+    ana.click("Write to Cy")
+    ana.click("Station down")
+    ana.set_network(:late_request(2s))
+    ana.click("Send with 1 fact")
+    team.end()
+    expect becomes_true(10s, () => ana.has_text(css("body"), "your message wasn't sent"))
+    expect team.cy.room(team).facts.is_empty()
   })
 }

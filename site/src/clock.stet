@@ -27,7 +27,7 @@ pub view ExerciseBanner(started: Moment) {
   }
 
   <div class="exercise">
-    <p><b>"Exercise"</b> " Every fact here is invented."</p>
+    <p><b>"Exercise"</b> <span class="wide-only">" Every fact here is invented."</span></p>
     <span role="timer" aria-label="Time since the start">
       {stopwatch(time_between(started, @now))}
     </span>

@@ -6,7 +6,7 @@ import ./layout { Shell }
 import ./lobby { Lobby }
 import ./room { MessageRoom }
 
-view DrillScreen(id: Text) at "/drills/{id}" in Shell {
+view DrillScreen(id: Text, edit to: Text = "") at "/drills/{id}" in Shell {
   live drill = await Server.drills.overview(id)
 
   <title>{@drill.details.title}</title>
@@ -14,6 +14,11 @@ view DrillScreen(id: Text) at "/drills/{id}" in Shell {
     (:ended(_, _), _) => <main class="flow"><h1>"This drill has ended"</h1></main>
     (_, none) => <ControlDesk drill={@drill}/>
     (:preparing, some(me)) => <Lobby drill={@drill} me={me}/>
-    (:running(started), some(me)) => <MessageRoom drill={@drill} me={me} started={started}/>
+    (:running(started), some(me)) => <MessageRoom
+      drill={@drill}
+      me={me}
+      started={started}
+      to={edit @to}
+    />
   }
 }

@@ -60,7 +60,8 @@ pub view NewFactDialog(drill: Overview, on.close) {
         on.close()
       }
     >
-      <div class="row examples" role="group" aria-label="Start from an example">
+      <div class="row examples" role="group" aria-labelledby="examples">
+        <small id="examples" class="muted">"Start from an example, or write your own"</small>
         for example in examples {
           <button type="button" class="small" on.click={fill_in(example)}>{example.label}</button>
         }

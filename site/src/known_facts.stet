@@ -1,10 +1,13 @@
 // The facts that a player has received.
+import locale
 import widgets/toasts
 import ../../share/timing { stopwatch, time_between }
+import ../../src/players { Participant }
 import ../../src/room { KnownFact }
 import ./clock
+import ./player_parts { name_in }
 
-pub view KnownFacts(facts: [KnownFact]) {
+pub view KnownFacts(facts: [KnownFact], players: [Participant]) {
   var announced = facts.size
 
   // The latest come first, and a player never loses one.
@@ -22,14 +25,25 @@ pub view KnownFacts(facts: [KnownFact]) {
         "You don't know any facts yet. They come from the controller, or in a colleague's message."
       </p>
     }
-    for fact in facts { <FactCard fact={fact}/> }
+    for fact in facts { <FactCard fact={fact} players={players}/> }
   </section>
 }
 
-view FactCard(fact: KnownFact) {
+view FactCard(fact: KnownFact, players: [Participant]) {
+  live source = fact.source.map(id => name_in(players, id)) else "the controller"
+
   <article class="known">
     <h3>{fact.headline}</h3>
     if not fact.detail.is_blank() { <p class="typed">{fact.detail}</p> }
-    <small class="muted">"{stopwatch(time_between(fact.received, clock.now))} ago"</small>
+    <small class="muted">
+      "From {@source}, {stopwatch(time_between(fact.received, clock.now))} ago"
+    </small>
+    if fact.told.is_empty() {
+      <span class="status warning">"You haven't passed this on"</span>
+    } else {
+      <span class="status success">
+        "You told {locale.list(fact.told.map(id => name_in(players, id)))}"
+      </span>
+    }
   </article>
 }

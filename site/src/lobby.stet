@@ -14,12 +14,7 @@ pub view Lobby(drill: Overview, me: Participant) {
     </header>
     <div class="columns">
       <div class="wide stack">
-        if not drill.details.briefing.is_blank() {
-          <section class="card stack">
-            <h2>"Briefing"</h2>
-            <p class="typed">{drill.details.briefing}</p>
-          </section>
-        }
+        <Briefing text={drill.details.briefing}/>
         <HowToPlay/>
       </div>
       <section class="card stack">
@@ -30,6 +25,15 @@ pub view Lobby(drill: Overview, me: Participant) {
       </section>
     </div>
   </main>
+}
+
+pub view Briefing(text: Str) {
+  if not text.is_blank() {
+    <section class="card stack">
+      <h2>"Briefing"</h2>
+      <p class="typed">{text}</p>
+    </section>
+  }
 }
 
 pub view HowToPlay() {

@@ -1,2 +1,3 @@
 .prepared > div { display: grid; gap: .25rem; flex: 1 1 14rem }
 .plan b { font-weight: 600 }
+.prepared { padding-block: .875rem }

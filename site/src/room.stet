@@ -1,19 +1,84 @@
-// What a player sees while the drill runs.
+// What a player sees while the drill runs: their colleagues, one conversation, and their facts.
+import icons { Icon }
+import widgets/dialog
 import ../../src/drills { Overview }
 import ../../src/players { Participant }
-import ../../src/room
+import ../../src/room { Room }
 import ./clock { ExerciseBanner }
+import ./conversation { Composer, Thread }
 import ./known_facts { KnownFacts }
+import ./lobby { Briefing, HowToPlay }
+import ./player_parts { NameAndPost }
 
-pub view MessageRoom(drill: Overview, me: Participant, started: Moment) {
+// `to` is the id of the colleague whose conversation is open.
+pub view MessageRoom(drill: Overview, me: Participant, started: Moment, edit to: Text) {
   live room = Server.room.get(drill.id)
+  live colleagues = drill.players.filter(player => player.id != me.id)
 
-  <main class="flow">
+  <main class="room">
     <ExerciseBanner started={started}/>
-    <hgroup>
+    <header>
       <h1>{drill.details.title}</h1>
-      <p>"Your post: {me.post}"</p>
-    </hgroup>
-    if @room is some(mine) { <KnownFacts facts={mine.facts}/> }
+      <p class="muted">"Your post: " <b>{me.post}</b></p>
+      <BriefingButton text={drill.details.briefing}/>
+    </header>
+    if @room is some(mine) {
+      <nav class="colleagues" aria-label="Colleagues">
+        for colleague in @colleagues {
+          <button
+            class="plain"
+            aria-label="Write to {colleague.name}"
+            aria-current={if colleague.id == @to { "true" }}
+            on.click={@to = colleague.id}
+          >
+            <NameAndPost player={colleague}/>
+          </button>
+        }
+      </nav>
+      <Conversation drill={drill} room={mine} colleagues={@colleagues} to={@to}/>
+      <aside><KnownFacts facts={mine.facts} players={drill.players}/></aside>
+    }
   </main>
+}
+
+view Conversation(drill: Overview, room: Room, colleagues: [Participant], to: Str) {
+  <section class="conversation" aria-label="Conversation">
+    if colleagues.first_where(it => it.id == to) is some(colleague) {
+      <header><NameAndPost player={colleague}/></header>
+      <Thread key={colleague.id} room={room} colleague={colleague}/>
+    } else {
+      <div class="unchosen">
+        <Icon name={icons.messages_square}/>
+        <p>"Choose a colleague to write to."</p>
+      </div>
+    }
+
+    // Each keeps its own form, so a half-written message waits while the player answers another.
+    for colleague in colleagues {
+      <Composer
+        drill_id={drill.id}
+        colleague={colleague}
+        facts={room.facts}
+        hidden={colleague.id != to}
+      />
+    }
+  </section>
+}
+
+view BriefingButton(text: Str) {
+  var is_open = false
+
+  <button class="ghost small" on.click={@is_open = true}>
+    <Icon name={icons.book_open}/>
+    "Briefing"
+  </button>
+  if @is_open {
+    <dialog.Dialog class="form-dialog" aria-label="Briefing" on.close={@is_open = false}>
+      <div class="stack">
+        <Briefing text={text}/>
+        <HowToPlay/>
+        <button on.click={@is_open = false}>"Back to the drill"</button>
+      </div>
+    </dialog.Dialog>
+  }
 }

@@ -91,7 +91,7 @@ view AddPlayerForm(drill: Overview) {
       @search = ""
     }
   >
-    <div>
+    <div class="picker">
       <label for="new-player">"Person"</label>
       <combobox.SearchableSelect
         id="new-player"

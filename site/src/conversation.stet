@@ -1,0 +1,86 @@
+// One private conversation: what has been said, and the form that adds to it.
+import icons { Icon }
+import locale
+import ../../src/players { Participant }
+import ../../src/room { KnownFact, OwnMessage, Room }
+
+pub view Thread(room: Room, colleague: Participant) {
+  live messages = room.messages.filter(message => message.colleague == colleague.id)
+
+  <div
+    class="thread"
+    role="log"
+    aria-label="Messages with {colleague.name}"
+    tabindex="0"
+    follow={@messages.count(message => message.is_mine)}
+  >
+    if @messages.is_empty() {
+      <p class="muted quiet">
+        "Nothing yet. Only you and {colleague.name} can read this until the drill ends."
+      </p>
+    }
+    for i, message in @messages key i { <Bubble message={message} facts={room.facts}/> }
+  </div>
+}
+
+view Bubble(message: OwnMessage, facts: [KnownFact]) {
+  <div class="bubble" class.mine={message.is_mine}>
+    if not message.text.is_blank() { <p class="typed">{message.text}</p> }
+    for fact in facts if message.facts.has(fact.number) {
+      <p class="carried"><Icon name={icons.check}/>{fact.headline}</p>
+    }
+    <small>{locale.moment_time(message.sent)}</small>
+  </div>
+}
+
+pub view Composer(drill_id: Str, colleague: Participant, facts: [KnownFact], hidden: Bool) {
+  var text = ""
+  var ticked = List<Int>()
+
+  fn set_ticked(number: Int, is_ticked: Bool) {
+    @ticked.retain(other => other != number)
+    if is_ticked { @ticked.push(number) }
+  }
+
+  <form
+    class="composer"
+    hidden={hidden}
+    on.submit={
+      await Server.room.send(drill_id, colleague.id, @text, @ticked)
+      (@text, @ticked) = ("", [])
+    }
+  >
+    if not facts.is_empty() {
+      <fieldset>
+        <legend>"Tick the facts that this message passes on"</legend>
+        for fact in facts {
+          <label>
+            <input
+              type="checkbox"
+              checked={@ticked.has(fact.number)}
+              on.change={set_ticked(fact.number, checked)}
+            />
+            {fact.headline}
+          </label>
+        }
+      </fieldset>
+    }
+    <div class="write">
+      <textarea
+        aria-label="Message to {colleague.name}"
+        placeholder="Write to {colleague.name}"
+        rows="1"
+        maxlength="2000"
+        value={edit @text}
+        on.keydown.enter.prevent={form.submit()}
+      ></textarea>
+      <button class="primary">
+        if @ticked.is_empty() {
+          "Send"
+        } else {
+          "Send with {@ticked.size.with_noun("fact", "facts")}"
+        }
+      </button>
+    </div>
+  </form>
+}

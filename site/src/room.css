@@ -1,0 +1,43 @@
+.room {
+  display: grid;
+  grid-template: auto auto minmax(0, 1fr) / 14rem minmax(0, 1fr) 18rem;
+  gap: .75rem 1rem;
+  width: 100%;
+  max-width: 73rem;
+  height: calc(100dvh - var(--look-bars));
+  min-height: 34rem;
+  margin-inline: auto;
+  padding: 1rem;
+}
+
+.room > :global(.exercise), .room > header { grid-column: 1 / -1 }
+.room > header { display: flex; flex-wrap: wrap; align-items: baseline; gap: 0 1rem }
+.room > header > button { margin-inline-start: auto; align-self: center }
+h1 { font-size: 1.25rem }
+.room > header b { font-weight: 600; color: var(--foreground) }
+aside { overflow-y: auto }
+
+.colleagues { display: grid; align-content: start; gap: .125rem; overflow-y: auto }
+.colleagues button { display: flex; align-items: center; gap: .625rem; padding: .5rem; border-radius: var(--radius) }
+.colleagues button:hover { background: var(--muted) }
+.colleagues button[aria-current] { background: var(--primary-tint) }
+
+.conversation {
+  display: flex;
+  flex-direction: column;
+  min-height: 0;
+  border: 1px solid var(--border);
+  border-radius: var(--radius);
+  background: var(--card);
+}
+
+.conversation > header { display: flex; align-items: center; gap: .625rem; padding: .625rem 1rem; border-bottom: 1px solid var(--border) }
+.unchosen { display: grid; justify-items: center; gap: .5rem; margin: auto; padding: 2rem; color: var(--muted-foreground) }
+.unchosen :global(svg) { width: 2rem; height: 2rem }
+
+@media (width < 62rem) {
+  .room { grid-template: none / minmax(0, 1fr); height: auto; min-height: 0 }
+  .colleagues { grid-template-columns: repeat(auto-fill, minmax(10rem, 1fr)) }
+  .colleagues button { padding-block: .25rem }
+  .colleagues :global(.avatar) { display: none }
+}
