@@ -51,6 +51,12 @@ pub fn played_drill(db: State, user: User, id: Str) -> Drill {
   found
 }
 
+pub fn check_colleague(db: State, user: User, drill_id: Str, person_id: Str) {
+  if person_id == user.id or not db.players.has((drill_id, person_id)) {
+    fail calls.invalid("Choose one of the other players.")
+  }
+}
+
 // ## Facts
 
 // A whole fact, which says who needs it.
@@ -111,4 +117,11 @@ pub fn message(db: State, user: User, drill_id: Str, number: Int) -> Message? {
 pub fn messages(db: State, user: User, drill_id: Str) -> List<Message> {
   keys = db.messages.all().under(drill_id).keys()
   keys.filter_map(key => message(db, user, drill_id, key.1))
+}
+
+// How many of each colleague's messages the user has read. Nobody else can see that.
+pub fn read_counts(db: State, user: User, drill_id: Str) -> Map<Text, Size> {
+  var counts = Map<Text, Size>()
+  for row in db.read_counts.all().under((drill_id, user.id)) { counts[row.key().2] = row.value() }
+  counts
 }

@@ -20,7 +20,7 @@ pub data KnownFact {
 pub data OwnMessage { colleague: Text, is_mine: Bool, sent: Moment, text: Text, facts: List<Int> }
 
 // The latest fact comes first, and the latest message last.
-pub data Room { facts: List<KnownFact>, messages: List<OwnMessage> }
+pub data Room { facts: List<KnownFact>, messages: List<OwnMessage>, read_counts: Map<Text, Size> }
 
 export query get(user: User, db: State, drill_id: Text) -> Room {
   _ = access.played_drill(db, user, drill_id)
@@ -31,7 +31,7 @@ export query get(user: User, db: State, drill_id: Text) -> Room {
   })
 
   facts.sort_by(fact => fact.received)
-  Room { facts: facts.reversed(), messages }
+  Room { facts: facts.reversed(), messages, read_counts: access.read_counts(db, user, drill_id) }
 }
 
 fn as_own(message: Message, player_id: Str) -> OwnMessage? {
@@ -80,10 +80,7 @@ export mutation send(
     :running(_) => {}
   }
 
-  if recipient == user.id or not db.players.has((drill_id, recipient)) {
-    fail calls.invalid("Choose one of the other players to write to.")
-  }
-
+  access.check_colleague(db, user, drill_id, recipient)
   if text.is_blank() and facts.is_empty() { fail calls.invalid("Write something, or tick a fact.") }
   var ticked = facts.sorted()
   ticked.dedup()
@@ -93,4 +90,19 @@ export mutation send(
   envelope = Envelope { sender: user.id, recipient, sent: tx.now, facts: ticked }
   db.messages.insert((drill_id, number), Private(drill_id, Message { envelope, text }))
   db.learn(drill_id, recipient, ticked, Receipt { at: tx.now, message: number })
+}
+
+// `count` is how many of the colleague's messages were on the screen, so one that has come since
+// stays unread. A call that arrives late can't lower it.
+export mutation mark_read(
+  user: User,
+  edit db: State,
+  drill_id: Text,
+  colleague: Text,
+  count: Size,
+) {
+  if access.played_drill(db, user, drill_id).phase is not :running(_) { return }
+  access.check_colleague(db, user, drill_id, colleague)
+  key = (drill_id, user.id, colleague)
+  if count > (db.read_counts.get(key) else 0) { db.read_counts.put(key, count) }
 }

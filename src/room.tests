@@ -34,7 +34,7 @@ test "a player can't pass on a fact that they haven't received, or have only rea
     }
 
     expect team.tell(team.ana, team.cy, [1, unreleased]) fails e and e.kind is :forbidden
-    expect team.cy.room(team) == Room { facts: [], messages: [] }
+    expect team.cy.room(team) == Room { facts: [], messages: [], read_counts: Map() }
   })
 }
 
@@ -110,6 +110,7 @@ test "a message is saved once, with its fact, even if the server crashes or its 
 // ## Through the page
 
 test "a player writes a message and ticks one of two facts, and only that one goes" with test_tabs {
+  set_time_limit(2m)
   play(() => {
     team = under_way()
     team.release(team.prepare(plan("Sirens failed", team.ana, team.bo)))
@@ -123,7 +124,7 @@ test "a player writes a message and ticks one of two facts, and only that one go
     expect ana.texts(css(".known .status")) == ["You haven't passed this on", "You told Bo"]
 
     wait(30.6s)
-    bo.click("Write to Ana")
+    bo.click("Write to Ana, 1 unread")
     expect bo.texts(css(".bubble p")) == ["Can you take this?", "Station down"]
     expect bo.texts(css(".known")) == ["Station down From Ana, 0:30 ago You haven't passed this on"]
     bo.click("Write to Cy")
@@ -176,5 +177,26 @@ test "a message that arrives after the end isn't saved, and its writer is told" 
     team.end()
     expect becomes_true(10s, () => ana.has_text(css("body"), "your message wasn't sent"))
     expect team.cy.room(team).facts.is_empty()
+  })
+}
+
+test "messages count as unread until their conversation is open, on any device" with test_tabs {
+  play(() => {
+    team = under_way()
+    team.tell(team.bo, team.ana, [])
+    for sender in [copy team.ana, copy team.cy, copy team.ana] { team.tell(sender, team.bo, []) }
+    bo = team.bo.open(team)
+    expect bo.texts(css(".colleagues button"))
+      == ["A Ana Field technician 2", "C Cy Press officer 1"]
+    bo.click("Write to Ana, 2 unread")
+    expect becomes_true(2s, () => bo.texts(css(".unread")) == ["1"])
+
+    // The conversation is still open, but nobody is looking at it.
+    bo.hide()
+    team.tell(team.ana, team.bo, [])
+    wait(1m)
+    team.bo.client.send(Server.room.mark_read(team.drill, team.ana.id, 1))
+    phone = team.bo.client.open_tab("/drills/{team.drill}", browser: "phone")
+    expect phone.texts(css(".unread")) == ["1", "1"]
   })
 }

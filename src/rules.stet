@@ -114,6 +114,10 @@ pub fn ticked_facts_arrive(before: State, after: State) -> Bool {
   })
 }
 
+pub fn read_counts_are_own(before: State, after: State, tx: Tx) -> Bool {
+  after.read_counts.all_changes(before.read_counts, (key, _, _) => key.1 == tx.user_id)
+}
+
 fn is_running(db: State, drill_id: Str) -> Bool {
   db.drills.get(drill_id)?.phase is some(:running(_))
 }

@@ -164,3 +164,9 @@ test "a message's recipient learns each fact that's ticked on it" {
   expect broken_by("ana", running, db => db.messages.put(("d", 1), message_from("ana", "bo", [1])))
     == "a message's recipient learns each fact that's ticked on it"
 }
+
+test "only a player can mark their own messages as read" {
+  expect broken_by("ana", running, db => db.read_counts.put(("d", "ana", "bo"), 1)) == ""
+  expect broken_by("bo", running, db => db.read_counts.put(("d", "ana", "bo"), 1))
+    == "only a player can mark their own messages as read"
+}

@@ -91,6 +91,9 @@ pub type State {
 
   // By drill and the message's number, which counts from 0 in the order that they were sent.
   pub messages: store.Table<(Text, Int), Private<Message>> = store.Table(),
+
+  // How many of a colleague's messages a player has read, by drill, player and colleague.
+  pub read_counts: store.Table<(Text, Text, Text), Size> = store.Table(),
 }
 
 pub State is store.Tables
@@ -131,7 +134,8 @@ pub State is saved_state.Stored {
   // nothing is saved. rules.stet spells each one out.
   fn rules(before: State, after: State, edit tx: saved_state.Tx) {
     // A new table won't compile until it's listed here, which is the time to give it a rule.
-    State { names: _, drills: _, players: _, facts: _, receipts: _, messages: _ } = after
+    State { names: _, drills: _, players: _, facts: _, receipts: _, messages: _, read_counts: _ } =
+      after
 
     tx.guard_rule(
       "only a controller can set someone else's name",
@@ -197,5 +201,11 @@ pub State is saved_state.Stored {
       rules.ticked_facts_arrive(before, after),
     )
     proved require kept_deliveries
+
+    kept_read_counts = tx.keeps_rule(
+      "only a player can mark their own messages as read",
+      rules.read_counts_are_own(before, after, tx),
+    )
+    proved require kept_read_counts
   }
 }

@@ -1,11 +1,20 @@
 // One private conversation: what has been said, and the form that adds to it.
 import icons { Icon }
 import locale
+import tab
 import ../../src/players { Participant }
 import ../../src/room { KnownFact, OwnMessage, Room }
 
-pub view Thread(room: Room, colleague: Participant) {
+pub view Thread(drill_id: Str, room: Room, colleague: Participant) {
   live messages = room.messages.filter(message => message.colleague == colleague.id)
+  live received = @messages.count(message => not message.is_mine)
+
+  task mark_read {
+    run while tab.visible and @received > (room.read_counts.get(colleague.id) else 0)
+    restart on @received
+
+    await Server.room.mark_read(drill_id, colleague.id, @received)
+  }
 
   <div
     class="thread"

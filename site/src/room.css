@@ -22,6 +22,18 @@ aside { overflow-y: auto }
 .colleagues button:hover { background: var(--muted) }
 .colleagues button[aria-current] { background: var(--primary-tint) }
 
+.unread {
+  min-width: 1.375rem;
+  padding-inline: .375rem;
+  border-radius: 1rem;
+  background: var(--signal);
+  color: var(--night);
+  font-size: .8125rem;
+  font-weight: 700;
+  line-height: 1.375rem;
+  text-align: center;
+}
+
 .conversation {
   display: flex;
   flex-direction: column;

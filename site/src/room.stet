@@ -1,5 +1,6 @@
 // What a player sees while the drill runs: their colleagues, one conversation, and their facts.
 import icons { Icon }
+import tab
 import widgets/dialog
 import ../../src/drills { Overview }
 import ../../src/players { Participant }
@@ -15,6 +16,16 @@ pub view MessageRoom(drill: Overview, me: Participant, started: Moment, edit to:
   live room = Server.room.get(drill.id)
   live colleagues = drill.players.filter(player => player.id != me.id)
 
+  // A drill is played against the clock, so a tab in the background keeps count too.
+  task watch_while_hidden {
+    run while not tab.visible
+
+    loop {
+      await sleep(5s)
+      Server.refresh()
+    }
+  }
+
   <main class="room">
     <ExerciseBanner started={started}/>
     <header>
@@ -23,16 +34,16 @@ pub view MessageRoom(drill: Overview, me: Participant, started: Moment, edit to:
       <BriefingButton text={drill.details.briefing}/>
     </header>
     if @room is some(mine) {
+      news = @colleagues.sum(it => unread_from(mine, it.id))
+      if news > 0 { <title>"({news}) {drill.details.title}"</title> }
       <nav class="colleagues" aria-label="Colleagues">
         for colleague in @colleagues {
-          <button
-            class="plain"
-            aria-label="Write to {colleague.name}"
+          <ColleagueButton
+            colleague={colleague}
+            unread={unread_from(mine, colleague.id)}
             aria-current={if colleague.id == @to { "true" }}
             on.click={@to = colleague.id}
-          >
-            <NameAndPost player={colleague}/>
-          </button>
+          />
         }
       </nav>
       <Conversation drill={drill} room={mine} colleagues={@colleagues} to={@to}/>
@@ -41,11 +52,25 @@ pub view MessageRoom(drill: Overview, me: Participant, started: Moment, edit to:
   </main>
 }
 
+fn unread_from(room: Room, colleague_id: Str) -> Int {
+  received = room.messages.count(it => it.colleague == colleague_id and not it.is_mine)
+  max(0, received - (room.read_counts.get(colleague_id) else 0))
+}
+
+view ColleagueButton(colleague: Participant, unread: Int, ...button) {
+  live note = if unread > 0 { ", {unread} unread" } else { "" }
+
+  <button class="plain" aria-label="Write to {colleague.name}{@note}" ...>
+    <NameAndPost player={colleague}/>
+    if unread > 0 { <span class="unread">"{unread}"</span> }
+  </button>
+}
+
 view Conversation(drill: Overview, room: Room, colleagues: [Participant], to: Str) {
   <section class="conversation" aria-label="Conversation">
     if colleagues.first_where(it => it.id == to) is some(colleague) {
       <header><NameAndPost player={colleague}/></header>
-      <Thread key={colleague.id} room={room} colleague={colleague}/>
+      <Thread key={colleague.id} drill_id={drill.id} room={room} colleague={colleague}/>
     } else {
       <div class="unchosen">
         <Icon name={icons.messages_square}/>
