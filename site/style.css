@@ -32,3 +32,18 @@ fieldset[name=code] { display: contents }
 .typed { white-space: pre-line }
 
 .card > header { display: flex; flex-wrap: wrap; align-items: center; justify-content: space-between; gap: .5rem }
+
+/* A fact's outcome colors its badge, its bar and its timeline. */
+.outcome-on_time { --outcome: light-dark(#15703a, #5bd389) }
+.outcome-late { --outcome: light-dark(#9a5400, #f5b14c) }
+.outcome-overdue { --outcome: light-dark(#b91c1c, #ff8f87) }
+.outcome-open { --outcome: var(--primary-text) }
+
+.badge.outcome {
+  flex: none;
+  background: color-mix(in oklab, var(--outcome) 12%, var(--card));
+  color: var(--outcome);
+  font-size: .875rem;
+  font-weight: 600;
+  font-variant-numeric: tabular-nums;
+}

@@ -3,7 +3,7 @@
 import calls
 import server/backend { User }
 import server/private_rows
-import ./state { Drill, Fact, Message, Receipt, State }
+import ./state { Drill, Envelope, Fact, Message, Receipt, State }
 
 // ## Drills
 
@@ -117,6 +117,17 @@ pub fn message(db: State, user: User, drill_id: Str, number: Int) -> Message? {
 pub fn messages(db: State, user: User, drill_id: Str) -> List<Message> {
   keys = db.messages.all().under(drill_id).keys()
   keys.filter_map(key => message(db, user, drill_id, key.1))
+}
+
+// Who wrote to whom, and which facts went with it, in the order that they were sent.
+pub fn envelopes(db: State, user: User, drill_id: Str) -> List<Envelope> {
+  claim if not result.is_empty() {
+    db.drills.get(drill_id) is some(its) and its.controller_id == user.id
+  }
+
+  if db.drills.get(drill_id)?.controller_id != user.id { return [] }
+  reader = private_rows.read_as(drill_id)
+  db.messages.all().under(drill_id).values().filter_map(stored => stored.read(reader)?.envelope)
 }
 
 // How many of each colleague's messages the user has read. Nobody else can see that.

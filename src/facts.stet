@@ -5,6 +5,7 @@ import server/backend { Tx, User }
 import server/private_rows { Private }
 import ./access
 import ./state { Fact, Receipt, State }
+import ./tracing { Trace }
 
 pub type Plan = state.Plan
 
@@ -16,6 +17,12 @@ export query list(user: User, db: State, drill_id: Text) -> List<PreparedFact> {
   access.facts(db, user, drill_id)
     .filter(((_, fact)) => fact.released is none)
     .map(((number, fact)) => PreparedFact { number, plan: fact.plan })
+}
+
+// Where each released fact has got to, for the controller to pace the drill by.
+export query progress(user: User, db: State, drill_id: Text) -> List<Trace> {
+  _ = access.controlled_drill(db, user, drill_id)
+  tracing.trace_all(access.facts(db, user, drill_id), access.envelopes(db, user, drill_id))
 }
 
 // Returns the new fact's number. Players see these, and an id from `tx.new_id()` would tell them

@@ -1,8 +1,8 @@
 import test_tabs { BrowserTab, becomes_true, css }
-import server/scenarios
+import server/scenarios { wait }
 import ./main { play }
 import ./players
-import ./team { gather, hire, plan }
+import ./team { gather, hire, plan, under_way }
 
 with scenarios
 
@@ -75,6 +75,7 @@ test "a player can't read or change the prepared facts" {
     (ana, planned) = (team.ana.client, plan("Station down", team.ana, team.bo))
     seen = Seen.of(PreparedFact { number: team.prepare(planned), plan: planned })
     expect ana.send(Server.facts.list(team.drill)) fails e and e.kind is :forbidden
+    expect ana.send(Server.facts.progress(team.drill)) fails e and e.kind is :forbidden
     expect ana.send(Server.facts.add(team.drill, planned)) fails e and e.kind is :forbidden
     expect ana.send(Server.facts.remove(team.drill, seen)) fails e and e.kind is :forbidden
     expect ana.send(Server.facts.update(team.drill, 1, Edit.of(planned, planned))) fails e
@@ -133,5 +134,25 @@ test "a fact that was changed on another screen isn't released unseen" {
     expect cora.send(Server.facts.release(team.drill, seen)) fails e
       and e.code == "changed_elsewhere"
     expect team.ana.room(team).facts.is_empty() and team.cy.room(team).facts.is_empty()
+  })
+}
+
+test "the desk follows a fact as it moves, and counts its allowance down" with test_tabs {
+  play(() => {
+    team = under_way()
+    desk = team.cora.open(team)
+    wait(59.6s)
+    team.tell(team.ana, team.bo, [1], text: "A private word")
+    wait(1s)
+    expect desk.texts(css(".released .badge")) == ["4:00 left"]
+    expect desk.texts(css(".released .whereabouts")) == ["Known to Ana and Bo. Cy needs it."]
+    expect not desk.screen().contains("A private word")
+
+    wait(270s)
+    expect desk.texts(css(".released .badge")) == ["0:30 overdue"]
+    team.tell(team.bo, team.cy, [1])
+    wait(1m)
+    expect desk.texts(css(".released .badge")) == ["Late: 5:31"]
+    expect desk.texts(css(".released .route li")) == ["Ana", "1:00 Bo", "4:31 Cy"]
   })
 }

@@ -23,6 +23,7 @@ claim never uses private_rows.read_as except [
   access.fact,
   access.wording,
   access.message,
+  access.envelopes,
   state.State.rules,
 ]
 

@@ -1,12 +1,13 @@
 // Works out how a fact traveled, from the drill's messages in the order that they were sent.
+import time { Seconds }
 import ../share/timing { time_between }
-import ./state { Envelope, Plan }
+import ./state { Envelope, Fact, Plan }
 
 // A message that had the fact ticked. `after` is the time since the release.
-pub data Handover { sender: Text, recipient: Text, after: Duration }
+pub data Handover { sender: Text, recipient: Text, after: Seconds }
 
 // Someone who knew the fact: when they learned it, and when they first passed it on.
-pub data Stop { key person: Text, received: Duration, passed: Duration? }
+pub data Stop { key person: Text, received: Seconds, passed: Seconds? }
 
 pub data Trace {
   key number: Int,
@@ -15,11 +16,18 @@ pub data Trace {
   handovers: List<Handover>,
   // In the order that they learned it.
   stops: List<Stop>,
-  delay: Duration?,
+  delay: Seconds?,
   // The handovers that first brought it to the person who needs it. It's empty if none did.
   route: List<Handover>,
   // Those who held it without passing it along.
   holders: List<Text>,
+}
+
+// Traces the facts that have been released, from the earliest on.
+pub fn trace_all(facts: [(Int, Fact)], envelopes: [Envelope]) -> List<Trace> {
+  facts
+    .filter_map(((number, fact)) => trace(number, fact.plan, try fact.released, envelopes))
+    .sorted_by(traced => traced.released)
 }
 
 pub fn trace(number: Int, plan: Plan, released: Moment, envelopes: [Envelope]) -> Trace {
@@ -91,6 +99,7 @@ fn stop_at(person: Str, first_recipient: Str, handovers: [Handover]) -> Stop {
 }
 
 // Follows the fact backward, from each person to whoever told them first.
+// allow(deep-input): it goes one call deep for each player on the route, who is on it only once.
 fn route_to(person: Str, first_recipient: Str, handovers: [Handover]) -> List<Handover>? {
   claim if result is some(legs) {
     (legs.first()?.sender else person) == first_recipient

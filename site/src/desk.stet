@@ -7,6 +7,7 @@ import ../../src/facts
 import ./clock { ExerciseBanner }
 import ./drill_forms { EditDrillDialog }
 import ./prepared_facts { FactsCard }
+import ./released_facts { ReleasedFacts }
 import ./roster { RosterCard }
 
 pub view ControlDesk(drill: Overview) {
@@ -29,6 +30,7 @@ pub view ControlDesk(drill: Overview) {
     <div class="columns">
       <div class="wide stack">
         if @facts is some(listed) { <FactsCard drill={drill} facts={listed}/> }
+        if drill.phase is :running(_) { <ReleasedFacts drill={drill}/> }
       </div>
       <div class="stack">
         <RosterCard drill={drill}/>
