@@ -14,6 +14,15 @@ pub fn time_between(start: Moment, end: Moment) -> Duration {
   max(end - start, 0s)
 }
 
+// The time since a release, in whole seconds, so that the legs of a route add up to its delay on
+// the screen. It's rounded up, so that a fact that's late by a fraction doesn't look on time.
+pub fn clocked(released: Moment, at: Moment) -> Duration {
+  claim result >= 0s and result >= at - released
+  claim if at >= released { result - 1s < at - released }
+
+  time_between(released, at).round_up(1s)
+}
+
 // Writes a time as a stopwatch would, in whole seconds.
 pub fn stopwatch(time: Duration) -> Text {
   seconds = time.seconds()

@@ -51,6 +51,24 @@ pub fn played_drill(db: State, user: User, id: Str) -> Drill {
   found
 }
 
+pub fn check_debrief(db: State, user: User, id: Str) {
+  if drill(db, user, id).phase is not :ended(_, _) {
+    fail calls.forbidden("The debrief opens when the drill ends.")
+  }
+}
+
+// Once a drill has ended, it has no secrets from the people in it.
+fn may_see_all(db: State, user: User, drill_id: Str) -> Bool {
+  claim result
+    == (db.drills.get(drill_id) is some(its)
+      and its.phase is :ended(_, _)
+      and (its.controller_id == user.id or db.players.has((drill_id, user.id))))
+
+  found = db.drills.get(drill_id) else return false
+  if found.phase is not :ended(_, _) { return false }
+  found.controller_id == user.id or db.players.has((drill_id, user.id))
+}
+
 pub fn check_colleague(db: State, user: User, drill_id: Str, person_id: Str) {
   if person_id == user.id or not db.players.has((drill_id, person_id)) {
     fail calls.invalid("Choose one of the other players.")
@@ -62,10 +80,11 @@ pub fn check_colleague(db: State, user: User, drill_id: Str, person_id: Str) {
 // A whole fact, which says who needs it.
 pub fn fact(db: State, user: User, drill_id: Str, number: Int) -> Fact? {
   claim if result is not none {
-    db.drills.get(drill_id) is some(its) and its.controller_id == user.id
+    db.drills.get(drill_id)?.controller_id == user.id or may_see_all(db, user, drill_id)
   }
 
-  if db.drills.get(drill_id)?.controller_id != user.id { return none }
+  is_controller = db.drills.get(drill_id)?.controller_id == user.id
+  if not is_controller and not may_see_all(db, user, drill_id) { return none }
   stored = try db.facts.get((drill_id, number))
   stored.read(private_rows.read_as(drill_id))
 }
@@ -104,12 +123,15 @@ pub fn check_knows(db: State, user: User, drill_id: Str, numbers: [Int]) {
 
 pub fn message(db: State, user: User, drill_id: Str, number: Int) -> Message? {
   claim if result is some(found) {
-    found.envelope.sender == user.id or found.envelope.recipient == user.id
+    found.envelope.sender == user.id
+      or found.envelope.recipient == user.id
+      or may_see_all(db, user, drill_id)
   }
 
   stored = try db.messages.get((drill_id, number))
   found = try stored.read(private_rows.read_as(drill_id))
-  if found.envelope.sender == user.id or found.envelope.recipient == user.id { found } else { none }
+  is_own = found.envelope.sender == user.id or found.envelope.recipient == user.id
+  if is_own or may_see_all(db, user, drill_id) { found } else { none }
 }
 
 // The messages that the user may read, in the order that they were sent. Their numbers are left
@@ -121,9 +143,7 @@ pub fn messages(db: State, user: User, drill_id: Str) -> List<Message> {
 
 // Who wrote to whom, and which facts went with it, in the order that they were sent.
 pub fn envelopes(db: State, user: User, drill_id: Str) -> List<Envelope> {
-  claim if not result.is_empty() {
-    db.drills.get(drill_id) is some(its) and its.controller_id == user.id
-  }
+  claim if not result.is_empty() { db.drills.get(drill_id)?.controller_id == user.id }
 
   if db.drills.get(drill_id)?.controller_id != user.id { return [] }
   reader = private_rows.read_as(drill_id)

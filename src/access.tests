@@ -58,10 +58,8 @@ fn set_up_team(name: Str) -> Customer {
 
   team = Team { drill: "", cora: controller, ana: player, bo: leaver, cy: spare }
   _ = prepared_drill(team, name)
-  running = prepared_drill(team, name)
-  running.start()
-  running.release(1)
-  running.tell(running.ana, running.bo, [1], text: "{name} message")
+  _ = running_drill(team, name)
+  running_drill(team, name).end()
 
   Customer {
     people: [copy controller.client, copy player.client],
@@ -84,5 +82,13 @@ fn prepared_drill(people: Team, name: Str) -> Team {
   planned = plan("{name} fact", team.ana, team.bo)
   _ = team.prepare(planned)
   _ = controller.send(Server.facts.update(drill, team.prepare(planned), Edit.of(planned, planned)))
+  team
+}
+
+fn running_drill(people: Team, name: Str) -> Team {
+  team = prepared_drill(people, name)
+  team.start()
+  team.release(1)
+  team.tell(team.ana, team.bo, [1], text: "{name} message")
   team
 }

@@ -14,7 +14,11 @@ pub data PreparedFact { key number: Int, plan: Plan }
 // The facts that haven't been released.
 export query list(user: User, db: State, drill_id: Text) -> List<PreparedFact> {
   _ = access.controlled_drill(db, user, drill_id)
-  access.facts(db, user, drill_id)
+  unreleased(access.facts(db, user, drill_id))
+}
+
+pub fn unreleased(facts: [(Int, Fact)]) -> List<PreparedFact> {
+  facts
     .filter(((_, fact)) => fact.released is none)
     .map(((number, fact)) => PreparedFact { number, plan: fact.plan })
 }

@@ -1,6 +1,6 @@
 // Works out how a fact traveled, from the drill's messages in the order that they were sent.
 import time { Seconds }
-import ../share/timing { time_between }
+import ../share/timing { clocked }
 import ./state { Envelope, Fact, Plan }
 
 // A message that had the fact ticked. `after` is the time since the release.
@@ -67,15 +67,6 @@ pub fn trace(number: Int, plan: Plan, released: Moment, envelopes: [Envelope]) -
 
 spec fn brings(envelope: Envelope, number: Int, person: Str) -> Bool {
   envelope.recipient == person and envelope.facts.has(number)
-}
-
-// The time since a release, in whole seconds, so that the legs of a route add up to its delay on
-// the screen. It's rounded up, so that a fact that's late by a fraction doesn't look on time.
-pub fn clocked(released: Moment, at: Moment) -> Duration {
-  claim result >= 0s and result >= at - released
-  claim if at >= released { result - 1s < at - released }
-
-  time_between(released, at).round_up(1s)
 }
 
 fn knowers_of(first_recipient: Str, handovers: [Handover]) -> List<Text> {

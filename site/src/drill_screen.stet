@@ -1,6 +1,7 @@
 // A drill has one address. What it shows depends on who is looking and how far the drill has got,
 // so everyone's screen moves on by itself when the controller starts or ends it.
 import ../../src/drills
+import ./debrief { DebriefRoom }
 import ./desk { ControlDesk }
 import ./layout { Shell }
 import ./lobby { Lobby }
@@ -11,7 +12,7 @@ view DrillScreen(id: Text, edit to: Text = "") at "/drills/{id}" in Shell {
 
   <title>{@drill.details.title}</title>
   match (@drill.phase, @drill.me) {
-    (:ended(_, _), _) => <main class="flow"><h1>"This drill has ended"</h1></main>
+    (:ended(started, ended), _) => <DebriefRoom drill={@drill} started={started} ended={ended}/>
     (_, none) => <ControlDesk drill={@drill}/>
     (:preparing, some(me)) => <Lobby drill={@drill} me={me}/>
     (:running(started), some(me)) => <MessageRoom

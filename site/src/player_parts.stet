@@ -7,6 +7,10 @@ pub view NameAndPost(player: Participant) {
   <div class="who"><b>{player.name}</b><small>{player.post}</small></div>
 }
 
-pub fn name_in(players: [Participant], id: Str) -> Text {
-  players.first_where(player => player.id == id)?.name else panic("a drill only names its players")
+pub fn player_in(players: [Participant], id: Str) -> read Participant {
+  from players
+
+  players.first_where(player => player.id == id) else panic("a drill only names its players")
 }
+
+pub fn name_in(players: [Participant], id: Str) -> Text { player_in(players, id).name }

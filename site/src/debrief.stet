@@ -1,0 +1,69 @@
+// What everyone in a drill sees once it has ended.
+import locale
+import ../../share/timing { stopwatch, time_between }
+import ../../src/debrief { Debrief }
+import ../../src/drills { Overview }
+import ./fact_report { FactReport }
+import ./findings { Finding }
+
+pub view DebriefRoom(drill: Overview, started: Moment, ended: Moment) {
+  live debrief = Server.debrief.get(drill.id)
+
+  <main class="flow">
+    <header>
+      <hgroup>
+        <h1>"Debrief: {drill.details.title}"</h1>
+        <p>
+          "{locale.date_time(started)} · Ran for {stopwatch(time_between(started, ended))} · Controlled by {drill.controller}"
+        </p>
+      </hgroup>
+    </header>
+    if @debrief is some(results) {
+      findings = results.traces.map(trace => Finding(trace, ended))
+      <Totals findings={findings} message_count={results.messages.size}/>
+      <FactReports drill={drill} results={results} findings={findings} started={started}/>
+    }
+  </main>
+}
+
+view Totals(findings: [Finding], message_count: Int) {
+  live cut_short = findings.count(it => it.status is :open)
+  live slowest = findings.filter_map(it => it.trace.delay).max()
+
+  <dl class="stats card">
+    <div class="outcome-on_time">
+      <dt>"On time"</dt>
+      <dd>"{findings.count(it => it.status is :on_time)} of {findings.size - @cut_short}"</dd>
+      if @cut_short > 0 { <dd>"Not counting {@cut_short} cut short"</dd> }
+    </div>
+    <div class="outcome-late">
+      <dt>"Late"</dt>
+      <dd>"{findings.count(it => it.status is :late)}"</dd>
+    </div>
+    <div class="outcome-overdue">
+      <dt>"Never arrived"</dt>
+      <dd>"{findings.count(it => it.status is :overdue)}"</dd>
+    </div>
+    <div><dt>"Longest delay"</dt><dd>{@slowest.map(delay => stopwatch(delay)) else "–"}</dd></div>
+    <div><dt>"Messages"</dt><dd>"{message_count}"</dd></div>
+  </dl>
+}
+
+view FactReports(drill: Overview, results: Debrief, findings: [Finding], started: Moment) {
+  <div class="stack">
+    if findings.is_empty() {
+      <p class="empty">"The drill ended before any fact was released."</p>
+    }
+    for finding in findings key finding.trace.number {
+      <FactReport finding={finding} players={drill.players} started={started}/>
+    }
+    if not results.unreleased.is_empty() {
+      <section class="card stack unreleased">
+        <h2>"Prepared, but never released"</h2>
+        <ul>
+          for fact in results.unreleased { <li>{fact.plan.headline}</li> }
+        </ul>
+      </section>
+    }
+  </div>
+}

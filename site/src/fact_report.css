@@ -1,0 +1,16 @@
+.report { display: grid; grid-template-columns: minmax(0, 1fr); gap: .5rem; border-top: 3px solid var(--outcome); break-inside: avoid }
+.report > header { margin: 0 }
+h2 { flex: 1 1 14rem; font-size: 1.125rem }
+p { max-width: none }
+b { font-weight: 600 }
+
+dl { display: grid; grid-template-columns: 1fr 2.2fr 1.4fr; gap: 1rem 2rem; margin: .5rem 0 0; padding-top: 1rem; border-top: 1px solid var(--border) }
+dl > div { display: block }
+dt { margin-bottom: .375rem; font-size: .8125rem; color: var(--muted-foreground) }
+dd { margin: 0 }
+strong { margin-inline-end: .25rem; font-size: 1.5rem; line-height: 1; color: var(--outcome) }
+ul { margin: 0; padding: 0; list-style: none }
+
+@media (width < 48rem) {
+  dl { grid-template-columns: minmax(0, 1fr) }
+}

@@ -1,0 +1,78 @@
+// One fact's part of the debrief: its delay, its route, and who held it.
+import locale
+import ../../share/timing { stopwatch, time_between }
+import ../../src/players { Participant }
+import ./findings { Finding, verdict }
+import ./player_parts { name_in, player_in }
+import ./route { Route }
+
+pub view FactReport(finding: Finding, players: [Participant], started: Moment) {
+  live trace = finding.trace
+  live needer = player_in(players, @trace.plan.needed_by)
+
+  <article class="card report outcome-{finding.status.name}" aria-label={@trace.plan.headline}>
+    <header>
+      <h2>{@trace.plan.headline}</h2>
+      <span class="badge outcome">{verdict(finding.status)}</span>
+    </header>
+    if not @trace.plan.detail.is_blank() { <p class="muted typed">{@trace.plan.detail}</p> }
+    <p class="intent">
+      "Released to {name_in(players, @trace.plan.first_recipient)} at {stopwatch(time_between(started, @trace.released))}. "
+      <b>"{@needer.name} ({@needer.post})"</b>
+      " needed it within {stopwatch(finding.allowance)}."
+    </p>
+    <dl>
+      <div class="delay"><dt>"Delay"</dt><dd><Delay finding={finding}/></dd></div>
+      <div class="way">
+        <dt>"Route"</dt>
+        <dd>
+          if @trace.delay is none {
+            <Spread finding={finding} players={players}/>
+          } else {
+            <Route trace={@trace} players={players}/>
+          }
+        </dd>
+      </div>
+      <div class="holders">
+        <dt>"Held without passing it along"</dt>
+        <dd><Holders finding={finding} players={players}/></dd>
+      </div>
+    </dl>
+  </article>
+}
+
+view Delay(finding: Finding) {
+  if finding.trace.delay is some(delay) {
+    margin = stopwatch((finding.allowance - delay).abs())
+    <strong>{stopwatch(delay)}</strong>
+    if finding.status is :late { " {margin} over" } else { " {margin} to spare" }
+  } else {
+    "Hadn't arrived when the drill ended, {stopwatch(finding.length)} after its release"
+  }
+}
+
+// A fact that didn't arrive has no one route, so this says how far it got.
+view Spread(finding: Finding, players: [Participant]) {
+  live names = finding.trace.stops.map(stop => name_in(players, stop.person))
+
+  if @names.size == 1 {
+    "It never left {@names[0]}."
+  } else {
+    "From {@names[0]} it reached {locale.list(@names[1..])}, and no further."
+  }
+}
+
+view Holders(finding: Finding, players: [Participant]) {
+  if finding.trace.holders.is_empty() { "Nobody" }
+  <ul>
+    for stop in finding.trace.stops if finding.is_held_by(stop.person) {
+      <li>
+        <b>{name_in(players, stop.person)}</b>
+        " for {stopwatch(finding.wait_at(stop))}"
+        if finding.trace.delay is some(delay) and stop.received > delay {
+          <small class="muted">" (it had already arrived)"</small>
+        }
+      </li>
+    }
+  </ul>
+}

@@ -1,0 +1,114 @@
+import test_tabs { becomes_true, css }
+import server/scenarios { kill, start, wait }
+import ./account { signed_in }
+import ./main { play }
+import ./team { Team, gather, hire, plan, under_way }
+
+with scenarios
+
+// Plays a drill that has a fact with each outcome. Times are rounded up, so the first wait is half
+// a second short, which leaves room for the calls themselves.
+fn played() -> Team {
+  team = gather()
+  (ana, bo, cy, di) = (team.ana, team.bo, team.cy, hire("Di"))
+  team.seat(di, "Shift lead")
+  rumor = team.prepare(plan("False rumor", cy, ana, minutes: 10.0))
+  station = team.prepare(plan("Station down", ana, cy))
+  magnitude = team.prepare(plan("New magnitude", bo, ana, minutes: 1.0))
+  sirens = team.prepare(plan("Sirens failed", cy, di, minutes: 4.0))
+  _ = team.prepare(plan("Clock drift", ana, bo))
+  team.start()
+
+  wait(20s)
+  for number in [station, magnitude, sirens] { team.release(number) }
+  wait(29.5s)
+  team.tell(ana, bo, [station], text: "Is this yours?")  // 0:30 after the releases
+  team.tell(cy, bo, [sirens], text: "")
+  wait(45s)
+  team.tell(bo, cy, [station, magnitude], text: "Two things.")  // 1:15
+  team.tell(bo, ana, [], text: "The magnitude is wrong.")
+  wait(25s)
+  team.tell(cy, ana, [magnitude], text: "Did Bo tell you?")  // 1:40
+  team.tell(ana, di, [station], text: "For the log.")
+  team.tell(ana, cy, [station], text: "Just in case.")
+  wait(140s)
+  team.release(rumor)  // 4:00
+  wait(59.9s)
+  team.end()  // 5:00
+  team
+}
+
+test "the debrief gives each fact's verdict, delay, route and holders" with test_tabs {
+  play(() => {
+    team = played()
+    tab = team.bo.open(team)
+    expect tab.texts(css(".stats > div")) == [
+      "On time 1 of 3 Not counting 1 cut short",
+      "Late 1",
+      "Never arrived 1",
+      "Longest delay 1:40",
+      "Messages 7",
+    ]
+
+    expect tab.texts(css(".report header")) == [
+      "Station down On time",
+      "New magnitude Late",
+      "Sirens failed Never arrived",
+      "False rumor Cut short",
+    ]
+
+    expect tab.texts(css(".intent"))[0]
+      == "Released to Ana at 0:20. Cy (Press officer) needed it within 5:00."
+    expect tab.texts(css(".delay dd")) == [
+      "1:15 3:45 to spare",
+      "1:40 0:40 over",
+      "Hadn't arrived when the drill ended, 5:00 after its release",
+      "Hadn't arrived when the drill ended, 1:00 after its release",
+    ]
+
+    expect tab.texts(css(".way dd")) == [
+      "Ana 0:30 Bo 0:45 Cy",
+      "Bo 1:15 Cy 0:25 Ana",
+      "From Cy it reached Bo, and no further.",
+      "It never left Cy.",
+    ]
+
+    expect tab.texts(css(".holders dd"))
+      == ["Di for 3:20 (it had already arrived)", "Nobody", "Bo for 4:30", "Cy for 1:00"]
+    expect tab.texts(css(".unreleased li")) == ["Clock drift"]
+  })
+}
+
+test "everyone in the drill gets the same debrief, only after the end, and nobody else does" {
+  play(() => {
+    team = under_way()
+    team.tell(team.ana, team.cy, [1])
+    asking = Server.debrief.get(team.drill)
+    everyone = [copy team.cora, copy team.ana, copy team.bo, copy team.cy]
+    for person in everyone {
+      expect person.client.send(asking) fails e and e.kind is :forbidden
+    }
+
+    team.end()
+    first = team.cora.client.send(asking)
+    expect first.traces.size == 1 and first.messages.size == 1
+    kill()
+    start([])
+    wait(48h)
+    for person in everyone { expect person.client.send(asking) == first }
+    expect signed_in("admin").send(asking) fails e and e.kind is :not_found
+  })
+}
+
+test "a player's room turns into the debrief when the controller ends the drill" with test_tabs {
+  play(() => {
+    team = gather()
+    _ = team.prepare(plan("Station down", team.ana, team.cy))
+    team.start()
+    (desk, bo) = (team.cora.open(team), team.bo.open(team))
+    desk.click("End the drill")
+    desk.click("End")
+    expect becomes_true(2s, () => bo.is_visible("The drill ended before any fact was released."))
+    expect desk.is_visible("Debrief: Night shift")
+  })
+}
