@@ -1,4 +1,4 @@
-import test_tabs { becomes_true, css }
+import test_tabs { BrowserTab, becomes_true, css }
 import server/scenarios { kill, start, wait }
 import ./account { signed_in }
 import ./main { play }
@@ -76,6 +76,42 @@ test "the debrief gives each fact's verdict, delay, route and holders" with test
     expect tab.texts(css(".holders dd"))
       == ["Di for 3:20 (it had already arrived)", "Nobody", "Bo for 4:30", "Cy for 1:00"]
     expect tab.texts(css(".unreleased li")) == ["Clock drift"]
+  })
+}
+
+// Reads one attribute of each part of a fact's timeline that the selector finds.
+fn drawn(tab: BrowserTab, fact: Str, parts: [Str], name: Str) -> List<Text> {
+  parts.map(part => tab.attribute(css("[aria-label='{fact}'] .timeline {part}"), name) else "none")
+}
+
+test "a timeline puts each wait and message at its time, in its person's lane" with test_tabs {
+  play(() => {
+    team = played()
+    tab = team.cora.open(team)
+    expect tab.texts(css(".lanes")) == ["Ana Bo Cy Di", "Bo Cy Ana", "Cy Bo Di", "Cy Ana"]
+    expect tab.texts(css(".lanes .needs")) == ["Cy", "Ana", "Di", "Ana"]
+
+    // This one covers 6:15, which is a quarter more than its allowance. Lanes are 32 pixels apart.
+    fact = "Station down"
+    expect drawn(tab, fact, [".deadline", ".bar.held"], "x1") == ["80%", "26.6%"]
+    expect drawn(tab, fact, [".bar[y1='38']", ".bar[y1='70']", ".bar.held[y1='134']"], "x2")
+      == ["8%", "20%", "80%"]
+    expect drawn(tab, fact, [".arrival[cy='102']"], "cx") == ["20%"]
+    expect drawn(tab, fact, [".on-route[x='8%'] path", ".on-route[x='20%'] path"], "d")
+      == ["M0 38V63m-4 -6l4 6l4 -6", "M0 70V95m-4 -6l4 6l4 -6"]
+    expect tab.count(css("[aria-label='{fact}'] .arrow:not(.on-route)")) == 2
+
+    // This one was late, and covers a quarter more than its delay of 1:40.
+    expect drawn(tab, "New magnitude", [".deadline"], "x1") == ["48%"]
+    expect drawn(tab, "False rumor", [".over"], "x") == ["8%"]
+
+    tab.click("Messages that carried it (4)")
+    expect tab.texts(css(".carriers li")) == [
+      "0:30 Ana to Bo Is this yours?",
+      "1:15 Bo to Cy Two things.",
+      "1:40 Ana to Di For the log.",
+      "1:40 Ana to Cy, who already knew Just in case.",
+    ]
   })
 }
 

@@ -5,6 +5,7 @@ import ../../src/debrief { Debrief }
 import ../../src/drills { Overview }
 import ./fact_report { FactReport }
 import ./findings { Finding }
+import ./timeline { TimelineKey }
 
 pub view DebriefRoom(drill: Overview, started: Moment, ended: Moment) {
   live debrief = Server.debrief.get(drill.id)
@@ -53,9 +54,16 @@ view FactReports(drill: Overview, results: Debrief, findings: [Finding], started
   <div class="stack">
     if findings.is_empty() {
       <p class="empty">"The drill ended before any fact was released."</p>
+    } else {
+      <TimelineKey/>
     }
     for finding in findings key finding.trace.number {
-      <FactReport finding={finding} players={drill.players} started={started}/>
+      <FactReport
+        finding={finding}
+        players={drill.players}
+        messages={results.messages}
+        started={started}
+      />
     }
     if not results.unreleased.is_empty() {
       <section class="card stack unreleased">

@@ -1,12 +1,20 @@
 // One fact's part of the debrief: its delay, its route, and who held it.
 import locale
-import ../../share/timing { stopwatch, time_between }
+import ../../share/timing { clocked, stopwatch, time_between }
+import ../../src/debrief { SentMessage }
 import ../../src/players { Participant }
+import ../../src/tracing { Trace }
 import ./findings { Finding, verdict }
 import ./player_parts { name_in, player_in }
 import ./route { Route }
+import ./timeline { Timeline }
 
-pub view FactReport(finding: Finding, players: [Participant], started: Moment) {
+pub view FactReport(
+  finding: Finding,
+  players: [Participant],
+  messages: [SentMessage],
+  started: Moment,
+) {
   live trace = finding.trace
   live needer = player_in(players, @trace.plan.needed_by)
 
@@ -38,6 +46,8 @@ pub view FactReport(finding: Finding, players: [Participant], started: Moment) {
         <dd><Holders finding={finding} players={players}/></dd>
       </div>
     </dl>
+    <Timeline finding={finding} players={players}/>
+    <Carriers trace={@trace} players={players} messages={messages}/>
   </article>
 }
 
@@ -75,4 +85,29 @@ view Holders(finding: Finding, players: [Participant]) {
       </li>
     }
   </ul>
+}
+
+// The messages on which the fact was ticked, with their words.
+view Carriers(trace: Trace, players: [Participant], messages: [SentMessage]) {
+  live carriers = messages.filter(message => message.facts.has(trace.number))
+
+  if not @carriers.is_empty() {
+    <details>
+      <summary>"Messages that carried it ({@carriers.size})"</summary>
+      <ol class="carriers">
+        for i, message in @carriers key i {
+          already_knew = message.recipient == trace.plan.first_recipient
+            or @carriers[..i].any(earlier => earlier.recipient == message.recipient)
+          <li>
+            <span class="muted">{stopwatch(clocked(trace.released, message.sent))}</span>
+            <div>
+              <b>"{name_in(players, message.sender)} to {name_in(players, message.recipient)}"</b>
+              if already_knew { <span class="muted">", who already knew"</span> }
+              <p class="typed">{message.text}</p>
+            </div>
+          </li>
+        }
+      </ol>
+    </details>
+  }
 }
