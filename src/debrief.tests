@@ -1,4 +1,4 @@
-import test_tabs { BrowserTab, becomes_true, css }
+import test_tabs { BrowserTab, becomes_true, css, role }
 import server/scenarios { kill, start, wait }
 import ./account { signed_in }
 import ./main { play }
@@ -112,6 +112,40 @@ test "a timeline puts each wait and message at its time, in its person's lane" w
       "1:40 Ana to Di For the log.",
       "1:40 Ana to Cy, who already knew Just in case.",
     ]
+  })
+}
+
+test "the debrief adds up what each player did" with test_tabs {
+  play(() => {
+    team = played()
+    tab = team.ana.open(team)
+    tab.click(role(:tab, "Players"))
+    expect tab.texts(css("tbody tr")) == [
+      "Ana Field technician 1 1 0 0:30 3",
+      "Bo Duty seismologist 0 2 1 1:15 2",
+      "Cy Press officer 1 2 1 0:30 2",
+      "Di Shift lead 0 0 1 – 0",
+    ]
+  })
+}
+
+test "after the end, a player can read and search everyone's messages" with test_tabs {
+  play(() => {
+    team = played()
+    tab = team.ana.open(team)
+    tab.click(role(:tab, "Messages"))
+    expect tab.texts(css("tbody tr")) == [
+      "0:49 Ana Bo Is this yours? Station down",
+      "0:49 Cy Bo Sirens failed",
+      "1:34 Bo Cy Two things. Station down New magnitude",
+      "1:34 Bo Ana The magnitude is wrong.",
+      "1:59 Cy Ana Did Bo tell you? New magnitude",
+      "1:59 Ana Di For the log. Station down",
+      "1:59 Ana Cy Just in case. Station down",
+    ]
+
+    tab.type("Search", "sirens")
+    expect becomes_true(2s, () => tab.texts(css("tbody tr")) == ["0:49 Cy Bo Sirens failed"])
   })
 }
 

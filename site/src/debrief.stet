@@ -1,13 +1,22 @@
 // What everyone in a drill sees once it has ended.
 import locale
+import widgets/tabs
 import ../../share/timing { stopwatch, time_between }
 import ../../src/debrief { Debrief }
 import ../../src/drills { Overview }
 import ./fact_report { FactReport }
 import ./findings { Finding }
+import ./player_table { PlayerTable }
 import ./timeline { TimelineKey }
+import ./transcript { Transcript }
 
-pub view DebriefRoom(drill: Overview, started: Moment, ended: Moment) {
+pub table Part | label: Str {
+  facts        | "Facts"
+  players      | "Players"
+  messages     | "Messages"
+}
+
+pub view DebriefRoom(drill: Overview, started: Moment, ended: Moment, edit part: Part) {
   live debrief = Server.debrief.get(drill.id)
 
   <main class="flow">
@@ -22,7 +31,31 @@ pub view DebriefRoom(drill: Overview, started: Moment, ended: Moment) {
     if @debrief is some(results) {
       findings = results.traces.map(trace => Finding(trace, ended))
       <Totals findings={findings} message_count={results.messages.size}/>
-      <FactReports drill={drill} results={results} findings={findings} started={started}/>
+      <tabs.Tabs
+        id="debrief"
+        aria-label="Debrief"
+        items={Part.all}
+        selected={@part}
+        on.select={@part = value}
+      >
+        view label(it) { {it.label} }
+      </tabs.Tabs>
+      <tabs.Panel id="debrief">
+        match @part {
+          :facts => <FactReports
+            drill={drill}
+            results={results}
+            findings={findings}
+            started={started}
+          />
+          :players => <PlayerTable
+            players={drill.players}
+            findings={findings}
+            messages={results.messages}
+          />
+          :messages => <Transcript results={results} players={drill.players} started={started}/>
+        }
+      </tabs.Panel>
     }
   </main>
 }
