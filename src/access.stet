@@ -2,7 +2,8 @@
 // test the user themselves.
 import calls
 import server/backend { User }
-import server/private_rows
+import server/private_rows { Private }
+import server/store
 import ./state { Drill, Envelope, Fact, Message, Receipt, State }
 
 // ## Drills
@@ -107,9 +108,14 @@ pub fn wording(db: State, user: User, drill_id: Str, number: Int) -> Wording? {
   Wording { headline: plan.headline, detail: plan.detail }
 }
 
-// The user's own receipts, by the fact's number.
-pub fn receipts(db: State, user: User, drill_id: Str) -> List<(Int, Receipt)> {
-  db.receipts.all().under((drill_id, user.id)).map(row => (row.key().2, row.value()))
+// The user's own receipts, by the fact's number. Each walk that a room needs is given just its own
+// table, so that the proof in secrecy.stet can tell that it reads no fact.
+pub fn receipts(
+  table: store.Table<(Text, Text, Int), Receipt>,
+  user: User,
+  drill_id: Str,
+) -> List<(Int, Receipt)> {
+  table.all().under((drill_id, user.id)).map(row => (row.key().2, row.value()))
 }
 
 // The refusal is the same whether or not such a fact exists, so a player learns nothing by trying.
@@ -121,24 +127,31 @@ pub fn check_knows(db: State, user: User, drill_id: Str, numbers: [Int]) {
 
 // ## Messages
 
-pub fn message(db: State, user: User, drill_id: Str, number: Int) -> Message? {
-  claim if result is some(found) {
-    found.envelope.sender == user.id
-      or found.envelope.recipient == user.id
-      or may_see_all(db, user, drill_id)
-  }
-
-  stored = try db.messages.get((drill_id, number))
-  found = try stored.read(private_rows.read_as(drill_id))
-  is_own = found.envelope.sender == user.id or found.envelope.recipient == user.id
-  if is_own or may_see_all(db, user, drill_id) { found } else { none }
-}
-
 // The messages that the user may read, in the order that they were sent. Their numbers are left
 // out, since the gaps would count other people's.
 pub fn messages(db: State, user: User, drill_id: Str) -> List<Message> {
-  keys = db.messages.all().under(drill_id).keys()
-  keys.filter_map(key => message(db, user, drill_id, key.1))
+  claim may_see_all(db, user, drill_id) or every found in result {
+    found.envelope.sender == user.id or found.envelope.recipient == user.id
+  }
+
+  everyones = open_all(rows_of(db.messages, drill_id), drill_id)
+  if may_see_all(db, user, drill_id) { everyones } else { involving(everyones, user.id) }
+}
+
+fn rows_of(
+  table: store.Table<(Text, Int), Private<Message>>,
+  drill_id: Str,
+) -> List<Private<Message>> {
+  table.all().under(drill_id).values()
+}
+
+fn open_all(rows: [Private<Message>], drill_id: Str) -> List<Message> {
+  reader = private_rows.read_as(drill_id)
+  rows.filter_map(stored => stored.read(reader))
+}
+
+fn involving(everyones: [Message], id: Str) -> List<Message> {
+  everyones.filter(it => it.envelope.sender == id or it.envelope.recipient == id)
 }
 
 // Who wrote to whom, and which facts went with it, in the order that they were sent.
@@ -146,13 +159,16 @@ pub fn envelopes(db: State, user: User, drill_id: Str) -> List<Envelope> {
   claim if not result.is_empty() { db.drills.get(drill_id)?.controller_id == user.id }
 
   if db.drills.get(drill_id)?.controller_id != user.id { return [] }
-  reader = private_rows.read_as(drill_id)
-  db.messages.all().under(drill_id).values().filter_map(stored => stored.read(reader)?.envelope)
+  open_all(rows_of(db.messages, drill_id), drill_id).map(message => message.envelope)
 }
 
 // How many of each colleague's messages the user has read. Nobody else can see that.
-pub fn read_counts(db: State, user: User, drill_id: Str) -> Map<Text, Size> {
+pub fn read_counts(
+  table: store.Table<(Text, Text, Text), Size>,
+  user: User,
+  drill_id: Str,
+) -> Map<Text, Size> {
   var counts = Map<Text, Size>()
-  for row in db.read_counts.all().under((drill_id, user.id)) { counts[row.key().2] = row.value() }
+  for row in table.all().under((drill_id, user.id)) { counts[row.key().2] = row.value() }
   counts
 }

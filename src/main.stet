@@ -15,6 +15,7 @@ import server/saved_state
 import ./access
 import ./people
 import ./routes
+import ./secrecy
 import ./state { database }
 
 // Only these can look inside a saved fact or message, and each in access.stet claims whom it does
@@ -22,7 +23,7 @@ import ./state { database }
 claim never uses private_rows.read_as except [
   access.fact,
   access.wording,
-  access.message,
+  access.messages,
   access.envelopes,
   state.State.rules,
 ]

@@ -2,7 +2,7 @@
 import calls
 import server/backend { Tx, User }
 import server/private_rows { Private }
-import ./access
+import ./access { Wording }
 import ./state { Envelope, Message, Prose, Receipt, State }
 
 // `source` is the colleague who first told them, or none if the controller did. `told` has those
@@ -24,14 +24,30 @@ pub data Room { facts: List<KnownFact>, messages: List<OwnMessage>, read_counts:
 
 export query get(user: User, db: State, drill_id: Text) -> Room {
   _ = access.played_drill(db, user, drill_id)
-  messages = access.messages(db, user, drill_id).filter_map(message => as_own(message, user.id))
-  var facts = access.receipts(db, user, drill_id).filter_map(((number, receipt)) => {
-    wording = try access.wording(db, user, drill_id, number)
-    known_fact(number, wording, receipt, messages)
+  held = access.receipts(db.receipts, user, drill_id).map(((number, receipt)) => {
+    (number, receipt, access.wording(db, user, drill_id, number))
   })
 
-  facts.sort_by(fact => fact.received)
-  Room { facts: facts.reversed(), messages, read_counts: access.read_counts(db, user, drill_id) }
+  arrange(
+    user.id,
+    held,
+    access.messages(db, user, drill_id),
+    access.read_counts(db.read_counts, user, drill_id),
+  )
+}
+
+// This is given only what the player may see, which is what lets secrecy.stet prove that.
+fn arrange(
+  player_id: Str,
+  held: [(Int, Receipt, Wording?)],
+  readable: [Message],
+  read_counts: Map<Text, Size>,
+) -> Room {
+  messages = readable.filter_map(message => as_own(message, player_id))
+  facts = held.filter_map(
+    ((number, receipt, wording)) => known_fact(number, try wording, receipt, messages)
+  )
+  Room { facts: facts.sorted_by(fact => fact.received).reversed(), messages, read_counts }
 }
 
 fn as_own(message: Message, player_id: Str) -> OwnMessage? {
@@ -44,7 +60,7 @@ fn as_own(message: Message, player_id: Str) -> OwnMessage? {
 
 fn known_fact(
   number: Int,
-  wording: access.Wording,
+  wording: Wording,
   receipt: Receipt,
   messages: [OwnMessage],
 ) -> KnownFact {

@@ -1,0 +1,84 @@
+// Each test plays a scene twice, changing only a secret. The outsiders then try every query and
+// mutation, and it fails if anything that they're sent differs.
+import calls { Seen }
+import server/scenarios
+import server/two_worlds
+import ./facts { PreparedFact }
+import ./main { play }
+import ./team { Actor, Team, gather, plan, under_way }
+
+with scenarios
+
+// Sends the calls whose arguments have to agree, which two_worlds can't make up.
+fn probe(team: Team, spy: Actor) {
+  guess = Seen.of(PreparedFact { number: 1, plan: plan("Station down", team.ana, team.cy) })
+  _ = spy.client.post_call(Server.facts.release(team.drill, guess))
+  for number in 1..=2 {
+    _ = spy.client.post_call(Server.room.send(team.drill, team.ana.id, "Any news?", [number]))
+  }
+
+  _ = spy.client.post_call(Server.room.send(team.drill, team.ana.id, "Any news?", []))
+}
+
+test "a player can't tell that two others have written to each other" {
+  set_time_limit(5m)
+  two_worlds.run(play, worlds => {
+    team = under_way()
+    _ = worlds.secretly(owner: team.ana.client, outsiders: [copy team.bo.client], () => {
+      team.ana.client.post_call(Server.room.send(team.drill, team.cy.id, "For you only.", [1]))
+    })
+
+    probe(team, team.bo)
+  })
+}
+
+test "no player can tell who needs a fact, or how soon, even once it has arrived" {
+  set_time_limit(5m)
+  two_worlds.run(play, worlds => {
+    team = gather()
+    prepare = Server.facts.add(team.drill, plan("Station down", team.ana, team.bo, minutes: 2.0))
+    or_else = Server.facts.add(team.drill, plan("Station down", team.ana, team.cy, minutes: 9.0))
+    _ = worlds.secretly_either(
+      owner: team.cora.client,
+      outsiders: [copy team.ana.client, copy team.bo.client],
+      () => team.cora.client.post_call(prepare),
+      () => team.cora.client.post_call(or_else),
+    )
+
+    team.start()
+    team.release(1)
+    team.tell(team.ana, team.bo, [1])
+    probe(team, team.bo)
+  })
+}
+
+test "a player can't tell that a fact has been released to someone else" {
+  set_time_limit(5m)
+  two_worlds.run(play, worlds => {
+    team = under_way()
+    planned = plan("Sirens failed", team.ana, team.bo)
+    seen = Seen.of(PreparedFact { number: team.prepare(planned), plan: planned })
+    _ = worlds.secretly(owner: team.ana.client, outsiders: [copy team.bo.client], () => {
+      team.cora.client.post_call(Server.facts.release(team.drill, seen))
+    })
+
+    probe(team, team.bo)
+  })
+}
+
+test "the controller can't tell what a message says while the drill runs" {
+  set_time_limit(5m)
+  two_worlds.run(
+    play,
+    worlds => {
+      team = under_way()
+      _ = worlds.secretly_either(
+        owner: team.ana.client,
+        outsiders: [copy team.cora.client],
+        () => team.ana.client.post_call(Server.room.send(team.drill, team.bo.id, "Yes", [1])),
+        () => team.ana.client.post_call(Server.room.send(team.drill, team.bo.id, "No", [1])),
+      )
+    },
+    except: ["POST /_calls/drills/end"],  // Ending the drill is meant to tell.
+  )
+}
