@@ -45,7 +45,8 @@ const only_for_admins = """
   """
 
 const not_for_players = """
-  /_calls/people/* /_calls/players/* /_calls/facts/* /_calls/drills/* except /_calls/drills/list
+  /_calls/people/* /_calls/players/* /_calls/facts/* /_calls/rerun/*
+  /_calls/drills/* except /_calls/drills/list
   /_calls/drills/overview /_calls/drills/server_time
   """
 

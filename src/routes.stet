@@ -8,6 +8,7 @@ import ./drills
 import ./facts
 import ./people
 import ./players
+import ./rerun
 import ./reset
 import ./room
 import ./state { database }
@@ -27,6 +28,7 @@ pub fn add(edit router: backend.Router) {
   facts.add_routes(edit router)
   people.add_routes(edit router)
   players.add_routes(edit router)
+  rerun.add_routes(edit router)
   reset.add_routes(edit router)
   room.add_routes(edit router)
   backend.add_sign_out(edit router, database)

@@ -1,9 +1,14 @@
 // What everyone in a drill sees once it has ended.
+import icons { Icon }
 import locale
+import router
 import widgets/tabs
+import widgets/toasts
 import ../../share/timing { stopwatch, time_between }
+import ../../src/account
 import ../../src/debrief { Debrief }
 import ../../src/drills { Overview }
+import ../../src/rerun
 import ./fact_report { FactReport }
 import ./findings { Finding }
 import ./player_table { PlayerTable }
@@ -18,6 +23,7 @@ pub table Part | label: Str {
 
 pub view DebriefRoom(drill: Overview, started: Moment, ended: Moment, edit part: Part) {
   live debrief = Server.debrief.get(drill.id)
+  live is_controller = Server.account.is_controller()
 
   <main class="flow">
     <header>
@@ -27,6 +33,7 @@ pub view DebriefRoom(drill: Overview, started: Moment, ended: Moment, edit part:
           "{locale.date_time(started)} · Ran for {stopwatch(time_between(started, ended))} · Controlled by {drill.controller}"
         </p>
       </hgroup>
+      if drill.me is none and @is_controller == true { <RepeatButton id={drill.id}/> }
     </header>
     if @debrief is some(results) {
       findings = results.traces.map(trace => Finding(trace, ended))
@@ -58,6 +65,22 @@ pub view DebriefRoom(drill: Overview, started: Moment, ended: Moment, edit part:
       </tabs.Panel>
     }
   </main>
+}
+
+view RepeatButton(id: Str) {
+  <button
+    on.click={
+      new_id = await Server.rerun.create(id)
+      toasts.show(
+        "Here's a copy. These players now know who needed each fact, so change a few.",
+        duration: 10s,
+      )
+      router.push("/drills/{new_id}")
+    }
+  >
+    <Icon name={icons.copy_plus}/>
+    "Run it again"
+  </button>
 }
 
 view Totals(findings: [Finding], message_count: Int) {

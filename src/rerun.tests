@@ -1,0 +1,34 @@
+import test_tabs { css }
+import server/scenarios
+import ./account { signed_in }
+import ./debrief
+import ./drills
+import ./main { play }
+import ./team { Team, under_way }
+
+with scenarios
+
+test "running a drill again copies its players and facts, and nothing that happened"
+    with test_tabs {
+  play(() => {
+    team = under_way()
+    team.tell(team.ana, team.bo, [1])
+    team.end()
+    expect not team.ana.open(team).is_visible("Run it again")
+    copying = Server.rerun.create(team.drill)
+    expect team.ana.client.send(copying) fails e and e.kind is :forbidden
+    expect signed_in("admin").send(copying) fails e and e.kind is :not_found
+
+    desk = team.cora.open(team)
+    desk.click("Run it again")
+    expect desk.texts(css(".prepared .plan")) == ["Ana gets it first · Cy needs it within 5:00"]
+    expect desk.count(css(".roster li")) == 3
+
+    again = Team { ..team, drill: team.bo.client.send(Server.drills.list())[0].id }
+    again.start()
+    expect team.bo.room(again).facts.is_empty() and team.bo.room(again).messages.is_empty()
+    home = team.bo.client.open_tab("/")
+    expect home.texts(css("main h2")) == ["Running now", "Debriefs"]
+    expect team.bo.client.send(Server.debrief.get(team.drill)).messages.size == 1
+  })
+}
