@@ -4,7 +4,7 @@ import calls
 import server/backend { User }
 import server/private_rows { Private }
 import server/store
-import ./state { Drill, Envelope, Fact, Message, Receipt, State }
+import ./state { Drill, Envelope, Fact, Lesson, Message, Receipt, State }
 
 // ## Drills
 
@@ -171,4 +171,18 @@ pub fn read_counts(
   var counts = Map<Text, Size>()
   for row in table.all().under((drill_id, user.id)) { counts[row.key().2] = row.value() }
   counts
+}
+
+// ## Lessons
+
+// A drill's lessons, by id.
+pub fn lessons(db: State, user: User, drill_id: Str) -> List<(Text, Lesson)> {
+  check_debrief(db, user, drill_id)
+  db.lessons.all().under(drill_id).map(row => (row.key().1, row.value()))
+}
+
+pub fn check_own_lesson(db: State, user: User, drill_id: Str, id: Str) {
+  check_debrief(db, user, drill_id)
+  lesson = db.lessons.get((drill_id, id)) else fail calls.not_found("That lesson has been removed.")
+  if lesson.author_id != user.id { fail calls.forbidden("Only its author can remove a lesson.") }
 }

@@ -8,6 +8,7 @@ import ./main { play }
 import ./people { invited }
 import ./team { Team, hire, plan }
 import ./facts
+import ./lessons
 
 // This fails if a team can see or change another's drill, or a role can use what isn't for it. It
 // finds each export by itself.
@@ -60,7 +61,9 @@ fn set_up_team(name: Str) -> Customer {
   team = Team { drill: "", cora: controller, ana: player, bo: leaver, cy: spare }
   _ = prepared_drill(team, name)
   _ = running_drill(team, name)
-  running_drill(team, name).end()
+  ended = running_drill(team, name)
+  ended.end()
+  controller.client.send(Server.lessons.add(ended.drill, "{name} lesson"))
 
   Customer {
     people: [copy controller.client, copy player.client],

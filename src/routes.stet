@@ -6,6 +6,7 @@ import ./account_mail
 import ./debrief
 import ./drills
 import ./facts
+import ./lessons
 import ./people
 import ./players
 import ./rerun
@@ -26,6 +27,7 @@ pub fn add(edit router: backend.Router) {
   debrief.add_routes(edit router)
   drills.add_routes(edit router)
   facts.add_routes(edit router)
+  lessons.add_routes(edit router)
   people.add_routes(edit router)
   players.add_routes(edit router)
   rerun.add_routes(edit router)

@@ -118,6 +118,16 @@ pub fn read_counts_are_own(before: State, after: State, tx: Tx) -> Bool {
   after.read_counts.all_changes(before.read_counts, (key, _, _) => key.1 == tx.user_id)
 }
 
+pub fn lessons_are_own(before: State, after: State, tx: Tx) -> Bool {
+  after.lessons.all_changes(before.lessons, (key, old_lesson, lesson) => {
+    drill = before.drills.get(key.0) else return false
+    drill.phase is :ended(_, _)
+      and (drill.controller_id == tx.user_id or before.players.has((key.0, tx.user_id)))
+      and (old_lesson is none or old_lesson?.author_id == tx.user_id)
+      and (lesson is none or lesson?.author_id == tx.user_id)
+  })
+}
+
 fn is_running(db: State, drill_id: Str) -> Bool {
   db.drills.get(drill_id)?.phase is some(:running(_))
 }

@@ -1,7 +1,7 @@
 // These tests break each rule on purpose. The mutations never do, so nothing else would notice if a
 // rule were weakened or removed.
 import server/saved_state
-import ./state { Drill, Envelope, Fact, Message, Phase, Plan, Player, Receipt }
+import ./state { Drill, Envelope, Fact, Lesson, Message, Phase, Plan, Player, Receipt }
 
 const now = Moment.from_seconds(600)
 const running = Phase.running(Moment.epoch())
@@ -28,7 +28,7 @@ fn message_from(
 }
 
 // Cora controls the drill "d", in which Ana, Bo and Cy play. Fact 1 has been released to Ana, and
-// fact 2 hasn't been released. Bo has written to Ana.
+// fact 2 hasn't been released. Bo has written to Ana, and Ana has written a lesson.
 fn sample(phase: Phase) -> State {
   var db = State {}
   db.drills.put("d", drill_in(phase))
@@ -37,6 +37,7 @@ fn sample(phase: Phase) -> State {
   db.facts.put(("d", 2), fact_for("ana"))
   db.receipts.put(("d", "ana", 1), Receipt { at: Moment.epoch() })
   db.messages.put(("d", 0), message_from("bo", "ana", []))
+  db.lessons.put(("d", "anas"), Lesson { author_id: "ana", text: "Speak up." })
   db
 }
 
@@ -169,4 +170,18 @@ test "only a player can mark their own messages as read" {
   expect broken_by("ana", running, db => db.read_counts.put(("d", "ana", "bo"), 1)) == ""
   expect broken_by("bo", running, db => db.read_counts.put(("d", "ana", "bo"), 1))
     == "only a player can mark their own messages as read"
+}
+
+fn write_lesson(edit db: State, author_id: Str) {
+  db.lessons.put(("d", "new"), Lesson { author_id, text: "Ask twice." })
+}
+
+test "only the people in a drill that has ended write its lessons, and each changes only their own" {
+  rule =
+    "only the people in a drill that has ended write its lessons, and each changes only their own"
+  expect broken_by("bo", ended, db => write_lesson(edit db, "bo")) == ""
+  expect broken_by("bo", running, db => write_lesson(edit db, "bo")) == rule
+  expect broken_by("bo", ended, db => write_lesson(edit db, "ana")) == rule
+  expect broken_by("dev", ended, db => write_lesson(edit db, "dev")) == rule
+  expect broken_by("cora", ended, db => db.lessons.remove(("d", "anas"))) == rule
 }

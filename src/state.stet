@@ -72,6 +72,13 @@ pub data Envelope { sender: Text, recipient: Text, sent: Moment, facts: List<Int
 
 pub data Message { envelope: Envelope, text: Prose }
 
+// ## Lessons
+
+pub type LessonText = Text
+  where not it.is_blank() and it.char_count() <= 2_000, "Write a lesson of up to 2,000 characters."
+
+pub data Lesson { author_id: Text, text: LessonText }
+
 // ## The store
 
 pub type State {
@@ -94,6 +101,9 @@ pub type State {
 
   // How many of a colleague's messages a player has read, by drill, player and colleague.
   pub read_counts: store.Table<(Text, Text, Text), Size> = store.Table(),
+
+  // By drill and id.
+  pub lessons: store.Table<(Text, Text), Lesson> = store.Table(),
 }
 
 pub State is store.Tables
@@ -134,8 +144,16 @@ pub State is saved_state.Stored {
   // nothing is saved. rules.stet spells each one out.
   fn rules(before: State, after: State, edit tx: saved_state.Tx) {
     // A new table won't compile until it's listed here, which is the time to give it a rule.
-    State { names: _, drills: _, players: _, facts: _, receipts: _, messages: _, read_counts: _ } =
-      after
+    State {
+      names: _,
+      drills: _,
+      players: _,
+      facts: _,
+      receipts: _,
+      messages: _,
+      read_counts: _,
+      lessons: _,
+    } = after
 
     tx.guard_rule(
       "only a controller can set someone else's name",
@@ -207,5 +225,11 @@ pub State is saved_state.Stored {
       rules.read_counts_are_own(before, after, tx),
     )
     proved require kept_read_counts
+
+    kept_lessons = tx.keeps_rule(
+      "only the people in a drill that has ended write its lessons, and each changes only their own",
+      rules.lessons_are_own(before, after, tx),
+    )
+    proved require kept_lessons
   }
 }

@@ -11,6 +11,7 @@ import ../../src/drills { Overview }
 import ../../src/rerun
 import ./fact_report { FactReport }
 import ./findings { Finding }
+import ./lessons { Lessons }
 import ./player_table { PlayerTable }
 import ./timeline { TimelineKey }
 import ./transcript { Transcript }
@@ -19,6 +20,7 @@ pub table Part | label: Str {
   facts        | "Facts"
   players      | "Players"
   messages     | "Messages"
+  lessons      | "Lessons"
 }
 
 pub view DebriefRoom(drill: Overview, started: Moment, ended: Moment, edit part: Part) {
@@ -61,6 +63,7 @@ pub view DebriefRoom(drill: Overview, started: Moment, ended: Moment, edit part:
             messages={results.messages}
           />
           :messages => <Transcript results={results} players={drill.players} started={started}/>
+          :lessons => <Lessons drill_id={drill.id}/>
         }
       </tabs.Panel>
     }

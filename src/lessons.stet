@@ -1,0 +1,27 @@
+// What the people in a drill took from its debrief.
+import server/backend { Tx, User }
+import ./access
+import ./account
+import ./state { Lesson, LessonText, State }
+
+pub data ListedLesson { key id: Text, author: Text, text: Text, is_mine: Bool }
+
+// Gives the oldest first.
+export query list(user: User, db: State, drill_id: Text) -> List<ListedLesson> {
+  access.lessons(db, user, drill_id).map(((id, lesson)) => ListedLesson {
+    id,
+    author: account.name_of(db, lesson.author_id),
+    text: lesson.text,
+    is_mine: lesson.author_id == user.id,
+  })
+}
+
+export mutation add(user: User, edit db: State, edit tx: Tx, drill_id: Text, text: LessonText) {
+  access.check_debrief(db, user, drill_id)
+  db.lessons.insert((drill_id, tx.new_id()), Lesson { author_id: user.id, text })
+}
+
+export mutation remove(user: User, edit db: State, drill_id: Text, id: Text) {
+  access.check_own_lesson(db, user, drill_id, id)
+  db.lessons.remove((drill_id, id))
+}
