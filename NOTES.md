@@ -13,7 +13,7 @@ The brief leaves these open. Each says what the app does today.
 ### Who may do what
 - A **member** sees only the drills that they're in.
 - A **controller** can also create drills, invite members and disable them. An **admin** can also give roles. Neither role shows them more of someone else's drill.
-- Only a drill's own controller can choose its players, prepare its facts, start it, release a fact or end it.
+- Only a drill's own controller can choose its players, prepare its facts, start it, release a fact or end it. The one exception is that disabling a controller ends the drills that they were running, so that the players get their debrief.
 - Nobody plays in a drill that they control, since they know where its facts have to go.
 
 ### During a drill
@@ -37,3 +37,10 @@ The brief leaves these open. Each says what the app does today.
 ## Other rules
 - Writing about a fact doesn't pass it on. Only the tick does.
 - A fact that arrives exactly as its allowance runs out is on time.
+- Times since a release are rounded up to a whole second.
+- While a drill runs, its controller can still add players, change posts and the briefing, and add, change or remove facts that haven't been released.
+- A drill needs one fact to start, and can only be deleted before it starts. A player can only be removed before then too, and not while a fact names them.
+- A fact that was never released is listed in the debrief, and isn't counted.
+- A message needs words, a ticked fact, or both. Its sender isn't told whether it has been read.
+- Once a drill has ended, anyone in it can add a lesson, and remove their own.
+- A controller who loses the role keeps their drills, but can't add players to them or run them again.

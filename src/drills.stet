@@ -93,5 +93,26 @@ export mutation end(user: User, edit db: State, edit tx: Tx, id: Text) {
   }
 }
 
+// Ends the drills that someone was running when they were disabled. Nobody else could, and their
+// players would never get a debrief.
+pub fn end_abandoned(edit db: State, tx: Tx, controller_id: Str) {
+  if tx.members.get(controller_id)?.disabled != true { return }
+  earlier = copy db.drills
+  for id in earlier.all_with_key(it => it.controller, controller_id).keys() {
+    invariant every key: Text {
+      identical(db.drills.row(key), earlier.row(key))
+        or (earlier.row(key) is some(was)
+          and was.controller_id == controller_id
+          and was.phase is :running(since)
+          and db.drills.row(key) == some(Drill { ..was, phase: :ended(since, tx.now) }))
+    }
+
+    drill = earlier.get(id) else continue
+    if drill.phase is :running(started) {
+      db.drills.put(id, Drill { ..drill, phase: :ended(started, tx.now) })
+    }
+  }
+}
+
 // The page's clocks go by this, since a device's own may be minutes out.
 export query server_time(_user: User, now: Now) -> Moment { now }

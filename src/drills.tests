@@ -3,7 +3,8 @@ import server/scenarios
 import ./account { joined, signed_in }
 import ./main { play }
 import ./people { invited }
-import ./team { gather, plan, under_way }
+import ./team { gather, hire, plan, under_way }
+import ./debrief
 
 with scenarios
 
@@ -97,5 +98,29 @@ test "the drill's clock goes by the server's, and not the device's" with test_ta
     tab = team.bo.open(team)
     scenarios.wait(65.6s)
     expect tab.texts(role(:timer)) == ["11:05"]
+  })
+}
+
+test "disabling a controller ends the drill that they were running, and no other" {
+  play(() => {
+    (team, admin) = (under_way(), signed_in("admin"))
+    admin.send(Server.people.set_disabled(team.cy.id, true))
+    expect team.ana.client.send(Server.drills.overview(team.drill)).phase is :running(_)
+    admin.send(Server.people.set_disabled(team.cora.id, true))
+    expect team.ana.client.send(Server.debrief.get(team.drill)).traces.size == 1
+  })
+}
+
+test "a controller who loses the role can finish their drill, but not add to its players"
+    with test_tabs {
+  play(() => {
+    (team, di) = (under_way(), hire("Di"))
+    signed_in("admin").send(Server.people.set_role(team.cora.id, :member))
+    expect team.seat(di, "Latecomer") fails e and e.kind is :forbidden
+    desk = team.cora.open(team)
+    expect not desk.is_visible("Add player")
+    desk.click("End the drill")
+    desk.click("End")
+    expect desk.is_visible("Debrief: Night shift") and not desk.is_visible("Run it again")
   })
 }

@@ -4,6 +4,7 @@ import unicode
 import server/backend { Staff, Tx, User }
 import ./access
 import ./account
+import ./roles
 import ./state { database, Player, State }
 
 pub type Post = state.Post
@@ -44,6 +45,7 @@ export mutation add(
   person_id: Text,
   post: Post,
 ) {
+  roles.check_at_least(user.role, :controller)
   _ = access.drill_to_change(db, user, drill_id)
   if person_id == user.id {
     fail calls.invalid(

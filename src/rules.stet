@@ -9,8 +9,18 @@ pub fn names_are_own(before: State, after: State, tx: Tx) -> Bool {
     or after.names.all_changes(before.names, (id, _, _) => id == tx.user_id)
 }
 
+// Someone else may end a drill whose controller has been disabled, and do nothing more to it.
 pub fn drills_are_own(before: State, after: State, tx: Tx) -> Bool {
-  after.drills.all_old_rows(before.drills, drill => drill.controller_id == tx.user_id)
+  is_own_change = after.drills.all_changes(before.drills, (_, old_drill, new_drill) => {
+    was = old_drill else return true
+    was.controller_id == tx.user_id
+      or (tx.members.get(was.controller_id)?.disabled == true
+        and new_drill is some(drill)
+        and drill.phase is :ended(_, _)
+        and drill == Drill { ..was, phase: drill.phase })
+  })
+
+  is_own_change
     and after.drills.all_new_values(
       before.drills,
       drill => drill.controller_id,

@@ -64,6 +64,8 @@ test "only a controller can create a drill, and only they can change it" {
   expect broken_by("cora", :preparing, db => db.drills.put(each("d", "new"), renamed)) == ""
   expect broken_by("dev", :preparing, db => db.drills.put(each("d", "new"), renamed)) == rule
   expect broken_by("dev", :preparing, db => db.drills.remove("d")) == rule
+  expect broken_by("dev", running, db => db.drills.put("d", drill_in(:ended(Moment.epoch(), now))))
+    == rule
   expect broken_by("ana", :preparing, db => db.drills.put("new", anas)) == rule
 }
 

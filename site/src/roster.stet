@@ -3,6 +3,7 @@ import editing { Draft }
 import icons { Icon }
 import text_search
 import widgets/combobox
+import ../../src/account
 import ../../src/drills { Overview }
 import ../../src/players { Participant }
 import ./layout { Field, FormButtons, FormDialog }
@@ -14,6 +15,8 @@ const usual_posts: List<Text> = [
 ]
 
 pub view RosterCard(drill: Overview) {
+  live is_controller = Server.account.is_controller()
+
   <section class="card stack">
     <h2>"Players"</h2>
     if drill.players.is_empty() {
@@ -25,7 +28,7 @@ pub view RosterCard(drill: Overview) {
     <datalist id="posts">
       for post in usual_posts { <option value={post}></option> }
     </datalist>
-    <AddPlayerForm drill={drill}/>
+    if @is_controller == true { <AddPlayerForm drill={drill}/> }
   </section>
 }
 
