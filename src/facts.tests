@@ -2,6 +2,7 @@ import test_tabs { BrowserTab, becomes_true, css }
 import server/scenarios { wait }
 import ./main { play }
 import ./players
+import ./state { Headline }
 import ./team { gather, hire, plan, under_way }
 
 with scenarios
@@ -94,6 +95,7 @@ test "a released fact appears for its first recipient, and for nobody else" with
     expect becomes_true(2s, () => ana.has_text(css("main"), "You don't know any facts yet"))
 
     desk.click("Release Station down")
+    desk.click("Release now")
     expect becomes_true(2s, () => ana.texts(css(".known h3")) == ["Station down"])
     expect ana.is_visible("Since 03:10.") and ana.is_visible("New fact: Station down")
     expect bo.count(css(".known")) == 0 and desk.count(css(".prepared")) == 0
@@ -154,5 +156,28 @@ test "the desk follows a fact as it moves, and counts its allowance down" with t
     wait(1m)
     expect desk.texts(css(".released .badge")) == ["Late: 5:31"]
     expect desk.texts(css(".released .route li")) == ["Ana", "1:00 Bo", "4:31 Cy"]
+  })
+}
+
+test "a double click releases one fact, and not the one that moves under the pointer"
+    with test_tabs {
+  play(() => {
+    team = gather()
+    for headline in ["One", "Two"] {
+      _ = team.prepare(plan(Headline(headline), team.ana, team.bo))
+    }
+
+    team.start()
+    desk = team.cora.open(team)
+    desk.hover("Release One")
+    for _ in 0..2 {
+      desk.pointer_down()
+      desk.pointer_up()
+      wait(200ms)
+    }
+
+    desk.click("Release now")
+    wait(5s)
+    expect team.ana.room(team).facts.map(it => it.headline) == ["One"]
   })
 }

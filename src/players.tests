@@ -24,6 +24,7 @@ test "a controller adds a player, changes their post and removes them" with test
     expect becomes_true(2s, () => home.is_visible("Your post: Shift lead · Controller: Cora"))
 
     desk.click("Remove Di")
+    desk.click("Remove")
     expect becomes_true(2s, () => home.is_visible("You aren't in a drill yet"))
     expect di.client.send(Server.drills.overview(team.drill)) fails e and e.kind is :not_found
   })

@@ -78,7 +78,13 @@ view FactRow(drill: Overview, fact: PreparedFact) {
       <button
         class="primary"
         aria-label="Release {@plan.headline}"
-        on.click={await Server.facts.release(drill.id, @decision.seen)}
+        on.click={
+          // This can't be undone, and the next fact's button is about to move under the pointer.
+          question = "Release to {name_in(drill.players, @plan.first_recipient)}?"
+          if await dialog.confirm(question, detail: @plan.headline, accept: "Release now") {
+            await Server.facts.release(drill.id, @decision.seen)
+          }
+        }
       >
         "Release"
       </button>

@@ -3,6 +3,7 @@ import editing { Draft }
 import icons { Icon }
 import text_search
 import widgets/combobox
+import widgets/dialog
 import ../../src/account
 import ../../src/drills { Overview }
 import ../../src/players { Participant }
@@ -48,7 +49,11 @@ view PlayerRow(drill: Overview, player: Participant) {
       <button
         class="ghost icon small"
         aria-label="Remove {player.name}"
-        on.click={await Server.players.remove(drill.id, player.id)}
+        on.click={
+          if await dialog.confirm("Take {player.name} out of this drill?", accept: "Remove") {
+            await Server.players.remove(drill.id, player.id)
+          }
+        }
       >
         <Icon name={icons.x}/>
       </button>
