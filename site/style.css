@@ -6,17 +6,26 @@
 :root {
   --night: #10233f;
   --signal: #fbbf24;
-  --primary-tint: color-mix(in oklab, var(--primary) 14%, var(--card));
+  --primary-tint: color-mix(in oklab, var(--primary-text) 14%, var(--card));
 }
 
 /* Everything here is spaced by its parent's gap. */
 h1, h2, h3, p { margin-block: 0 }
+hgroup > p { margin-top: .25rem }
+.flow > h1 { margin-bottom: 1rem }
+.list:empty { display: none }
+.list > li { column-gap: .625rem }
 
 .shell { background: color-mix(in oklab, var(--primary) 4%, var(--background)) }
 .columns { --column-width: 21rem; gap: 1.25rem }
 
 /* People type names and titles, which may be one long word. */
 main, dialog { overflow-wrap: anywhere }
+
+/* On a phone, the message form needs the room that the bar at the bottom would take. */
+@media (width < 48rem) {
+  .shell:has(.room) > header > nav { display: none }
+}
 
 .form-dialog { width: 36rem }
 

@@ -2,7 +2,7 @@ import test_tabs { becomes_true, css }
 import server/scenarios
 import ./account { signed_in }
 import ./main { play }
-import ./people
+import ./people { id_of }
 import ./team { gather, hire }
 import ./drills
 
@@ -52,5 +52,18 @@ test "a player can't change the roster, even if they control other drills" {
     expect dev.client.send(renaming) fails e and e.kind is :forbidden
     expect dev.client.send(Server.players.remove(team.drill, team.ana.id)) fails e
       and e.kind is :forbidden
+  })
+}
+
+test "an invitee can be given a post, and keeps their name there if they're withdrawn" {
+  play(() => {
+    team = gather()
+    cora = team.cora.client
+    cora.send(Server.people.invite("Di", "di@example.com", :member))
+    id = id_of(cora, "Di")
+    cora.send(Server.players.add(team.drill, id, "Shift lead"))
+    cora.send(Server.people.withdraw(id))
+    expect cora.send(Server.drills.overview(team.drill)).players.map(it => it.name)
+      == ["Ana", "Bo", "Cy", "Di"]
   })
 }

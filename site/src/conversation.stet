@@ -77,7 +77,7 @@ pub view Composer(drill_id: Str, colleague: Participant, facts: [KnownFact], hid
     <div class="write">
       <textarea
         aria-label="Message to {colleague.name}"
-        placeholder="Write to {colleague.name}"
+        placeholder="Write a message"
         rows="1"
         maxlength="2000"
         value={edit @text}

@@ -3,3 +3,5 @@
 .drill:hover { border-color: var(--primary) }
 .drill .status { margin-top: .75rem; align-self: end }
 .is-running { border-inline-start: 4px solid var(--signal) }
+section { display: grid; gap: .75rem; padding-top: 0; border-top: 0 }
+h3 { font-size: 1.125rem }

@@ -49,7 +49,7 @@ aside { overflow-y: auto }
 
 @media (width < 62rem) {
   .room { grid-template: none / minmax(0, 1fr); height: auto; min-height: 0 }
-  .colleagues { grid-template-columns: repeat(auto-fill, minmax(10rem, 1fr)) }
-  .colleagues button { padding-block: .25rem }
+  .colleagues { grid-template-columns: repeat(auto-fill, minmax(10rem, 1fr)); gap: .25rem }
+  .colleagues button { padding-block: .25rem; border: 1px solid var(--border) }
   .colleagues :global(.avatar) { display: none }
 }

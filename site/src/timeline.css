@@ -1,5 +1,5 @@
 .timeline, .key {
-  --waiting: color-mix(in oklab, var(--primary) 45%, var(--card));
+  --waiting: color-mix(in oklab, var(--primary-text) 45%, var(--card));
   --held: light-dark(#e8775f, #c8503b);
   --over: color-mix(in oklab, var(--foreground) 9%, transparent);
   print-color-adjust: exact;
