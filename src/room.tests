@@ -200,3 +200,20 @@ test "messages count as unread until their conversation is open, on any device" 
     expect phone.texts(css(".unread")) == ["1", "1"]
   })
 }
+
+test "a tab in the background has the news in its title, and announces it on return"
+    with test_tabs {
+  play(() => {
+    team = under_way()
+    bo = team.bo.open(team)
+    bo.hide()
+    team.tell(team.cy, team.bo, [])
+    expect becomes_true(10s, () => bo.title() == "(1) Night shift")
+    team.release(team.prepare(plan("Sirens failed", team.bo, team.cy)))
+    expect becomes_true(10s, () => bo.title() == "New fact: Sirens failed")
+
+    wait(1m)
+    bo.show()
+    expect bo.is_visible("New fact: Sirens failed") and bo.title() == "(1) Night shift"
+  })
+}

@@ -28,7 +28,7 @@
 
 .composer { gap: .625rem; max-width: none; padding: .75rem 1rem; border-top: 1px solid var(--border) }
 .composer[hidden] { display: none }
-fieldset { display: flex; flex-flow: row wrap; gap: .375rem; max-height: 8.5rem; overflow-y: auto }
+fieldset { display: flex; flex-flow: row wrap; gap: .375rem; max-height: 28dvh; overflow-y: auto }
 legend { margin-bottom: .375rem; font-size: .8125rem; font-weight: 400; color: var(--muted-foreground) }
 label { padding: .25rem .625rem; border: 1px solid var(--border); border-radius: var(--radius); cursor: pointer }
 label:has(:checked) { border-color: var(--primary); background: var(--primary-tint) }

@@ -62,7 +62,8 @@ pub view Composer(drill_id: Str, colleague: Participant, facts: [KnownFact], hid
     if not facts.is_empty() {
       <fieldset>
         <legend>"Tick the facts that this message passes on"</legend>
-        for fact in facts {
+        // A new fact goes last, so that no box moves just as it's being ticked.
+        for fact in facts.reversed() {
           <label>
             <input
               type="checkbox"

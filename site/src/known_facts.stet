@@ -1,5 +1,6 @@
 // The facts that a player has received.
 import locale
+import tab
 import widgets/toasts
 import ../../share/timing { stopwatch, time_between }
 import ../../src/players { Participant }
@@ -12,12 +13,14 @@ pub view KnownFacts(facts: [KnownFact], players: [Participant]) {
 
   // The latest come first, and a player never loses one.
   task announce {
+    run while tab.visible
     restart on facts.size
 
     for fact in facts[..facts.size - @announced] { toasts.show("New fact: {fact.headline}") }
     @announced = facts.size
   }
 
+  if facts.size > @announced { <title>"New fact: {facts[0].headline}"</title> }
   <section class="facts stack" aria-label="What you know">
     <h2>"What you know"</h2>
     if facts.is_empty() {

@@ -1,6 +1,5 @@
 // What a player sees while the drill runs: their colleagues, one conversation, and their facts.
 import icons { Icon }
-import tab
 import widgets/dialog
 import ../../src/drills { Overview }
 import ../../src/players { Participant }
@@ -15,16 +14,6 @@ import ./player_parts { NameAndPost }
 pub view MessageRoom(drill: Overview, me: Participant, started: Moment, edit to: Text) {
   live room = Server.room.get(drill.id)
   live colleagues = drill.players.filter(player => player.id != me.id)
-
-  // A drill is played against the clock, so a tab in the background keeps count too.
-  task watch_while_hidden {
-    run while not tab.visible
-
-    loop {
-      await sleep(5s)
-      Server.refresh()
-    }
-  }
 
   <main class="room">
     <ExerciseBanner started={started}/>
