@@ -76,6 +76,7 @@ test "the debrief gives each fact's verdict, delay, route and holders" with test
     expect tab.texts(css(".holders dd"))
       == ["Di for 3:20 (it had already arrived)", "Nobody", "Bo for 4:30", "Cy for 1:00"]
     expect tab.texts(css(".unreleased li")) == ["Clock drift"]
+    expect tab.has_text(css("hgroup"), "Ran for 5:19 · Controlled by Cora")
   })
 }
 
@@ -100,6 +101,8 @@ test "a timeline puts each wait and message at its time, in its person's lane" w
     expect drawn(tab, fact, [".on-route[x='8%'] path", ".on-route[x='20%'] path"], "d")
       == ["M0 38V63m-4 -6l4 6l4 -6", "M0 70V95m-4 -6l4 6l4 -6"]
     expect tab.count(css("[aria-label='{fact}'] .arrow:not(.on-route)")) == 2
+
+    expect tab.texts(css("[aria-label='{fact}'] .time")) == ["0:00", "2:00", "4:00"]
 
     // This one was late, and covers a quarter more than its delay of 1:40.
     expect drawn(tab, "New magnitude", [".deadline"], "x1") == ["48%"]
@@ -126,6 +129,24 @@ test "the debrief adds up what each player did" with test_tabs {
       "Cy Press officer 1 2 1 0:30 2",
       "Di Shift lead 0 0 1 – 0",
     ]
+  })
+}
+
+test "the totals tell late from lost, and a player's slowest needn't be their last" with test_tabs {
+  play(() => {
+    team = under_way()
+    team.release(team.prepare(plan("Sirens failed", team.ana, team.bo)))
+    wait(359.5s)
+    team.tell(team.ana, team.cy, [1, 2])
+    team.release(team.prepare(plan("False rumor", team.ana, team.bo, minutes: 0.5)))
+    wait(39.5s)
+    team.tell(team.ana, team.bo, [3])
+    team.end()
+
+    tab = team.cy.open(team)
+    expect tab.texts(css(".stats dd")) == ["0 of 3", "2", "1", "6:00", "2"]
+    tab.click(role(:tab, "Players"))
+    expect tab.texts(css("tbody tr"))[0] == "Ana Field technician 0 3 0 6:00 2"
   })
 }
 

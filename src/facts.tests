@@ -148,6 +148,7 @@ test "the desk follows a fact as it moves, and counts its allowance down" with t
     wait(1s)
     expect desk.texts(css(".released .badge")) == ["4:00 left"]
     expect desk.texts(css(".released .whereabouts")) == ["Known to Ana and Bo. Cy needs it."]
+    expect desk.attribute(css(".allowance div"), "style") is some(style) and style.contains(" 20%")
     expect not desk.screen().contains("A private word")
 
     wait(270s)

@@ -39,6 +39,8 @@ test "a controller can't add themselves, someone twice, or someone who can't sig
     expect team.seat(leaver, "Lead") fails e and e.message.contains("can't sign in")
     expect team.cora.client.send(Server.players.add(team.drill, "nobody", "Lead")) fails e
       and e.kind is :invalid
+    expect team.cora.client.send(Server.players.candidates(team.drill)).map(it => it.name)
+      == ["Admin"]
   })
 }
 

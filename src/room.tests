@@ -126,6 +126,7 @@ test "a player writes a message and ticks one of two facts, and only that one go
     wait(30.6s)
     bo.click("Write to Ana, 1 unread")
     expect bo.texts(css(".bubble p")) == ["Can you take this?", "Station down"]
+    expect ana.count(css(".bubble.mine")) == 1 and bo.count(css(".bubble.mine")) == 0
     expect bo.texts(css(".known")) == ["Station down From Ana, 0:30 ago You haven't passed this on"]
     bo.click("Write to Cy")
     expect bo.count(css(".bubble")) == 0 and bo.texts(css(".composer label")) == ["Station down"]

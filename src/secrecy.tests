@@ -82,3 +82,14 @@ test "the controller can't tell what a message says while the drill runs" {
     except: ["POST /_calls/drills/end"],  // Ending the drill is meant to tell.
   )
 }
+
+test "a sender can't tell whether their message has been read" {
+  set_time_limit(5m)
+  two_worlds.run(play, worlds => {
+    team = under_way()
+    team.tell(team.ana, team.bo, [1])
+    _ = worlds.secretly(owner: team.bo.client, outsiders: [copy team.ana.client], () => {
+      team.bo.client.post_call(Server.room.mark_read(team.drill, team.ana.id, 1))
+    })
+  })
+}
