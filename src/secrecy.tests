@@ -1,11 +1,14 @@
 // Each test plays a scene twice, changing only a secret. The outsiders then try every query and
 // mutation, and it fails if anything that they're sent differs.
 import calls { Seen }
-import server/scenarios
+import server/scenarios { anonymous }
 import server/two_worlds
 import ./facts { PreparedFact }
 import ./main { play }
-import ./team { Actor, Team, gather, plan, under_way }
+import ./team { Actor, Team, gather, hire, plan, under_way }
+import ./players
+import ./debrief
+import ./drills
 
 with scenarios
 
@@ -91,5 +94,19 @@ test "a sender can't tell whether their message has been read" {
     _ = worlds.secretly(owner: team.bo.client, outsiders: [copy team.ana.client], () => {
       team.bo.client.post_call(Server.room.mark_read(team.drill, team.ana.id, 1))
     })
+  })
+}
+
+test "an outsider is told that a running drill doesn't exist, whatever they ask of it" {
+  play(() => {
+    team = under_way()
+    outsider = hire("Dev", :controller).client
+    expect outsider.send(Server.room.get(team.drill)) fails e and e.kind is :not_found
+    expect outsider.send(Server.facts.list(team.drill)) fails e and e.kind is :not_found
+    expect outsider.send(Server.facts.progress(team.drill)) fails e and e.kind is :not_found
+    expect outsider.send(Server.players.candidates(team.drill)) fails e and e.kind is :not_found
+    expect outsider.send(Server.debrief.get(team.drill)) fails e and e.kind is :not_found
+    expect outsider.send(Server.drills.end(team.drill)) fails e and e.kind is :not_found
+    expect anonymous().send(Server.room.get(team.drill)) fails e and e.kind is :signed_out
   })
 }
