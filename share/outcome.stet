@@ -7,9 +7,13 @@ pub type Outcome = on_time | late | overdue | open
 // `elapsed` is the time since the fact's release.
 pub fn outcome(delay: Duration?, allowance: Duration, elapsed: Duration) -> Outcome {
   claim (result is :on_time) == (delay is some(taken) and taken <= allowance)
+  claim (result is :late) == (delay is some(taken) and taken > allowance)
 
   // A team is never marked down for a fact while it still had time to deliver it.
-  claim if result is :overdue { delay is none and elapsed > allowance }
+  claim (result is :overdue) == (delay is none and elapsed > allowance)
+
+  // Nor is it let off one that has arrived, or whose time has run out.
+  claim (result is :open) == (delay is none and elapsed <= allowance)
 
   match delay {
     some(taken) => if taken <= allowance { :on_time } else { :late }

@@ -3,7 +3,11 @@
 // Tenths allow for the half minutes that matter in a warning center.
 pub type Minutes = Decimal(1)
 
-pub fn duration_of(minutes: Minutes) -> Duration { 6s * minutes.units }
+pub fn duration_of(minutes: Minutes) -> Duration {
+  claim if 0.0 <= minutes <= 1_440.0 { result.ms() * 10 == minutes.units * 60_000 }
+
+  6s * minutes.units
+}
 
 expect duration_of(2.5) == 150s
 
@@ -18,9 +22,27 @@ pub fn time_between(start: Moment, end: Moment) -> Duration {
 // the screen. It's rounded up, so that a fact that's late by a fraction doesn't look on time.
 pub fn clocked(released: Moment, at: Moment) -> Duration {
   claim result >= 0s and result >= at - released
-  claim if at >= released { result - 1s < at - released }
+  claim if at >= released { result - 1s < at - released } else { result == 0s }
+
+  // A Duration stops growing at some 36,000 years, which isn't a whole number of seconds.
+  claim if at - released <= 36_000 * 365 * 24h { result % 1s == 0s }
 
   time_between(released, at).round_up(1s)
+}
+
+test clocked {
+  Moment.epoch(), Moment.epoch()       => 0s
+  Moment.epoch(), Moment.epoch() + 1us => 1s
+  Moment.epoch(), Moment.epoch() + 1s  => 1s
+  Moment.epoch(), Moment.epoch() - 1ms => 0s
+}
+
+// Rounding never changes a verdict: a time is within its allowance just when the exact time was.
+pub proof fn rounding_is_fair(released: Moment, at: Moment, minutes: Minutes) {
+  require 0.0 <= minutes <= 1_440.0
+
+  spec allowance = duration_of(minutes)
+  claim (clocked(released, at) <= allowance) == (at - released <= allowance)
 }
 
 // Writes a time as a stopwatch would, in whole seconds.
