@@ -1,7 +1,11 @@
 // Works out how a fact traveled, from the drill's messages in the order that they were sent.
+part tracing_proofs
+
 import time { Seconds }
 import ../share/timing { clocked }
 import ./state { Envelope, Fact, Plan }
+import ./trace_spec
+import ./trace_spec { are_knowers, brings, handovers_of, is_route, learned_at, senders_knew }
 
 // A message that had the fact ticked. `after` is the time since the release.
 pub data Handover { sender: Text, recipient: Text, after: Seconds }
@@ -25,23 +29,30 @@ pub data Trace {
 
 // Traces the facts that have been released, from the earliest on.
 pub fn trace_all(facts: [(Int, Fact)], envelopes: [Envelope]) -> List<Trace> {
-  facts
-    .filter_map(((number, fact)) => trace(number, fact.plan, try fact.released, envelopes))
-    .sorted_by(traced => traced.released)
+  claim trace_spec.are_traces_of(result, facts, envelopes)
+
+  var traces = List<Trace>()
+  for done, (number, fact) in facts {
+    invariant identical(
+      traces.map(trace_spec.fact_of),
+      facts[..done].filter(((_, it)) => it.released is not none),
+    )
+    invariant every traced in traces { trace_spec.is_true_to(traced, envelopes) }
+
+    if fact.released is some(released) {
+      traces.push(trace(number, fact.plan, released, envelopes))
+    }
+  }
+
+  spec unsorted = traces
+  traces.sort_by(traced => traced.released)
+  proof permutation_map(traces, unsorted, trace_spec.fact_of)
+  traces
 }
 
 pub fn trace(number: Int, plan: Plan, released: Moment, envelopes: [Envelope]) -> Trace {
-  // The delay runs from the release to the first message that brings the fact to whoever needs it.
-  claim match envelopes.find_where(it => brings(it, number, plan.needed_by)) {
-    some(first) => result.delay == some(clocked(released, envelopes[first].sent))
-    none => result.delay is none
-  }
-
-  claim every person: Text {
-    has_had_it = person == plan.first_recipient or envelopes.any(it => brings(it, number, person))
-    has_passed_it = envelopes.any(it => it.sender == person and it.facts.has(number))
-    result.holders.has(person) == (has_had_it and not has_passed_it and person != plan.needed_by)
-  }
+  claim result.number == number and identical(result.plan, plan) and result.released == released
+  claim trace_spec.is_true_to(result, envelopes)
 
   handovers = envelopes.filter(it => it.facts.has(number)).map(it => Handover {
     sender: it.sender,
@@ -49,6 +60,10 @@ pub fn trace(number: Int, plan: Plan, released: Moment, envelopes: [Envelope]) -
     after: clocked(released, it.sent),
   })
 
+  prove identical(handovers, handovers_of(envelopes, number, released))
+  proof first_handover_is_first_message(envelopes, number, released, plan.needed_by)
+  proof same_people(envelopes, number, released)
+  proof handovers_follow_messages(envelopes, number, released, plan.first_recipient)
   knowers = knowers_of(plan.first_recipient, handovers)
   arrival = envelopes.first_where(it => it.recipient == plan.needed_by and it.facts.has(number))
   Trace {
@@ -65,14 +80,12 @@ pub fn trace(number: Int, plan: Plan, released: Moment, envelopes: [Envelope]) -
   }
 }
 
-spec fn brings(envelope: Envelope, number: Int, person: Str) -> Bool {
-  envelope.recipient == person and envelope.facts.has(number)
-}
-
 fn knowers_of(first_recipient: Str, handovers: [Handover]) -> List<Text> {
   claim every person: Text {
     result.has(person) == (person == first_recipient or handovers.any(it => it.recipient == person))
   }
+
+  claim are_knowers(result, first_recipient, handovers)
 
   var knowers: List<Text> = [first_recipient]
   for handover in handovers { knowers.push_unique(handover.recipient) }
@@ -92,11 +105,9 @@ fn stop_at(person: Str, first_recipient: Str, handovers: [Handover]) -> Stop {
 // Follows the fact backward, from each person to whoever told them first.
 // allow(deep-input): it goes one call deep for each player on the route, who is on it only once.
 fn route_to(person: Str, first_recipient: Str, handovers: [Handover]) -> List<Handover>? {
-  claim if result is some(legs) {
-    (legs.first()?.sender else person) == first_recipient
-      and (legs.last()?.recipient else first_recipient) == person
-      and (every i in 1..legs.size { legs[i].sender == legs[i - 1].recipient })
-      and (every leg in legs { handovers.has(leg) })
+  claim if result is some(legs) { is_route(legs, person, first_recipient, handovers) }
+  claim if result is none and senders_were_told(handovers, first_recipient) {
+    learned_at(person, first_recipient, handovers) is none
   }
 
   decreases handovers.size

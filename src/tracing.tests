@@ -74,3 +74,15 @@ test "a trace agrees with a replay of the drill" (moves: List<(Name, Name, Bool,
     == heard.map((person, received) => Stop { person, received, passed: passed.get(person) })
   expect traced.holders == heard.keys().filter(person => person != "cy" and not passed.has(person))
 }
+
+test "each released fact is traced once, from the earliest on, and ties keep their order" {
+  facts = [
+    (1, Fact { plan: to_cy, released: start + 1m }),
+    (2, Fact { plan: to_cy }),
+    (3, Fact { plan: to_cy, released: start }),
+    (4, Fact { plan: to_cy, released: start }),
+  ]
+
+  traces = trace_all(facts, [sent("ana", "cy", 90s, facts: [1, 4])])
+  expect traces.map(it => (it.number, it.delay)) == [(3, none), (4, some(90s)), (1, some(30s))]
+}

@@ -1,0 +1,82 @@
+// `trace` works from a fact's handovers. These lemmas relate those to the drill's messages.
+part of tracing
+
+// `senders_knew`, said of a fact's handovers.
+spec fn senders_were_told(handovers: [Handover], first_recipient: Str) -> Bool {
+  opaque
+  every at, handover in handovers {
+    learned_at(handover.sender, first_recipient, handovers) is some(earlier) and earlier < at
+  }
+}
+
+proof fn first_handover_is_first_message(
+  envelopes: [Envelope],
+  number: Int,
+  released: Moment,
+  person: Str,
+) {
+  spec handovers = handovers_of(envelopes, number, released)
+  claim match envelopes.find_where(it => brings(it, number, person)) {
+    some(first) => handovers.find_where(it => it.recipient == person) is some(at)
+      and handovers[at].after == clocked(released, envelopes[first].sent)
+    none => handovers.find_where(it => it.recipient == person) is none
+  }
+
+  if envelopes.size > 0 {
+    first_handover_is_first_message(envelopes[..envelopes.size - 1], number, released, person)
+  }
+}
+
+proof fn handovers_follow_messages(
+  envelopes: [Envelope],
+  number: Int,
+  released: Moment,
+  first_recipient: Str,
+) {
+  claim if senders_knew(envelopes, number, first_recipient) {
+    senders_were_told(handovers_of(envelopes, number, released), first_recipient)
+  }
+
+  if envelopes.last() is some(last) {
+    earlier = envelopes[..envelopes.size - 1]
+    handovers_follow_messages(earlier, number, released, first_recipient)
+    first_handover_is_first_message(earlier, number, released, last.sender)
+    if senders_knew(envelopes, number, first_recipient) {
+      prove senders_knew(earlier, number, first_recipient)
+      (before, after) =
+        (handovers_of(earlier, number, released), handovers_of(envelopes, number, released))
+      if last.facts.has(number) {
+        handover = Handover {
+          sender: last.sender,
+          recipient: last.recipient,
+          after: clocked(released, last.sent),
+        }
+
+        prove identical(after, before + [handover])
+        prove learned_at(last.sender, first_recipient, before) is not none
+        one_more_handover(before, handover, first_recipient)
+      } else {
+        prove identical(after, before)
+      }
+    }
+  }
+}
+
+proof fn one_more_handover(before: [Handover], handover: Handover, first_recipient: Str) {
+  require senders_were_told(before, first_recipient)
+  require learned_at(handover.sender, first_recipient, before) is not none
+
+  claim senders_were_told(before + [handover], first_recipient)
+}
+
+proof fn same_people(envelopes: [Envelope], number: Int, released: Moment) {
+  spec handovers = handovers_of(envelopes, number, released)
+  claim every person: Text {
+    handovers.any(it => it.recipient == person) == envelopes.any(it => brings(it, number, person))
+  }
+
+  claim every person: Text {
+    handovers.any(it => it.sender == person)
+      == envelopes.any(it => it.sender == person and it.facts.has(number))
+  }
+}
