@@ -38,6 +38,7 @@ The brief leaves these open. Each says what the app does today.
 - Writing about a fact doesn't pass it on. Only the tick does.
 - A fact that arrives exactly as its allowance runs out is on time.
 - Times since a release are rounded up to a whole second.
+- If the server's clock is set back during a drill, messages keep the order that they were sent in, no time is negative, and a route's legs still add up to its delay.
 - While a drill runs, its controller can still add players, change posts and the briefing, and add, change or remove facts that haven't been released.
 - A drill needs one fact to start, and can only be deleted before it starts. A player can only be removed before then too, and not while a fact names them.
 - A fact that was never released is listed in the debrief, and isn't counted.

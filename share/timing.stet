@@ -45,6 +45,47 @@ pub proof fn rounding_is_fair(released: Moment, at: Moment, minutes: Minutes) {
   claim (clocked(released, at) <= allowance) == (at - released <= allowance)
 }
 
+// How long each leg of a route took, given the time since the release at which each one ended.
+pub fn leg_times(ends: [Duration]) -> List<Duration> {
+  spec never_went_back = every j in 0..ends.size {
+    every i in 0..=j { 0s <= ends[i] <= ends[j] }
+  }
+
+  claim result.size == ends.size
+  claim if never_went_back {
+    every i in 0..ends.size {
+      result[i] == ends[i] - if i == 0 { 0s } else { ends[i - 1] }
+    }
+  }
+
+  // Even if the clock was set back on the way, no leg is negative, and they add up to the delay.
+  claim every leg in result { leg >= 0s }
+  claim if ends.last() is some(delay) and delay >= 0s {
+    result.sum(leg => leg.micros()) == delay.micros()
+  }
+
+  delay = ends.last() else return []
+  var legs = List<Duration>(), began = 0s
+  for done, end in ends {
+    invariant legs.sum(leg => leg.micros()) == began.micros() and 0s <= began <= max(delay, 0s)
+    invariant if done > 0 { began >= min(ends[done - 1], delay) }
+    invariant if never_went_back {
+      began == (if done == 0 { 0s } else { ends[done - 1] }) and every i in 0..done {
+        legs[i] == ends[i] - if i == 0 { 0s } else { ends[i - 1] }
+      }
+    }
+
+    reached = max(began, min(end, delay))
+    legs.push(reached - began)
+    began = reached
+  }
+
+  legs
+}
+
+expect leg_times([30s, 75s, 75s]) == [30s, 45s, 0s]
+expect leg_times([10s, 60s, 5s, 25s]) == [10s, 15s, 0s, 0s]
+
 // Writes a time as a stopwatch would, in whole seconds.
 pub fn stopwatch(time: Duration) -> Text {
   seconds = time.seconds()

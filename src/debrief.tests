@@ -1,5 +1,5 @@
 import test_tabs { BrowserTab, becomes_true, css, role }
-import server/scenarios { kill, start, wait }
+import server/scenarios { kill, move_clock, start, wait }
 import ./account { signed_in }
 import ./main { play }
 import ./team { Team, gather, hire, plan, under_way }
@@ -201,5 +201,22 @@ test "a player's room turns into the debrief when the controller ends the drill"
     desk.click("End")
     expect becomes_true(2s, () => bo.is_visible("The drill ended before any fact was released."))
     expect desk.is_visible("Debrief: Night shift")
+  })
+}
+
+test "no time is negative, and a route's legs add up, if the server's clock is set back"
+    with test_tabs {
+  play(() => {
+    team = under_way()
+    wait(599.5s)
+    team.tell(team.ana, team.bo, [1])
+    move_clock(-8m)
+    wait(5s)
+    team.tell(team.bo, team.cy, [1])
+    team.end()
+
+    tab = team.ana.open(team)
+    expect tab.texts(css(".delay strong")) == ["2:05"]
+    expect tab.texts(css(".way dd")) == ["Ana 2:05 Bo 0:00 Cy"]
   })
 }
