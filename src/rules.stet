@@ -138,6 +138,20 @@ pub fn lessons_are_own(before: State, after: State, tx: Tx) -> Bool {
   })
 }
 
+pub fn owners_are_drills(before: State, after: State) -> Bool {
+  after.facts.all_changes(before.facts, (key, _, fact) => fact is none or fact?.owner == key.0)
+    and after.messages.all_changes(
+      before.messages,
+      (key, _, message) => message is none or message?.owner == key.0,
+    )
+}
+
+pub fn messages_are_in_order(before: State, after: State) -> Bool {
+  after.messages.all_changes(before.messages, (key, _, _) => {
+    before.messages.count_under(key.0) <= key.1 < after.messages.count_under(key.0)
+  })
+}
+
 fn is_running(db: State, drill_id: Str) -> Bool {
   db.drills.get(drill_id)?.phase is some(:running(_))
 }

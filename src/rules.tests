@@ -1,6 +1,7 @@
 // These tests break each rule on purpose. The mutations never do, so nothing else would notice if a
 // rule were weakened or removed.
 import server/saved_state
+import ./invariants
 import ./state { Drill, Envelope, Fact, Lesson, Message, Phase, Plan, Player, Receipt }
 
 const now = Moment.from_seconds(600)
@@ -12,10 +13,10 @@ fn drill_in(phase: Phase) -> Drill {
   Drill { controller_id: "cora", title: "Night shift", briefing: "", phase }
 }
 
-fn fact_for(first_recipient: Str, released: Moment? = none) -> Private<Fact> {
+fn fact_for(first_recipient: Str, released: Moment? = none, owner: Str = "d") -> Private<Fact> {
   needed_by = if first_recipient == "cy" { "ana" } else { "cy" }
   plan = Plan { headline: "Station down", detail: "", first_recipient, needed_by, minutes: 5.0 }
-  Private("d", Fact { plan, released })
+  Private(owner, Fact { plan, released })
 }
 
 fn message_from(
@@ -186,4 +187,34 @@ test "only the people in a drill that has ended write its lessons, and each chan
   expect broken_by("bo", ended, db => write_lesson(edit db, "ana")) == rule
   expect broken_by("dev", ended, db => write_lesson(edit db, "dev")) == rule
   expect broken_by("cora", ended, db => db.lessons.remove(("d", "anas"))) == rule
+}
+
+test "a fact or a message belongs to its drill" {
+  rule = "a fact or a message belongs to its drill"
+  expect broken_by("cora", running, db => db.facts.put(("d", 2), fact_for("bo", owner: "cora")))
+    == rule
+  envelope = Envelope { sender: "ana", recipient: "bo", sent: now, facts: [] }
+  anas = Private("ana", Message { envelope, text: "Hello" })
+  expect broken_by("ana", running, db => db.messages.put(("d", 1), anas)) == rule
+}
+
+test "a new message is numbered next after its drill's earlier ones" {
+  message = message_from("ana", "bo", [])
+  expect broken_by("ana", running, db => db.messages.put(("d", 1), message)) == ""
+  expect broken_by("ana", running, db => db.messages.put(("d", each(-1, 2)), message))
+    == "a new message is numbered next after its drill's earlier ones"
+}
+
+// Says whether a release would start on the sample's rows after this edit.
+fn starts_after(make_edit: fn(edit State)) -> Bool {
+  var db = sample(running)
+  make_edit(edit db)
+  invariants.all_rows_are_valid(db)
+}
+
+test "a release doesn't start on rows that have the wrong owner, or a gap in their numbers" {
+  message = message_from("ana", "bo", [])
+  expect starts_after(db => db.messages.put(("d", 1), message))
+  expect not starts_after(db => db.messages.put(each(("d", -1), ("d", 2), ("other", 0)), message))
+  expect not starts_after(db => db.facts.put(("d", 2), fact_for("bo", owner: "cora")))
 }

@@ -5,6 +5,7 @@ import server/private_rows { Private }
 import server/saved_state
 import server/store
 import ../share/timing { Minutes }
+import ./invariants
 import ./roles { Role }
 import ./rules
 
@@ -231,5 +232,30 @@ pub State is saved_state.Stored {
       rules.lessons_are_own(before, after, tx),
     )
     proved require kept_lessons
+
+    kept_owners = tx.keeps_rule(
+      "a fact or a message belongs to its drill",
+      rules.owners_are_drills(before, after),
+    )
+    proved require kept_owners
+
+    kept_order = tx.keeps_rule(
+      "a new message is numbered next after its drill's earlier ones",
+      rules.messages_are_in_order(before, after),
+    )
+    proved require kept_order
+  }
+
+  // This runs after every change too, and on an empty `before` when a new release starts. Only then
+  // does it have to look at all the rows.
+  fn invariants(before: State, after: State, edit checks: saved_state.Checks) {
+    checks.guard_rule(
+      "the saved rows agree with one another",
+      before.facts.size() > 0 or invariants.all_rows_are_valid(after),
+    )
+
+    proved require if invariants.is_valid(before) and checks.have_passed() {
+      invariants.is_valid(after) and invariants.new_messages_come_last(before, after)
+    }
   }
 }
