@@ -26,6 +26,7 @@ claim never uses private_rows.read_as except [
   access.messages,
   access.envelopes,
   state.State.rules,
+  state.State.invariants,
 ]
 
 fn main() {

@@ -3,6 +3,7 @@ import calls
 import server/backend { Tx, User }
 import server/private_rows { Private }
 import ./access { Wording }
+import ./invariants
 import ./state { Envelope, Message, Prose, Receipt, State }
 
 // `source` is the colleague who first told them, or none if the controller did. `told` has those
@@ -102,10 +103,12 @@ export mutation send(
   ticked.dedup()
   access.check_knows(db, user, drill_id, ticked)
 
+  spec before = db
   number = db.messages.count_under(drill_id)
   envelope = Envelope { sender: user.id, recipient, sent: tx.now, facts: ticked }
   db.messages.insert((drill_id, number), Private(drill_id, Message { envelope, text }))
   db.learn(drill_id, recipient, ticked, Receipt { at: tx.now, message: number })
+  proof invariants.sending_keeps_sources(before, db, (drill_id, number))
 }
 
 // `count` is how many of the colleague's messages were on the screen, so one that has come since

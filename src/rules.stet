@@ -161,7 +161,7 @@ fn drill_in_either(before: State, after: State, id: Str) -> Drill? {
   if before.drills.has(id) { before.drills.get(id) } else { after.drills.get(id) }
 }
 
-fn opened<T: Copy + Owned>(stored: Private<T>?) -> T? {
+pub fn opened<T: Copy + Owned>(stored: Private<T>?) -> T? {
   row = try stored
   row.read(private_rows.read_as(row.owner))
 }

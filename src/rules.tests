@@ -218,3 +218,19 @@ test "a release doesn't start on rows that have the wrong owner, or a gap in the
   expect not starts_after(db => db.messages.put(each(("d", -1), ("d", 2), ("other", 0)), message))
   expect not starts_after(db => db.facts.put(("d", 2), fact_for("bo", owner: "cora")))
 }
+
+test "a release doesn't start if someone knew or passed on a fact that nobody had given them" {
+  expect starts_after(db => tell(edit db, "ana", "bo", [1]))
+  expect not starts_after(db => tell(edit db, "bo", "cy", [1]))
+  expect not starts_after(db => db.drills.put("d", drill_in(:preparing)))
+
+  // Fact 1 was released to Ana, fact 2 wasn't released, and message 0 has no facts.
+  (key, message) = each((("d", "bo", 1), none), (("d", "ana", 2), none), (("d", "ana", 1), some(0)))
+  expect not starts_after(db => db.receipts.put(key, Receipt { at: now, message }))
+
+  // Bo is only told by the message after his own.
+  expect not starts_after(db => {
+    tell(edit db, "ana", "bo", [1])
+    db.messages.put(("d", 0), message_from("bo", "ana", [1]))
+  })
+}
