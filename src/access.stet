@@ -4,6 +4,8 @@ import calls
 import server/backend { User }
 import server/private_rows { Private }
 import server/store
+import ./debrief_spec { are_all_facts, are_all_messages, transcript }
+import ./invariants { fact_at, is_valid }
 import ./state { Drill, Envelope, Fact, Lesson, Message, Receipt, State }
 
 // ## Drills
@@ -92,8 +94,27 @@ pub fn fact(db: State, user: User, drill_id: Str, number: Int) -> Fact? {
 
 // The whole facts that the user may see, by number.
 pub fn facts(db: State, user: User, drill_id: Str) -> List<(Int, Fact)> {
+  spec sees_facts =
+    db.drills.get(drill_id)?.controller_id == user.id or may_see_all(db, user, drill_id)
+  claim if is_valid(db) and sees_facts { are_all_facts(result, db, drill_id) }
+
   keys = db.facts.all().under(drill_id).keys()
-  keys.filter_map(key => (key.1, try fact(db, user, drill_id, key.1)))
+  var found = List<(Int, Fact)>()
+  for done, (_, number) in keys {
+    invariant every (its_number, its) in found {
+      identical(fact_at(db, (drill_id, its_number)), some(its))
+    }
+
+    invariant every i in 1..found.size { found[i - 1].0 < found[i].0 }
+    invariant if found.last() is some(last) { done > 0 and last.0 <= keys[done - 1].1 }
+    invariant if is_valid(db) and sees_facts {
+      found.size == done and every i in 0..done { found[i].0 == keys[i].1 }
+    }
+
+    if fact(db, user, drill_id, number) is some(whole) { found.push((number, whole)) }
+  }
+
+  found
 }
 
 // All that a player may see of a fact until the drill ends.
@@ -134,20 +155,43 @@ pub fn messages(db: State, user: User, drill_id: Str) -> List<Message> {
     found.envelope.sender == user.id or found.envelope.recipient == user.id
   }
 
-  everyones = open_all(rows_of(db.messages, drill_id), drill_id)
+  claim if is_valid(db) and may_see_all(db, user, drill_id) {
+    identical(result, transcript(db, drill_id)) and are_all_messages(result, db, drill_id)
+  }
+
+  everyones = all_messages(db, drill_id)
   if may_see_all(db, user, drill_id) { everyones } else { involving(everyones, user.id) }
 }
 
 fn rows_of(
   table: store.Table<(Text, Int), Private<Message>>,
   drill_id: Str,
-) -> List<Private<Message>> {
-  table.all().under(drill_id).values()
+) -> List<((Text, Int), Private<Message>)> {
+  table.all().under(drill_id).to_list()
 }
 
-fn open_all(rows: [Private<Message>], drill_id: Str) -> List<Message> {
+fn all_messages(db: State, drill_id: Str) -> List<Message> {
+  claim if is_valid(db) { are_all_messages(result, db, drill_id) }
+  claim if is_valid(db) { identical(result, transcript(db, drill_id)) } by {
+    debrief_spec.is_the_transcript(result, db, drill_id)
+  }
+
+  rows = rows_of(db.messages, drill_id)
   reader = private_rows.read_as(drill_id)
-  rows.filter_map(stored => stored.read(reader))
+  prove if is_valid(db) {
+    every i, row in rows { row.0.1 == i }
+  } by {
+    counts_up(rows.map(row => row.0.1))
+  }
+
+  rows.map(((_, stored)) => stored.read(reader) else panic("a message belongs to its drill"))
+}
+
+proof fn counts_up(numbers: [Int]) {
+  require every i in 1..numbers.size { numbers[i - 1] < numbers[i] }
+  require every number in numbers { 0 <= number < numbers.size }
+
+  claim every i, number in numbers { number == i }
 }
 
 fn involving(everyones: [Message], id: Str) -> List<Message> {
@@ -157,9 +201,13 @@ fn involving(everyones: [Message], id: Str) -> List<Message> {
 // Who wrote to whom, and which facts went with it, in the order that they were sent.
 pub fn envelopes(db: State, user: User, drill_id: Str) -> List<Envelope> {
   claim if not result.is_empty() { db.drills.get(drill_id)?.controller_id == user.id }
+  claim if is_valid(db) and db.drills.get(drill_id)?.controller_id == user.id {
+    identical(result, transcript(db, drill_id).map(message => message.envelope))
+      and are_all_messages(transcript(db, drill_id), db, drill_id)
+  }
 
   if db.drills.get(drill_id)?.controller_id != user.id { return [] }
-  open_all(rows_of(db.messages, drill_id), drill_id).map(message => message.envelope)
+  all_messages(db, drill_id).map(message => message.envelope)
 }
 
 // How many of each colleague's messages the user has read. Nobody else can see that.

@@ -1,7 +1,9 @@
 // What everyone in a drill sees once it has ended.
 import server/backend { User }
 import ./access
+import ./debrief_spec
 import ./facts { PreparedFact }
+import ./invariants { is_valid }
 import ./state { Envelope, Message, State }
 import ./tracing { Trace }
 
@@ -19,11 +21,28 @@ pub data Debrief {
 }
 
 export query get(user: User, db: State, drill_id: Text) -> Debrief {
+  // It's given to everyone in a drill that has ended, and to nobody else.
+  claim succeeds
+    == (db.drills.get(drill_id) is some(drill)
+      and drill.phase is :ended(_, _)
+      and (drill.controller_id == user.id or db.players.has((drill_id, user.id))))
+
+  claim if succeeds and is_valid(db) {
+    debrief_spec.lists_all_messages(result.messages, db, drill_id)
+      and debrief_spec.traces_all_releases(result.traces, db, drill_id)
+      and debrief_spec.lists_unreleased(result.unreleased, db, drill_id)
+  }
+
   access.check_debrief(db, user, drill_id)
   all_facts = access.facts(db, user, drill_id)
   messages = access.messages(db, user, drill_id)
+  traces = tracing.trace_all(all_facts, messages.map(message => message.envelope))
+  prove if is_valid(db) { debrief_spec.traces_all_releases(traces, db, drill_id) } by {
+    debrief_spec.traces_cover_the_drill(traces, all_facts, db, drill_id)
+  }
+
   Debrief {
-    traces: tracing.trace_all(all_facts, messages.map(message => message.envelope)),
+    traces,
     unreleased: facts.unreleased(all_facts),
     messages: messages.map(message => SentMessage(message)),
   }

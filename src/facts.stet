@@ -4,6 +4,8 @@ import calls { Edit, Seen }
 import server/backend { Tx, User }
 import server/private_rows { Private }
 import ./access
+import ./debrief_spec
+import ./invariants { is_valid }
 import ./state { Fact, Receipt, State }
 import ./tracing { Trace }
 
@@ -18,6 +20,10 @@ export query list(user: User, db: State, drill_id: Text) -> List<PreparedFact> {
 }
 
 pub fn unreleased(facts: [(Int, Fact)]) -> List<PreparedFact> {
+  claim every prepared: PreparedFact {
+    result.has(prepared) == facts.has((prepared.number, Fact { plan: prepared.plan }))
+  }
+
   facts
     .filter(((_, fact)) => fact.released is none)
     .map(((number, fact)) => PreparedFact { number, plan: fact.plan })
@@ -25,8 +31,16 @@ pub fn unreleased(facts: [(Int, Fact)]) -> List<PreparedFact> {
 
 // Where each released fact has got to, for the controller to pace the drill by.
 export query progress(user: User, db: State, drill_id: Text) -> List<Trace> {
+  claim if succeeds and is_valid(db) { debrief_spec.traces_all_releases(result, db, drill_id) }
+
   _ = access.controlled_drill(db, user, drill_id)
-  tracing.trace_all(access.facts(db, user, drill_id), access.envelopes(db, user, drill_id))
+  all_facts = access.facts(db, user, drill_id)
+  traces = tracing.trace_all(all_facts, access.envelopes(db, user, drill_id))
+  prove if is_valid(db) { debrief_spec.traces_all_releases(traces, db, drill_id) } by {
+    debrief_spec.traces_cover_the_drill(traces, all_facts, db, drill_id)
+  }
+
+  traces
 }
 
 // Returns the new fact's number. Players see these, and an id from `tx.new_id()` would tell them
