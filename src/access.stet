@@ -129,14 +129,33 @@ pub fn wording(db: State, user: User, drill_id: Str, number: Int) -> Wording? {
   Wording { headline: plan.headline, detail: plan.detail }
 }
 
-// The user's own receipts, by the fact's number. Each walk that a room needs is given just its own
-// table, so that the proof in secrecy.stet can tell that it reads no fact.
+// All that a player may see of a receipt. Its message's number would count other people's.
+pub data Learned { number: Int, at: Moment, is_from_colleague: Bool }
+
+pub spec fn learned_from(number: Int, receipt: Receipt) -> Learned {
+  Learned { number, at: receipt.at, is_from_colleague: receipt.message is not none }
+}
+
+// The user's own receipts, in the order of their facts' numbers. Each walk that a room needs is
+// given just its own table, so that the proof in secrecy.stet can tell that it reads no fact.
 pub fn receipts(
   table: store.Table<(Text, Text, Int), Receipt>,
   user: User,
   drill_id: Str,
-) -> List<(Int, Receipt)> {
-  table.all().under((drill_id, user.id)).map(row => (row.key().2, row.value()))
+) -> List<Learned> {
+  claim every learned: Learned {
+    result.has(learned)
+      == (table.row((drill_id, user.id, learned.number)) is some(receipt)
+        and learned == learned_from(learned.number, receipt))
+  }
+
+  claim every i in 1..result.size { result[i - 1].number < result[i].number }
+
+  table.all().under((drill_id, user.id)).to_list().map(((key, receipt)) => Learned {
+    number: key.2,
+    at: receipt.at,
+    is_from_colleague: receipt.message is not none,
+  })
 }
 
 // The refusal is the same whether or not such a fact exists, so a player learns nothing by trying.
@@ -159,8 +178,16 @@ pub fn messages(db: State, user: User, drill_id: Str) -> List<Message> {
     identical(result, transcript(db, drill_id)) and are_all_messages(result, db, drill_id)
   }
 
+  claim if is_valid(db) and not may_see_all(db, user, drill_id) {
+    identical(result, own_messages(db, drill_id, user.id))
+  }
+
   everyones = all_messages(db, drill_id)
   if may_see_all(db, user, drill_id) { everyones } else { involving(everyones, user.id) }
+}
+
+pub spec fn own_messages(db: State, drill_id: Text, id: Text) -> [Message] {
+  transcript(db, drill_id).filter(it => it.envelope.sender == id or it.envelope.recipient == id)
 }
 
 fn rows_of(

@@ -93,6 +93,32 @@ proof fn are_first_messages(messages: [Message], db: State, drill_id: Text) {
   }
 }
 
+pub proof fn transcript_grows(before: State, after: State, drill_id: Text) {
+  spec count = before.messages.count_in(:under(drill_id))
+  claim if identical(before.messages, after.messages) {
+    identical(transcript(after, drill_id), transcript(before, drill_id))
+  }
+
+  claim if count < 1 << 56
+      and after.messages.differs_only_at(before.messages, (drill_id, count))
+      and message_at(before, (drill_id, count)) is none
+      and message_at(after, (drill_id, count)) is some(message) {
+    identical(transcript(after, drill_id), transcript(before, drill_id) + [message])
+  }
+
+  same_first_messages(before, after, drill_id, min(count, 1 << 56))
+}
+
+proof fn same_first_messages(one: State, other: State, drill_id: Text, count: Size) {
+  claim if every number in 0..count {
+    identical(message_at(one, (drill_id, number)), message_at(other, (drill_id, number)))
+  } {
+    identical(first_messages(one, drill_id, count), first_messages(other, drill_id, count))
+  }
+
+  if count > 0 { same_first_messages(one, other, drill_id, count - 1) }
+}
+
 // This is why a fact that arrived has a route.
 proof fn saved_senders_knew(db: State, drill_id: Text, number: Int, first_recipient: Text) {
   require is_valid(db) and are_all_messages(transcript(db, drill_id), db, drill_id)

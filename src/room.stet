@@ -2,7 +2,7 @@
 import calls
 import server/backend { Tx, User }
 import server/private_rows { Private }
-import ./access { Wording }
+import ./access { Learned, Wording }
 import ./invariants
 import ./state { Envelope, Message, Prose, Receipt, State }
 
@@ -25,8 +25,8 @@ pub data Room { facts: List<KnownFact>, messages: List<OwnMessage>, read_counts:
 
 export query get(user: User, db: State, drill_id: Text) -> Room {
   _ = access.played_drill(db, user, drill_id)
-  held = access.receipts(db.receipts, user, drill_id).map(((number, receipt)) => {
-    (number, receipt, access.wording(db, user, drill_id, number))
+  held = access.receipts(db.receipts, user, drill_id).map(learned => {
+    (learned, access.wording(db, user, drill_id, learned.number))
   })
 
   arrange(
@@ -40,14 +40,12 @@ export query get(user: User, db: State, drill_id: Text) -> Room {
 // This is given only what the player may see, which is what lets secrecy.stet prove that.
 fn arrange(
   player_id: Str,
-  held: [(Int, Receipt, Wording?)],
+  held: [(Learned, Wording?)],
   readable: [Message],
   read_counts: Map<Text, Size>,
 ) -> Room {
   messages = readable.filter_map(message => as_own(message, player_id))
-  facts = held.filter_map(
-    ((number, receipt, wording)) => known_fact(number, try wording, receipt, messages)
-  )
+  facts = held.filter_map(((learned, wording)) => known_fact(learned, try wording, messages))
   Room { facts: facts.sorted_by(fact => fact.received).reversed(), messages, read_counts }
 }
 
@@ -59,24 +57,19 @@ fn as_own(message: Message, player_id: Str) -> OwnMessage? {
   OwnMessage { colleague, is_mine, sent, text: message.text, facts }
 }
 
-fn known_fact(
-  number: Int,
-  wording: Wording,
-  receipt: Receipt,
-  messages: [OwnMessage],
-) -> KnownFact {
-  carriers = messages.filter(message => message.facts.has(number))
+fn known_fact(learned: Learned, wording: Wording, messages: [OwnMessage]) -> KnownFact {
+  carriers = messages.filter(message => message.facts.has(learned.number))
   var told = List<Text>()
   for message in carriers {
     if message.is_mine { told.push_unique(message.colleague) }
   }
 
   KnownFact {
-    number,
+    number: learned.number,
     headline: wording.headline,
     detail: wording.detail,
-    received: receipt.at,
-    source: if receipt.message is none { none } else { carriers.first()?.colleague },
+    received: learned.at,
+    source: if learned.is_from_colleague { carriers.first()?.colleague } else { none },
     told,
   }
 }
@@ -91,6 +84,35 @@ export mutation send(
   text: Prose,
   facts: List<Int>,
 ) {
+  spec before = old db
+  spec key = (drill_id, before.messages.count_in(:under(drill_id)))
+  claim succeeds
+    == (before.drills.row(drill_id)?.phase is some(:running(_))
+      and before.players.row((drill_id, user.id)) is not none
+      and before.players.row((drill_id, recipient)) is not none
+      and recipient != user.id
+      and not (text.is_blank() and facts.is_empty())
+      and every number in facts { before.receipts.row((drill_id, user.id, number)) is not none })
+
+  // What's saved is what was written, with just the facts that were ticked.
+  claim if succeeds {
+    invariants.message_at(db, key) is some(saved)
+      and saved.text == text
+      and saved.envelope.sender == user.id
+      and saved.envelope.recipient == recipient
+      and every number: Int { saved.envelope.facts.has(number) == facts.has(number) }
+  }
+
+  // Nothing else changes but its recipient's receipts.
+  claim if succeeds {
+    identical(db, State { ..before, messages: db.messages, receipts: db.receipts })
+      and before.messages.row(key) is none
+      and db.messages.differs_only_at(before.messages, key)
+      and every held: (Text, Text, Int) {
+        held.1 == recipient or db.receipts.row(held) == before.receipts.row(held)
+      }
+  }
+
   match access.played_drill(db, user, drill_id).phase {
     :preparing => fail calls.invalid("The drill hasn't started yet.")
     :ended(_, _) => fail calls.invalid("The drill has ended, so your message wasn't sent.")
@@ -100,10 +122,12 @@ export mutation send(
   access.check_colleague(db, user, drill_id, recipient)
   if text.is_blank() and facts.is_empty() { fail calls.invalid("Write something, or tick a fact.") }
   var ticked = facts.sorted()
+  spec in_order = ticked
   ticked.dedup()
+  prove every number in ticked { in_order.has(number) }
+  prove every number: Int { ticked.has(number) == facts.has(number) }
   access.check_knows(db, user, drill_id, ticked)
 
-  spec before = db
   number = db.messages.count_under(drill_id)
   envelope = Envelope { sender: user.id, recipient, sent: tx.now, facts: ticked }
   db.messages.insert((drill_id, number), Private(drill_id, Message { envelope, text }))
