@@ -10,8 +10,15 @@ import ./state { Drill, Envelope, Fact, Lesson, Message, Receipt, State }
 
 // ## Drills
 
+pub spec fn is_in(db: State, person_id: Str, drill_id: Str) -> Bool {
+  db.drills.row(drill_id) is some(its)
+    and (its.controller_id == person_id or db.players.row((drill_id, person_id)) is not none)
+}
+
 // The drills that the user is in, by id.
 pub fn drills_of(db: State, user: User) -> List<(Text, Drill)> {
+  claim every (id, found) in result { db.drills.row(id) == found and is_in(db, user.id, id) }
+
   controlled = db.drills.all_with_key(it => it.controller, user.id).keys()
   played = db.players.all_with_key(it => it.person, user.id).keys().map(key => key.0)
   (controlled + played).filter_map(id => (id, try db.drills.get(id)))
@@ -19,6 +26,9 @@ pub fn drills_of(db: State, user: User) -> List<(Text, Drill)> {
 
 // To someone who isn't in it, a drill doesn't exist.
 pub fn drill(db: State, user: User, id: Str) -> Drill {
+  claim succeeds == is_in(db, user.id, id)
+  claim if succeeds { identical(db.drills.row(id), some(result)) }
+
   if db.drills.get(id) is some(found)
       and (found.controller_id == user.id or db.players.has((id, user.id))) {
     return found

@@ -26,6 +26,8 @@ fn Details.new(drill: Drill) -> Details { Details { title: drill.title, briefing
 
 // Gives the newest first.
 export query list(user: User, db: State) -> List<Summary> {
+  claim succeeds and every summary in result { access.is_in(db, user.id, summary.id) }
+
   var summaries = access.drills_of(db, user).map(((id, drill)) => Summary {
     id,
     title: drill.title,
@@ -39,6 +41,8 @@ export query list(user: User, db: State) -> List<Summary> {
 }
 
 export query overview(user: User, db: State, id: Text) -> Overview {
+  claim succeeds == access.is_in(db, user.id, id)
+
   drill = access.drill(db, user, id)
   roster = players.roster(db, id)
   Overview {

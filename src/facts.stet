@@ -15,6 +15,8 @@ pub data PreparedFact { key number: Int, plan: Plan }
 
 // The facts that haven't been released.
 export query list(user: User, db: State, drill_id: Text) -> List<PreparedFact> {
+  claim succeeds == (db.drills.get(drill_id)?.controller_id == user.id)
+
   _ = access.controlled_drill(db, user, drill_id)
   unreleased(access.facts(db, user, drill_id))
 }
@@ -31,6 +33,7 @@ pub fn unreleased(facts: [(Int, Fact)]) -> List<PreparedFact> {
 
 // Where each released fact has got to, for the controller to pace the drill by.
 export query progress(user: User, db: State, drill_id: Text) -> List<Trace> {
+  claim succeeds == (db.drills.get(drill_id)?.controller_id == user.id)
   claim if succeeds and is_valid(db) { debrief_spec.traces_all_releases(result, db, drill_id) }
 
   _ = access.controlled_drill(db, user, drill_id)

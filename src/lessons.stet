@@ -8,6 +8,10 @@ pub data ListedLesson { key id: Text, author: Text, text: Text, is_mine: Bool }
 
 // Gives the oldest first.
 export query list(user: User, db: State, drill_id: Text) -> List<ListedLesson> {
+  claim succeeds
+    == (access.is_in(db, user.id, drill_id)
+      and db.drills.get(drill_id)?.phase is some(:ended(_, _)))
+
   access.lessons(db, user, drill_id).map(((id, lesson)) => ListedLesson {
     id,
     author: account.name_of(db, lesson.author_id),

@@ -24,6 +24,8 @@ pub data OwnMessage { colleague: Text, is_mine: Bool, sent: Moment, text: Text, 
 pub data Room { facts: List<KnownFact>, messages: List<OwnMessage>, read_counts: Map<Text, Size> }
 
 export query get(user: User, db: State, drill_id: Text) -> Room {
+  claim succeeds == (db.drills.has(drill_id) and db.players.has((drill_id, user.id)))
+
   _ = access.played_drill(db, user, drill_id)
   held = access.receipts(db.receipts, user, drill_id).map(learned => {
     (learned, access.wording(db, user, drill_id, learned.number))
