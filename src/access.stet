@@ -231,8 +231,10 @@ proof fn counts_up(numbers: [Int]) {
   claim every i, number in numbers { number == i }
 }
 
-fn involving(everyones: [Message], id: Str) -> List<Message> {
-  everyones.filter(it => it.envelope.sender == id or it.envelope.recipient == id)
+fn involving(take everyones: List<Message>, id: Str) -> List<Message> {
+  var own = everyones
+  own.retain(it => it.envelope.sender == id or it.envelope.recipient == id)
+  own
 }
 
 // Who wrote to whom, and which facts went with it, in the order that they were sent.

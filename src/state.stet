@@ -251,7 +251,7 @@ pub State is saved_state.Stored {
   fn invariants(before: State, after: State, edit checks: saved_state.Checks) {
     checks.guard_rule(
       "the saved rows agree with one another",
-      before.facts.size() > 0 or invariants.all_rows_are_valid(after),
+      before.drills.size() > 0 or invariants.all_rows_are_valid(after),
     )
 
     proved require if invariants.is_valid(before) and checks.have_passed() {
