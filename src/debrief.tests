@@ -1,8 +1,10 @@
+import tasks
 import test_tabs { BrowserTab, becomes_true, css, role }
 import server/scenarios { kill, move_clock, start, wait }
 import ./account { signed_in }
 import ./main { play }
 import ./team { Team, gather, hire, plan, under_way }
+import ./room
 
 with scenarios
 
@@ -218,5 +220,26 @@ test "no time is negative, and a route's legs add up, if the server's clock is s
     tab = team.ana.open(team)
     expect tab.texts(css(".delay strong")) == ["2:05"]
     expect tab.texts(css(".way dd")) == ["Ana 2:05 Bo 0:00 Cy"]
+  })
+}
+
+test "when a fact is passed on just as it's received, its route is whole or it hasn't arrived" {
+  play(() => {
+    team = under_way()
+    simulate(only: [], () => {
+      relay = [(copy team.ana, team.bo.id), (copy team.bo, team.cy.id)]
+      statuses = tasks.map(relay, ((from, to)) => {
+        from.client.post_call(Server.room.send(team.drill, to, "", [1])).status()
+      })
+
+      team.end()
+      traced = team.cy.client.send(Server.debrief.get(team.drill)).traces[0]
+      route = traced.route.map(leg => leg.recipient)
+      if statuses == [200, 200] {
+        expect route == [team.bo.id, team.cy.id] and traced.holders.is_empty()
+      } else {
+        expect statuses == [200, 403] and route.is_empty() and traced.holders == [team.bo.id]
+      }
+    })
   })
 }

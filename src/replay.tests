@@ -1,0 +1,169 @@
+// Plays random drills through the real mutations, and compares every room and debrief with a replay
+// that's written from SPEC.md. The proofs take each row's time as it was saved, and this doesn't.
+import calls { Seen }
+import server/backend { fake_user }
+import server/saved_state { fake_tx }
+import ./debrief
+import ./drills
+import ./facts { PreparedFact }
+import ./room
+import ./state { Drill, Plan, Player, State }
+
+type Name = ana | bo | cy | di
+
+// Both drills have the same people and the same two facts, so anything that strays is noticed.
+type Shift = day | night
+
+type Step =
+  | release(Shift, Bool)
+  | tell(Shift, Name, Name, ticks: (Bool, Bool))
+  | pause(ms: u16)
+  | set_clock_back(ms: u16)
+
+const plans: List<Plan> = [
+  Plan { headline: "Down", detail: "", first_recipient: "ana", needed_by: "cy", minutes: 1.0 },
+  Plan { headline: "Rumor", detail: "", first_recipient: "bo", needed_by: "ana", minutes: 1.0 },
+]
+
+// How someone first heard a fact. `route` has everyone that it came through, and then themselves.
+data Heard { at: Moment, route: List<Text>, told: List<Text> = [] }
+
+data Replay {
+  // For each fact, by person, in the order that they heard it.
+  heard: List<Map<Text, Heard>> = [Map(), Map()],
+  // The sender, recipient and words of each message.
+  messages: List<(Text, Text, Text)> = [],
+}
+
+fn Replay.release(edit self, fact: Int, now: Moment) -> Bool {
+  if not @heard[fact].is_empty() { return false }
+  first = plans[fact].first_recipient
+  @heard[fact][first] = Heard { at: now, route: [first] }
+  true
+}
+
+fn Replay.tell(edit self, from: Str, to: Str, text: Str, ticked: [Int], now: Moment) -> Bool {
+  if from == to or not ticked.all(fact => @heard[fact].has(from)) { return false }
+  @messages.push((from, to, text))
+  for fact in ticked {
+    var sender = @heard[fact].get(from) else never
+    _ = @heard[fact].get_or_insert(to, Heard { at: now, route: sender.route + [to] })
+    sender.told.push_unique(to)
+    @heard[fact][from] = sender
+  }
+
+  true
+}
+
+fn two_drills(now: Moment) -> State {
+  var db = State {}
+  for shift in Shift.all {
+    db.drills.put(shift.name, Drill {
+      controller_id: "cora",
+      title: "Drill",
+      briefing: "",
+      phase: :running(now),
+    })
+
+    for name in Name.all {
+      db.players.put((shift.name, name.name), Player { post: "Analyst" })
+    }
+
+    for plan in plans { _ = facts.add(fake_user("cora"), edit db, shift.name, plan) }
+  }
+
+  db
+}
+
+fn is_accepted<E>(change: fn() fails E) -> Bool {
+  change() catch _ { return false }
+  true
+}
+
+fn check_room(db: State, shift: Shift, person: Str, replay: Replay) {
+  shown = room.get(fake_user(person), db, shift.name)
+  expect shown.messages.map(it => if it.is_mine {
+    (Text(person), it.colleague, it.text)
+  } else {
+    (it.colleague, Text(person), it.text)
+  }) == replay.messages.filter(it => it.0 == person or it.1 == person)
+
+  expect shown.facts.size == replay.heard.count(it => it.has(person))
+  for known in shown.facts {
+    heard = replay.heard[known.number - 1].get(person) else panic("they haven't heard it")
+    expect known.headline == plans[known.number - 1].headline and known.received == heard.at
+    expect known.source == heard.route.get(heard.route.size - 2) and known.told == heard.told
+  }
+}
+
+fn check_debrief(db: State, shift: Shift, replay: Replay) {
+  shown = debrief.get(fake_user("cora"), db, shift.name)
+  for name in Name.all {
+    expect debrief.get(fake_user(name.name), db, shift.name) == shown
+  }
+
+  expect shown.messages.map(it => (it.sender, it.recipient, it.text)) == replay.messages
+  expect shown.traces.size == replay.heard.count(it => not it.is_empty())
+  expect shown.unreleased.size == plans.size - shown.traces.size
+  for traced in shown.traces {
+    (plan, heard) = (plans[traced.number - 1], replay.heard[traced.number - 1])
+    released = heard.get(plan.first_recipient)?.at else panic("it wasn't released")
+    arrival = heard.get(plan.needed_by)
+    expect traced.delay == arrival.map(it => 1s * max((it.at - released).ms(), 0).ceil_div(1_000))
+    expect [plan.first_recipient] + traced.route.map(leg => leg.recipient)
+      == (arrival?.route else [plan.first_recipient])
+    expect traced.stops.map(stop => stop.person) == heard.keys()
+    expect traced.holders
+      == heard.keys().filter(it => it != plan.needed_by and heard.get(it)?.told == [])
+  }
+}
+
+test "every room and debrief agrees with a replay of two drills" (
+  is_under_way: Bool,
+  steps: List<Step>,
+) {
+  var now = Moment.from_seconds(1_000_000), replays = [Replay {}, Replay {}]
+  var db = two_drills(now)
+  opening: List<Step> = if is_under_way {
+    [:release(:day, false), :release(:day, true), :release(:night, false)]
+  } else {
+    []
+  }
+
+  for at, step in opening + steps {
+    match step {
+      :release(shift, is_second) => {
+        fact = if is_second { 1 } else { 0 }
+        seen = Seen.of(PreparedFact { number: fact + 1, plan: plans[fact] })
+        var tx = fake_tx("cora", now)
+        expect is_accepted(
+          () => facts.release(fake_user("cora"), edit db, edit tx, shift.name, seen)
+        ) == replays[Int(shift)].release(fact, now)
+      }
+      :tell(shift, from, to, ticks) => {
+        ticked = [0, 1].filter(fact => if fact == 0 { ticks.0 } else { ticks.1 })
+        var tx = fake_tx(from.name, now)
+        expect is_accepted(
+          () => room.send(
+            fake_user(from.name),
+            edit db,
+            edit tx,
+            shift.name,
+            to.name,
+            "{at}",
+            ticked.map(fact => fact + 1),
+          )
+        ) == replays[Int(shift)].tell(from.name, to.name, "{at}", ticked, now)
+      }
+      :pause(ms) => now += 1ms * Int(ms)
+      :set_clock_back(ms) => now -= 1ms * Int(ms)
+    }
+  }
+
+  for shift in Shift.all {
+    for name in Name.all { check_room(db, shift, name.name, replays[Int(shift)]) }
+    var tx = fake_tx("cora", now)
+    drills.end(fake_user("cora"), edit db, edit tx, shift.name)
+    check_debrief(db, shift, replays[Int(shift)])
+  }
+}
