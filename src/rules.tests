@@ -1,8 +1,9 @@
 // These tests break each rule on purpose. The mutations never do, so nothing else would notice if a
 // rule were weakened or removed.
+import server/members
 import server/saved_state
 import ./invariants
-import ./state { Drill, Envelope, Fact, Lesson, Message, Phase, Plan, Player, Receipt }
+import ./state { database, Drill, Envelope, Fact, Lesson, Message, Phase, Plan, Player, Receipt }
 
 const now = Moment.from_seconds(600)
 const running = Phase.running(Moment.epoch())
@@ -70,6 +71,21 @@ test "only a controller can create a drill, and only they can change it" {
   expect broken_by("ana", :preparing, db => db.drills.put("new", anas)) == rule
 }
 
+test "someone else may end a drill whose controller is disabled, and do nothing more to it" {
+  var tx = saved_state.fake_tx("dev", now, Role.admin.rank())
+  id = members.add_account(edit tx, "cora@example.com", members.no_password(), database).id
+  members.disable(edit tx, id, members.allowed_by_app(), database)
+  abandoned = Drill { ..drill_in(running), controller_id: id }
+  over = Drill { ..abandoned, phase: :ended(Moment.epoch(), now) }
+  var before = State {}
+  before.drills.put("d", abandoned)
+  for drill in [copy over, Drill { ..over, title: "Mine" }, Drill { ..abandoned, title: "Mine" }] {
+    var after = copy before
+    after.drills.put("d", drill)
+    expect drills_are_own(before, after, tx) == (drill == over)
+  }
+}
+
 test "only a drill's controller can choose its players, who stay once it has started" {
   rule = "only a drill's controller can choose its players, who stay once it has started"
   expect broken_by("cora", each(:preparing, running), db => db.players.put(("d", "di"), player))
@@ -103,6 +119,13 @@ test "a drill is prepared, then runs, then ends, and never goes back" {
   expect broken_by("cora", each(running, ended), db => db.drills.put("d", starting)) == rule
   expect broken_by("cora", each(running, ended), db => db.drills.remove("d")) == rule
   expect broken_by("cora", ended, db => db.drills.put("d", ending)) == rule
+
+  // The times that it saves are the real ones.
+  earlier = now - 1m
+  expect broken_by("cora", :preparing, db => db.drills.put("d", drill_in(:running(earlier))))
+    == rule
+  backdated = each(Phase.ended(Moment.epoch(), earlier), :ended(earlier, now))
+  expect broken_by("cora", running, db => db.drills.put("d", drill_in(backdated))) == rule
 }
 
 fn release_to_bo(edit db: State, at: Moment = now) {
@@ -117,6 +140,14 @@ test "a fact is released while its drill runs, and reaches its first recipient" 
   expect broken_by("cora", running, db => release_to_bo(edit db, at: now - 1m)) == rule
   expect broken_by("cora", running, db => db.facts.put(("d", 2), fact_for("bo", released: now)))
     == rule
+
+  // Di isn't playing.
+  (first_recipient, needed_by) = each(("di", "cy"), ("bo", "di"))
+  plan = Plan { headline: "Sirens failed", detail: "", first_recipient, needed_by, minutes: 5.0 }
+  expect rule == broken_by("cora", running, db => {
+    db.facts.put(("d", 2), Private("d", Fact { plan, released: now }))
+    db.receipts.put(("d", first_recipient, 2), Receipt { at: now })
+  })
 }
 
 test "a player learns a fact only when it's given to them, and never loses it" {
@@ -136,6 +167,30 @@ test "a player learns a fact only when it's given to them, and never loses it" {
     tell(edit db, "ana", "bo", [1])
     db.receipts.put(("d", person_id, number), Receipt { at: now, message: 1 })
   })
+}
+
+test "a receipt has the time and the message at which its fact was first heard" {
+  rule = "a player learns a fact only when it's given to them, and never loses it"
+  expect rule == broken_by("ana", running, db => {
+    tell(edit db, "ana", "bo", [1])
+    db.receipts.put(("d", "bo", 1), Receipt { at: now - 1m, message: 1 })
+  })
+
+  // Bo is told by message 1, and then again by message 2.
+  var before = sample(running)
+  tell(edit before, "ana", "bo", [1])
+  var after = copy before
+  after.messages.put(("d", 2), message_from("ana", "bo", [1]))
+  tx = saved_state.fake_tx("ana", now)
+  expect receipts_are_earned(before, after, tx)
+  after.receipts.put(("d", "bo", 1), Receipt { at: now, message: 2 })
+  expect not receipts_are_earned(before, after, tx)
+
+  // Nor can a receipt be added later, for a message that's already saved.
+  before.receipts.remove(("d", "bo", 1))
+  after = copy before
+  after.receipts.put(("d", "bo", 1), Receipt { at: now, message: 1 })
+  expect not receipts_are_earned(before, after, tx)
 }
 
 // Saves a message as the server would, but with none of its checks.
