@@ -120,6 +120,37 @@ test "a timeline puts each wait and message at its time, in its person's lane" w
   })
 }
 
+test "a message to someone who already knew, or after the fact arrived, is marked so"
+    with test_tabs {
+  play(() => {
+    team = gather()
+    (ana, bo, cy, di) = (team.ana, team.bo, team.cy, hire("Di"))
+    team.seat(di, "Shift lead")
+    _ = team.prepare(plan("Station down", ana, cy))
+    team.start()
+    team.release(1)
+
+    // These four are in the same second, so only their order says who heard before it arrived.
+    wait(9.2s)
+    for (from, to) in [
+      (copy ana, copy bo),
+      (copy ana, copy cy),
+      (copy cy, copy ana),
+      (copy cy, copy di),
+    ] {
+      team.tell(from, to, [1], text: "")
+    }
+
+    wait(20s)
+    team.end()
+    tab = ana.open(team)
+    expect tab.texts(css(".holders li")) == ["Bo for 0:20", "Di for 0:20 (it had already arrived)"]
+    tab.click("Messages that carried it (4)")
+    expect tab.texts(css(".carriers li"))
+      == ["0:10 Ana to Bo", "0:10 Ana to Cy", "0:10 Cy to Ana, who already knew", "0:10 Cy to Di"]
+  })
+}
+
 test "the debrief adds up what each player did" with test_tabs {
   play(() => {
     team = played()
@@ -209,9 +240,11 @@ test "a player's room turns into the debrief when the controller ends the drill"
 test "no time is negative, and a route's legs add up, if the server's clock is set back"
     with test_tabs {
   play(() => {
-    team = under_way()
+    (team, di) = (under_way(), hire("Di"))
+    team.seat(di, "Shift lead")
     wait(599.5s)
     team.tell(team.ana, team.bo, [1])
+    team.tell(team.ana, di, [1])
     move_clock(-8m)
     wait(5s)
     team.tell(team.bo, team.cy, [1])
@@ -220,6 +253,7 @@ test "no time is negative, and a route's legs add up, if the server's clock is s
     tab = team.ana.open(team)
     expect tab.texts(css(".delay strong")) == ["2:05"]
     expect tab.texts(css(".way dd")) == ["Ana 2:05 Bo 0:00 Cy"]
+    expect tab.texts(css(".holders dd")) == ["Di for 0:00"]
   })
 }
 

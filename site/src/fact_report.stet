@@ -73,13 +73,16 @@ view Spread(finding: Finding, players: [Participant]) {
 }
 
 view Holders(finding: Finding, players: [Participant]) {
+  // The stops are in the order that people heard, which their times can't tell within a second.
+  live arrival = finding.trace.stops.find_where(it => it.person == finding.trace.plan.needed_by)
+
   if finding.trace.holders.is_empty() { "Nobody" }
   <ul>
-    for stop in finding.trace.stops if finding.is_held_by(stop.person) {
+    for position, stop in finding.trace.stops if finding.is_held_by(stop.person) {
       <li>
         <b>{name_in(players, stop.person)}</b>
         " for {stopwatch(finding.wait_at(stop))}"
-        if finding.trace.delay is some(delay) and stop.received > delay {
+        if @arrival is some(arrived) and position > arrived {
           <small class="muted">" (it had already arrived)"</small>
         }
       </li>
