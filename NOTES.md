@@ -21,6 +21,7 @@ The brief leaves these open. Each says what the app does today.
 - A fact's first recipient and the person who needs it are two different players.
 - A fact is released once, by hand, while the drill runs. It goes to its first recipient and to nobody else, and can't be changed or removed afterward.
 - A message goes from one player to one other, while the drill runs. Nobody can send one in another's name, and it can't be edited or taken back.
+- A drill's messages keep the order that the server saved them in, and "first" goes by that order and not by the clock.
 - A player can pass on only facts that they have received.
 - A player receives a fact only by its release, or by a message on which it's ticked.
 
@@ -32,13 +33,14 @@ The brief leaves these open. Each says what the app does today.
 ### When it ends
 - Everyone in it sees the same debrief, with each fact's route, its delay, and who held it without passing it along.
 - A fact's delay runs from its release to the first message that brings it to the person who needs it.
+- Every fact that arrived has a route: the messages that first told each person on the way.
 - The person who needs a fact is never listed for holding it.
 
 ## Other rules
 - Writing about a fact doesn't pass it on. Only the tick does.
 - A fact that arrives exactly as its allowance runs out is on time.
 - Times since a release are rounded up to a whole second.
-- If the server's clock is set back during a drill, messages keep the order that they were sent in, no time is negative, and a route's legs still add up to its delay.
+- If the server's clock is set back during a drill, no time is negative, and a route's legs still add up to its delay.
 - While a drill runs, its controller can still add players, change posts and the briefing, and add, change or remove facts that haven't been released.
 - A drill needs one fact to start, and can only be deleted before it starts. A player can only be removed before then too, and not while a fact names them.
 - A fact that was never released is listed in the debrief, and isn't counted.

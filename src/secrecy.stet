@@ -1,5 +1,5 @@
-// A proof that a player's room doesn't depend on what's hidden from them. Nothing calls it. It asks
-// for the room as the page would, changes a secret, and asks again.
+// Proofs that a player's room doesn't depend on what's hidden from them. Nothing calls them. They
+// ask as the page would, change a secret, and ask again.
 import server/backend { Tx, User }
 import server/private_rows { Private }
 import ./access
