@@ -3,7 +3,7 @@ import server/scenarios
 import ./account { signed_in }
 import ./main { play }
 import ./people { id_of }
-import ./team { gather, hire }
+import ./team { gather, hire, under_way }
 import ./drills
 
 with scenarios
@@ -67,5 +67,18 @@ test "an invitee can be given a post, and keeps their name there if they're with
     cora.send(Server.people.withdraw(id))
     expect cora.send(Server.drills.overview(team.drill)).players.map(it => it.name)
       == ["Ana", "Bo", "Cy", "Di"]
+  })
+}
+
+test "a desk in the background follows a fact to a latecomer" with test_tabs {
+  play(() => {
+    (team, di) = (under_way(), hire("Di"))
+    desk = team.cora.open(team)
+    desk.hide()
+    team.seat(di, "Latecomer")
+    team.tell(team.ana, di, [1])
+    scenarios.wait(7s)
+    desk.show()
+    expect desk.texts(css(".whereabouts")) == ["Known to Ana and Di. Cy needs it."]
   })
 }
