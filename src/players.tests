@@ -1,9 +1,11 @@
-import test_tabs { becomes_true, css }
+import calls { Seen }
+import test_tabs { BrowserTab, becomes_true, css }
 import server/scenarios
 import ./account { signed_in }
+import ./facts { PreparedFact }
 import ./main { play }
 import ./people { id_of }
-import ./team { gather, hire, under_way }
+import ./team { gather, hire, plan, under_way }
 import ./drills
 
 with scenarios
@@ -80,5 +82,59 @@ test "a desk in the background follows a fact to a latecomer" with test_tabs {
     scenarios.wait(7s)
     desk.show()
     expect desk.texts(css(".whereabouts")) == ["Known to Ana and Di. Cy needs it."]
+  })
+}
+
+type Absence = hidden_briefly | hidden_for_long | offline
+
+// A screen's queries are answered one by one, so this has it catch up in many orders.
+fn while_away(tab: BrowserTab, absence: Absence, changes: fn()) {
+  if absence is :offline { tab.set_network(:offline) } else { tab.hide() }
+  changes()
+  simulate(only: [], () => {
+    if absence is not :hidden_briefly { scenarios.wait(7s) }
+    if absence is :offline { tab.set_network(:ok) } else { tab.show() }
+    scenarios.wait(15s)
+  })
+}
+
+test "a screen that catches up names a latecomer wherever they appear" with test_tabs {
+  set_time_limit(2m)
+  play(() => {
+    (team, di) = (under_way(), hire("Di"))
+    is_desk = each(true, false)
+    tab = if is_desk { team.cora.open(team) } else { team.bo.open(team) }
+    while_away(tab, each(Absence.all), () => {
+      team.seat(di, "Latecomer")
+      _ = team.prepare(plan("Clock drift", di, team.ana))
+      team.release(team.prepare(plan("Sirens failed", team.bo, di)))
+      team.tell(team.bo, di, [3])
+      team.tell(team.ana, di, [1])
+      team.tell(di, team.bo, [1])
+    })
+
+    if is_desk {
+      expect tab.texts(css(".prepared .plan")) == ["Di gets it first · Ana needs it within 5:00"]
+      expect tab.texts(css(".route .stop")) == ["Bo", "Di"]
+      expect tab.texts(css(".whereabouts")) == ["Known to Ana, Di, and Bo. Cy needs it."]
+    } else {
+      expect tab.texts(css(".known small"))[0].starts_with("From Di")
+      expect tab.texts(css(".known .status")) == ["You haven't passed this on", "You told Di"]
+    }
+  })
+}
+
+test "a desk that catches up drops a player who has gone, along with their fact" with test_tabs {
+  play(() => {
+    team = gather()
+    planned = plan("Station down", team.ana, team.cy)
+    seen = Seen.of(PreparedFact { number: team.prepare(planned), plan: planned })
+    desk = team.cora.open(team)
+    while_away(desk, each(Absence.all), () => {
+      team.cora.client.send(Server.facts.remove(team.drill, seen))
+      team.cora.client.send(Server.players.remove(team.drill, team.cy.id))
+    })
+
+    expect desk.count(css(".prepared")) == 0 and desk.count(css(".roster li")) == 2
   })
 }
