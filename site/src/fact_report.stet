@@ -5,7 +5,7 @@ import ../../src/debrief { SentMessage }
 import ../../src/players { Participant }
 import ../../src/tracing { Trace }
 import ./findings { Finding, verdict }
-import ./player_parts { name_in, player_in }
+import ./player_parts { name_in }
 import ./route { Route }
 import ./timeline { Timeline }
 
@@ -16,7 +16,8 @@ pub view FactReport(
   started: Moment,
 ) {
   live trace = finding.trace
-  live needer = player_in(players, @trace.plan.needed_by)
+  live needer = players.first_where(player => player.id == @trace.plan.needed_by)
+    else panic("a debrief is only asked for once its list of players is final")
 
   <article class="card report outcome-{finding.status.name}" aria-label={@trace.plan.headline}>
     <header>
