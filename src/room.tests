@@ -1,6 +1,6 @@
 import tasks
 import test_tabs { becomes_true, css }
-import server/scenarios { kill, start, wait }
+import server/scenarios { kill, move_clock, start, wait }
 import ./main { play }
 import ./team { Team, gather, hire, plan, under_way }
 import ./drills
@@ -216,5 +216,17 @@ test "a tab in the background has the news in its title, and announces it on ret
     wait(1m)
     bo.show()
     expect bo.is_visible("New fact: Sirens failed") and bo.title() == "(1) Night shift"
+  })
+}
+
+test "the fact that's announced is the new one, even if the server's clock was set back"
+    with test_tabs {
+  play(() => {
+    team = under_way()
+    ana = team.ana.open(team)
+    move_clock(-2m)
+    team.release(team.prepare(plan("Sirens failed", team.ana, team.bo)))
+    expect becomes_true(2s, () => ana.is_visible("New fact: Sirens failed"))
+    expect not ana.is_visible("New fact: Station down")
   })
 }
