@@ -230,3 +230,25 @@ test "the fact that's announced is the new one, even if the server's clock was s
     expect not ana.is_visible("New fact: Station down")
   })
 }
+
+test "just the facts that are new are announced, whatever the clock did between them"
+    with test_tabs {
+  play(() => {
+    team = under_way()
+    team.release(team.prepare(plan("False rumor", team.bo, team.cy)))
+    ana = team.ana.open(team)
+    ana.hide()
+    move_clock(each(-2m, 2m))
+    team.release(team.prepare(plan("Sirens failed", team.ana, team.bo)))
+    move_clock(each(-5m, -1m, 1m))
+    team.tell(team.bo, team.ana, [2])
+
+    news: List<Text> = ["New fact: False rumor", "New fact: Sirens failed"]
+    expect becomes_true(10s, () => news.has(ana.title()))
+    wait(6s)
+    ana.show()
+    expect news.all(it => ana.is_visible(it)) and not ana.is_visible("New fact: Station down")
+    wait(10s)
+    expect not ana.screen().contains("New fact") and ana.title() == "(1) Night shift"
+  })
+}
