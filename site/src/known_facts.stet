@@ -9,18 +9,18 @@ import ./clock
 import ./player_parts { name_in }
 
 pub view KnownFacts(facts: [KnownFact], players: [Participant]) {
-  var announced = facts.size
+  var announced = facts.map(fact => fact.number)
+  live news = facts.filter(fact => not @announced.has(fact.number))
 
-  // The latest come first, and a player never loses one.
   task announce {
     run while tab.visible
     restart on facts.size
 
-    for fact in facts[..facts.size - @announced] { toasts.show("New fact: {fact.headline}") }
-    @announced = facts.size
+    for fact in @news { toasts.show("New fact: {fact.headline}") }
+    @announced = facts.map(fact => fact.number)
   }
 
-  if facts.size > @announced { <title>"New fact: {facts[0].headline}"</title> }
+  if @news.first() is some(latest) { <title>"New fact: {latest.headline}"</title> }
   <section class="facts stack" aria-label="What you know">
     <h2>"What you know"</h2>
     if facts.is_empty() {
