@@ -153,6 +153,19 @@ test "a half-written message and its ticks stay with their conversation" with te
   })
 }
 
+test "a half-written message in a conversation that isn't open outlasts a reload" with test_tabs {
+  play(() => {
+    team = under_way()
+    ana = team.ana.open(team)
+    ana.click("Write to Bo")
+    ana.type("Message to Bo", "For Bo")
+    ana.click("Write to Cy")
+    ana.reload()
+    ana.click("Write to Bo")
+    expect becomes_true(2s, () => ana.value("Message to Bo") == "For Bo")
+  })
+}
+
 test "a message is sent once, whatever the network does" with test_tabs {
   set_time_limit(2m)
   play(() => {
