@@ -1,4 +1,4 @@
-import test_tabs { becomes_true, css }
+import test_tabs { becomes_true, css, role }
 import server/scenarios
 import ./account { joined }
 import ./main { play }
@@ -36,5 +36,18 @@ test "lessons are no way to talk during a drill, and are closed to outsiders" {
     team.end()
     expect stranger.send(adding) fails e and e.kind is :not_found
     expect stranger.send(Server.lessons.list(team.drill)) fails e and e.kind is :not_found
+  })
+}
+
+test "a half-written lesson waits while its writer looks something up" with test_tabs {
+  play(() => {
+    team = under_way()
+    team.end()
+    ana = team.ana.client.open_tab("/drills/{team.drill}?part=lessons")
+    ana.type("What should change?", "Tell the")
+    ana.click(role(:tab, "Messages"))
+    if each(false, true) { ana.reload() }
+    ana.click(role(:tab, "Lessons"))
+    expect becomes_true(2s, () => ana.value("What should change?") == "Tell the")
   })
 }

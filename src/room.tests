@@ -166,6 +166,36 @@ test "a half-written message in a conversation that isn't open outlasts a reload
   })
 }
 
+type Detour = reload | back | link
+
+test "every half-written message comes back with its ticks, until it's sent" with test_tabs {
+  set_time_limit(2m)
+  play(() => {
+    team = under_way()
+    ana = team.ana.open(team)
+    ana.click("Write to Bo")
+    ana.type("Message to Bo", "For Bo")
+    ana.click("Station down")
+    ana.click("Write to Cy")
+    ana.type("Message to Cy", "For Cy")
+
+    detour = each(Detour.all)
+    if detour is :reload { ana.reload() } else { ana.click("Drills") }
+    if detour is :back { ana.back() } else if detour is :link { ana.click("Night shift") }
+    wait(2s)
+    ana.click("Write to Cy")
+    expect ana.value("Message to Cy") == "For Cy" and not ana.is_checked("Station down")
+    ana.click("Write to Bo")
+    expect ana.value("Message to Bo") == "For Bo" and ana.is_checked("Station down")
+
+    ana.click("Send with 1 fact")
+    expect team.bo.room(team).messages.map(it => (it.text, it.facts)) == [("For Bo", [1])]
+    ana.reload()
+    wait(2s)
+    expect ana.value("Message to Bo") == "" and not ana.is_checked("Station down")
+  })
+}
+
 test "a message is sent once, whatever the network does" with test_tabs {
   set_time_limit(2m)
   play(() => {
