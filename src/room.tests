@@ -1,6 +1,7 @@
 import tasks
 import test_tabs { becomes_true, css }
 import server/scenarios { kill, move_clock, start, wait }
+import ./account { sign_in_by_form }
 import ./main { play }
 import ./team { Team, gather, hire, plan, under_way }
 import ./drills
@@ -193,6 +194,25 @@ test "every half-written message comes back with its ticks, until it's sent" wit
     ana.reload()
     wait(2s)
     expect ana.value("Message to Bo") == "" and not ana.is_checked("Station down")
+  })
+}
+
+test "a message that the end cut off can be read by its writer, until they sign out"
+    with test_tabs {
+  play(() => {
+    team = under_way()
+    ana = team.ana.open(team)
+    ana.click("Write to Bo")
+    ana.type("Message to Bo", "Never sent")
+    team.end()
+    expect becomes_true(2s, () => ana.is_visible("Debrief: Night shift"))
+    expect becomes_true(2s, () => ana.has_text(css("main"), "Never sent"))
+
+    ana.click("Sign out")
+    sign_in_by_form(ana, "Ana", "a-password")
+    ana.click("Night shift")
+    wait(2s)
+    expect ana.is_visible("Debrief: Night shift") and not ana.screen().contains("Never sent")
   })
 }
 

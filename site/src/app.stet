@@ -9,7 +9,8 @@ import ./people_screen
 import ./reset_screens
 import ./welcome { Welcome }
 
-const config = site.Config {}
+// A center's desks are shared, and a half-written message is as private as one that was sent.
+const config = site.Config { erase_unsent_at_sign_out: true }
 
 // This takes a screen's place if there's no such address, or if a query that the screen awaits is
 // refused.

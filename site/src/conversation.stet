@@ -1,9 +1,12 @@
 // One private conversation: what has been said, and the form that adds to it.
+import drafts
+import editing { Draft }
 import icons { Icon }
 import locale
 import tab
 import ../../src/players { Participant }
 import ../../src/room { KnownFact, OwnMessage, Room }
+import ../../src/state { Prose }
 
 pub view Thread(drill_id: Str, room: Room, colleague: Participant) {
   live messages = room.messages.filter(message => message.colleague == colleague.id)
@@ -42,21 +45,24 @@ view Bubble(message: OwnMessage, facts: [KnownFact]) {
   </div>
 }
 
-pub view Composer(drill_id: Str, colleague: Participant, facts: [KnownFact], hidden: Bool) {
-  var text = ""
-  var ticked = List<Int>()
+data Outgoing { text: Prose = "", facts: List<Int> = [] }
 
-  fn set_ticked(number: Int, is_ticked: Bool) {
-    @ticked.retain(other => other != number)
-    if is_ticked { @ticked.push(number) }
+pub view Composer(drill_id: Str, colleague: Participant, facts: [KnownFact], hidden: Bool) {
+  var draft = Draft<Outgoing>.blank()
+  live ticks = @draft.facts.size
+
+  fn send(message: Outgoing) {
+    await Server.room.send(drill_id, colleague.id, message.text, message.facts)
   }
 
   <form
     class="composer"
     hidden={hidden}
+    edits={edit @draft}
+    key={colleague.id}
     on.submit={
-      await Server.room.send(drill_id, colleague.id, @text, @ticked)
-      (@text, @ticked) = ("", [])
+      await send(form)
+      form.reset()
     }
   >
     if not facts.is_empty() {
@@ -65,11 +71,7 @@ pub view Composer(drill_id: Str, colleague: Participant, facts: [KnownFact], hid
         // A new fact goes last, so that no box moves just as it's being ticked.
         for fact in facts.reversed() {
           <label>
-            <input
-              type="checkbox"
-              checked={@ticked.has(fact.number)}
-              on.change={set_ticked(fact.number, checked)}
-            />
+            <input type="checkbox" value={fact.number} checked={edit @draft.facts}/>
             {fact.headline}
           </label>
         }
@@ -81,16 +83,13 @@ pub view Composer(drill_id: Str, colleague: Participant, facts: [KnownFact], hid
         placeholder="Write a message"
         rows="1"
         maxlength="2000"
-        value={edit @text}
+        value={edit @draft.text}
         on.keydown.enter.prevent={form.submit()}
       ></textarea>
       <button class="primary">
-        if @ticked.is_empty() {
-          "Send"
-        } else {
-          "Send with {@ticked.size.with_noun("fact", "facts")}"
-        }
+        if @ticks == 0 { "Send" } else { "Send with {@ticks.with_noun("fact", "facts")}" }
       </button>
     </div>
+    <drafts.Autosave name="message to {colleague.id}"/>
   </form>
 }

@@ -1,4 +1,5 @@
 // What everyone in a drill sees once it has ended.
+import drafts
 import icons { Icon }
 import locale
 import router
@@ -66,6 +67,8 @@ pub view DebriefRoom(drill: Overview, started: Moment, ended: Moment, edit part:
           :lessons => <Lessons drill_id={drill.id}/>
         }
       </tabs.Panel>
+      // Such as a message that the end of the drill cut off.
+      <drafts.UnsavedDrafts/>
     }
   </main>
 }

@@ -1,12 +1,16 @@
 // The list that the team writes together as they go through the debrief.
 import avatar { Avatar }
+import drafts
+import editing { Draft }
 import icons { Icon }
 import widgets/dialog
 import ../../src/lessons { ListedLesson }
+import ../../src/state { LessonText }
 import ./layout { TextField }
 
 pub view Lessons(drill_id: Str) {
   live lessons = Server.lessons.list(drill_id)
+  var draft = Draft<LessonText>.blank()
 
   <div class="card stack">
     if @lessons is some(listed) {
@@ -20,6 +24,8 @@ pub view Lessons(drill_id: Str) {
       </ul>
     }
     <form
+      edits={edit @draft}
+      key={drill_id}
       on.submit={
         await Server.lessons.add(drill_id, form)
         form.reset()
@@ -27,10 +33,11 @@ pub view Lessons(drill_id: Str) {
     >
       <TextField
         label="What should change?"
-        name="text"
+        value={edit @draft}
         placeholder="Station outages go straight to the duty seismologist."
         required
       />
+      <drafts.Autosave name="lesson"/>
       <button class="primary">"Add lesson"</button>
     </form>
   </div>
