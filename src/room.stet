@@ -105,9 +105,10 @@ export mutation send(
       and every number: Int { saved.envelope.facts.has(number) == facts.has(number) }
   }
 
-  // Nothing else changes but its recipient's receipts.
+  // Nothing else changes but its sender's count and its recipient's receipts.
   claim if succeeds {
-    identical(db, State { ..before, messages: db.messages, receipts: db.receipts })
+    identical(db, State { ..before, messages: db.messages, sent_counts: db.sent_counts, receipts: db.receipts })
+      and db.sent_counts.differs_only_at(before.sent_counts, (drill_id, user.id))
       and before.messages.row(key) is none
       and db.messages.differs_only_at(before.messages, key)
       and every held: (Text, Text, Int) {
@@ -130,6 +131,8 @@ export mutation send(
   prove every number: Int { ticked.has(number) == facts.has(number) }
   access.check_knows(db, user, drill_id, ticked)
 
+  sent = db.sent_counts.get((drill_id, user.id)) else 0
+  db.sent_counts.put((drill_id, user.id), sent + 1)
   number = db.messages.count_under(drill_id)
   envelope = Envelope { sender: user.id, recipient, sent: tx.now, facts: ticked }
   db.messages.insert((drill_id, number), Private(drill_id, Message { envelope, text }))

@@ -2,7 +2,7 @@
 import server/private_rows { Private }
 import server/saved_state { Tx }
 import ./roles { Role }
-import ./state { Drill, State }
+import ./state { Drill, State, max_lessons_each, max_messages_each }
 
 pub fn names_are_own(before: State, after: State, tx: Tx) -> Bool {
   tx.role >= Role.controller.rank()
@@ -149,6 +149,26 @@ pub fn owners_are_drills(before: State, after: State) -> Bool {
 pub fn messages_are_in_order(before: State, after: State) -> Bool {
   after.messages.all_changes(before.messages, (key, _, _) => {
     before.messages.count_under(key.0) <= key.1 < after.messages.count_under(key.0)
+  })
+}
+
+pub fn messages_are_within_limit(before: State, after: State, tx: Tx) -> Bool {
+  are_counted = after.messages.all_changes(before.messages, (key, _, _) => {
+    added = after.messages.count_under(key.0) - before.messages.count_under(key.0)
+    count = after.sent_counts.get((key.0, tx.user_id)) else return false
+    count <= max_messages_each
+      and count - added == (before.sent_counts.get((key.0, tx.user_id)) else 0)
+  })
+
+  are_counted and after.sent_counts.all_changes(before.sent_counts, (key, _, _) => {
+    key.1 == tx.user_id and after.messages.count_under(key.0) > before.messages.count_under(key.0)
+  })
+}
+
+pub fn lessons_are_within_limit(before: State, after: State) -> Bool {
+  after.lessons.all_changes(before.lessons, (key, _, lesson) => {
+    author_id = lesson?.author_id else return true
+    after.lessons.count_by(it => it.author, (key.0, author_id)) <= max_lessons_each
   })
 }
 

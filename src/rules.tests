@@ -39,6 +39,7 @@ fn sample(phase: Phase) -> State {
   db.facts.put(("d", 2), fact_for("ana"))
   db.receipts.put(("d", "ana", 1), Receipt { at: Moment.epoch() })
   db.messages.put(("d", 0), message_from("bo", "ana", []))
+  db.sent_counts.put(("d", "bo"), 1)
   db.lessons.put(("d", "anas"), Lesson { author_id: "ana", text: "Speak up." })
   db
 }
@@ -196,6 +197,7 @@ test "a receipt has the time and the message at which its fact was first heard" 
 // Saves a message as the server would, but with none of its checks.
 fn tell(edit db: State, sender: Str, recipient: Str, facts: List<Int>, sent: Moment = now) {
   db.messages.put(("d", 1), message_from(sender, recipient, facts, sent: sent))
+  db.sent_counts.put(("d", sender), (db.sent_counts.get(("d", sender)) else 0) + 1)
   db.learn("d", recipient, facts, Receipt { at: now, message: 1 })
 }
 
@@ -255,9 +257,42 @@ test "a fact or a message belongs to its drill" {
 
 test "a new message is numbered next after its drill's earlier ones" {
   message = message_from("ana", "bo", [])
-  expect broken_by("ana", running, db => db.messages.put(("d", 1), message)) == ""
+  expect broken_by("ana", running, db => tell(edit db, "ana", "bo", [])) == ""
   expect broken_by("ana", running, db => db.messages.put(("d", each(-1, 2)), message))
     == "a new message is numbered next after its drill's earlier ones"
+}
+
+test "each message is counted against its sender's limit, and nobody else's" {
+  rule = "each message is counted against its sender's limit, and nobody else's"
+  expect broken_by("bo", running, db => tell(edit db, "bo", "cy", [])) == ""
+  expect broken_by("bo", running, db => db.sent_counts.remove(("d", "bo"))) == rule
+  (person_id, count) = each(("bo", 1), ("bo", 3), ("cy", 1))
+  expect rule == broken_by("bo", running, db => {
+    tell(edit db, "bo", "cy", [])
+    db.sent_counts.put(("d", person_id), count)
+  })
+
+  var before = sample(running)
+  for sent in [1_999, 2_000] {
+    before.sent_counts.put(("d", "bo"), Size(sent))
+    var after = copy before
+    tell(edit after, "bo", "cy", [])
+    expect messages_are_within_limit(before, after, saved_state.fake_tx("bo", now))
+      == (sent < 2_000)
+  }
+}
+
+test "nobody has more than their limit of a drill's lessons" {
+  for count in [100, 101] {
+    broken = broken_by("bo", ended, db => {
+      for i in 0..count {
+        db.lessons.put(("d", "{i}"), Lesson { author_id: "bo", text: "Ask." })
+      }
+    })
+
+    expect broken
+      == if count == 100 { "" } else { "nobody has more than their limit of a drill's lessons" }
+  }
 }
 
 // Says whether a release would start on the sample's rows after this edit.

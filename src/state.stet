@@ -73,12 +73,26 @@ pub data Envelope { sender: Text, recipient: Text, sent: Moment, facts: List<Int
 
 pub data Message { envelope: Envelope, text: Prose }
 
+// A drill's messages are read all at once, so without a limit one player could make them too large
+// for anyone to load. This allows one every 15 seconds through an eight-hour shift.
+pub const max_messages_each = 2_000
+
 // ## Lessons
 
 pub type LessonText = Text
   where not it.is_blank() and it.char_count() <= 2_000, "Write a lesson of up to 2,000 characters."
 
 pub data Lesson { author_id: Text, text: LessonText }
+
+// A drill's lessons are read all at once too.
+pub const max_lessons_each = 100
+
+// By drill and author.
+pub data LessonIndexes { author: store.Index<(Text, Text)> }
+
+pub LessonIndexes is store.Indexes<(Text, Text), Lesson> {
+  fn add_keys(edit self, key: (Text, Text), lesson: Lesson) { @author.add((key.0, lesson.author_id)) }
+}
 
 // ## The store
 
@@ -100,11 +114,14 @@ pub type State {
   // By drill and the message's number, which counts from 0 in the order that they were sent.
   pub messages: store.Table<(Text, Int), Private<Message>> = store.Table(),
 
+  // How many messages a player has sent, by drill and player. An index can't count private rows.
+  pub sent_counts: store.Table<(Text, Text), Size> = store.Table(),
+
   // How many of a colleague's messages a player has read, by drill, player and colleague.
   pub read_counts: store.Table<(Text, Text, Text), Size> = store.Table(),
 
   // By drill and id.
-  pub lessons: store.Table<(Text, Text), Lesson> = store.Table(),
+  pub lessons: store.Table<(Text, Text), Lesson, store.InMemory, LessonIndexes> = store.Table(),
 }
 
 pub State is store.Tables
@@ -152,6 +169,7 @@ pub State is saved_state.Stored {
       facts: _,
       receipts: _,
       messages: _,
+      sent_counts: _,
       read_counts: _,
       lessons: _,
     } = after
@@ -244,6 +262,18 @@ pub State is saved_state.Stored {
       rules.messages_are_in_order(before, after),
     )
     proved require kept_order
+
+    kept_message_limit = tx.keeps_rule(
+      "each message is counted against its sender's limit, and nobody else's",
+      rules.messages_are_within_limit(before, after, tx),
+    )
+    proved require kept_message_limit
+
+    kept_lesson_limit = tx.keeps_rule(
+      "nobody has more than their limit of a drill's lessons",
+      rules.lessons_are_within_limit(before, after),
+    )
+    proved require kept_lesson_limit
   }
 
   // This runs after every change too, and on an empty `before` when a new release starts. Only then
