@@ -1,8 +1,9 @@
 // What the people in a drill took from its debrief.
+import calls
 import server/backend { Tx, User }
 import ./access
 import ./account
-import ./state { Lesson, LessonText, State }
+import ./state { Lesson, LessonText, State, max_lessons_each }
 
 pub data ListedLesson { key id: Text, author: Text, text: Text, is_mine: Bool }
 
@@ -22,6 +23,10 @@ export query list(user: User, db: State, drill_id: Text) -> List<ListedLesson> {
 
 export mutation add(user: User, edit db: State, edit tx: Tx, drill_id: Text, text: LessonText) {
   access.check_debrief(db, user, drill_id)
+  if db.lessons.count_by(it => it.author, (drill_id, user.id)) >= max_lessons_each {
+    fail calls.invalid("You've written {max_lessons_each} lessons here. Remove one to add another.")
+  }
+
   db.lessons.insert((drill_id, tx.new_id()), Lesson { author_id: user.id, text })
 }
 

@@ -4,7 +4,7 @@ import server/backend { Tx, User }
 import server/private_rows { Private }
 import ./access { Learned, Wording }
 import ./invariants
-import ./state { Envelope, Message, Prose, Receipt, State }
+import ./state { Envelope, Message, Prose, Receipt, State, max_messages_each }
 
 // `source` is the colleague who first told them, or none if the controller did. `told` has those
 // whom they've passed it to.
@@ -94,6 +94,7 @@ export mutation send(
       and before.players.row((drill_id, recipient)) is not none
       and recipient != user.id
       and not (text.is_blank() and facts.is_empty())
+      and (before.sent_counts.row((drill_id, user.id)) else 0) < 2_000
       and every number in facts { before.receipts.row((drill_id, user.id, number)) is not none })
 
   // What's saved is what was written, with just the facts that were ticked.
@@ -107,7 +108,12 @@ export mutation send(
 
   // Nothing else changes but its sender's count and its recipient's receipts.
   claim if succeeds {
-    identical(db, State { ..before, messages: db.messages, sent_counts: db.sent_counts, receipts: db.receipts })
+    identical(db, State {
+      ..before,
+      messages: db.messages,
+      sent_counts: db.sent_counts,
+      receipts: db.receipts,
+    })
       and db.sent_counts.differs_only_at(before.sent_counts, (drill_id, user.id))
       and before.messages.row(key) is none
       and db.messages.differs_only_at(before.messages, key)
@@ -132,6 +138,12 @@ export mutation send(
   access.check_knows(db, user, drill_id, ticked)
 
   sent = db.sent_counts.get((drill_id, user.id)) else 0
+  if sent >= max_messages_each {
+    fail calls.invalid(
+      "You've sent {max_messages_each.with_commas()} messages, which is all that one drill allows."
+    )
+  }
+
   db.sent_counts.put((drill_id, user.id), sent + 1)
   number = db.messages.count_under(drill_id)
   envelope = Envelope { sender: user.id, recipient, sent: tx.now, facts: ticked }

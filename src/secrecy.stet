@@ -47,7 +47,12 @@ pub fn room_hides_plans(
 // The two may have any messages between other players, before or after this player's own, and so
 // may number those differently. Anyone else may have learned anything.
 spec fn differ_only_in_others(one: State, other: State, drill_id: Text, player_id: Text) -> Bool {
-  identical(other, State { ..one, messages: other.messages, sent_counts: other.sent_counts, receipts: other.receipts })
+  identical(other, State {
+    ..one,
+    messages: other.messages,
+    sent_counts: other.sent_counts,
+    receipts: other.receipts,
+  })
     and one.sent_counts.row((drill_id, player_id)) == other.sent_counts.row((drill_id, player_id))
     and identical(
       access.own_messages(one, drill_id, player_id),

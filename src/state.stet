@@ -91,7 +91,9 @@ pub const max_lessons_each = 100
 pub data LessonIndexes { author: store.Index<(Text, Text)> }
 
 pub LessonIndexes is store.Indexes<(Text, Text), Lesson> {
-  fn add_keys(edit self, key: (Text, Text), lesson: Lesson) { @author.add((key.0, lesson.author_id)) }
+  fn add_keys(edit self, key: (Text, Text), lesson: Lesson) {
+    @author.add((key.0, lesson.author_id))
+  }
 }
 
 // ## The store

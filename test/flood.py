@@ -76,6 +76,7 @@ def play(log):
     admin.send("facts/release", drill_id=drill, seen={"number": 1, "plan": plan})
 
     messages = ana.flood("room/send", drill_id=drill, recipient=bo_id, text=LONGEST, facts=[1])
+    assert messages == 2_000
     assert cy.send("room/get", drill_id=drill)["messages"] == []
     assert len(bo.send("room/get", drill_id=drill)["messages"]) == messages
     bo.send("room/send", drill_id=drill, recipient=cy_id, text="", facts=[1])
@@ -84,6 +85,7 @@ def play(log):
     admin.send("drills/end", id=drill)
     assert len(cy.send("debrief/get", drill_id=drill)["messages"]) == messages + 1
     lessons = ana.flood("lessons/add", drill_id=drill, text=LONGEST)
+    assert lessons == 100
     cy.send("lessons/add", drill_id=drill, text="Write less.")
     assert len(cy.send("lessons/list", drill_id=drill)) == lessons + 1
 

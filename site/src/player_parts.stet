@@ -7,7 +7,8 @@ pub view NameAndPost(player: Participant) {
   <div class="who"><b>{player.name}</b><small>{player.post}</small></div>
 }
 
-// The list of players is a query of its own, so for a moment it may lack someone whom another names.
+// The list of players is a query of its own, so for a moment it may lack someone whom another
+// names.
 pub fn name_in(players: [Participant], id: Str) -> Text {
   claim never panics
 
