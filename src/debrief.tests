@@ -1,3 +1,4 @@
+import calls { Edit }
 import tasks
 import test_tabs { BrowserTab, becomes_true, css, role }
 import server/scenarios { kill, move_clock, start, wait }
@@ -275,5 +276,14 @@ test "when a fact is passed on just as it's received, its route is whole or it h
         expect statuses == [200, 403] and route.is_empty() and traced.holders == [team.bo.id]
       }
     })
+  })
+}
+
+test "someone who held a fact can't put it on a colleague by taking their name" with test_tabs {
+  play(() => {
+    team = under_way()
+    team.end()
+    _ = team.ana.client.send(Server.account.rename(Edit.of("Ana", "Bo")))
+    expect team.cy.open(team).texts(css(".holders b")) == ["Ana"]
   })
 }
