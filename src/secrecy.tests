@@ -1,6 +1,6 @@
 // Each test plays a scene twice, changing only a secret. The outsiders then try every query and
 // mutation, and it fails if anything that they're sent differs.
-import calls { Seen }
+import calls { Edit, Seen }
 import server/scenarios { anonymous }
 import server/two_worlds
 import ./facts { PreparedFact }
@@ -9,6 +9,8 @@ import ./team { Actor, Team, gather, hire, plan, under_way }
 import ./players
 import ./debrief
 import ./drills
+import ./account { UserName }
+import ./lessons
 
 with scenarios
 
@@ -93,6 +95,31 @@ test "a sender can't tell whether their message has been read" {
     team.tell(team.ana, team.bo, [1])
     _ = worlds.secretly(owner: team.bo.client, outsiders: [copy team.ana.client], () => {
       team.bo.client.post_call(Server.room.mark_read(team.drill, team.ana.id, 1))
+    })
+  })
+}
+
+// If a new name got through, it could be a colleague's.
+test "once a drill has started, nothing in it follows a player's new name" {
+  set_time_limit(5m)
+  (is_latecomer, has_ended) = each((false, false), (true, true))
+  two_worlds.run(play, worlds => {
+    (team, di) = (under_way(), hire("Di"))
+    team.seat(di, "Latecomer")
+    (player, name) = if is_latecomer {
+      (copy di, UserName("Di"))
+    } else {
+      (copy team.ana, UserName("Ana"))
+    }
+
+    team.tell(player, team.bo, [])
+    if has_ended {
+      team.end()
+      player.client.send(Server.lessons.add(team.drill, "Speak up."))
+    }
+
+    _ = worlds.secretly(owner: player.client, outsiders: [copy team.bo.client], () => {
+      player.client.post_call(Server.account.rename(Edit.of(name, "Cy")))
     })
   })
 }
