@@ -15,12 +15,25 @@ pub data Participant { key id: Text, name: Text, post: Post }
 pub fn roster(db: State, drill_id: Str) -> List<Participant> {
   var everyone = db.players.all().under(drill_id).map(row => Participant {
     id: row.key().1,
-    name: account.name_of(db, row.key().1),
+    name: name_in(db, drill_id, row.key().1),
     post: row.value().post,
   })
 
   everyone.sort_by(player => unicode.lower(player.name))
   everyone
+}
+
+pub fn name_in(db: State, drill_id: Str, person_id: Str) -> Text {
+  db.players.get((drill_id, person_id))?.name else account.name_of(db, person_id)
+}
+
+// Otherwise a player could take a colleague's name, to write as them or to change the debrief.
+pub fn save_names(edit db: State, drill_id: Text) {
+  for shown in roster(db, drill_id) {
+    _ = db.players.update((drill_id, shown.id), player => {
+      if player.name is none { player.name = shown.name }
+    })
+  }
 }
 
 // Anyone can call themselves anything, so the controller chooses by address too.
@@ -46,7 +59,7 @@ export mutation add(
   post: Post,
 ) {
   roles.check_at_least(user.role, :controller)
-  _ = access.drill_to_change(db, user, drill_id)
+  drill = access.drill_to_change(db, user, drill_id)
   if person_id == user.id {
     fail calls.invalid(
       "You know where the facts have to go, so you can't play.",
@@ -63,6 +76,7 @@ export mutation add(
   }
 
   db.players.insert((drill_id, person_id), Player { post })
+  if drill.phase is :running(_) { save_names(edit db, drill_id) }
 }
 
 export mutation set_post(
@@ -76,7 +90,7 @@ export mutation set_post(
   player =
     db.players.get((drill_id, person_id)) else fail calls.not_found("They're no longer playing.")
   post = change.over(player.post)
-  db.players.put((drill_id, person_id), Player { post })
+  db.players.put((drill_id, person_id), Player { ..player, post })
   post
 }
 

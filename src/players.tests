@@ -7,6 +7,7 @@ import ./main { play }
 import ./people { id_of }
 import ./team { gather, hire, plan, under_way }
 import ./drills
+import ./rerun
 
 with scenarios
 
@@ -69,6 +70,21 @@ test "an invitee can be given a post, and keeps their name there if they're with
     cora.send(Server.people.withdraw(id))
     expect cora.send(Server.drills.overview(team.drill)).players.map(it => it.name)
       == ["Ana", "Bo", "Cy", "Di"]
+  })
+}
+
+test "a new name shows in the drills that haven't started, and a new post in any" {
+  play(() => {
+    team = under_way()
+    cora = team.cora.client
+    next = cora.send(Server.rerun.create(team.drill))
+    _ = team.ana.client.send(Server.account.rename(Edit.of("Ana", "Anna")))
+    _ = cora.send(
+      Server.players.set_post(team.drill, team.ana.id, Edit.of("Field technician", "Lead"))
+    )
+    expect cora.send(Server.drills.overview(team.drill)).players[0]
+      == Participant { id: team.ana.id, name: "Ana", post: "Lead" }
+    expect cora.send(Server.drills.overview(next)).players[0].name == "Anna"
   })
 }
 

@@ -20,7 +20,8 @@ fn seat_again(edit db: State, drill_id: Text, controller_id: Str, roster: [Parti
   spec earlier = db.players
   for player in roster {
     invariant every key: (Text, Text) {
-      db.players.row(key) == earlier.row(key) or (key.0 == drill_id and key.1 != controller_id)
+      db.players.row(key) == earlier.row(key)
+        or (earlier.row(key) is none and key.0 == drill_id and key.1 != controller_id)
     }
 
     if player.id == controller_id { panic("a controller doesn't play in their own drill") }

@@ -56,6 +56,12 @@ pub fn controllers_do_not_play(before: State, after: State) -> Bool {
   })
 }
 
+pub fn playing_names_stay(before: State, after: State) -> Bool {
+  after.players.all_changes(before.players, (_, old_player, player) => {
+    player is none or old_player?.name is none or player?.name == old_player?.name
+  })
+}
+
 pub fn facts_are_prepared(before: State, after: State, tx: Tx) -> Bool {
   after.facts.all_changes(before.facts, (key, old_fact, _) => {
     drill = drill_in_either(before, after, key.0) else return false

@@ -102,6 +102,16 @@ test "nobody plays in a drill that they control" {
     == "nobody plays in a drill that they control"
 }
 
+test "the name that someone plays under never changes" {
+  var before = sample(running)
+  before.players.put(("d", "bo"), Player { ..player, name: "Bo" })
+  var after = copy before
+  after.players.put(("d", "bo"), Player { post: "Shift lead", name: "Bo" })
+  expect playing_names_stay(before, after)
+  after.players.put(("d", "bo"), Player { ..player, name: each(none, some("Cy")) })
+  expect not playing_names_stay(before, after)
+}
+
 test "only a drill's controller can change its facts, and none once it's released" {
   rule = "only a drill's controller can change its facts, and none once it's released"
   expect broken_by("cora", running, db => db.facts.put(("d", each(2, 3)), fact_for("bo"))) == ""

@@ -35,7 +35,9 @@ pub DrillIndexes is store.Indexes<Text, Drill> {
 pub type Post = Text
   where not it.is_blank() and it.char_count() <= 60, "Enter a post of up to 60 characters."
 
-pub data Player { post: Post }
+// `name` is the one that they play under. Until the drill starts it's none, and they go by their
+// account's.
+pub data Player { post: Post, name: Text? = none }
 
 pub data PlayerIndexes { person: store.Index<Text> }
 
@@ -204,6 +206,12 @@ pub State is saved_state.Stored {
       rules.controllers_do_not_play(before, after),
     )
     proved require kept_apart
+
+    kept_names = tx.keeps_rule(
+      "the name that someone plays under never changes",
+      rules.playing_names_stay(before, after),
+    )
+    proved require kept_names
 
     kept_facts = tx.keeps_rule(
       "only a drill's controller can change its facts, and none once it's released",
