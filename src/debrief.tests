@@ -287,3 +287,19 @@ test "someone who held a fact can't put it on a colleague by taking their name" 
     expect team.cy.open(team).texts(css(".holders b")) == ["Ana"]
   })
 }
+
+test "the debrief says which of two people with one name held a fact" with test_tabs {
+  play(() => {
+    team = gather()
+    _ = team.bo.client.send(Server.account.rename(Edit.of("Bo", "Ana")))
+    _ = team.prepare(plan("Station down", team.ana, team.cy))
+    team.start()
+    team.release(1)
+    team.tell(team.ana, team.bo, [1])
+    team.end()
+
+    tab = team.cy.open(team)
+    expect tab.texts(css(".way dd")) == ["From Ana it reached Ana (2), and no further."]
+    expect tab.texts(css(".holders b")) == ["Ana (2)"]
+  })
+}
