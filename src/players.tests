@@ -1,7 +1,7 @@
 import calls { Seen }
 import test_tabs { BrowserTab, becomes_true, css }
 import server/scenarios
-import ./account { signed_in }
+import ./account { UserName, signed_in }
 import ./facts { PreparedFact }
 import ./main { play }
 import ./people { id_of }
@@ -86,6 +86,34 @@ test "a new name shows in the drills that haven't started, and a new post in any
       == Participant { id: team.ana.id, name: "Ana", post: "Lead" }
     expect cora.send(Server.drills.overview(next)).players[0].name == "Anna"
   })
+}
+
+// These clash by their case, by their spaces, or with a name that has been numbered.
+const awkward_names: List<UserName> = ["Ana", "ana", " Ana ", "Ana (2)", "Ana (3)", "Bo"]
+
+// Each step adds a player, and says whether the drill has started by then.
+test "no two players in a drill have the same name, and only a clash changes one" (
+  steps: List<(u8, u8, Bool)>,
+) {
+  var db = State {}, saved = List<Participant>()
+  for (person, choice, is_running) in steps {
+    id = "{person}"
+    if db.names.has(id) { continue }
+    db.names.put(id, awkward_names[Int(choice) % awkward_names.size])
+    db.players.put(("d", id), Player { post: "Analyst" })
+    if is_running { save_names(edit db, "d") }
+
+    shown = roster(db, "d")
+    keys = Set.of(shown.map(it => unicode.name_key(it.name)))
+    expect shown.size == db.players.size() and keys.size == shown.size
+    expect saved.all(it => shown.has(it))
+    for player in shown {
+      own = account.name_of(db, player.id)
+      expect player.name.trim().starts_with(own.trim()) and keys.has(unicode.name_key(own))
+    }
+
+    if is_running { saved = shown }
+  }
 }
 
 test "a desk in the background follows a fact to a latecomer" with test_tabs {
