@@ -46,6 +46,7 @@ The brief leaves these open. Each says what the app does today.
 - A drill needs one fact to start, and can only be deleted before it starts. A player can only be removed before then too, and not while a fact names them.
 - A fact that was never released is listed in the debrief, and isn't counted.
 - A message needs words, a ticked fact, or both. Its sender isn't told whether it has been read.
+- If two players have the same name, one is shown with a number, as in "Ana (2)".
 - In one drill, a player can send 2,000 messages, and anyone can have 100 lessons.
 - A half-written message or lesson is kept on its writer's device until they send it, discard it or sign out. A message that the end cut off is shown to them under the debrief.
 - Once a drill has ended, anyone in it can add a lesson, and remove their own.

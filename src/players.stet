@@ -13,14 +13,27 @@ pub data Participant { key id: Text, name: Text, post: Post }
 
 // A drill's players, in the order of their names. Call this once `access` has let the user in.
 pub fn roster(db: State, drill_id: Str) -> List<Participant> {
-  var everyone = db.players.all().under(drill_id).map(row => Participant {
-    id: row.key().1,
-    name: name_in(db, drill_id, row.key().1),
-    post: row.value().post,
-  })
+  rows = db.players.all().under(drill_id).to_list()
+  var taken = Set.of(rows.filter_map(((_, player)) => unicode.name_key(try player.name)))
+  var everyone = List<Participant>()
+  for ((_, id), player) in rows {
+    name = player.name else take_name(edit taken, account.name_of(db, id))
+    everyone.push(Participant { id, name, post: player.post })
+  }
 
   everyone.sort_by(player => unicode.lower(player.name))
   everyone
+}
+
+// The debrief shows people by name alone, so a second Ana is "Ana (2)".
+fn take_name(edit taken: Set<Text>, own: Str) -> Text {
+  var name = Text(own), number = 1
+  while not taken.add(unicode.name_key(name)) {
+    number += 1
+    name = "{unicode.trim(own)} ({number})"
+  }
+
+  name
 }
 
 pub fn name_in(db: State, drill_id: Str, person_id: Str) -> Text {
