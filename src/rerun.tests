@@ -5,6 +5,7 @@ import ./debrief
 import ./drills
 import ./main { play }
 import ./team { Team, under_way }
+import ./people
 
 with scenarios
 
@@ -30,5 +31,16 @@ test "running a drill again copies its players and facts, and nothing that happe
     home = team.bo.client.open_tab("/")
     expect home.texts(css("main h2")) == ["Running now", "Debriefs"]
     expect team.bo.client.send(Server.debrief.get(team.drill)).messages.size == 1
+  })
+}
+
+test "a copy doesn't start with a player who has since left" {
+  play(() => {
+    team = under_way()
+    team.end()
+    signed_in("admin").send(Server.people.set_disabled(team.ana.id, true))
+    again = Team { ..team, drill: team.cora.client.send(Server.rerun.create(team.drill)) }
+    expect again.start() fails e
+      and e.message == "Ana can't sign in any more. Take them out of the drill first."
   })
 }
