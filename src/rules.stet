@@ -178,6 +178,21 @@ pub fn lessons_are_within_limit(before: State, after: State) -> Bool {
   })
 }
 
+// A player enters when the drill starts, or when they're added to one that's running.
+pub fn entrants_can_sign_in(before: State, after: State, tx: Tx) -> Bool {
+  at_the_start = after.drills.all_changes(before.drills, (id, _, _) => {
+    is_running(before, id)
+      or not is_running(after, id)
+      or after.players.all().under(id).keys().all(key => tx.members.get(key.1)?.disabled == false)
+  })
+
+  at_the_start and after.players.all_changes(before.players, (key, old_player, _) => {
+    old_player is not none
+      or not is_running(after, key.0)
+      or tx.members.get(key.1)?.disabled == false
+  })
+}
+
 fn is_running(db: State, drill_id: Str) -> Bool {
   db.drills.get(drill_id)?.phase is some(:running(_))
 }

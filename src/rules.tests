@@ -89,8 +89,7 @@ test "someone else may end a drill whose controller is disabled, and do nothing 
 
 test "only a drill's controller can choose its players, who stay once it has started" {
   rule = "only a drill's controller can choose its players, who stay once it has started"
-  expect broken_by("cora", each(:preparing, running), db => db.players.put(("d", "di"), player))
-    == ""
+  expect broken_by("cora", :preparing, db => db.players.put(("d", "di"), player)) == ""
   expect broken_by("cora", :preparing, db => db.players.remove(("d", "cy"))) == ""
   expect broken_by(each("dev", "di"), :preparing, db => db.players.put(("d", "di"), player)) == rule
   expect broken_by("cora", ended, db => db.players.put(("d", "di"), player)) == rule
@@ -124,7 +123,6 @@ test "only a drill's controller can change its facts, and none once it's release
 test "a drill is prepared, then runs, then ends, and never goes back" {
   rule = "a drill is prepared, then runs, then ends, and never goes back"
   (starting, ending) = (drill_in(:running(now)), drill_in(:ended(Moment.epoch(), now)))
-  expect broken_by("cora", :preparing, db => db.drills.put("d", starting)) == ""
   expect broken_by("cora", running, db => db.drills.put("d", ending)) == ""
   expect broken_by("cora", :preparing, db => db.drills.put("d", ending)) == rule
   expect broken_by("cora", each(running, ended), db => db.drills.put("d", starting)) == rule
@@ -303,6 +301,34 @@ test "nobody has more than their limit of a drill's lessons" {
     expect broken
       == if count == 100 { "" } else { "nobody has more than their limit of a drill's lessons" }
   }
+}
+
+type Account = enabled | disabled | withdrawn
+
+test "a drill can start, or take a latecomer, just if those who enter it can sign in" {
+  var tx = saved_state.fake_tx("cora", now, Role.controller.rank())
+  account = each(Account.all)
+  id = members.add_account(edit tx, "di@example.com", members.no_password(), database).id
+  match account {
+    :enabled => {}
+    :disabled => members.disable(edit tx, id, members.allowed_by_app(), database)
+    :withdrawn => members.remove_account(edit tx, id, members.allowed_by_app(), database)
+  }
+
+  var before = State {}
+  is_latecomer = each(false, true)
+  before.drills.put("d", drill_in(if is_latecomer { :running(now) } else { :preparing }))
+  if not is_latecomer { before.players.put(("d", id), player) }
+  var after = copy before
+  after.drills.put("d", drill_in(:running(now)))
+  after.players.put(("d", id), player)
+  saved_state.run_rules(before, after, edit tx)
+  expect tx.broken_rule.map(rule => "{rule.text()}")
+    == if account is :enabled {
+      none
+    } else {
+      some("nobody enters a running drill who can no longer sign in")
+    }
 }
 
 // Says whether a release would start on the sample's rows after this edit.

@@ -284,6 +284,12 @@ pub State is saved_state.Stored {
       rules.lessons_are_within_limit(before, after),
     )
     proved require kept_lesson_limit
+
+    kept_presence = tx.keeps_rule(
+      "nobody enters a running drill who can no longer sign in",
+      rules.entrants_can_sign_in(before, after, tx),
+    )
+    proved require kept_presence
   }
 
   // This runs after every change too, and on an empty `before` when a new release starts. Only then
