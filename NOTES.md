@@ -18,6 +18,7 @@ The brief leaves these open. Each says what the app does today.
 
 ### During a drill
 - A drill is prepared, then runs, and then ends. It never goes back, and once it has ended, its players, facts and messages never change.
+- A drill doesn't start with, or take as a latecomer, anyone who has been disabled or whose invitation was withdrawn.
 - A player keeps the name that they had when the drill started, or when they were added if that was later.
 - A fact's first recipient and the person who needs it are two different players.
 - A fact is released once, by hand, while the drill runs. It goes to its first recipient and to nobody else, and can't be changed or removed afterward.

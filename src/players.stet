@@ -49,6 +49,14 @@ pub fn save_names(edit db: State, drill_id: Text) {
   }
 }
 
+// Someone may have left since they were added, or since the drill that this one was copied from.
+pub fn check_can_sign_in(db: State, tx: Tx, drill_id: Str) {
+  keys = db.players.all().under(drill_id).keys()
+  (_, leaver) = keys.first_where(key => tx.members.get(key.1)?.disabled != false) else return
+  name = name_in(db, drill_id, leaver)
+  fail calls.invalid("{name} can't sign in any more. Take them out of the drill first.")
+}
+
 // Anyone can call themselves anything, so the controller chooses by address too.
 pub data Candidate { key id: Text, name: Text, email: Text }
 

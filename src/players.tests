@@ -60,7 +60,7 @@ test "a player can't change the roster, even if they control other drills" {
   })
 }
 
-test "an invitee can be given a post, and keeps their name there if they're withdrawn" {
+test "an invitee can be given a post, but has to be taken out if they're withdrawn" {
   play(() => {
     team = gather()
     cora = team.cora.client
@@ -70,6 +70,13 @@ test "an invitee can be given a post, and keeps their name there if they're with
     cora.send(Server.people.withdraw(id))
     expect cora.send(Server.drills.overview(team.drill)).players.map(it => it.name)
       == ["Ana", "Bo", "Cy", "Di"]
+
+    _ = team.prepare(plan("Station down", team.ana, team.cy))
+    expect team.start() fails e and e.message.starts_with("Di can't sign in")
+    cora.send(Server.players.remove(team.drill, id))
+    cora.send(Server.people.invite("Ed", "ed@example.com", :member))
+    cora.send(Server.players.add(team.drill, id_of(cora, "Ed"), "Shift lead"))
+    team.start()
   })
 }
 
