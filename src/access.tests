@@ -1,14 +1,16 @@
-import calls { Edit }
+import calls { Edit, Seen }
 import server/access_test { Customer }
-import server/scenarios { anonymous }
+import server/scenarios { TestClient, anonymous }
 import server/two_worlds
 import ./account { joined, signed_in }
 import ./drills { Details }
 import ./main { play }
 import ./people { invited }
-import ./team { Team, hire, plan }
-import ./facts
+import ./team { Actor, Team, hire, plan }
+import ./facts { PreparedFact }
 import ./lessons
+import ./players
+import ./room
 
 // This fails if a team can see or change another's drill, or a role can use what isn't for it. It
 // finds each export by itself.
@@ -29,14 +31,37 @@ test "each route keeps teams apart" with scenarios {
 test "only controllers can tell what a member's email address is" with scenarios {
   set_time_limit(5m)
   two_worlds.run(play, worlds => {
-    (admin, (bo, _)) = (signed_in("admin"), invited("bo"))
+    (admin, (bo, bo_id)) = (signed_in("admin"), invited("bo"))
     _ = worlds.secretly_either(
       owner: admin,
       outsiders: [bo, anonymous()],
       () => admin.post_call(Server.people.invite("Ann", "ann@example.com", :member)),
       () => admin.post_call(Server.people.invite("Ann", "amy@example.com", :member)),
     )
+
+    ann_id = admin.send(Server.people.list()).last()?.id else panic("she was invited")
+    probe_a_drill(admin, Actor { id: bo_id, client: bo }, ann_id)
   })
+}
+
+// Sends the calls that two_worlds can't make up, about a drill that both people are in.
+fn probe_a_drill(admin: TestClient, spy: Actor, other_id: Text) {
+  drill = admin.send(Server.drills.create(Details { title: "Night shift", briefing: "" }))
+  for id in [copy spy.id, copy other_id] { admin.send(Server.players.add(drill, id, "Analyst")) }
+  planned = plan("Station down", spy, Actor { ..spy, id: other_id })
+  number = admin.send(Server.facts.add(drill, planned))
+  seen = Seen.of(PreparedFact { number, plan: planned })
+  admin.send(Server.drills.start(drill))
+  for outsider in [copy spy.client, anonymous()] {
+    _ = outsider.post_call(Server.drills.start(drill))
+    _ = outsider.post_call(Server.drills.end(drill))
+    _ = outsider.post_call(Server.facts.add(drill, planned))
+    _ = outsider.post_call(Server.facts.update(drill, number, Edit.of(planned, planned)))
+    _ = outsider.post_call(Server.facts.remove(drill, seen))
+    _ = outsider.post_call(Server.facts.release(drill, seen))
+    _ = outsider.post_call(Server.room.send(drill, other_id, "Hello", []))
+    _ = outsider.post_call(Server.people.withdraw(other_id))
+  }
 }
 
 // List what a lower role may use after `except`, so that a route that's added later is refused too.
@@ -59,11 +84,13 @@ fn set_up_team(name: Str) -> Customer {
   (player, spare) = (hire(name), hire("spare-{name}"))
 
   team = Team { drill: "", cora: controller, ana: player, bo: leaver, cy: spare }
-  _ = prepared_drill(team, name)
+
+  // The test reads the first drill, so that one has to have messages and released facts.
   _ = running_drill(team, name)
   ended = running_drill(team, name)
   ended.end()
   controller.client.send(Server.lessons.add(ended.drill, "{name} lesson"))
+  _ = prepared_drill(team, name)
 
   Customer {
     people: [copy controller.client, copy player.client],

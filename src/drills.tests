@@ -62,7 +62,9 @@ test "deleting a drill takes it off its players' lists, and leaves nothing behin
 test "someone outside a drill can't tell that it exists, even if they're an admin" {
   play(() => {
     team = gather()
-    for outsider in [joined("Mal"), signed_in("admin")] {
+    _ = team.prepare(plan("Station down", team.ana, team.bo))
+    for outsider in [joined("Mal"), invited("Dev", :controller).0, signed_in("admin")] {
+      expect outsider.send(Server.drills.start(team.drill)) fails e and e.kind is :not_found
       expect outsider.send(Server.drills.list()).is_empty()
       expect outsider.send(Server.drills.overview(team.drill)) fails e and e.kind is :not_found
       expect outsider.send(Server.drills.delete(team.drill)) fails e and e.kind is :not_found

@@ -176,6 +176,7 @@ test "a screen that catches up names a latecomer wherever they appear" with test
 }
 
 test "a desk that catches up drops a player who has gone, along with their fact" with test_tabs {
+  set_time_limit(2m)
   play(() => {
     team = gather()
     planned = plan("Station down", team.ana, team.cy)

@@ -11,6 +11,7 @@ import ./debrief
 import ./drills
 import ./account { UserName }
 import ./lessons
+import ./people
 
 with scenarios
 
@@ -18,11 +19,15 @@ with scenarios
 fn probe(team: Team, spy: Actor) {
   guess = Seen.of(PreparedFact { number: 1, plan: plan("Station down", team.ana, team.cy) })
   _ = spy.client.post_call(Server.facts.release(team.drill, guess))
+  colleague = if spy.id == team.ana.id { team.cy.id } else { team.ana.id }
   for number in 1..=2 {
-    _ = spy.client.post_call(Server.room.send(team.drill, team.ana.id, "Any news?", [number]))
+    _ = spy.client.post_call(Server.room.send(team.drill, colleague, "Any news?", [number]))
   }
 
-  _ = spy.client.post_call(Server.room.send(team.drill, team.ana.id, "Any news?", []))
+  _ = spy.client.post_call(Server.room.send(team.drill, colleague, "Any news?", []))
+  _ = spy.client.post_call(
+    Server.players.set_post(team.drill, team.cy.id, Edit.of("Press officer", "Lead"))
+  )
 }
 
 test "a player can't tell that two others have written to each other" {
@@ -54,6 +59,7 @@ test "no player can tell who needs a fact, or how soon, even once it has arrived
     team.release(1)
     team.tell(team.ana, team.bo, [1])
     probe(team, team.bo)
+    probe(team, team.ana)
   })
 }
 
@@ -83,6 +89,8 @@ test "the controller can't tell what a message says while the drill runs" {
         () => team.ana.client.post_call(Server.room.send(team.drill, team.bo.id, "Yes", [1])),
         () => team.ana.client.post_call(Server.room.send(team.drill, team.bo.id, "No", [1])),
       )
+
+      _ = team.cora.client.post_call(Server.people.withdraw(team.ana.id))
     },
     except: ["POST /_calls/drills/end"],  // Ending the drill is meant to tell.
   )
