@@ -3,16 +3,22 @@
 ## Open questions
 The brief leaves these open. Each says what the app does today.
 
+- **Should a drill that's run again hide who needs each fact?** It doesn't. The copy has the same facts, and its players can read their destinations in the first debrief while it runs. That includes facts that were never released, whose destinations are sent to the page but not shown. The controller is told to change a few. The alternative is to make them choose again for each fact.
+- **May an admin who is playing end the drill?** They can, by disabling its controller, and it can't be started again. The alternative is to refuse that to a drill's players, and leave it to another admin.
+- **What if a player is disabled, or their invitation is withdrawn, while the drill runs?** They stay in it, with nothing to show that they've gone. Facts can still be released or sent to them, and the debrief names them for holding those. The alternative is to refuse both.
+- **Is sending a fact back to someone who already has it "passing it along"?** Yes. So if Ana tells Bo, and Bo only ticks it in his reply, it never arrives and "Nobody" held it. The debrief shows that message, and says that its reader already knew. The alternative is to list Bo.
+- **Is a fact missed if the drill ends before its allowance does?** No. It's "cut short", and isn't counted for or against the team. Whoever had it is still listed and counted as holding it, however briefly. The alternative is to leave it out of their count too.
+- **Should a delay be right if the server's clock is changed during a drill?** It's out by that much, so a late fact can be shown as on time. The alternative is to time drills by a clock that can't be set, which stops at a restart.
+- **Does it matter if a player can tell when others act?** With a script, they can see the moment at which anyone saves anything, though not who or what. The alternative is for pages to ask at fixed intervals, so that messages would come later.
+- **Are 2,000 messages from each player enough for one drill?** A player who has sent that many can send no more. With no limit, one player could make a drill too large for anyone to load.
 - **Who is "everyone" when a drill ends?** Its controller and its players. Anyone can make an account, so people outside a drill never see it.
 - **May the controller read messages during the drill?** No. They see who has passed which fact to whom, so that they can pace the drill, and read the words with everyone else at the end.
-- **Is sending a fact back to someone who already has it "passing it along"?** Yes. The debrief shows that message, and says that its reader already knew.
-- **Is a fact missed if the drill ends before its allowance does?** No. It's "cut short", and isn't counted for or against the team.
 
 ## Rules that always hold
 
 ### Who may do what
 - A **member** sees only the drills that they're in.
-- A **controller** can also create drills, invite members and disable them. An **admin** can also give roles. Neither role shows them more of someone else's drill.
+- A **controller** can also create drills, and invite, disable or enable any member. An **admin** can also give roles. Neither role shows them more of someone else's drill.
 - Only a drill's own controller can choose its players, prepare its facts, start it, release a fact or end it. The one exception is that disabling a controller ends the drills that they were running, so that the players get their debrief.
 - Nobody plays in a drill that they control, since they know where its facts have to go.
 
@@ -23,6 +29,7 @@ The brief leaves these open. Each says what the app does today.
 - A fact's first recipient and the person who needs it are two different players.
 - A fact is released once, by hand, while the drill runs. It goes to its first recipient and to nobody else, and can't be changed or removed afterward.
 - A message goes from one player to one other, while the drill runs. Nobody can send one in another's name, and it can't be edited or taken back.
+- A player sends at most 2,000 messages in a drill, however many the others send.
 - A drill's messages keep the order that the server saved them in, and "first" goes by that order and not by the clock.
 - A player can pass on only facts that they have received.
 - A player receives a fact only by its release, or by a message on which it's ticked.
@@ -48,7 +55,6 @@ The brief leaves these open. Each says what the app does today.
 - A fact that was never released is listed in the debrief, and isn't counted.
 - A message needs words, a ticked fact, or both. Its sender isn't told whether it has been read.
 - If two players have the same name, one is shown with a number, as in "Ana (2)".
-- In one drill, a player can send 2,000 messages, and anyone can have 100 lessons.
 - A half-written message or lesson is kept on its writer's device until they send it, discard it or sign out. A message that the end cut off is shown to them under the debrief.
-- Once a drill has ended, anyone in it can add a lesson, and remove their own.
+- Once a drill has ended, anyone in it can add up to 100 lessons, and remove their own.
 - A controller who loses the role keeps their drills, but can't add players to them or run them again.

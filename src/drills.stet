@@ -86,7 +86,7 @@ export mutation start(user: User, edit db: State, edit tx: Tx, id: Text) {
   // A fact names two players, so a drill that has one has enough of those too.
   if db.facts.count_under(id) == 0 { fail calls.invalid("Prepare at least one fact first.") }
   players.save_names(edit db, id)
-  players.check_can_sign_in(db, tx, id)
+  players.check_can_sign_in(db, tx, id)  // Its refusal uses those names.
   db.drills.put(id, Drill { ..drill, phase: :running(tx.now) })
 }
 
