@@ -4,7 +4,7 @@ import test_tabs { BrowserTab, becomes_true, css, role }
 import server/scenarios { kill, move_clock, start, wait }
 import ./account { signed_in }
 import ./main { play }
-import ./team { Team, gather, hire, plan, under_way }
+import ./team { Team, gather, hire, plan, under_way, under_way_with_dee }
 import ./room
 
 with scenarios
@@ -301,5 +301,90 @@ test "the debrief says which of two people with one name held a fact" with test_
     tab = team.cy.open(team)
     expect tab.texts(css(".way dd")) == ["From Ana it reached Ana (2), and no further."]
     expect tab.texts(css(".holders b")) == ["Ana (2)"]
+  })
+}
+
+// ## Sending a fact back
+
+// Ana ticks the fact to Bo at 0:20, and Bo ticks it in his reply at 0:50.
+fn sent_back() -> Team {
+  (team, _) = under_way_with_dee()
+  team.wait_until(20s)
+  team.tell(team.ana, team.bo, [1], text: "Heads up.")
+  team.wait_until(50s)
+  team.tell(team.bo, team.ana, [1], text: "Got it")
+  team
+}
+
+fn debrief_at_two_minutes(team: Team) -> BrowserTab {
+  team.wait_until(2m)
+  team.end()
+  team.cy.open(team)
+}
+
+test "a player who only sends a fact back is its holder" with test_tabs {
+  play(() => {
+    team = sent_back()
+    expect team.bo.open(team).texts(css(".known .status")) == ["You haven't passed this on"]
+    expect team.ana.open(team).texts(css(".known .status")) == ["You told Bo"]
+
+    tab = debrief_at_two_minutes(team)
+    expect tab.texts(css(".report header")) == ["Station down Never arrived"]
+    expect tab.texts(css(".holders dd")) == ["Bo for 1:40"]
+
+    // The timeline covers 1:15, so Bo's bar runs from 0:20 to its edge.
+    expect drawn(tab, "Station down", [".bar.held[y1='70']"], "x1") == ["26.6%"]
+    expect drawn(tab, "Station down", [".bar.held[y1='70']"], "x2") == ["100%"]
+    expect tab.count(css(".arrow")) == 2
+    tab.click("Messages that carried it (2)")
+    expect tab.texts(css(".carriers li"))
+      == ["0:20 Ana to Bo Heads up.", "0:50 Bo to Ana, who already knew Got it"]
+
+    tab.click(role(:tab, "Players"))
+    expect tab.texts(css("tbody tr"))[..2]
+      == ["Ana Field technician 0 1 0 0:20 1", "Bo Duty seismologist 0 0 1 – 1"]
+  })
+}
+
+test "a player who sends a fact back and then passes it on is timed by the later tick"
+    with test_tabs {
+  play(() => {
+    team = sent_back()
+    team.wait_until(70s)
+    team.tell(team.bo, team.cy, [1])
+    expect team.bo.open(team).texts(css(".known .status")) == ["You told Cy"]
+
+    tab = debrief_at_two_minutes(team)
+    expect tab.texts(css(".report header")) == ["Station down Late"]
+    expect tab.texts(css(".report dd")) == ["1:10 0:10 over", "Ana 0:20 Bo 0:50 Cy", "Nobody"]
+    expect drawn(tab, "Station down", [".bar:not(.held)[y1='70']"], "x2") == ["80%"]
+    tab.click(role(:tab, "Players"))
+    expect tab.texts(css("tbody tr"))[1] == "Bo Duty seismologist 0 1 0 0:50 2"
+  })
+}
+
+test "a tick goes back only to someone who had ticked the fact to its sender" with test_tabs {
+  play(() => {
+    (team, dee) = under_way_with_dee()
+    team.tell(team.ana, team.bo, [1])
+    team.tell(team.ana, dee, [1])
+    team.tell(team.bo, dee, [1])
+    team.tell(dee, team.bo, [1])
+    expect team.bo.room(team).facts[0].told == [dee.id] and dee.room(team).facts[0].told.is_empty()
+    expect debrief_at_two_minutes(team).texts(css(".holders b")) == ["Dee"]
+  })
+}
+
+test "a fact that only goes round in a circle has no holder, and the debrief says why"
+    with test_tabs {
+  play(() => {
+    (team, dee) = under_way_with_dee()
+    team.tell(team.ana, team.bo, [1])
+    team.tell(team.bo, dee, [1])
+    team.tell(dee, team.ana, [1])
+
+    tab = debrief_at_two_minutes(team)
+    expect tab.texts(css(".report header")) == ["Station down Never arrived"]
+    expect tab.texts(css(".holders dd")) == ["Everyone who had it passed it on, but never to Cy."]
   })
 }

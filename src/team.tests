@@ -1,7 +1,7 @@
 // The people that most scenes begin with, and the steps that they take.
 import calls { Seen }
 import test_tabs { BrowserTab }
-import server/scenarios { TestClient }
+import server/scenarios { TestClient, wait }
 import ./drills { Details }
 import ./facts
 import ./people { invited }
@@ -68,4 +68,21 @@ pub fn under_way() -> Team {
   team.start()
   team.release(1)
   team
+}
+
+// The same with Dee as a fourth player, and only one minute for the fact.
+pub fn under_way_with_dee() -> (Team, Actor) {
+  (team, dee) = (gather(), hire("Dee"))
+  team.seat(dee, "Shift lead")
+  _ = team.prepare(plan("Station down", team.ana, team.cy, minutes: 1.0))
+  team.start()
+  team.release(1)
+  (team, dee)
+}
+
+// Waits until this long after the first release. Times are rounded up, so it stops half a second
+// short, which leaves room for the next calls.
+pub fn Team.wait_until(self, time: Duration) {
+  released = @cora.client.send(Server.facts.progress(@drill))[0].released
+  wait(released + time - 500ms - @cora.client.send(Server.drills.server_time()))
 }
