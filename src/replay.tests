@@ -26,7 +26,8 @@ const plans: List<Plan> = [
 ]
 
 // How someone first heard a fact. `route` has everyone that it came through, and then themselves.
-data Heard { at: Moment, route: List<Text>, told: List<Text> = [] }
+// `told` has those whom they passed it along to, and `tellers` those who have ticked it to them.
+data Heard { at: Moment, route: List<Text>, told: List<Text> = [], tellers: List<Text> = [] }
 
 data Replay {
   // For each fact, by person, in the order that they heard it.
@@ -47,8 +48,8 @@ fn Replay.tell(edit self, from: Str, to: Str, text: Str, ticked: [Int], now: Mom
   @messages.push((from, to, text))
   for fact in ticked {
     var sender = @heard[fact].get(from) else never
-    _ = @heard[fact].get_or_insert(to, Heard { at: now, route: sender.route + [to] })
-    sender.told.push_unique(to)
+    @heard[fact].get_or_insert(to, Heard { at: now, route: sender.route + [to] }).tellers.push(from)
+    if not sender.tellers.has(to) { sender.told.push_unique(to) }
     @heard[fact][from] = sender
   }
 

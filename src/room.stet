@@ -60,6 +60,12 @@ fn as_own(message: Message, player_id: Str) -> OwnMessage? {
 }
 
 fn known_fact(learned: Learned, wording: Wording, messages: [OwnMessage]) -> KnownFact {
+  // They've told a colleague just if they ticked it to them before that colleague ticked it to them.
+  claim every colleague: Text {
+    first = messages.first_where(it => it.colleague == colleague and it.facts.has(learned.number))
+    result.told.has(colleague) == (first?.is_mine == true)
+  }
+
   carriers = messages.filter(message => message.facts.has(learned.number))
   var told = List<Text>()
   for message in carriers {

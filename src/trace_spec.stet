@@ -36,16 +36,36 @@ pub spec fn has_its_delay(traced: Trace, envelopes: [Envelope]) -> Bool {
   }
 }
 
+// Ticking a fact to someone who had ticked it to you in an earlier message is sending it back. Every
+// other tick passes it along, even to someone who already knew.
+pub spec fn passes_along(person: Str, at: Int, handovers: [Handover]) -> Bool {
+  handovers.get(at) is some(tick)
+    and tick.sender == person
+    and not handovers[..at].any(it => it.sender == tick.recipient and it.recipient == person)
+}
+
+// `passed` is the time of the first handover by which they passed it along, or none if none did.
+pub spec fn is_first_pass(passed: Duration?, person: Str, handovers: [Handover]) -> Bool {
+  match passed {
+    some(after) => any first in 0..handovers.size {
+      passes_along(person, first, handovers)
+        and handovers[first].after == after
+        and every at in 0..first { not passes_along(person, at, handovers) }
+    }
+    none => every at in 0..handovers.size { not passes_along(person, at, handovers) }
+  }
+}
+
 pub spec fn has_its_holders(traced: Trace, envelopes: [Envelope]) -> Bool {
   (number, plan) = (traced.number, traced.plan)
   every person: Text {
     has_had_it = person == plan.first_recipient or envelopes.any(it => brings(it, number, person))
-    has_passed_it = envelopes.any(it => it.sender == person and it.facts.has(number))
+    has_passed_it = any at in 0..traced.handovers.size { passes_along(person, at, traced.handovers) }
     traced.holders.has(person) == (has_had_it and not has_passed_it and person != plan.needed_by)
   }
 }
 
-// The stops and the route are described in terms of these.
+// Passing along, the stops and the route are described in terms of these.
 pub spec fn has_its_handovers(traced: Trace, envelopes: [Envelope]) -> Bool {
   traced.handovers == handovers_of(envelopes, traced.number, traced.released)
 }
@@ -85,7 +105,7 @@ pub spec fn has_its_stops(traced: Trace) -> Bool {
     and every stop in traced.stops {
       learned_at(stop.person, first_recipient, handovers) is some(at)
         and stop.received == (if at < 0 { 0s } else { handovers[at].after })
-        and stop.passed == handovers.first_where(it => it.sender == stop.person)?.after
+        and is_first_pass(stop.passed, stop.person, handovers)
     }
 }
 

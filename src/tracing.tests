@@ -54,6 +54,7 @@ test "a trace agrees with a replay of the drill" (moves: List<(Name, Name, Bool,
   var routes = Map<Text, List<Text>>()
   var heard = Map<Text, Duration>()
   var passed = Map<Text, Duration>()
+  var ticks = List<(Name, Name)>()
   (routes["ana"], heard["ana"]) = ([], 0s)
   for (from, to, is_ticked, pause) in moves {
     time += 1s * Int(pause)
@@ -62,7 +63,8 @@ test "a trace agrees with a replay of the drill" (moves: List<(Name, Name, Bool,
     envelopes.push(sent(from.name, to.name, time, facts: if carries { [1, 2] } else { [2] }))
     if not carries { continue }
 
-    _ = passed.get_or_insert(from.name, time)
+    if not ticks.has((to, from)) { _ = passed.get_or_insert(from.name, time) }
+    ticks.push((from, to))
     _ = heard.get_or_insert(to.name, time)
     onward = (routes.get(from.name) else never) + ["{from.name}>{to.name}"]
     _ = routes.get_or_insert(to.name, onward)
