@@ -6,7 +6,6 @@ The brief leaves these open. Each says what the app does today.
 - **Should a drill that's run again hide who needs each fact?** It doesn't. The copy has the same facts, and its players can read their destinations in the first debrief while it runs. That includes facts that were never released, whose destinations are sent to the page but not shown. The controller is told to change a few. The alternative is to make them choose again for each fact.
 - **May an admin who is playing end the drill?** They can, by disabling its controller, and it can't be started again. The alternative is to refuse that to a drill's players, and leave it to another admin.
 - **What if a player is disabled, or their invitation is withdrawn, while the drill runs?** They stay in it, with nothing to show that they've gone. Facts can still be released or sent to them, and the debrief names them for holding those. The alternative is to refuse both.
-- **Is sending a fact back to someone who already has it "passing it along"?** Yes. So if Ana tells Bo, and Bo only ticks it in his reply, it never arrives and "Nobody" held it. The debrief shows that message, and says that its reader already knew. The alternative is to list Bo.
 - **Is a fact missed if the drill ends before its allowance does?** No. It's "cut short", and isn't counted for or against the team. Whoever had it is still listed and counted as holding it, however briefly. The alternative is to leave it out of their count too.
 - **Should a delay be right if the server's clock is changed during a drill?** It's out by that much, so a late fact can be shown as on time. The alternative is to time drills by a clock that can't be set, which stops at a restart.
 - **Does it matter if a player can tell when others act?** With a script, they can see the moment at which anyone saves anything, though not who or what. The alternative is for pages to ask at fixed intervals, so that messages would come later.
@@ -43,10 +42,13 @@ The brief leaves these open. Each says what the app does today.
 - Everyone in it sees the same debrief, with each fact's route, its delay, and who held it without passing it along.
 - A fact's delay runs from its release to the first message that brings it to the person who needs it.
 - Every fact that arrived has a route: the messages that first told each person on the way.
-- The person who needs a fact is never listed for holding it.
+- A fact's holders are just those who had it and never passed it along, apart from the person who needs it.
 
 ## Other rules
 - Writing about a fact doesn't pass it on. Only the tick does.
+- Ticking a fact to someone who had ticked it to you in an earlier message is **sending it back**, and isn't passing it along. Every other tick is, even to someone who already knew. The room and the debrief both go by this, however long ago the drill ended.
+- Sending a fact back is allowed, and the debrief shows the message.
+- If a fact didn't arrive and has no holder, the debrief says that everyone who had it passed it on, but never to the person who needed it.
 - A fact that arrives exactly as its allowance runs out is on time.
 - Times since a release are rounded up to a whole second.
 - If the server's clock is set back during a drill, no time is negative, and a route's legs still add up to its delay.

@@ -7,7 +7,7 @@ import ./invariants
 import ./state { Envelope, Message, Prose, Receipt, State, max_messages_each }
 
 // `source` is the colleague who first told them, or none if the controller did. `told` has those
-// whom they've passed it to.
+// whom they've passed it along to, and not those to whom they've only sent it back.
 pub data KnownFact {
   key number: Int,
   headline: Text,
@@ -60,16 +60,23 @@ fn as_own(message: Message, player_id: Str) -> OwnMessage? {
 }
 
 fn known_fact(learned: Learned, wording: Wording, messages: [OwnMessage]) -> KnownFact {
-  // They've told a colleague just if they ticked it to them before that colleague ticked it to them.
+  // They've told a colleague just if they ticked it to them before that colleague ticked it to
+  // them.
   claim every colleague: Text {
     first = messages.first_where(it => it.colleague == colleague and it.facts.has(learned.number))
     result.told.has(colleague) == (first?.is_mine == true)
   }
 
   carriers = messages.filter(message => message.facts.has(learned.number))
-  var told = List<Text>()
-  for message in carriers {
-    if message.is_mine { told.push_unique(message.colleague) }
+  var told = List<Text>(), met = Set<Text>()
+  for done, message in carriers {
+    invariant every colleague: Text {
+      first = carriers[..done].first_where(it => it.colleague == colleague)
+      met.has(colleague) == (first is not none) and told.has(colleague) == (first?.is_mine == true)
+    }
+
+    is_first = met.add(message.colleague)
+    if is_first and message.is_mine { told.push(message.colleague) }
   }
 
   KnownFact {

@@ -36,8 +36,8 @@ pub spec fn has_its_delay(traced: Trace, envelopes: [Envelope]) -> Bool {
   }
 }
 
-// Ticking a fact to someone who had ticked it to you in an earlier message is sending it back. Every
-// other tick passes it along, even to someone who already knew.
+// Ticking a fact to someone who had ticked it to you in an earlier message is sending it back.
+// Every other tick passes it along, even to someone who already knew.
 pub spec fn passes_along(person: Str, at: Int, handovers: [Handover]) -> Bool {
   handovers.get(at) is some(tick)
     and tick.sender == person
@@ -60,7 +60,10 @@ pub spec fn has_its_holders(traced: Trace, envelopes: [Envelope]) -> Bool {
   (number, plan) = (traced.number, traced.plan)
   every person: Text {
     has_had_it = person == plan.first_recipient or envelopes.any(it => brings(it, number, person))
-    has_passed_it = any at in 0..traced.handovers.size { passes_along(person, at, traced.handovers) }
+    has_passed_it = any at in 0..traced.handovers.size {
+      passes_along(person, at, traced.handovers)
+    }
+
     traced.holders.has(person) == (has_had_it and not has_passed_it and person != plan.needed_by)
   }
 }

@@ -5,12 +5,14 @@ import time { Seconds }
 import ../share/timing { clocked }
 import ./state { Envelope, Fact, Plan }
 import ./trace_spec
-import ./trace_spec { are_knowers, brings, handovers_of, is_route, learned_at, senders_knew }
+import ./trace_spec {
+  are_knowers, brings, handovers_of, is_route, learned_at, passes_along, senders_knew,
+}
 
 // A message that had the fact ticked. `after` is the time since the release.
 pub data Handover { sender: Text, recipient: Text, after: Seconds }
 
-// Someone who knew the fact: when they learned it, and when they first passed it on.
+// Someone who knew the fact: when they learned it, and when they first passed it along.
 pub data Stop { key person: Text, received: Seconds, passed: Seconds? }
 
 pub data Trace {
@@ -65,17 +67,16 @@ pub fn trace(number: Int, plan: Plan, released: Moment, envelopes: [Envelope]) -
   proof same_people(envelopes, number, released)
   proof handovers_follow_messages(envelopes, number, released, plan.first_recipient)
   knowers = knowers_of(plan.first_recipient, handovers)
+  stops = knowers.map(person => stop_at(person, plan.first_recipient, handovers))
   arrival = envelopes.first_where(it => it.recipient == plan.needed_by and it.facts.has(number))
   Trace {
     number,
     plan,
     released,
-    stops: knowers.map(person => stop_at(person, plan.first_recipient, handovers)),
     delay: arrival.map(it => clocked(released, it.sent)),
     route: route_to(plan.needed_by, plan.first_recipient, handovers) else [],
-    holders: knowers.filter(person => {
-      person != plan.needed_by and not handovers.any(it => it.sender == person)
-    }),
+    holders: holders_among(stops, plan.needed_by),
+    stops,
     handovers,
   }
 }
@@ -99,7 +100,36 @@ fn stop_at(person: Str, first_recipient: Str, handovers: [Handover]) -> Stop {
     handovers.first_where(it => it.recipient == person)?.after else panic("someone told them")
   }
 
-  Stop { person, received, passed: handovers.first_where(it => it.sender == person)?.after }
+  Stop { person, received, passed: first_pass(person, handovers) }
+}
+
+// A tick to someone who had already ticked it to them only sends it back.
+fn first_pass(person: Str, handovers: [Handover]) -> Seconds? {
+  claim trace_spec.is_first_pass(result, person, handovers)
+
+  var tellers = Set<Text>()
+  for done, handover in handovers {
+    invariant every teller: Text {
+      tellers.has(teller)
+        == handovers[..done].any(it => it.sender == teller and it.recipient == person)
+    }
+
+    invariant every at in 0..done { not passes_along(person, at, handovers) }
+
+    if handover.sender == person and not tellers.has(handover.recipient) { return handover.after }
+    if handover.recipient == person { tellers.add(handover.sender) }
+  }
+
+  none
+}
+
+fn holders_among(stops: [Stop], needed_by: Str) -> List<Text> {
+  claim every person: Text {
+    result.has(person)
+      == (person != needed_by and stops.any(it => it.person == person and it.passed is none))
+  }
+
+  stops.filter(it => it.person != needed_by and it.passed is none).map(it => it.person)
 }
 
 // Follows the fact backward, from each person to whoever told them first.

@@ -80,3 +80,17 @@ proof fn same_people(envelopes: [Envelope], number: Int, released: Moment) {
       == envelopes.any(it => it.sender == person and it.facts.has(number))
   }
 }
+
+// Whatever counts as sending a fact back, nobody who helped to deliver one is named for holding it.
+pub proof fn messengers_are_not_holders(traced: Trace, envelopes: [Envelope]) {
+  require trace_spec.is_true_to(traced, envelopes)
+  require senders_knew(envelopes, traced.number, traced.plan.first_recipient)
+
+  claim every leg in traced.route { not traced.holders.has(leg.sender) }
+
+  handovers_follow_messages(envelopes, traced.number, traced.released, traced.plan.first_recipient)
+  prove every leg in traced.route {
+    learned_at(leg.recipient, traced.plan.first_recipient, traced.handovers) is some(at)
+      and passes_along(leg.sender, at, traced.handovers)
+  }
+}

@@ -77,7 +77,13 @@ view Holders(finding: Finding, players: [Participant]) {
   // The stops are in the order that people heard, which their times can't tell within a second.
   live arrival = finding.trace.stops.find_where(it => it.person == finding.trace.plan.needed_by)
 
-  if finding.trace.holders.is_empty() { "Nobody" }
+  if finding.trace.holders.is_empty() {
+    if finding.trace.delay is none {
+      "Everyone who had it passed it on, but never to {name_in(players, finding.trace.plan.needed_by)}."
+    } else {
+      "Nobody"
+    }
+  }
   <ul>
     for position, stop in finding.trace.stops if finding.is_held_by(stop.person) {
       <li>

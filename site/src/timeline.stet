@@ -95,7 +95,7 @@ view Axis(frame: Frame, finding: Finding) {
   <text class="due" x="{deadline}%" y="{margin - 9}">"Due {stopwatch(finding.allowance)}"</text>
 }
 
-// A bar lasts for as long as its person kept the fact to themselves.
+// A bar lasts until its person passed the fact along.
 view Bar(frame: Frame, finding: Finding, stop: Stop) {
   live start = frame.x(stop.received)
   live y = frame.y(stop.person)
