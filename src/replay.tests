@@ -2,12 +2,13 @@
 // that's written from SPEC.md. The proofs take each row's time as it was saved, and this doesn't.
 import calls { Seen }
 import server/backend { fake_user }
-import server/saved_state { fake_tx }
+import server/members
+import server/saved_state { Tx, fake_tx }
 import ./debrief
 import ./drills
 import ./facts { PreparedFact }
 import ./room
-import ./state { Drill, Plan, Player, State }
+import ./state { database, Drill, Plan, Player, State }
 
 type Name = ana | bo | cy | di
 
@@ -17,13 +18,51 @@ type Shift = day | night
 type Step =
   | release(Shift, Bool)
   | tell(Shift, Name, Name, ticks: (Bool, Bool))
+  | disable_or_enable(Name)
   | pause(ms: u16)
   | set_clock_back(ms: u16)
 
-const plans: List<Plan> = [
-  Plan { headline: "Down", detail: "", first_recipient: "ana", needed_by: "cy", minutes: 1.0 },
-  Plan { headline: "Rumor", detail: "", first_recipient: "bo", needed_by: "ana", minutes: 1.0 },
-]
+// The players' accounts. `ids` is in the order of `Name`.
+data Cast { accounts: members.Members, ids: List<Text>, leavers: Set<Text> = Set() }
+
+fn Cast.new(now: Moment) -> Cast {
+  var tx = fake_tx("cora", now), ids = List<Text>()
+  for name in Name.all {
+    email = "{name.name}@example.com"
+    ids.push(members.add_account(edit tx, email, members.no_password(), database).id)
+  }
+
+  Cast { accounts: tx.members, ids }
+}
+
+fn Cast.id(self, name: Name) -> Text { @ids[Int(name)] }
+
+fn Cast.plans(self) -> List<Plan> {
+  (ana, bo, cy) = (@id(:ana), @id(:bo), @id(:cy))
+  [
+    Plan { headline: "Down", detail: "", first_recipient: ana, needed_by: cy, minutes: 1.0 },
+    Plan { headline: "Rumor", detail: "", first_recipient: bo, needed_by: ana, minutes: 1.0 },
+  ]
+}
+
+fn Cast.tx(self, user_id: Str, now: Moment) -> Tx {
+  var tx = fake_tx(user_id, now)
+  tx.members = copy @accounts
+  tx
+}
+
+fn Cast.disable_or_enable(edit self, name: Name, now: Moment) {
+  id = @id(name)
+  var tx = @tx("cora", now)
+  if @leavers.swap_remove(id) {
+    members.enable(edit tx, id, members.allowed_by_app(), database)
+  } else {
+    members.disable(edit tx, id, members.allowed_by_app(), database)
+    @leavers.add(id)
+  }
+
+  @accounts = tx.members
+}
 
 // How someone first heard a fact. `route` has everyone that it came through, and then themselves.
 // `told` has those whom they passed it along to, and `tellers` those who have ticked it to them.
@@ -36,15 +75,28 @@ data Replay {
   messages: List<(Text, Text, Text)> = [],
 }
 
-fn Replay.release(edit self, fact: Int, now: Moment) -> Bool {
+fn Replay.release(edit self, cast: Cast, fact: Int, now: Moment) -> Bool {
+  plan = cast.plans()[fact]
+  first = plan.first_recipient
+  if cast.leavers.has(first) or cast.leavers.has(plan.needed_by) { return false }
   if not @heard[fact].is_empty() { return false }
-  first = plans[fact].first_recipient
   @heard[fact][first] = Heard { at: now, route: [first] }
   true
 }
 
-fn Replay.tell(edit self, from: Str, to: Str, text: Str, ticked: [Int], now: Moment) -> Bool {
-  if from == to or not ticked.all(fact => @heard[fact].has(from)) { return false }
+fn Replay.tell(
+  edit self,
+  cast: Cast,
+  from: Str,
+  to: Str,
+  text: Str,
+  ticked: [Int],
+  now: Moment,
+) -> Bool {
+  if from == to or cast.leavers.has(to) or not ticked.all(fact => @heard[fact].has(from)) {
+    return false
+  }
+
   @messages.push((from, to, text))
   for fact in ticked {
     var sender = @heard[fact].get(from) else never
@@ -56,7 +108,7 @@ fn Replay.tell(edit self, from: Str, to: Str, text: Str, ticked: [Int], now: Mom
   true
 }
 
-fn two_drills(now: Moment) -> State {
+fn two_drills(cast: Cast, now: Moment) -> State {
   var db = State {}
   for shift in Shift.all {
     db.drills.put(shift.name, Drill {
@@ -66,11 +118,8 @@ fn two_drills(now: Moment) -> State {
       phase: :running(now),
     })
 
-    for name in Name.all {
-      db.players.put((shift.name, name.name), Player { post: "Analyst" })
-    }
-
-    for plan in plans { _ = facts.add(fake_user("cora"), edit db, shift.name, plan) }
+    for id in cast.ids { db.players.put((shift.name, id), Player { post: "Analyst" }) }
+    for plan in cast.plans() { _ = facts.add(fake_user("cora"), edit db, shift.name, plan) }
   }
 
   db
@@ -81,7 +130,7 @@ fn is_accepted<E>(change: fn() fails E) -> Bool {
   true
 }
 
-fn check_room(db: State, shift: Shift, person: Str, replay: Replay) {
+fn check_room(db: State, plans: [Plan], shift: Shift, person: Str, replay: Replay) {
   shown = room.get(fake_user(person), db, shift.name)
   expect shown.messages.map(it => if it.is_mine {
     (Text(person), it.colleague, it.text)
@@ -97,11 +146,10 @@ fn check_room(db: State, shift: Shift, person: Str, replay: Replay) {
   }
 }
 
-fn check_debrief(db: State, shift: Shift, replay: Replay) {
+fn check_debrief(db: State, cast: Cast, shift: Shift, replay: Replay) {
+  plans = cast.plans()
   shown = debrief.get(fake_user("cora"), db, shift.name)
-  for name in Name.all {
-    expect debrief.get(fake_user(name.name), db, shift.name) == shown
-  }
+  for id in cast.ids { expect debrief.get(fake_user(id), db, shift.name) == shown }
 
   expect shown.messages.map(it => (it.sender, it.recipient, it.text)) == replay.messages
   expect shown.traces.size == replay.heard.count(it => not it.is_empty())
@@ -124,7 +172,9 @@ test "every room and debrief agrees with a replay of two drills" (
   steps: List<Step>,
 ) {
   var now = Moment.from_seconds(1_000_000), replays = [Replay {}, Replay {}]
-  var db = two_drills(now)
+  var cast = Cast(now)
+  var db = two_drills(cast, now)
+  plans = cast.plans()
   opening: List<Step> = if is_under_way {
     [:release(:day, false), :release(:day, true), :release(:night, false)]
   } else {
@@ -136,35 +186,38 @@ test "every room and debrief agrees with a replay of two drills" (
       :release(shift, is_second) => {
         fact = if is_second { 1 } else { 0 }
         seen = Seen.of(PreparedFact { number: fact + 1, plan: plans[fact] })
-        var tx = fake_tx("cora", now)
+        var tx = cast.tx("cora", now)
         expect is_accepted(
           () => facts.release(fake_user("cora"), edit db, edit tx, shift.name, seen)
-        ) == replays[Int(shift)].release(fact, now)
+        ) == replays[Int(shift)].release(cast, fact, now)
       }
-      :tell(shift, from, to, ticks) => {
+      :tell(shift, sender, recipient, ticks) => {
+        (from, to) = (cast.id(sender), cast.id(recipient))
+        if cast.leavers.has(from) { continue }  // They can't sign in.
         ticked = [0, 1].filter(fact => if fact == 0 { ticks.0 } else { ticks.1 })
-        var tx = fake_tx(from.name, now)
+        var tx = cast.tx(from, now)
         expect is_accepted(
           () => room.send(
-            fake_user(from.name),
+            fake_user(from),
             edit db,
             edit tx,
             shift.name,
-            to.name,
+            to,
             "{at}",
             ticked.map(fact => fact + 1),
           )
-        ) == replays[Int(shift)].tell(from.name, to.name, "{at}", ticked, now)
+        ) == replays[Int(shift)].tell(cast, from, to, "{at}", ticked, now)
       }
+      :disable_or_enable(name) => cast.disable_or_enable(name, now)
       :pause(ms) => now += 1ms * Int(ms)
       :set_clock_back(ms) => now -= 1ms * Int(ms)
     }
   }
 
   for shift in Shift.all {
-    for name in Name.all { check_room(db, shift, name.name, replays[Int(shift)]) }
+    for id in cast.ids { check_room(db, plans, shift, id, replays[Int(shift)]) }
     var tx = fake_tx("cora", now)
     drills.end(fake_user("cora"), edit db, edit tx, shift.name)
-    check_debrief(db, shift, replays[Int(shift)])
+    check_debrief(db, cast, shift, replays[Int(shift)])
   }
 }

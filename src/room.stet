@@ -106,6 +106,7 @@ export mutation send(
       and before.players.row((drill_id, user.id)) is not none
       and before.players.row((drill_id, recipient)) is not none
       and recipient != user.id
+      and (old tx).members.get(recipient)?.disabled == false
       and not (text.is_blank() and facts.is_empty())
       and (before.sent_counts.row((drill_id, user.id)) else 0) < 2_000
       and every number in facts { before.receipts.row((drill_id, user.id, number)) is not none })

@@ -193,6 +193,21 @@ pub fn entrants_can_sign_in(before: State, after: State, tx: Tx) -> Bool {
   })
 }
 
+// Someone has left if they're disabled, or have no account since their invitation was withdrawn.
+pub fn leavers_get_nothing(before: State, after: State, tx: Tx) -> Bool {
+  messages_are_readable = after.messages.all_changes(before.messages, (_, _, message) => {
+    envelope = opened(message)?.envelope else return true
+    tx.members.get(envelope.recipient)?.disabled == false
+  })
+
+  messages_are_readable and after.facts.all_changes(before.facts, (_, _, stored) => {
+    fact = opened(stored) else return true
+    fact.released is none
+      or (tx.members.get(fact.plan.first_recipient)?.disabled == false
+        and tx.members.get(fact.plan.needed_by)?.disabled == false)
+  })
+}
+
 fn is_running(db: State, drill_id: Str) -> Bool {
   db.drills.get(drill_id)?.phase is some(:running(_))
 }

@@ -55,6 +55,11 @@ fn broken_by(user_id: Str, phase: Phase, make_edit: fn(edit State)) -> Text {
   if tx.broken_rule is some(rule) { "{rule.text()}" } else { "" }
 }
 
+// The sample's players have no accounts, so even a good message or release breaks this rule. It's
+// the last, so a change that's refused for it has kept all the others.
+const last_rule =
+  "no message goes to a player who has left, and no fact is released to them or for them"
+
 test "only a controller can set someone else's name" {
   expect broken_by(each("ana", "cora"), :preparing, db => db.names.put("ana", "Ana")) == ""
   expect broken_by("bo", :preparing, db => db.names.put("ana", "Ana")).contains("else's name")
@@ -144,7 +149,7 @@ fn release_to_bo(edit db: State, at: Moment = now) {
 
 test "a fact is released while its drill runs, and reaches its first recipient" {
   rule = "a fact is released while its drill runs, and reaches its first recipient"
-  expect broken_by("cora", running, db => release_to_bo(edit db)) == ""
+  expect broken_by("cora", running, db => release_to_bo(edit db)) == last_rule
   expect broken_by("cora", :preparing, db => release_to_bo(edit db)) == rule
   expect broken_by("cora", running, db => release_to_bo(edit db, at: now - 1m)) == rule
   expect broken_by("cora", running, db => db.facts.put(("d", 2), fact_for("bo", released: now)))
@@ -211,7 +216,7 @@ fn tell(edit db: State, sender: Str, recipient: Str, facts: List<Int>, sent: Mom
 
 test "a message goes from its sender to another player while the drill runs, and never changes" {
   rule = "a message goes from its sender to another player while the drill runs, and never changes"
-  expect broken_by("ana", running, db => tell(edit db, "ana", "bo", [])) == ""
+  expect broken_by("ana", running, db => tell(edit db, "ana", "bo", [])) == last_rule
   expect broken_by("cy", running, db => tell(edit db, "ana", "bo", [])) == rule
   expect broken_by("cora", running, db => tell(edit db, "cora", "bo", [])) == rule
   expect broken_by("ana", running, db => tell(edit db, "ana", each("ana", "cora"), [])) == rule
@@ -224,7 +229,7 @@ test "a message goes from its sender to another player while the drill runs, and
 
 test "a player passes on only facts that they have received" {
   rule = "a player passes on only facts that they have received"
-  expect broken_by("ana", running, db => tell(edit db, "ana", "bo", [1])) == ""
+  expect broken_by("ana", running, db => tell(edit db, "ana", "bo", [1])) == last_rule
   expect broken_by("ana", running, db => tell(edit db, "ana", "bo", [1, 2])) == rule
   expect broken_by("bo", running, db => tell(edit db, "bo", "cy", [1])) == rule
 }
@@ -265,14 +270,14 @@ test "a fact or a message belongs to its drill" {
 
 test "a new message is numbered next after its drill's earlier ones" {
   message = message_from("ana", "bo", [])
-  expect broken_by("ana", running, db => tell(edit db, "ana", "bo", [])) == ""
+  expect broken_by("ana", running, db => tell(edit db, "ana", "bo", [])) == last_rule
   expect broken_by("ana", running, db => db.messages.put(("d", each(-1, 2)), message))
     == "a new message is numbered next after its drill's earlier ones"
 }
 
 test "each message is counted against its sender's limit, and nobody else's" {
   rule = "each message is counted against its sender's limit, and nobody else's"
-  expect broken_by("bo", running, db => tell(edit db, "bo", "cy", [])) == ""
+  expect broken_by("bo", running, db => tell(edit db, "bo", "cy", [])) == last_rule
   expect broken_by("bo", running, db => db.sent_counts.remove(("d", "bo"))) == rule
   (person_id, count) = each(("bo", 1), ("bo", 3), ("cy", 1))
   expect rule == broken_by("bo", running, db => {
@@ -305,16 +310,22 @@ test "nobody has more than their limit of a drill's lessons" {
 
 type Account = enabled | disabled | withdrawn
 
-test "a drill can start, or take a latecomer, just if those who enter it can sign in" {
-  var tx = saved_state.fake_tx("cora", now, Role.controller.rank())
-  account = each(Account.all)
-  id = members.add_account(edit tx, "di@example.com", members.no_password(), database).id
+// Returns the new account's id.
+fn add_account(edit tx: Tx, email: Str, account: Account) -> Text {
+  id = members.add_account(edit tx, email, members.no_password(), database).id
   match account {
     :enabled => {}
     :disabled => members.disable(edit tx, id, members.allowed_by_app(), database)
     :withdrawn => members.remove_account(edit tx, id, members.allowed_by_app(), database)
   }
 
+  id
+}
+
+test "a drill can start, or take a latecomer, just if those who enter it can sign in" {
+  var tx = saved_state.fake_tx("cora", now, Role.controller.rank())
+  account = each(Account.all)
+  id = add_account(edit tx, "di@example.com", account)
   var before = State {}
   is_latecomer = each(false, true)
   before.drills.put("d", drill_in(if is_latecomer { :running(now) } else { :preparing }))
@@ -329,6 +340,29 @@ test "a drill can start, or take a latecomer, just if those who enter it can sig
     } else {
       some("nobody enters a running drill who can no longer sign in")
     }
+}
+
+test "a message or a release is allowed just if nobody that it's meant for has left" {
+  (is_message, dis, eds) = (each(true, false), each(Account.all), each(Account.all))
+  var tx = saved_state.fake_tx(if is_message { "ana" } else { "cora" }, now)
+  di = add_account(edit tx, "di@example.com", dis)
+  ed = add_account(edit tx, "ed@example.com", eds)
+  var before = sample(running)
+  for id in [copy di, copy ed] { before.players.put(("d", id), player) }
+
+  var after = copy before
+  if is_message {
+    tell(edit after, "ana", di, each([], [1]))
+  } else {
+    plan = Plan { headline: "Rumor", detail: "", first_recipient: di, needed_by: ed, minutes: 5.0 }
+    after.facts.put(("d", 2), Private("d", Fact { plan, released: now }))
+    after.receipts.put(("d", di, 2), Receipt { at: now })
+  }
+
+  saved_state.run_rules(before, after, edit tx)
+  is_allowed = dis is :enabled and (is_message or eds is :enabled)
+  expect tx.broken_rule.map(rule => "{rule.text()}")
+    == if is_allowed { none } else { some(last_rule) }
 }
 
 // Says whether a release would start on the sample's rows after this edit.

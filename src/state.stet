@@ -290,6 +290,12 @@ pub State is saved_state.Stored {
       rules.entrants_can_sign_in(before, after, tx),
     )
     proved require kept_presence
+
+    kept_leavers = tx.keeps_rule(
+      "no message goes to a player who has left, and no fact is released to them or for them",
+      rules.leavers_get_nothing(before, after, tx),
+    )
+    proved require kept_leavers
   }
 
   // This runs after every change too, and on an empty `before` when a new release starts. Only then
