@@ -5,7 +5,6 @@ The brief leaves these open. Each says what the app does today.
 
 - **Should a drill that's run again hide who needs each fact?** It doesn't. The copy has the same facts, and its players can read their destinations in the first debrief while it runs. That includes facts that were never released, whose destinations are sent to the page but not shown. The controller is told to change a few. The alternative is to make them choose again for each fact.
 - **May an admin who is playing end the drill?** They can, by disabling its controller, and it can't be started again. The alternative is to refuse that to a drill's players, and leave it to another admin.
-- **What if a player is disabled, or their invitation is withdrawn, while the drill runs?** They stay in it, with nothing to show that they've gone. Facts can still be released or sent to them, and the debrief names them for holding those. The alternative is to refuse both.
 - **Is a fact missed if the drill ends before its allowance does?** No. It's "cut short", and isn't counted for or against the team. Whoever had it is still listed and counted as holding it, however briefly. The alternative is to leave it out of their count too.
 - **Should a delay be right if the server's clock is changed during a drill?** It's out by that much, so a late fact can be shown as on time. The alternative is to time drills by a clock that can't be set, which stops at a restart.
 - **Does it matter if a player can tell when others act?** With a script, they can see the moment at which anyone saves anything, though not who or what. The alternative is for pages to ask at fixed intervals, so that messages would come later.
@@ -23,7 +22,8 @@ The brief leaves these open. Each says what the app does today.
 
 ### During a drill
 - A drill is prepared, then runs, and then ends. It never goes back, and once it has ended, its players, facts and messages never change.
-- A drill doesn't start with, or take as a latecomer, anyone who has been disabled or whose invitation was withdrawn.
+- Someone has **left** if they're disabled, or their invitation was withdrawn. A drill doesn't start with them, or take them as a latecomer.
+- No message or release reaches a player who has left, and no fact that they need is released.
 - A player keeps the name that they had when the drill started, or when they were added if that was later.
 - A fact's first recipient and the person who needs it are two different players.
 - A fact is released once, by hand, while the drill runs. It goes to its first recipient and to nobody else, and can't be changed or removed afterward.
@@ -53,6 +53,9 @@ The brief leaves these open. Each says what the app does today.
 - Times since a release are rounded up to a whole second.
 - If the server's clock is set back during a drill, no time is negative, and a route's legs still add up to its delay.
 - While a drill runs, its controller can still add players, change posts and the briefing, and add, change or remove facts that haven't been released.
+- While a drill runs, a player who has left is marked "Has left" in the others' rooms and on the desk, within about two seconds. A drill that hasn't started, or has ended, shows no mark.
+- A message or a release that's refused because someone has left says who. The message's writer keeps their draft. A fact can still be prepared for them, but not released.
+- What happened before a player left stands, including the facts that they hold or need. Enabling them again lifts the mark and the refusals.
 - A drill needs one fact to start, and can only be deleted before it starts. A player can only be removed before then too, and not while a fact names them.
 - A fact that was never released is listed in the debrief, and isn't counted.
 - A message needs words, a ticked fact, or both. Its sender isn't told whether it has been read.

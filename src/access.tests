@@ -73,7 +73,7 @@ const only_for_admins = """
 const not_for_players = """
   /_calls/people/* /_calls/players/* /_calls/facts/* /_calls/rerun/*
   /_calls/drills/* except /_calls/drills/list
-  /_calls/drills/overview /_calls/drills/server_time
+  /_calls/drills/overview /_calls/drills/server_time /_calls/players/leavers
   """
 
 // This is called for each of two teams, on one server. A team is a controller and their players.
@@ -81,12 +81,16 @@ fn set_up_team(name: Str) -> Customer {
   (signed_out, admin) = (joined("old-{name}"), signed_in("admin"))
   expect signed_out.post("/_calls/sign_out", "").status() == 204
   (controller, leaver) = (hire("chief-{name}", :controller), hire("left-{name}"))
-  (player, spare) = (hire(name), hire("spare-{name}"))
+  (player, colleague) = (hire(name), hire("colleague-{name}"))
 
-  team = Team { drill: "", cora: controller, ana: player, bo: leaver, cy: spare }
+  // No fact names the leaver, since it then couldn't be released.
+  team = Team { drill: "", cora: controller, ana: player, bo: colleague, cy: leaver }
 
-  // The test reads the first drill, so that one has to have messages and released facts.
-  _ = running_drill(team, name)
+  // The test reads the first drill, so that one has to have messages, released facts and a player
+  // who has left.
+  gone = hire("gone-{name}")
+  running_drill(team, name).seat(gone, name)
+  admin.send(Server.people.set_disabled(gone.id, true))
   ended = running_drill(team, name)
   ended.end()
   controller.client.send(Server.lessons.add(ended.drill, "{name} lesson"))

@@ -6,6 +6,7 @@ import server/private_rows { Private }
 import ./access
 import ./debrief_spec
 import ./invariants { is_valid }
+import ./players
 import ./state { Fact, Receipt, State }
 import ./tracing { Trace }
 
@@ -92,6 +93,7 @@ export mutation release(
   plan = unreleased_plan(db, user, drill_id, number)
   seen.check_unchanged(PreparedFact { number, plan })
   check_people(db, drill_id, plan)
+  check_nobody_left(db, tx, drill_id, plan)
   db.learn(drill_id, plan.first_recipient, [number], Receipt { at: tx.now })
   db.facts.put((drill_id, number), Private(drill_id, Fact { plan, released: tx.now }))
 }
@@ -112,4 +114,12 @@ fn check_people(db: State, drill_id: Str, plan: Plan) {
   if not db.players.has((drill_id, plan.needed_by)) {
     fail calls.invalid("Choose one of the players.", field: "needed_by")
   }
+}
+
+fn check_nobody_left(db: State, tx: Tx, drill_id: Str, plan: Plan) {
+  leavers = [plan.first_recipient, plan.needed_by].filter(id => players.has_left(tx.members, id))
+  if leavers.is_empty() { return }
+  names = leavers.map(id => players.name_in(db, drill_id, id)).join(" and ")
+  verb = if leavers.size == 1 { "has" } else { "have" }
+  fail calls.invalid("{names} {verb} left. Change this fact before you release it.")
 }

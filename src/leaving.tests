@@ -1,9 +1,15 @@
 // A player who is disabled, or whose invitation is withdrawn, while their drill runs.
+import calls { Seen }
+import tasks
 import test_tabs { BrowserTab, becomes_true, css }
 import server/scenarios { anonymous }
 import ./debrief
+import ./facts { PreparedFact }
 import ./main { play }
 import ./people
+import ./players
+import ./rerun
+import ./room
 import ./team { Actor, Team, plan, under_way, under_way_with_dee }
 
 with scenarios
@@ -131,5 +137,38 @@ test "a refused release names both of its people if both have left" {
     set_disabled(team, team.cy, true)
     expect team.release(2) fails e
       and e.message == "Bo and Cy have left. Change this fact before you release it."
+  })
+}
+
+test "nobody is marked before the drill starts, or once it has ended" {
+  play(() => {
+    (team, _) = bo_leaves()
+    leavers = Server.players.leavers(team.drill)
+    expect team.ana.client.send(leavers) == [team.bo.id]
+    team.end()
+    expect team.ana.client.send(leavers).is_empty()
+    copy_id = team.cora.client.send(Server.rerun.create(team.drill))
+    expect team.ana.client.send(Server.players.leavers(copy_id)).is_empty()
+  })
+}
+
+test "when a player is disabled just as facts are sent to them, they get just the accepted ones" {
+  play(() => {
+    team = under_way()
+    planned = plan("Sirens failed", team.bo, team.cy)
+    seen = Seen.of(PreparedFact { number: team.prepare(planned), plan: planned })
+    (ana, cora) = (team.ana.client, team.cora.client)
+    simulate(only: [], () => {
+      statuses = tasks.map_index(3, i => match i {
+        0 => ana.post_call(Server.room.send(team.drill, team.bo.id, "", [1])).status()
+        1 => cora.post_call(Server.facts.release(team.drill, seen)).status()
+        else => cora.post_call(Server.people.set_disabled(team.bo.id, true)).status()
+      })
+
+      expect statuses[2] == 200 and statuses.all(status => status is 200 | 400)
+      traces = cora.send(Server.facts.progress(team.drill))
+      expect traces.filter(it => it.holders == [team.bo.id]).map(it => it.number)
+        == [1, 2].filter(number => statuses[number - 1] == 200)
+    })
   })
 }

@@ -2,6 +2,7 @@
 import calls { Edit }
 import unicode
 import server/backend { Staff, Tx, User }
+import server/members { Members }
 import ./access
 import ./account
 import ./roles
@@ -49,10 +50,40 @@ pub fn save_names(edit db: State, drill_id: Text) {
   }
 }
 
+// They've been disabled, or have no account because their invitation was withdrawn.
+pub fn has_left(accounts: Members, person_id: Str) -> Bool {
+  accounts.get(person_id)?.disabled != false
+}
+
+// The ids of the players to mark "Has left". This isn't part of the overview, because a query that
+// reads the accounts can't take `db`, and so is only followed every two seconds.
+export query leavers(user: User, drill_id: Text) -> List<Text> {
+  leavers_in(database.state(), database.members(), user, drill_id)
+}
+
+fn leavers_in(db: State, accounts: Members, user: User, drill_id: Text) -> List<Text> {
+  claim succeeds == access.is_in(db, user.id, drill_id)
+  claim if succeeds {
+    every id: Text {
+      result.has(id)
+        == (db.drills.row(drill_id)?.phase is some(:running(_))
+          and db.players.row((drill_id, id)) is not none
+          and accounts.get(id)?.disabled != false)
+    }
+  }
+
+  if access.drill(db, user, drill_id).phase is not :running(_) { return [] }
+  keys = db.players.all().under(drill_id).keys()
+  ids = keys.map(key => key.1)
+  prove every id: Text { ids.has(id) == keys.has((drill_id, id)) }
+  prove every id: Text { ids.has(id) == (db.players.row((drill_id, id)) is not none) }
+  ids.filter(id => has_left(accounts, id))
+}
+
 // Someone may have left since they were added, or since the drill that this one was copied from.
 pub fn check_can_sign_in(db: State, tx: Tx, drill_id: Str) {
   keys = db.players.all().under(drill_id).keys()
-  (_, leaver) = keys.first_where(key => tx.members.get(key.1)?.disabled != false) else return
+  (_, leaver) = keys.first_where(key => has_left(tx.members, key.1)) else return
   name = name_in(db, drill_id, leaver)
   fail calls.invalid("{name} can't sign in any more. Take them out of the drill first.")
 }
@@ -88,7 +119,7 @@ export mutation add(
     )
   }
 
-  if tx.members.get(person_id)?.disabled != false {
+  if has_left(tx.members, person_id) {
     fail calls.invalid("That person can't sign in any more.", field: "person_id")
   }
 

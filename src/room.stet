@@ -4,6 +4,7 @@ import server/backend { Tx, User }
 import server/private_rows { Private }
 import ./access { Learned, Wording }
 import ./invariants
+import ./players
 import ./state { Envelope, Message, Prose, Receipt, State, max_messages_each }
 
 // `source` is the colleague who first told them, or none if the controller did. `told` has those
@@ -143,6 +144,11 @@ export mutation send(
   }
 
   access.check_colleague(db, user, drill_id, recipient)
+  if players.has_left(tx.members, recipient) {
+    name = players.name_in(db, drill_id, recipient)
+    fail calls.invalid("{name} has left, so your message wasn't sent.")
+  }
+
   if text.is_blank() and facts.is_empty() { fail calls.invalid("Write something, or tick a fact.") }
   var ticked = facts.sorted()
   spec in_order = ticked

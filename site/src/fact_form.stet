@@ -2,7 +2,7 @@
 import editing { Draft }
 import ../../src/drills { Overview }
 import ../../src/facts { Plan, PreparedFact }
-import ../../src/players { Participant }
+import ../../src/players
 import ../../src/state { Allowance, Headline, Prose }
 import ./layout { Field, FormButtons, FormDialog, TextField }
 
@@ -66,7 +66,7 @@ pub view NewFactDialog(drill: Overview, on.close) {
           <button type="button" class="small" on.click={fill_in(example)}>{example.label}</button>
         }
       </div>
-      <PlanFields players={drill.players} plan={edit @draft}/>
+      <PlanFields drill={drill} plan={edit @draft}/>
       <FormButtons submit="Save fact" on.cancel={on.close()}/>
     </form>
   </FormDialog>
@@ -84,31 +84,34 @@ pub view EditFactDialog(drill: Overview, fact: PreparedFact, on.close) {
         on.close()
       }
     >
-      <PlanFields players={drill.players} plan={edit @draft}/>
+      <PlanFields drill={drill} plan={edit @draft}/>
       <FormButtons submit="Save fact" on.cancel={on.close()}/>
     </form>
   </FormDialog>
 }
 
-view PlanFields(players: [Participant], edit plan: Draft<Plan>) {
+view PlanFields(drill: Overview, edit plan: Draft<Plan>) {
   <Field label="The fact" value={edit @plan.headline} required autofocus/>
   <TextField label="Details (optional)" value={edit @plan.detail}/>
   <div class="pair">
-    <PlayerSelect label="First recipient" players={players} chosen={edit @plan.first_recipient}/>
-    <PlayerSelect label="Who needs it" players={players} chosen={edit @plan.needed_by}/>
+    <PlayerSelect label="First recipient" drill={drill} chosen={edit @plan.first_recipient}/>
+    <PlayerSelect label="Who needs it" drill={drill} chosen={edit @plan.needed_by}/>
   </div>
   <Field label="Allowance in minutes" inputmode="decimal" value={edit @plan.minutes} required/>
   <p class="muted">"Players won't see who needs it, or the allowance, until the drill ends."</p>
 }
 
-view PlayerSelect(label: Str, players: [Participant], edit chosen: Draft<Text>) {
+view PlayerSelect(label: Str, drill: Overview, edit chosen: Draft<Text>) {
+  live leavers = Server.players.leavers(drill.id)
+
   <div>
     <label>
       {label}
       <select value={edit @chosen} required>
         <option value="">"Choose a player"</option>
-        for player in players {
-          <option value={player.id}>"{player.name}, {player.post}"</option>
+        for player in drill.players {
+          mark = if @leavers?.has(player.id) == true { " (has left)" } else { "" }
+          <option value={player.id}>"{player.name}, {player.post}{mark}"</option>
         }
       </select>
     </label>

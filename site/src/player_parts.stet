@@ -2,9 +2,16 @@
 import avatar { Avatar }
 import ../../src/players { Participant }
 
-pub view NameAndPost(player: Participant) {
+pub view NameAndPost(player: Participant, has_left: Bool = false) {
   <Avatar name={player.name}/>
-  <div class="who"><b>{player.name}</b><small>{player.post}</small></div>
+  <div class="who">
+    <b>{player.name}</b>
+    if has_left {
+      " "
+      <span class="badge danger">"Has left"</span>
+    }
+    <small>{player.post}</small>
+  </div>
 }
 
 // The list of players is a query of its own, so for a moment it may lack someone whom another

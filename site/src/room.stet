@@ -14,6 +14,7 @@ import ./player_parts { NameAndPost }
 pub view MessageRoom(drill: Overview, me: Participant, started: Moment, edit to: Text) {
   live room = Server.room.get(drill.id)
   live colleagues = drill.players.filter(player => player.id != me.id)
+  live leavers = Server.players.leavers(drill.id)
 
   <main class="room">
     <ExerciseBanner started={started}/>
@@ -29,13 +30,20 @@ pub view MessageRoom(drill: Overview, me: Participant, started: Moment, edit to:
         for colleague in @colleagues {
           <ColleagueButton
             colleague={colleague}
+            has_left={@leavers?.has(colleague.id) == true}
             unread={unread_from(mine, colleague.id)}
             aria-current={if colleague.id == @to { "true" }}
             on.click={@to = colleague.id}
           />
         }
       </nav>
-      <Conversation drill={drill} room={mine} colleagues={@colleagues} to={@to}/>
+      <Conversation
+        drill={drill}
+        room={mine}
+        colleagues={@colleagues}
+        to={@to}
+        has_left={@leavers?.has(@to) == true}
+      />
       <aside><KnownFacts facts={mine.facts} players={drill.players}/></aside>
     }
   </main>
@@ -46,19 +54,21 @@ fn unread_from(room: Room, colleague_id: Str) -> Int {
   max(0, received - (room.read_counts.get(colleague_id) else 0))
 }
 
-view ColleagueButton(colleague: Participant, unread: Int, ...button) {
+view ColleagueButton(colleague: Participant, has_left: Bool, unread: Int, ...button) {
+  live absence = if has_left { ", who has left" } else { "" }
   live note = if unread > 0 { ", {unread} unread" } else { "" }
 
-  <button class="plain" aria-label="Write to {colleague.name}{@note}" ...>
-    <NameAndPost player={colleague}/>
+  <button class="plain" aria-label="Write to {colleague.name}{@absence}{@note}" ...>
+    <NameAndPost player={colleague} has_left={has_left}/>
     if unread > 0 { <span class="unread">"{unread}"</span> }
   </button>
 }
 
-view Conversation(drill: Overview, room: Room, colleagues: [Participant], to: Str) {
+// `has_left` is about the colleague whose conversation is open.
+view Conversation(drill: Overview, room: Room, colleagues: [Participant], to: Str, has_left: Bool) {
   <section class="conversation" aria-label="Conversation">
     if colleagues.first_where(it => it.id == to) is some(colleague) {
-      <header><NameAndPost player={colleague}/></header>
+      <header><NameAndPost player={colleague} has_left={has_left}/></header>
       <Thread key={colleague.id} drill_id={drill.id} room={room} colleague={colleague}/>
     } else {
       <div class="unchosen">

@@ -17,6 +17,7 @@ const usual_posts: List<Text> = [
 
 pub view RosterCard(drill: Overview) {
   live is_controller = Server.account.is_controller()
+  live leavers = Server.players.leavers(drill.id)
 
   <section class="card stack">
     <h2>"Players"</h2>
@@ -24,7 +25,9 @@ pub view RosterCard(drill: Overview) {
       <p class="muted">"Add at least two. Their posts are their only clue to who needs a fact."</p>
     }
     <ul class="list roster">
-      for player in drill.players { <PlayerRow drill={drill} player={player}/> }
+      for player in drill.players {
+        <PlayerRow drill={drill} player={player} has_left={@leavers?.has(player.id) == true}/>
+      }
     </ul>
     <datalist id="posts">
       for post in usual_posts { <option value={post}></option> }
@@ -33,11 +36,11 @@ pub view RosterCard(drill: Overview) {
   </section>
 }
 
-view PlayerRow(drill: Overview, player: Participant) {
+view PlayerRow(drill: Overview, player: Participant, has_left: Bool) {
   var is_editing = false
 
   <li>
-    <NameAndPost player={player}/>
+    <NameAndPost player={player} has_left={has_left}/>
     <button
       class="ghost icon small"
       aria-label="Change {player.name}'s post"
