@@ -388,3 +388,45 @@ test "a fact that only goes round in a circle has no holder, and the debrief say
     expect tab.texts(css(".holders dd")) == ["Everyone who had it passed it on, but never to Cy."]
   })
 }
+
+// ## A fact that was cut short
+
+test "a fact that was cut short is in its holder's report, but isn't counted as held"
+    with test_tabs {
+  play(() => {
+    (team, dee) = under_way_with_dee()
+    second = team.prepare(plan("Sirens failed", dee, team.bo))
+    team.wait_until(110s)
+    team.release(second)
+    wait(9.5s)
+    team.end()
+
+    tab = team.cy.open(team)
+    expect tab.texts(css(".report header"))
+      == ["Station down Never arrived", "Sirens failed Cut short"]
+    tab.click(role(:tab, "Players"))
+    expect tab.texts(css("tbody tr")) == [
+      "Ana Field technician 0 0 1 – 0",
+      "Bo Duty seismologist 0 0 0 – 0",
+      "Cy Press officer 0 0 0 – 0",
+      "Dee Shift lead 0 0 0 – 0",
+    ]
+
+    tab.click(role(:tab, "Facts"))
+    expect tab.texts(css(".holders dd")) == ["Ana for 2:00", "Dee for 0:10 (time was left)"]
+    expect tab.texts(css(".delay dd"))[1]
+      == "Hadn't arrived when the drill ended, 0:10 after its release, with 4:50 left"
+  })
+}
+
+test "passing on a fact that's then cut short still counts" with test_tabs {
+  play(() => {
+    team = under_way()
+    team.wait_until(20s)
+    team.tell(team.ana, team.bo, [1])
+    tab = debrief_at_two_minutes(team)
+    tab.click(role(:tab, "Players"))
+    expect tab.texts(css("tbody tr"))[..2]
+      == ["Ana Field technician 0 1 0 0:20 1", "Bo Duty seismologist 0 0 0 – 0"]
+  })
+}
