@@ -20,11 +20,22 @@ data PlayerRecord {
 
 PlayerRecord is fields.Fields
 
+spec fn had_to_pass(finding: Finding, person: Str) -> Bool {
+  finding.trace.stops.any(it => it.person == person) and finding.trace.plan.needed_by != person
+}
+
 fn PlayerRecord.new(
   player: Participant,
   findings: [Finding],
   messages: [SentMessage],
 ) -> PlayerRecord {
+  // Nobody is marked down for a fact that still had time, nor given credit for one that they held.
+  claim result.held == findings.count(
+    it => had_to_pass(it, player.id) and it.is_held_by(player.id) and it.status is not :open
+  )
+  claim result.passed
+    == findings.count(it => had_to_pass(it, player.id) and not it.is_held_by(player.id))
+
   sent = messages.count(message => message.sender == player.id)
   var record = PlayerRecord { id: player.id, name: player.name, post: player.post, sent }
   for finding in findings {
