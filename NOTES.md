@@ -5,7 +5,6 @@ The brief leaves these open. Each says what the app does today.
 
 - **Should a drill that's run again hide who needs each fact?** It doesn't. The copy has the same facts, and its players can read their destinations in the first debrief while it runs. That includes facts that were never released, whose destinations are sent to the page but not shown. The controller is told to change a few. The alternative is to make them choose again for each fact.
 - **May an admin who is playing end the drill?** They can, by disabling its controller, and it can't be started again. The alternative is to refuse that to a drill's players, and leave it to another admin.
-- **Is a fact missed if the drill ends before its allowance does?** No. It's "cut short", and isn't counted for or against the team. Whoever had it is still listed and counted as holding it, however briefly. The alternative is to leave it out of their count too.
 - **Should a delay be right if the server's clock is changed during a drill?** It's out by that much, so a late fact can be shown as on time. The alternative is to time drills by a clock that can't be set, which stops at a restart.
 - **Does it matter if a player can tell when others act?** With a script, they can see the moment at which anyone saves anything, though not who or what. The alternative is for pages to ask at fixed intervals, so that messages would come later.
 - **Are 2,000 messages from each player enough for one drill?** A player who has sent that many can send no more. With no limit, one player could make a drill too large for anyone to load.
@@ -50,6 +49,7 @@ The brief leaves these open. Each says what the app does today.
 - Sending a fact back is allowed, and the debrief shows the message.
 - If a fact didn't arrive and has no holder, the debrief says that everyone who had it passed it on, but never to the person who needed it.
 - A fact that arrives exactly as its allowance runs out is on time.
+- A fact that hadn't arrived, and still had time at the end, is **cut short**. It's left out of the totals, and out of "Held" on the Players tab, where the other columns count it. Its own report lists its holders, and says that time was left.
 - Times since a release are rounded up to a whole second.
 - If the server's clock is set back during a drill, no time is negative, and a route's legs still add up to its delay.
 - While a drill runs, its controller can still add players, change posts and the briefing, and add, change or remove facts that haven't been released.

@@ -66,7 +66,7 @@ test "the debrief gives each fact's verdict, delay, route and holders" with test
       "1:15 3:45 to spare",
       "1:40 0:40 over",
       "Hadn't arrived when the drill ended, 5:00 after its release",
-      "Hadn't arrived when the drill ended, 1:00 after its release",
+      "Hadn't arrived when the drill ended, 1:00 after its release, with 9:00 left",
     ]
 
     expect tab.texts(css(".way dd")) == [
@@ -76,8 +76,12 @@ test "the debrief gives each fact's verdict, delay, route and holders" with test
       "It never left Cy.",
     ]
 
-    expect tab.texts(css(".holders dd"))
-      == ["Di for 3:20 (it had already arrived)", "Nobody", "Bo for 4:30", "Cy for 1:00"]
+    expect tab.texts(css(".holders dd")) == [
+      "Di for 3:20 (it had already arrived)",
+      "Nobody",
+      "Bo for 4:30",
+      "Cy for 1:00 (time was left)",
+    ]
     expect tab.texts(css(".unreleased li")) == ["Clock drift"]
     expect tab.has_text(css("hgroup"), "Ran for 5:19 · Controlled by Cora")
   })
@@ -160,7 +164,7 @@ test "the debrief adds up what each player did" with test_tabs {
     expect tab.texts(css("tbody tr")) == [
       "Ana Field technician 1 1 0 0:30 3",
       "Bo Duty seismologist 0 2 1 1:15 2",
-      "Cy Press officer 1 2 1 0:30 2",
+      "Cy Press officer 1 2 0 0:30 2",
       "Di Shift lead 0 0 1 – 0",
     ]
   })

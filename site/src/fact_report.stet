@@ -59,6 +59,7 @@ view Delay(finding: Finding) {
     if finding.status is :late { " {margin} over" } else { " {margin} to spare" }
   } else {
     "Hadn't arrived when the drill ended, {stopwatch(finding.length)} after its release"
+    if finding.status is :open { ", with {stopwatch(finding.allowance - finding.length)} left" }
   }
 }
 
@@ -91,6 +92,8 @@ view Holders(finding: Finding, players: [Participant]) {
         " for {stopwatch(finding.wait_at(stop))}"
         if @arrival is some(arrived) and position > arrived {
           <small class="muted">" (it had already arrived)"</small>
+        } else if finding.status is :open {
+          <small class="muted">" (time was left)"</small>
         }
       </li>
     }

@@ -6,7 +6,8 @@ import ../../src/debrief { SentMessage }
 import ../../src/players { Participant }
 import ./findings { Finding }
 
-// Each fact that a player knew is counted once, as needed, passed or held.
+// Each fact that a player knew is counted once, as needed, passed or held, unless it was cut short
+// in their hands.
 data PlayerRecord {
   id: Text,
   name: Text,
@@ -43,7 +44,7 @@ fn PlayerRecord.new(
     if finding.trace.plan.needed_by == player.id {
       record.needed += 1
     } else if finding.is_held_by(player.id) {
-      record.held += 1
+      if finding.status is not :open { record.held += 1 }
     } else {
       record.passed += 1
       record.longest_wait = max(record.longest_wait else 0s, finding.wait_at(stop))
