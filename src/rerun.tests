@@ -4,7 +4,8 @@ import ./account { signed_in }
 import ./debrief
 import ./drills
 import ./main { play }
-import ./team { Team, under_way }
+import ./state { Plan }
+import ./team { Team, plan, under_way, under_way_with_dee }
 import ./people
 
 with scenarios
@@ -42,5 +43,31 @@ test "a copy doesn't start with a player who has since left" {
     again = Team { ..team, drill: team.cora.client.send(Server.rerun.create(team.drill)) }
     expect again.start() fails e
       and e.message == "Ana can't sign in any more. Take them out of the drill first."
+  })
+}
+
+test "the debrief has only the headline of an unreleased fact, and the copy has it whole"
+    with test_tabs {
+  play(() => {
+    (team, dee) = under_way_with_dee()
+    unused = Plan { ..plan("Sirens failed", team.bo, dee, minutes: 987.6), detail: "At the harbor" }
+    _ = team.prepare(unused)
+    team.end()
+
+    // Neither Bo nor Dee had anything to do with the fact that was released.
+    reply = team.ana.client.post_call(Server.debrief.get(team.drill))
+    expect reply.contains("Sirens failed")
+    for secret in ["At the harbor", team.bo.id, dee.id, "987.6"] {
+      expect not reply.contains(secret)
+    }
+
+    expect team.ana.open(team).texts(css(".unreleased li")) == ["Sirens failed"]
+
+    desk = team.cora.open(team)
+    desk.click("Run it again")
+    expect desk.texts(css(".prepared > div")) == [
+      "Station down Ana gets it first · Cy needs it within 1:00",
+      "Sirens failed At the harbor Bo gets it first · Dee needs it within 16:27:36",
+    ]
   })
 }
