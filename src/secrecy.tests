@@ -3,7 +3,7 @@
 import calls { Edit, Seen }
 import server/scenarios { anonymous }
 import server/two_worlds
-import ./facts { PreparedFact }
+import ./facts { Plan, PreparedFact }
 import ./main { play }
 import ./team { Actor, Team, gather, hire, plan, under_way }
 import ./players
@@ -12,6 +12,7 @@ import ./drills
 import ./account { UserName }
 import ./lessons
 import ./people
+import ./rerun
 
 with scenarios
 
@@ -60,6 +61,29 @@ test "no player can tell who needs a fact, or how soon, even once it has arrived
     team.tell(team.ana, team.bo, [1])
     probe(team, team.bo)
     probe(team, team.ana)
+  })
+}
+
+test "even after the end, no player can tell more of an unreleased fact than its headline" {
+  set_time_limit(5m)
+  two_worlds.run(play, worlds => {
+    team = under_way()
+    one = plan("Sirens failed", team.ana, team.bo, minutes: 2.0)
+    other = Plan {
+      ..plan("Sirens failed", team.bo, team.cy, minutes: 9.0),
+      detail: "At the harbor",
+    }
+
+    _ = worlds.secretly_either(
+      owner: team.cora.client,
+      outsiders: [copy team.ana.client, copy team.bo.client],
+      () => team.cora.client.post_call(Server.facts.add(team.drill, one)),
+      () => team.cora.client.post_call(Server.facts.add(team.drill, other)),
+    )
+
+    team.end()
+    _ = team.cora.client.send(Server.rerun.create(team.drill))
+    probe(team, team.bo)
   })
 }
 
