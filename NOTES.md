@@ -42,6 +42,7 @@ The brief leaves these open. Each says what the app does today.
 - A fact's delay runs from its release to the first message that brings it to the person who needs it.
 - Every fact that arrived has a route: the messages that first told each person on the way.
 - A fact's holders are just those who had it and never passed it along, apart from the person who needs it.
+- Of a fact that was never released, a player is sent only its number and headline.
 
 ## Other rules
 - Writing about a fact doesn't pass it on. Only the tick does.
@@ -57,7 +58,7 @@ The brief leaves these open. Each says what the app does today.
 - A message or a release that's refused because someone has left says who. The message's writer keeps their draft. A fact can still be prepared for them, but not released.
 - What happened before a player left stands, including the facts that they hold or need. Enabling them again lifts the mark and the refusals.
 - A drill needs one fact to start, and can only be deleted before it starts. A player can only be removed before then too, and not while a fact names them.
-- A fact that was never released is listed in the debrief, and isn't counted.
+- A fact that was never released is listed in the debrief by its headline, and isn't counted. "Run it again" copies it whole.
 - A message needs words, a ticked fact, or both. Its sender isn't told whether it has been read.
 - If two players have the same name, one is shown with a number, as in "Ana (2)".
 - A half-written message or lesson is kept on its writer's device until they send it, discard it or sign out. A message that the end cut off is shown to them under the debrief.

@@ -70,7 +70,8 @@ pub fn check_debrief(db: State, user: User, id: Str) {
   }
 }
 
-// Once a drill has ended, it has no secrets from the people in it.
+// Once a drill has ended, its rows can be opened for anyone in it. Of a fact that was never
+// released, though, a player must be sent only the number and the headline.
 fn may_see_all(db: State, user: User, drill_id: Str) -> Bool {
   claim result
     == (db.drills.get(drill_id) is some(its)

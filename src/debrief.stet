@@ -2,9 +2,8 @@
 import server/backend { User }
 import ./access
 import ./debrief_spec
-import ./facts { PreparedFact }
 import ./invariants { is_valid }
-import ./state { Envelope, Message, State }
+import ./state { Envelope, Fact, Message, State }
 import ./tracing { Trace }
 
 pub data SentMessage { sender: Text, recipient: Text, sent: Moment, text: Text, facts: List<Int> }
@@ -14,9 +13,12 @@ fn SentMessage.new(message: Message) -> SentMessage {
   SentMessage { sender, recipient, sent, text: message.text, facts: ticked }
 }
 
+// The rest of its plan stays secret, since "Run it again" will use it.
+pub data UnreleasedFact { key number: Int, headline: Text }
+
 pub data Debrief {
   traces: List<Trace>,
-  unreleased: List<PreparedFact>,
+  unreleased: List<UnreleasedFact>,
   messages: List<SentMessage>,
 }
 
@@ -43,7 +45,19 @@ export query get(user: User, db: State, drill_id: Text) -> Debrief {
 
   Debrief {
     traces,
-    unreleased: facts.unreleased(all_facts),
+    unreleased: unreleased_among(all_facts),
     messages: messages.map(message => SentMessage(message)),
   }
+}
+
+fn unreleased_among(facts: [(Int, Fact)]) -> List<UnreleasedFact> {
+  claim every shown: UnreleasedFact {
+    result.has(shown) == facts.any(((number, fact)) => {
+      number == shown.number and fact.released is none and fact.plan.headline == shown.headline
+    })
+  }
+
+  facts
+    .filter(((_, fact)) => fact.released is none)
+    .map(((number, fact)) => UnreleasedFact { number, headline: fact.plan.headline })
 }

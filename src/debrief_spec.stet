@@ -1,6 +1,5 @@
 // What the debrief has to say of a drill, given the saved rows. None of this runs.
-import ./debrief { SentMessage }
-import ./facts { PreparedFact }
+import ./debrief { SentMessage, UnreleasedFact }
 import ./invariants { fact_at, is_valid, message_at }
 import ./state { Envelope, Fact, Message, State }
 import ./trace_spec { are_traces_of, brings, fact_of, is_true_to, senders_knew }
@@ -48,10 +47,12 @@ pub spec fn traces_all_releases(traces: [Trace], db: State, drill_id: Text) -> B
     })
 }
 
-pub spec fn lists_unreleased(listed: [PreparedFact], db: State, drill_id: Text) -> Bool {
-  every prepared: PreparedFact {
-    listed.has(prepared)
-      == (fact_at(db, (drill_id, prepared.number)) == some(Fact { plan: prepared.plan }))
+pub spec fn lists_unreleased(listed: [UnreleasedFact], db: State, drill_id: Text) -> Bool {
+  every shown: UnreleasedFact {
+    listed.has(shown)
+      == (fact_at(db, (drill_id, shown.number)) is some(fact)
+        and fact.released is none
+        and fact.plan.headline == shown.headline)
   }
 }
 

@@ -22,7 +22,7 @@ export query list(user: User, db: State, drill_id: Text) -> List<PreparedFact> {
   unreleased(access.facts(db, user, drill_id))
 }
 
-pub fn unreleased(facts: [(Int, Fact)]) -> List<PreparedFact> {
+fn unreleased(facts: [(Int, Fact)]) -> List<PreparedFact> {
   claim every prepared: PreparedFact {
     result.has(prepared) == facts.has((prepared.number, Fact { plan: prepared.plan }))
   }

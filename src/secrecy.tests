@@ -82,8 +82,14 @@ test "even after the end, no player can tell more of an unreleased fact than its
     )
 
     team.end()
-    _ = team.cora.client.send(Server.rerun.create(team.drill))
-    probe(team, team.bo)
+    again = Team { ..team, drill: team.cora.client.send(Server.rerun.create(team.drill)) }
+    again.start()
+    guess = Seen.of(PreparedFact { number: 2, plan: one })
+    for spy in [copy team.ana, copy team.bo] {
+      probe(again, spy)
+      _ = spy.client.post_call(Server.facts.update(again.drill, 2, Edit.of(one, one)))
+      _ = spy.client.post_call(Server.facts.remove(again.drill, guess))
+    }
   })
 }
 

@@ -131,7 +131,7 @@ view FactReports(drill: Overview, results: Debrief, findings: [Finding], started
       <section class="card stack unreleased">
         <h2>"Prepared, but never released"</h2>
         <ul>
-          for fact in results.unreleased { <li>{fact.plan.headline}</li> }
+          for fact in results.unreleased { <li>{fact.headline}</li> }
         </ul>
       </section>
     }
