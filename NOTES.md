@@ -1,15 +1,7 @@
 # Notes
 
 ## Open questions
-The brief leaves these open. Each says what the app does today.
-
-- **Should a drill that's run again hide who needs each fact?** It doesn't. The copy has the same facts, and its players can read their destinations in the first debrief while it runs. That includes facts that were never released, whose destinations are sent to the page but not shown. The controller is told to change a few. The alternative is to make them choose again for each fact.
-- **May an admin who is playing end the drill?** They can, by disabling its controller, and it can't be started again. The alternative is to refuse that to a drill's players, and leave it to another admin.
-- **Should a delay be right if the server's clock is changed during a drill?** It's out by that much, so a late fact can be shown as on time. The alternative is to time drills by a clock that can't be set, which stops at a restart.
-- **Does it matter if a player can tell when others act?** With a script, they can see the moment at which anyone saves anything, though not who or what. The alternative is for pages to ask at fixed intervals, so that messages would come later.
-- **Are 2,000 messages from each player enough for one drill?** A player who has sent that many can send no more. With no limit, one player could make a drill too large for anyone to load.
-- **Who is "everyone" when a drill ends?** Its controller and its players. Anyone can make an account, so people outside a drill never see it.
-- **May the controller read messages during the drill?** No. They see who has passed which fact to whom, so that they can pace the drill, and read the words with everyone else at the end.
+There are none. The owner's answers to earlier ones are under "Settled by the owner".
 
 ## Rules that always hold
 
@@ -34,6 +26,7 @@ The brief leaves these open. Each says what the app does today.
 
 ### Until a drill ends
 - Nobody can read a message that they didn't send or receive.
+- A player's room tells them nothing of what the others send each other.
 - No player can see who needs a fact or how long it's allowed, even if they need it themselves.
 - No player can see a fact that they haven't received.
 
@@ -64,3 +57,12 @@ The brief leaves these open. Each says what the app does today.
 - A half-written message or lesson is kept on its writer's device until they send it, discard it or sign out. A message that the end cut off is shown to them under the debrief.
 - Once a drill has ended, anyone in it can add up to 100 lessons, and remove their own.
 - A controller who loses the role keeps their drills, but can't add players to them or run them again.
+
+### Settled by the owner
+- A drill that's run again has the same facts and destinations. Its players can read the destinations of those that were released in the first debrief, so the controller is told to change a few.
+- An admin who is playing can end the drill by disabling its controller, and it can't be started again.
+- If the server's clock is changed during a drill, a delay is out by that much, so a late fact can be shown as on time.
+- With a script, a player can see the moment at which anyone saves anything, though not who or what.
+- The limit of 2,000 messages from each player stays.
+- "Everyone", when a drill ends, is its controller and its players. People outside a drill never see it.
+- During a drill, the controller sees who has passed which fact to whom. They read the words with everyone else at the end.
