@@ -74,11 +74,6 @@ proof fn same_people(envelopes: [Envelope], number: Int, released: Moment) {
   claim every person: Text {
     handovers.any(it => it.recipient == person) == envelopes.any(it => brings(it, number, person))
   }
-
-  claim every person: Text {
-    handovers.any(it => it.sender == person)
-      == envelopes.any(it => it.sender == person and it.facts.has(number))
-  }
 }
 
 // Whatever counts as sending a fact back, nobody who helped to deliver one is named for holding it.

@@ -59,7 +59,9 @@ view Delay(finding: Finding) {
     if finding.status is :late { " {margin} over" } else { " {margin} to spare" }
   } else {
     "Hadn't arrived when the drill ended, {stopwatch(finding.length)} after its release"
-    if finding.status is :open { ", with {stopwatch(finding.allowance - finding.length)} left" }
+    if finding.status is :open {
+      ", with {stopwatch(finding.allowance - finding.length)} left"
+    }
   }
 }
 
