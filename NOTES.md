@@ -16,8 +16,8 @@ There are none. The owner's answers to earlier ones are under "Settled by the ow
 - Someone has **left** if they're disabled, or their invitation was withdrawn. A drill doesn't start with them, or take them as a latecomer.
 - No message or release reaches a player who has left, and no fact that they need is released.
 - A player keeps the name that they had when the drill started, or when they were added if that was later.
-- A fact's first recipient and the person who needs it are two different players.
-- A fact is released once, by hand, while the drill runs. It goes to its first recipient and to nobody else, and can't be changed or removed afterward.
+- A fact has one or more **needs**, each a player and their own allowance. No player has two of them, and its first recipient has none.
+- A fact is released once, by hand, while the drill runs. It goes to its first recipient and to nobody else, and can't be changed or removed afterward, and nor can its needs.
 - A message goes from one player to one other, while the drill runs. Nobody can send one in another's name, and it can't be edited or taken back.
 - A player sends at most 2,000 messages in a drill, however many the others send.
 - A drill's messages keep the order that the server saved them in, and "first" goes by that order and not by the clock.
@@ -27,31 +27,43 @@ There are none. The owner's answers to earlier ones are under "Settled by the ow
 ### Until a drill ends
 - Nobody can read a message that they didn't send or receive.
 - A player's room tells them nothing of what the others send each other.
-- No player can see who needs a fact or how long it's allowed, even if they need it themselves.
+- No player can see who needs a fact, how many do, or how long they're allowed, even if they need it themselves.
 - No player can see a fact that they haven't received.
 
 ### When it ends
-- Everyone in it sees the same debrief, with each fact's route, its delay, and who held it without passing it along.
-- A fact's delay runs from its release to the first message that brings it to the person who needs it.
-- Every fact that arrived has a route: the messages that first told each person on the way.
-- A fact's holders are just those who had it and never passed it along, apart from the person who needs it.
+- Everyone in it sees the same debrief, with each need's route and delay, and who held each fact without passing it along.
+- A need's delay runs from the fact's release to the first message that brings it to that person.
+- Every need that was met has a route: the messages that first told each person on the way, who may need the fact too.
+- Each need's delay, route and verdict are just what they'd be if that person alone needed the fact.
+- If anyone who needed a fact never got it, its holders are everyone who had it and never passed it along. Otherwise they're those people, less all who needed it.
 - Of a fact that was never released, a player is sent only its number and headline.
 
 ## Other rules
 - Writing about a fact doesn't pass it on. Only the tick does.
 - Ticking a fact to someone who had ticked it to you in an earlier message is **sending it back**, and isn't passing it along. Every other tick is, even to someone who already knew. The room and the debrief both go by this, however long ago the drill ended.
 - Sending a fact back is allowed, and the debrief shows the message.
-- If a fact didn't arrive and has no holder, the debrief says that everyone who had it passed it on, but never to the person who needed it.
-- A fact that arrives exactly as its allowance runs out is on time.
-- A fact that hadn't arrived, and still had time at the end, is **cut short**. It's left out of the totals, and out of "Held" on the Players tab, where the other columns count it. Its own report lists its holders, and says that time was left.
+- A fact is refused if it has no need, names a player twice, or has its first recipient among its needs, and the refusal says which.
+- Wherever needs are listed, the shortest allowance comes first, and ties stay in the order entered. In the fact's form, rows don't move while it's open, and new ones go last.
+- An example in the form fills in the allowance of the first need only.
+- However many need it, a fact has one release, one card, one tick, one report, one timeline and one list of holders.
+- The desk shows each need under its fact, with its own countdown, or its delay and route. The timeline has a row and a due mark for each, and picks out all the routes.
+- If a fact has no holder and someone who needed it never got it, the debrief says that everyone who had it passed it on, and names all who never got it.
+- A need that's met exactly as its allowance runs out is on time.
+- A need that hadn't been met, and still had time at the end, is **cut short**, and is left out of the totals.
+- The totals count needs, and say so. "Longest delay" is the longest of any need.
+- A report's badge is the first of these that any of its needs has: Never arrived, Late, Cut short, On time.
+- **Time was left** if some need was cut short and none has the verdict Never arrived. Just then, the fact's holders are marked "(time was left)", and it's left out of "Held" on the Players tab, where the other columns count it.
+- A holder who needed the fact is marked "(needed it too)". One who heard after everyone who needed it is marked "(it had already arrived)".
+- On the Players tab, someone who needed a fact and got it counts under "Needed and got". If it has several needs, they also count under "Passed on" and "Slowest to pass on" if they passed it along, or under "Held" if they're a holder. A fact counts at most once in each column.
 - Times since a release are rounded up to a whole second.
 - If the server's clock is set back during a drill, no time is negative, and a route's legs still add up to its delay.
 - While a drill runs, its controller can still add players, change posts and the briefing, and add, change or remove facts that haven't been released.
 - While a drill runs, a player who has left is marked "Has left" in the others' rooms and on the desk, within about two seconds. A drill that hasn't started, or has ended, shows no mark.
-- A message or a release that's refused because someone has left says who. The message's writer keeps their draft. A fact can still be prepared for them, but not released.
+- A message or a release that's refused because someone has left says who, and names them all. The message's writer keeps their draft. A fact can still be prepared for them, but not released.
 - What happened before a player left stands, including the facts that they hold or need. Enabling them again lifts the mark and the refusals.
-- A drill needs one fact to start, and can only be deleted before it starts. A player can only be removed before then too, and not while a fact names them.
-- A fact that was never released is listed in the debrief by its headline, and isn't counted. "Run it again" copies it whole.
+- A drill needs one fact to start, and can only be deleted before it starts. A player can only be removed before then too, and not while a fact goes first to them or any need names them.
+- A fact that was never released is listed in the debrief by its headline, and isn't counted. "Run it again" copies it whole, and copies every fact's needs.
+- A fact that was saved before there could be several needs has one.
 - A message needs words, a ticked fact, or both. Its sender isn't told whether it has been read.
 - If two players have the same name, one is shown with a number, as in "Ana (2)".
 - A half-written message or lesson is kept on its writer's device until they send it, discard it or sign out. A message that the end cut off is shown to them under the debrief.
