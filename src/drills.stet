@@ -83,7 +83,7 @@ export mutation start(user: User, edit db: State, edit tx: Tx, id: Text) {
   drill = access.drill_to_change(db, user, id)
   if drill.phase is not :preparing { fail calls.invalid("This drill has already started.") }
 
-  // A fact names two players, so a drill that has one has enough of those too.
+  // A fact names at least two players, so a drill that has one has enough of those too.
   if db.facts.count_under(id) == 0 { fail calls.invalid("Prepare at least one fact first.") }
   players.save_names(edit db, id)
   players.check_can_sign_in(db, tx, id)  // Its refusal uses those names.

@@ -3,6 +3,7 @@
 import calls { Edit, Seen }
 import server/backend { Tx, User }
 import server/private_rows { Private }
+import ../share/needs { shortest_first }
 import ./access
 import ./debrief_spec
 import ./invariants { is_valid }
@@ -111,15 +112,16 @@ fn check_people(db: State, drill_id: Str, plan: Plan) {
     fail calls.invalid("Choose one of the players.", field: "first_recipient")
   }
 
-  if not db.players.has((drill_id, plan.needed_by)) {
-    fail calls.invalid("Choose one of the players.", field: "needed_by")
+  if plan.needs.find_where(need => not db.players.has((drill_id, need.person))) is some(at) {
+    fail calls.invalid("Choose one of the players.", field: "needs[{at}].person")
   }
 }
 
 fn check_nobody_left(db: State, tx: Tx, drill_id: Str, plan: Plan) {
-  leavers = [plan.first_recipient, plan.needed_by].filter(id => players.has_left(tx.members, id))
-  if leavers.is_empty() { return }
-  names = leavers.map(id => players.name_in(db, drill_id, id)).join(" and ")
-  verb = if leavers.size == 1 { "has" } else { "have" }
-  fail calls.invalid("{names} {verb} left. Change this fact before you release it.")
+  people = [plan.first_recipient] + shortest_first(plan.needs).map(need => need.person)
+  leavers = people.filter(id => players.has_left(tx.members, id))
+  var names = leavers.map(id => players.name_in(db, drill_id, id))
+  last = names.pop() else return
+  who = if names.is_empty() { "{last} has" } else { "{names.join(", ")} and {last} have" }
+  fail calls.invalid("{who} left. Change this fact before you release it.")
 }

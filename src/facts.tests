@@ -44,7 +44,7 @@ test "an example fills in the form, and each mistake in it is explained" with te
 
     choose_route(desk, "Ana, Field technician", "Ana, Field technician")
     desk.click("Save fact")
-    expect desk.has_text(css("dialog"), "someone other than the person who needs it")
+    expect desk.has_text(css("dialog"), "Give it first to someone who doesn't need it.")
 
     desk.type("Who needs it", "Bo, Duty seismologist")
     desk.type("Allowance in minutes", "0")

@@ -152,7 +152,7 @@ export mutation remove(user: User, edit db: State, drill_id: Text, person_id: Te
   }
 
   for (_, fact) in access.facts(db, user, drill_id) {
-    if fact.plan.first_recipient == person_id or fact.plan.needed_by == person_id {
+    if fact.plan.first_recipient == person_id or fact.plan.needs.any(it => it.person == person_id) {
       fail calls.invalid("“{fact.plan.headline}” involves them. Change or remove that fact first.")
     }
   }

@@ -9,6 +9,7 @@ import ./drills
 import ./facts { PreparedFact }
 import ./room
 import ./state { database, Drill, Plan, Player, State }
+import ./team { plan_for }
 
 type Name = ana | bo | cy | di
 
@@ -39,10 +40,7 @@ fn Cast.id(self, name: Name) -> Text { @ids[Int(name)] }
 
 fn Cast.plans(self) -> List<Plan> {
   (ana, bo, cy) = (@id(:ana), @id(:bo), @id(:cy))
-  [
-    Plan { headline: "Down", detail: "", first_recipient: ana, needed_by: cy, minutes: 1.0 },
-    Plan { headline: "Rumor", detail: "", first_recipient: bo, needed_by: ana, minutes: 1.0 },
-  ]
+  [plan_for("Down", ana, [(cy, 1.0)]), plan_for("Rumor", bo, [(ana, 1.0)])]
 }
 
 fn Cast.tx(self, user_id: Str, now: Moment) -> Tx {
@@ -78,7 +76,10 @@ data Replay {
 fn Replay.release(edit self, cast: Cast, fact: Int, now: Moment) -> Bool {
   plan = cast.plans()[fact]
   first = plan.first_recipient
-  if cast.leavers.has(first) or cast.leavers.has(plan.needed_by) { return false }
+  if cast.leavers.has(first) or plan.needs.any(need => cast.leavers.has(need.person)) {
+    return false
+  }
+
   if not @heard[fact].is_empty() { return false }
   @heard[fact][first] = Heard { at: now, route: [first] }
   true
@@ -157,13 +158,13 @@ fn check_debrief(db: State, cast: Cast, shift: Shift, replay: Replay) {
   for traced in shown.traces {
     (plan, heard) = (plans[traced.number - 1], replay.heard[traced.number - 1])
     released = heard.get(plan.first_recipient)?.at else panic("it wasn't released")
-    arrival = heard.get(plan.needed_by)
+    arrival = heard.get(plan.needs[0].person)
     expect traced.delay == arrival.map(it => 1s * max((it.at - released).ms(), 0).ceil_div(1_000))
     expect [plan.first_recipient] + traced.route.map(leg => leg.recipient)
       == (arrival?.route else [plan.first_recipient])
     expect traced.stops.map(stop => stop.person) == heard.keys()
     expect traced.holders
-      == heard.keys().filter(it => it != plan.needed_by and heard.get(it)?.told == [])
+      == heard.keys().filter(it => it != plan.needs[0].person and heard.get(it)?.told == [])
   }
 }
 

@@ -79,7 +79,7 @@ pub fn releases_arrive(before: State, after: State, tx: Tx) -> Bool {
     released == tx.now
       and is_running(before, drill_id)
       and before.players.has((drill_id, fact.plan.first_recipient))
-      and before.players.has((drill_id, fact.plan.needed_by))
+      and fact.plan.needs.all(need => before.players.has((drill_id, need.person)))
       and after.receipts.has((drill_id, fact.plan.first_recipient, number))
   })
 }
@@ -204,7 +204,7 @@ pub fn leavers_get_nothing(before: State, after: State, tx: Tx) -> Bool {
     fact = opened(stored) else return true
     fact.released is none
       or (tx.members.get(fact.plan.first_recipient)?.disabled == false
-        and tx.members.get(fact.plan.needed_by)?.disabled == false)
+        and fact.plan.needs.all(need => tx.members.get(need.person)?.disabled == false))
   })
 }
 

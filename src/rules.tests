@@ -3,7 +3,8 @@
 import server/members
 import server/saved_state
 import ./invariants
-import ./state { database, Drill, Envelope, Fact, Lesson, Message, Phase, Plan, Player, Receipt }
+import ./state { database, Drill, Envelope, Fact, Lesson, Message, Phase, Player, Receipt }
+import ./team { plan_for }
 
 const now = Moment.from_seconds(600)
 const running = Phase.running(Moment.epoch())
@@ -16,7 +17,7 @@ fn drill_in(phase: Phase) -> Drill {
 
 fn fact_for(first_recipient: Str, released: Moment? = none, owner: Str = "d") -> Private<Fact> {
   needed_by = if first_recipient == "cy" { "ana" } else { "cy" }
-  plan = Plan { headline: "Station down", detail: "", first_recipient, needed_by, minutes: 5.0 }
+  plan = plan_for("Station down", first_recipient, [(needed_by, 5.0)])
   Private(owner, Fact { plan, released })
 }
 
@@ -156,8 +157,8 @@ test "a fact is released while its drill runs, and reaches its first recipient" 
     == rule
 
   // Di isn't playing.
-  (first_recipient, needed_by) = each(("di", "cy"), ("bo", "di"))
-  plan = Plan { headline: "Sirens failed", detail: "", first_recipient, needed_by, minutes: 5.0 }
+  (first_recipient, one, other) = each(("di", "cy", "ana"), ("bo", "di", "cy"), ("bo", "cy", "di"))
+  plan = plan_for("Sirens failed", first_recipient, [(one, 5.0), (other, 5.0)])
   expect rule == broken_by("cora", running, db => {
     db.facts.put(("d", 2), Private("d", Fact { plan, released: now }))
     db.receipts.put(("d", first_recipient, 2), Receipt { at: now })
@@ -347,14 +348,16 @@ test "a message or a release is allowed just if nobody that it's meant for has l
   var tx = saved_state.fake_tx(if is_message { "ana" } else { "cora" }, now)
   di = add_account(edit tx, "di@example.com", dis)
   ed = add_account(edit tx, "ed@example.com", eds)
+  flo = add_account(edit tx, "flo@example.com", :enabled)
   var before = sample(running)
-  for id in [copy di, copy ed] { before.players.put(("d", id), player) }
+  for id in [copy di, copy ed, copy flo] { before.players.put(("d", id), player) }
 
   var after = copy before
   if is_message {
     tell(edit after, "ana", di, each([], [1]))
   } else {
-    plan = Plan { headline: "Rumor", detail: "", first_recipient: di, needed_by: ed, minutes: 5.0 }
+    plan =
+      plan_for("Rumor", di, each([(ed, 5.0)], [(flo, 1.0), (ed, 5.0)], [(ed, 1.0), (flo, 5.0)]))
     after.facts.put(("d", 2), Private("d", Fact { plan, released: now }))
     after.receipts.put(("d", di, 2), Receipt { at: now })
   }

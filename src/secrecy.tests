@@ -5,7 +5,7 @@ import server/scenarios { anonymous }
 import server/two_worlds
 import ./facts { Plan, PreparedFact }
 import ./main { play }
-import ./team { Actor, Team, gather, hire, plan, under_way }
+import ./team { Actor, Team, gather, hire, plan, plan_for, under_way }
 import ./players
 import ./debrief
 import ./drills
@@ -18,8 +18,7 @@ with scenarios
 
 // Sends the calls whose arguments have to agree, which two_worlds can't make up.
 fn probe(team: Team, spy: Actor) {
-  guess = Seen.of(PreparedFact { number: 1, plan: plan("Station down", team.ana, team.cy) })
-  _ = spy.client.post_call(Server.facts.release(team.drill, guess))
+  probe_facts(team, spy)
   colleague = if spy.id == team.ana.id { team.cy.id } else { team.ana.id }
   for number in 1..=2 {
     _ = spy.client.post_call(Server.room.send(team.drill, colleague, "Any news?", [number]))
@@ -29,6 +28,13 @@ fn probe(team: Team, spy: Actor) {
   _ = spy.client.post_call(
     Server.players.set_post(team.drill, team.cy.id, Edit.of("Press officer", "Lead"))
   )
+}
+
+fn probe_facts(team: Team, spy: Actor) {
+  guess = plan("Station down", team.ana, team.cy)
+  seen = Seen.of(PreparedFact { number: 1, plan: guess })
+  _ = spy.client.post_call(Server.facts.release(team.drill, seen))
+  _ = spy.client.post_call(Server.facts.update(team.drill, 1, Edit.of(guess, guess)))
 }
 
 test "a player can't tell that two others have written to each other" {
@@ -64,13 +70,34 @@ test "no player can tell who needs a fact, or how soon, even once it has arrived
   })
 }
 
+test "no player can tell how many need a fact" {
+  set_time_limit(5m)
+  two_worlds.run(play, worlds => {
+    team = gather()
+    one = plan("Station down", team.ana, team.cy)
+    two = plan_for("Station down", team.ana.id, [(team.cy.id, 5.0), (team.bo.id, 1.0)])
+    _ = worlds.secretly_either(
+      owner: team.cora.client,
+      outsiders: [copy team.ana.client, copy team.bo.client],
+      () => team.cora.client.post_call(Server.facts.add(team.drill, one)),
+      () => team.cora.client.post_call(Server.facts.add(team.drill, two)),
+    )
+
+    team.start()
+    team.release(1)
+    team.tell(team.ana, team.bo, [1])
+    probe(team, team.bo)
+    probe(team, team.ana)
+  })
+}
+
 test "even after the end, no player can tell more of an unreleased fact than its headline" {
   set_time_limit(5m)
   two_worlds.run(play, worlds => {
     team = under_way()
     one = plan("Sirens failed", team.ana, team.bo, minutes: 2.0)
     other = Plan {
-      ..plan("Sirens failed", team.bo, team.cy, minutes: 9.0),
+      ..plan_for("Sirens failed", team.bo.id, [(team.cy.id, 9.0), (team.ana.id, 1.0)]),
       detail: "At the harbor",
     }
 
@@ -121,6 +148,10 @@ test "the controller can't tell what a message says while the drill runs" {
       )
 
       _ = team.cora.client.post_call(Server.people.withdraw(team.ana.id))
+      planned = plan("Sirens failed", team.ana, team.bo)
+      _ = team.cora.client.post_call(
+        Server.facts.update(team.drill, team.prepare(planned), Edit.of(planned, planned))
+      )
     },
     except: ["POST /_calls/drills/end"],  // Ending the drill is meant to tell.
   )
@@ -134,6 +165,8 @@ test "a sender can't tell whether their message has been read" {
     _ = worlds.secretly(owner: team.bo.client, outsiders: [copy team.ana.client], () => {
       team.bo.client.post_call(Server.room.mark_read(team.drill, team.ana.id, 1))
     })
+
+    probe_facts(team, team.ana)
   })
 }
 
@@ -159,6 +192,8 @@ test "once a drill has started, nothing in it follows a player's new name" {
     _ = worlds.secretly(owner: player.client, outsiders: [copy team.bo.client], () => {
       player.client.post_call(Server.account.rename(Edit.of(name, "Cy")))
     })
+
+    probe_facts(team, team.bo)
   })
 }
 

@@ -4,7 +4,7 @@ import server/members
 import server/private_rows { Private }
 import server/saved_state
 import server/store
-import ../share/timing { Minutes }
+import ../share/needs { Allowance, Need }
 import ./invariants
 import ./roles { Role }
 import ./rules
@@ -50,17 +50,41 @@ pub PlayerIndexes is store.Indexes<(Text, Text), Player> {
 pub type Headline = Text
   where not it.is_blank() and it.char_count() <= 140, "State the fact in up to 140 characters."
 
-pub type Allowance = Minutes where 0.1 <= it <= 1_440.0, "Allow from 0.1 to 1,440 minutes."
+// In the order that they were entered.
+pub type Needs = List<Need>
+  where not it.is_empty(), "Add at least one person who needs it.",
+    Set.of(it.map(need => need.person)).size == it.size, "A player can't need it twice.",
+    Set.of(it.map(need => need.id)).size == it.size, "Give each need its own id."
 
 // A fact as its controller prepares it. Until the drill ends, a player sees at most the first two
 // fields.
-pub data Plan {
+pub data Plan { headline: Headline, detail: Prose, first_recipient: Text, needs: Needs }
+  where needs.all(need => need.person != first_recipient),
+    "Give it first to someone who doesn't need it."
+
+pub Plan is store.Row {
+  version = 2
+
+  fn upgrade(take old: PlanV1) -> Plan {
+    Plan {
+      headline: old.headline,
+      detail: old.detail,
+      first_recipient: old.first_recipient,
+      needs: [Need { id: 0, person: old.needed_by, minutes: old.minutes }],
+    }
+  }
+}
+
+// A plan as it was saved when only one person could need a fact.
+data PlanV1 {
   headline: Headline,
   detail: Prose,
   first_recipient: Text,
   needed_by: Text,
   minutes: Allowance,
-} where first_recipient != needed_by, "Give it first to someone other than the person who needs it."
+} where first_recipient != needed_by
+
+pub PlanV1 is store.Row
 
 pub data Fact { plan: Plan, released: Moment? = none }
 

@@ -2,13 +2,14 @@
 import calls { Seen }
 import test_tabs { BrowserTab }
 import server/scenarios { TestClient, wait }
+import ../share/needs { Allowance, Need }
 import ./drills { Details }
 import ./facts
 import ./people { invited }
 import ./players
 import ./roles { Role }
 import ./room { Room }
-import ./state { Allowance, Headline, Plan, Prose }
+import ./state { Headline, Plan, Prose }
 
 pub data Actor { id: Text, client: TestClient }
 
@@ -38,7 +39,13 @@ pub fn Team.seat(self, player: Actor, post: players.Post) {
 pub fn Actor.open(self, team: Team) -> BrowserTab { @client.open_tab("/drills/{team.drill}") }
 
 pub fn plan(headline: Headline, from: Actor, to: Actor, minutes: Allowance = 5.0) -> Plan {
-  Plan { headline, detail: "", first_recipient: from.id, needed_by: to.id, minutes }
+  plan_for(headline, from.id, [(to.id, minutes)])
+}
+
+// `needs` has each person's id and allowance, in the order that they're entered.
+pub fn plan_for(headline: Headline, first_recipient: Str, needs: [(Text, Allowance)]) -> Plan {
+  rows = List.filled_by(needs.size, id => Need { id, person: needs[id].0, minutes: needs[id].1 })
+  Plan { headline, detail: "", first_recipient, needs: rows }
 }
 
 // Returns the fact's number.
@@ -85,4 +92,19 @@ pub fn under_way_with_dee() -> (Team, Actor) {
 pub fn Team.wait_until(self, time: Duration) {
   released = @cora.client.send(Server.facts.progress(@drill))[0].released
   wait(released + time - 500ms - @cora.client.send(Server.drills.server_time()))
+}
+
+// Sets up a drill with Dee and Eli too, whose fact 1 goes first to Ana. Bo needs it within one
+// minute, Cy within two and Dee within five, though Dee's need was entered first.
+pub fn three_needs() -> (Team, Actor, Actor) {
+  (team, dee, eli) = (gather(), hire("Dee"), hire("Eli"))
+  team.seat(dee, "Shift lead")
+  team.seat(eli, "Analyst")
+  _ = team.prepare(plan_for("New magnitude", team.ana.id, [
+    (dee.id, 5.0),
+    (team.bo.id, 1.0),
+    (team.cy.id, 2.0),
+  ]))
+
+  (team, dee, eli)
 }

@@ -30,7 +30,7 @@ pub spec fn brings(envelope: Envelope, number: Int, person: Str) -> Bool {
 
 // The delay runs from the release to the first message that brings the fact to whoever needs it.
 pub spec fn has_its_delay(traced: Trace, envelopes: [Envelope]) -> Bool {
-  match envelopes.find_where(it => brings(it, traced.number, traced.plan.needed_by)) {
+  match envelopes.find_where(it => brings(it, traced.number, traced.plan.needs[0].person)) {
     some(first) => traced.delay == some(clocked(traced.released, envelopes[first].sent))
     none => traced.delay is none
   }
@@ -64,7 +64,8 @@ pub spec fn has_its_holders(traced: Trace, envelopes: [Envelope]) -> Bool {
       passes_along(person, at, traced.handovers)
     }
 
-    traced.holders.has(person) == (has_had_it and not has_passed_it and person != plan.needed_by)
+    traced.holders.has(person)
+      == (has_had_it and not has_passed_it and person != plan.needs[0].person)
   }
 }
 
@@ -139,7 +140,7 @@ pub spec fn is_first_news(leg: Handover, first_recipient: Str, handovers: [Hando
 pub spec fn has_its_route(traced: Trace, envelopes: [Envelope]) -> Bool {
   (plan, route) = (traced.plan, traced.route)
   match route.last() {
-    some(last) => is_route(route, plan.needed_by, plan.first_recipient, traced.handovers)
+    some(last) => is_route(route, plan.needs[0].person, plan.first_recipient, traced.handovers)
       and traced.delay == some(last.after)
     none => traced.delay is none or not senders_knew(envelopes, traced.number, plan.first_recipient)
   }

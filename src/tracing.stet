@@ -63,19 +63,20 @@ pub fn trace(number: Int, plan: Plan, released: Moment, envelopes: [Envelope]) -
   })
 
   prove identical(handovers, handovers_of(envelopes, number, released))
-  proof first_handover_is_first_message(envelopes, number, released, plan.needed_by)
+  proof first_handover_is_first_message(envelopes, number, released, plan.needs[0].person)
   proof same_people(envelopes, number, released)
   proof handovers_follow_messages(envelopes, number, released, plan.first_recipient)
   knowers = knowers_of(plan.first_recipient, handovers)
   stops = knowers.map(person => stop_at(person, plan.first_recipient, handovers))
-  arrival = envelopes.first_where(it => it.recipient == plan.needed_by and it.facts.has(number))
+  arrival =
+    envelopes.first_where(it => it.recipient == plan.needs[0].person and it.facts.has(number))
   Trace {
     number,
     plan,
     released,
     delay: arrival.map(it => clocked(released, it.sent)),
-    route: route_to(plan.needed_by, plan.first_recipient, handovers) else [],
-    holders: holders_among(stops, plan.needed_by),
+    route: route_to(plan.needs[0].person, plan.first_recipient, handovers) else [],
+    holders: holders_among(stops, plan.needs[0].person),
     stops,
     handovers,
   }

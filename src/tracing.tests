@@ -1,3 +1,5 @@
+import ../share/needs { Need }
+
 const start = Moment.from_seconds(1_000)
 
 // Fact 1 goes first to Ana, and Cy needs it.
@@ -5,8 +7,7 @@ const to_cy = Plan {
   headline: "Down",
   detail: "",
   first_recipient: "ana",
-  needed_by: "cy",
-  minutes: 5.0,
+  needs: [Need { id: 0, person: "cy", minutes: 5.0 }],
 }
 
 fn sent(sender: Str, recipient: Str, after: Duration, facts: List<Int> = [1]) -> Envelope {

@@ -70,7 +70,8 @@ def play(log):
         return signed_in(name), person
 
     (ana, ana_id), (bo, bo_id), (cy, cy_id) = seat("ana"), seat("bo"), seat("cy")
-    plan = dict(headline="Down", detail="", first_recipient=ana_id, needed_by=cy_id, minutes=5)
+    needs = [dict(id=0, person=cy_id, minutes=5)]
+    plan = dict(headline="Down", detail="", first_recipient=ana_id, needs=needs)
     admin.send("facts/add", drill_id=drill, plan=plan)
     admin.send("drills/start", id=drill)
     admin.send("facts/release", drill_id=drill, seen={"number": 1, "plan": plan})

@@ -1,9 +1,10 @@
 // The form for a fact, whether it's new or being edited.
 import editing { Draft }
+import ../../share/needs { Allowance }
 import ../../src/drills { Overview }
 import ../../src/facts { Plan, PreparedFact }
 import ../../src/players
-import ../../src/state { Allowance, Headline, Prose }
+import ../../src/state { Headline, Prose }
 import ./layout { Field, FormButtons, FormDialog, TextField }
 
 // A fact to start from. The controller still has to say who gets it and who needs it.
@@ -43,12 +44,12 @@ const examples: List<Example> = [
 ]
 
 pub view NewFactDialog(drill: Overview, on.close) {
-  var draft = Draft<Plan>.blank()
+  var draft = Draft<Plan>.blank().preset((edit new) => new.needs.add().id.set(0))
 
   fn fill_in(example: Example) {
     @draft.headline.set(example.headline)
     @draft.detail.set(example.detail)
-    @draft.minutes.set(example.minutes)
+    @draft.needs[0].minutes.set(example.minutes)
   }
 
   <FormDialog title="New fact" on.close={on.close()}>
@@ -95,9 +96,14 @@ view PlanFields(drill: Overview, edit plan: Draft<Plan>) {
   <TextField label="Details (optional)" value={edit @plan.detail}/>
   <div class="pair">
     <PlayerSelect label="First recipient" drill={drill} chosen={edit @plan.first_recipient}/>
-    <PlayerSelect label="Who needs it" drill={drill} chosen={edit @plan.needed_by}/>
+    <PlayerSelect label="Who needs it" drill={drill} chosen={edit @plan.needs[0].person}/>
   </div>
-  <Field label="Allowance in minutes" inputmode="decimal" value={edit @plan.minutes} required/>
+  <Field
+    label="Allowance in minutes"
+    inputmode="decimal"
+    value={edit @plan.needs[0].minutes}
+    required
+  />
   <p class="muted">"Players won't see who needs it, or the allowance, until the drill ends."</p>
 }
 

@@ -16,7 +16,7 @@ pub view FactReport(
   started: Moment,
 ) {
   live trace = finding.trace
-  live needer = players.first_where(player => player.id == @trace.plan.needed_by)
+  live needer = players.first_where(player => player.id == @trace.plan.needs[0].person)
     else panic("a debrief is only asked for once its list of players is final")
 
   <article class="card report outcome-{finding.status.name}" aria-label={@trace.plan.headline}>
@@ -78,11 +78,12 @@ view Spread(finding: Finding, players: [Participant]) {
 
 view Holders(finding: Finding, players: [Participant]) {
   // The stops are in the order that people heard, which their times can't tell within a second.
-  live arrival = finding.trace.stops.find_where(it => it.person == finding.trace.plan.needed_by)
+  live arrival =
+    finding.trace.stops.find_where(it => it.person == finding.trace.plan.needs[0].person)
 
   if finding.trace.holders.is_empty() {
     if finding.trace.delay is none {
-      "Everyone who had it passed it on, but never to {name_in(players, finding.trace.plan.needed_by)}."
+      "Everyone who had it passed it on, but never to {name_in(players, finding.trace.plan.needs[0].person)}."
     } else {
       "Nobody"
     }

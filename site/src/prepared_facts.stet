@@ -2,6 +2,7 @@
 import calls
 import icons { Icon }
 import widgets/dialog
+import ../../share/needs { shortest_first }
 import ../../share/timing { duration_of, stopwatch }
 import ../../src/drills { Overview }
 import ../../src/facts { PreparedFact }
@@ -47,9 +48,12 @@ view FactRow(drill: Overview, fact: PreparedFact) {
       if not @plan.detail.is_blank() { <p class="muted typed">{@plan.detail}</p> }
       <p class="plan">
         <b>{name_in(drill.players, @plan.first_recipient)}</b>
-        " gets it first · "
-        <b>{name_in(drill.players, @plan.needed_by)}</b>
-        " needs it within {stopwatch(duration_of(@plan.minutes))}"
+        " gets it first"
+        for need in shortest_first(@plan.needs) {
+          " · "
+          <b>{name_in(drill.players, need.person)}</b>
+          " needs it within {stopwatch(duration_of(need.minutes))}"
+        }
       </p>
     </div>
     <button

@@ -27,7 +27,7 @@ pub view ReleasedFacts(drill: Overview) {
 }
 
 view ReleasedFact(trace: Trace, players: [Participant]) {
-  live allowance = duration_of(trace.plan.minutes)
+  live allowance = duration_of(trace.plan.needs[0].minutes)
   live elapsed = time_between(trace.released, clock.now).round_down(1s)
   live status = outcome.outcome(trace.delay, @allowance, @elapsed)
   live taken = trace.delay else @elapsed
@@ -44,7 +44,7 @@ view ReleasedFact(trace: Trace, players: [Participant]) {
       knowers = locale.list(trace.stops.map(stop => name_in(players, stop.person)))
       <p class="whereabouts">
         "Known to {knowers}. "
-        <b>{name_in(players, trace.plan.needed_by)}</b>
+        <b>{name_in(players, trace.plan.needs[0].person)}</b>
         " needs it."
       </p>
     } else {

@@ -18,7 +18,7 @@ data Frame { lanes: List<Text>, span: Duration }
 
 fn Frame.new(finding: Finding) -> Frame {
   var lanes = finding.trace.stops.map(stop => stop.person)
-  lanes.push_unique(finding.trace.plan.needed_by)
+  lanes.push_unique(finding.trace.plan.needs[0].person)
   last_message = finding.trace.handovers.map(it => it.after).max() else 0s
   Frame { lanes, span: max(finding.allowance, last_message) * 5 / 4 }
 }
@@ -39,7 +39,7 @@ fn Frame.ticks(self) -> List<Duration> {
 
 pub view Timeline(finding: Finding, players: [Participant]) {
   live frame = Frame(finding)
-  live needed_by = finding.trace.plan.needed_by
+  live needed_by = finding.trace.plan.needs[0].person
 
   <figure class="timeline">
     <ol class="lanes">
@@ -100,7 +100,7 @@ view Bar(frame: Frame, finding: Finding, stop: Stop) {
   live start = frame.x(stop.received)
   live y = frame.y(stop.person)
 
-  if stop.person == finding.trace.plan.needed_by {
+  if stop.person == finding.trace.plan.needs[0].person {
     <circle class="arrival" cx="{@start}%" cy="{@y}" r="7"/>
   } else {
     <line

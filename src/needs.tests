@@ -1,0 +1,128 @@
+// Preparing and releasing a fact that several people need.
+import calls { Edit }
+import test_tabs { css }
+import server/scenarios
+import ./facts { Plan }
+import ./main { play }
+import ./people
+import ./players
+import ./team { Team, gather, hire, plan_for, three_needs }
+import ./drills
+
+with scenarios
+
+fn only_plan(team: Team) -> Plan {
+  [fact] = team.cora.client.send(Server.facts.list(team.drill)) else panic("one is waiting")
+  fact.plan
+}
+
+fn change_plan(team: Team, was: Plan, now: Plan) {
+  _ = team.cora.client.send(Server.facts.update(team.drill, 1, Edit.of(was, now)))
+}
+
+test "a fact's needs are listed with the shortest first, and are copied to run it again"
+    with test_tabs {
+  play(() => {
+    (team, _, _) = three_needs()
+    planned = only_plan(team)
+    listed: List<Text> = [
+      "Ana gets it first · Bo needs it within 1:00 · Cy needs it within 2:00 · Dee needs it within 5:00",
+    ]
+
+    expect team.cora.open(team).texts(css(".prepared .plan")) == listed
+    team.start()
+    team.release(1)
+    team.tell(team.ana, team.bo, [1])
+    team.end()
+
+    desk = team.cora.open(team)
+    desk.click("Run it again")
+    expect desk.texts(css(".prepared .plan")) == listed
+    again = Team { ..team, drill: team.bo.client.send(Server.drills.list())[0].id }
+    expect only_plan(again) == planned
+  })
+}
+
+// No Plan can hold most of these, so they're sent as a script would send them.
+test "a fact is refused, with the reason, if any of its needs is wrong" {
+  play(() => {
+    (team, outsider) = (gather(), hire("Oz"))
+    (ana, bo, cy) = (team.ana.id, team.bo.id, team.cy.id)
+    mistakes: List<(List<(Text, Int)>, Text)> = [
+      ([], "Add at least one person who needs it."),
+      ([(bo, 1), (cy, 2), (bo, 5)], "A player can't need it twice."),
+      ([(bo, 1), (ana, 2)], "Give it first to someone who doesn't need it."),
+      ([(bo, 1), (outsider.id, 2)], "Choose one of the players."),
+      ([(bo, 1), (cy, 2), (outsider.id, 0)], "Allow from 0.1 to 1,440 minutes."),
+      ([(bo, 1), (cy, 1_441)], "Allow from 0.1 to 1,440 minutes."),
+    ]
+
+    for (needs, reason) in mistakes {
+      rows = List.filled_by(needs.size, id => {
+        "\{\"id\":{id},\"person\":\"{needs[id].0}\",\"minutes\":{needs[id].1}}"
+      })
+
+      reply = team.cora.client.post(
+        "/_calls/facts/add",
+        """
+          \{"drill_id":"{team.drill}","plan":\{
+            "headline":"Down","detail":"","first_recipient":"{ana}","needs":[{rows.join(",")}]
+          }}
+          """,
+      )
+
+      expect reply.status() == 400 and reply.contains(reason)
+    }
+
+    expect team.cora.client.send(Server.facts.list(team.drill)).is_empty()
+  })
+}
+
+test "a player whom any need names can't be removed until it's dropped" {
+  play(() => {
+    (team, dee, _) = three_needs()
+    cora = team.cora.client
+    for named in [copy team.bo, copy team.cy, copy dee] {
+      expect cora.send(Server.players.remove(team.drill, named.id)) fails e
+        and e.message.contains("“New magnitude” involves them")
+    }
+
+    planned = only_plan(team)
+    change_plan(team, planned, Plan { ..planned, needs: planned.needs[1..] })
+    cora.send(Server.players.remove(team.drill, dee.id))
+  })
+}
+
+test "a release names all who have left, and once it's made the needs are fixed" {
+  play(() => {
+    (team, dee, eli) = three_needs()
+    (cora, planned) = (team.cora.client, only_plan(team))
+    team.start()
+    for leaver in [copy team.cy, copy dee] {
+      cora.send(Server.people.set_disabled(leaver.id, true))
+    }
+
+    expect team.release(1) fails e
+      and e.message == "Cy and Dee have left. Change this fact before you release it."
+
+    cora.send(Server.people.set_disabled(team.ana.id, true))
+    expect team.release(1) fails e
+      and e.message == "Ana, Cy and Dee have left. Change this fact before you release it."
+    cora.send(Server.people.set_disabled(team.ana.id, false))
+
+    (ana, bo) = (team.ana.id, team.bo.id)
+    kept = plan_for("New magnitude", ana, [(bo, 1.0), (eli.id, 3.0)])
+    change_plan(team, planned, kept)
+    team.release(1)
+    for changed in [
+      plan_for("New magnitude", ana, [(bo, 1.0), (eli.id, 3.0), (dee.id, 5.0)]),
+      plan_for("New magnitude", ana, [(bo, 1.0), (eli.id, 4.0)]),
+      plan_for("New magnitude", ana, [(bo, 1.0)]),
+    ] {
+      expect change_plan(team, kept, changed) fails e
+        and e.message == "That fact has already been released."
+    }
+
+    expect cora.send(Server.facts.progress(team.drill)).map(it => it.plan) == [kept]
+  })
+}
