@@ -29,6 +29,9 @@ main, dialog { overflow-wrap: anywhere }
 
 .form-dialog { width: 36rem }
 
+/* A dialog that's drawn in a list's row would get the row's gray for these. */
+.form-dialog small:is(.field-error, .danger) { color: var(--destructive) }
+
 .sign-in { width: 100%; max-width: 24rem; margin-inline: auto }
 .signed-out { visibility: hidden }
 .sign-in-again { width: 26rem; border: 0; background: none; box-shadow: none }

@@ -1,7 +1,7 @@
 // Preparing and releasing a fact that several people need.
 import calls { Edit }
-import test_tabs { css }
-import server/scenarios
+import test_tabs { BrowserTab, css }
+import server/scenarios { wait }
 import ./facts { Plan }
 import ./main { play }
 import ./people
@@ -124,5 +124,108 @@ test "a release names all who have left, and once it's made the needs are fixed"
     }
 
     expect cora.send(Server.facts.progress(team.drill)).map(it => it.plan) == [kept]
+  })
+}
+
+// ## The form
+
+fn fill_in_need(desk: BrowserTab, row: Int, player: Str, minutes: Str) {
+  desk.type(css("[aria-label='Need {row}'] select"), player)
+  desk.type(css("[aria-label='Need {row}'] input"), minutes)
+}
+
+test "a controller adds, changes and drops needs, and ties stay in the order entered"
+    with test_tabs {
+  play(() => {
+    (team, dee) = (gather(), hire("Dee"))
+    team.seat(dee, "Shift lead")
+    desk = team.cora.open(team)
+    desk.click("Add a fact")
+    desk.type("The fact", "New magnitude")
+    desk.type("First recipient", "Ana, Field technician")
+    fill_in_need(desk, 1, "Dee, Shift lead", "5")
+    desk.click("Add someone who needs it")
+    fill_in_need(desk, 2, "Bo, Duty seismologist", "1")
+    desk.click("Save fact")
+    expect desk.texts(css(".prepared .plan b")) == ["Ana", "Bo", "Dee"]
+
+    desk.click("Edit New magnitude")
+    expect desk.value(css("[aria-label='Need 1'] select")) == team.bo.id
+    desk.type(css("[aria-label='Need 1'] input"), "5")
+    desk.click("Add someone who needs it")
+    fill_in_need(desk, 3, "Cy, Press officer", "5")
+    desk.click("Save fact")
+    expect desk.texts(css(".prepared .plan b")) == ["Ana", "Dee", "Bo", "Cy"]
+
+    desk.click("Edit New magnitude")
+    desk.type(css("[aria-label='Need 3'] input"), "0.5")
+    desk.click("Drop need 2")
+    desk.click("Save fact")
+    expect desk.texts(css(".prepared .plan"))
+      == ["Ana gets it first · Cy needs it within 0:30 · Dee needs it within 5:00"]
+
+    desk.click("Edit New magnitude")
+    desk.click("Drop need 1")
+    desk.click("Save fact")
+    expect desk.texts(css(".prepared .plan")) == ["Ana gets it first · Dee needs it within 5:00"]
+  })
+}
+
+test "the form says which need is wrong, and saves nothing" with test_tabs {
+  play(() => {
+    (team, _, _) = three_needs()
+    (planned, desk) = (only_plan(team), team.cora.open(team))
+    desk.click("Edit New magnitude")
+    for (player, note, reason) in [
+      ("Bo, Duty seismologist", "Bo is already listed.", "A player can't need it twice."),
+      (
+        "Ana, Field technician",
+        "Ana already gets it first.",
+        "Give it first to someone who doesn't need it.",
+      ),
+    ] {
+      fill_in_need(desk, 3, player, "5")
+      desk.click("Save fact")
+      expect desk.has_text(css("dialog"), reason)
+      expect desk.texts(css("[aria-label='Need 3'] small.danger")) == [note]
+    }
+
+    fill_in_need(desk, 3, "Dee, Shift lead", "0")
+    desk.click("Save fact")
+    expect desk.texts(css("[aria-label='Need 3'] small")) == ["Allow from 0.1 to 1,440 minutes."]
+
+    for _ in 0..3 { desk.click("Drop need 1") }
+    desk.click("Save fact")
+    expect desk.texts(css(".field-error")) == ["Add at least one person who needs it."]
+    expect only_plan(team) == planned
+  })
+}
+
+test "needs that are added and dropped on two screens at once are merged" with test_tabs {
+  play(() => {
+    (team, _, _) = three_needs()
+    (one, other) = (team.cora.open(team), team.cora.open(team))
+    for desk in [copy one, copy other] { desk.click("Edit New magnitude") }
+    one.click("Add someone who needs it")
+    fill_in_need(one, 4, "Eli, Analyst", "3")
+    other.click("Drop need 1")
+    other.click("Save fact")
+    wait(3s)
+
+    // The first press only shows what the other screen changed.
+    one.click("Save fact")
+    expect only_plan(team).needs.size == 2
+    one.click("Save fact")
+    expect one.texts(css(".prepared .plan b")) == ["Ana", "Cy", "Eli", "Dee"]
+  })
+}
+
+test "a double click drops one need, and not the one that moves under the pointer" with test_tabs {
+  play(() => {
+    (team, _, _) = three_needs()
+    desk = team.cora.open(team)
+    desk.click("Edit New magnitude")
+    desk.double_click("Drop need 1")
+    expect desk.count(css(".need")) == 2
   })
 }

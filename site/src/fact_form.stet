@@ -1,11 +1,13 @@
 // The form for a fact, whether it's new or being edited.
 import editing { Draft }
-import ../../share/needs { Allowance }
+import icons { Icon }
+import ../../share/needs { Allowance, Need, shortest_first }
 import ../../src/drills { Overview }
 import ../../src/facts { Plan, PreparedFact }
 import ../../src/players
 import ../../src/state { Headline, Prose }
 import ./layout { Field, FormButtons, FormDialog, TextField }
+import ./player_parts { name_in }
 
 // A fact to start from. The controller still has to say who gets it and who needs it.
 data Example { key label: Text, headline: Headline, detail: Prose, minutes: Allowance }
@@ -49,7 +51,7 @@ pub view NewFactDialog(drill: Overview, on.close) {
   fn fill_in(example: Example) {
     @draft.headline.set(example.headline)
     @draft.detail.set(example.detail)
-    @draft.needs[0].minutes.set(example.minutes)
+    if not @draft.needs.is_empty() { @draft.needs[0].minutes.set(example.minutes) }
   }
 
   <FormDialog title="New fact" on.close={on.close()}>
@@ -67,7 +69,7 @@ pub view NewFactDialog(drill: Overview, on.close) {
           <button type="button" class="small" on.click={fill_in(example)}>{example.label}</button>
         }
       </div>
-      <PlanFields drill={drill} plan={edit @draft}/>
+      <PlanFields drill={drill} saved={[]} plan={edit @draft}/>
       <FormButtons submit="Save fact" on.cancel={on.close()}/>
     </form>
   </FormDialog>
@@ -85,29 +87,76 @@ pub view EditFactDialog(drill: Overview, fact: PreparedFact, on.close) {
         on.close()
       }
     >
-      <PlanFields drill={drill} plan={edit @draft}/>
+      <PlanFields drill={drill} saved={fact.plan.needs} plan={edit @draft}/>
       <FormButtons submit="Save fact" on.cancel={on.close()}/>
     </form>
   </FormDialog>
 }
 
-view PlanFields(drill: Overview, edit plan: Draft<Plan>) {
+// `saved` has the needs that the fact had when the form was opened.
+view PlanFields(drill: Overview, saved: [Need], edit plan: Draft<Plan>) {
+  // The draft keeps the order that they were entered in, and no row moves while it's being typed
+  // in.
+  var listed = shortest_first(saved).map(need => need.id)
+  live ids = @plan.needs.map(need => need.id.value() else panic("every row is given an id"))
+  live ranks = @ids.map(id => @listed.find(id) else @listed.size)
+  live rows = @ranks.sorted_indexes((a, b) => a < b)
+  live people = @rows.map(at => Text(@plan.needs[at].person.text()))
+
+  // A Plan's own rules stop the form, but their messages can't name anyone.
+  fn problem_with(row: Int) -> Text? {
+    person = @people[row]
+    if person.is_empty() { return none }
+    name = name_in(drill.players, person)
+    if person == @plan.first_recipient.text() { return "{name} already gets it first." }
+    if @people[..row].has(person) { return "{name} is already listed." }
+    none
+  }
+
   <Field label="The fact" value={edit @plan.headline} required autofocus/>
   <TextField label="Details (optional)" value={edit @plan.detail}/>
-  <div class="pair">
-    <PlayerSelect label="First recipient" drill={drill} chosen={edit @plan.first_recipient}/>
-    <PlayerSelect label="Who needs it" drill={drill} chosen={edit @plan.needs[0].person}/>
+  <PlayerSelect label="First recipient" drill={drill} chosen={edit @plan.first_recipient}/>
+  for row, at in @rows key @ids[at] {
+    <div class="need" role="group" aria-label="Need {row + 1}">
+      <PlayerSelect
+        label="Who needs it"
+        drill={drill}
+        chosen={edit @plan.needs[at].person}
+        problem={problem_with(row)}
+      />
+      <Field
+        label="Allowance in minutes"
+        inputmode="decimal"
+        value={edit @plan.needs[at].minutes}
+        required
+      />
+      <button
+        type="button"
+        class="ghost icon"
+        aria-label="Drop need {row + 1}"
+        on.click={_ = @plan.needs.remove(at)}
+      >
+        <Icon name={icons.x}/>
+      </button>
+    </div>
+  }
+  <div>
+    <button
+      type="button"
+      class="small"
+      form-part={edit @plan.needs}
+      on.click={@plan.needs.add().id.set(Random.below(1 << 50))}
+    >
+      <Icon name={icons.plus}/>
+      "Add someone who needs it"
+    </button>
   </div>
-  <Field
-    label="Allowance in minutes"
-    inputmode="decimal"
-    value={edit @plan.needs[0].minutes}
-    required
-  />
-  <p class="muted">"Players won't see who needs it, or the allowance, until the drill ends."</p>
+  <p class="muted">
+    "Players won't see who needs it, how many do, or the allowances, until the drill ends."
+  </p>
 }
 
-view PlayerSelect(label: Str, drill: Overview, edit chosen: Draft<Text>) {
+view PlayerSelect(label: Str, drill: Overview, edit chosen: Draft<Text>, problem: Text? = none) {
   live leavers = Server.players.leavers(drill.id)
 
   <div>
@@ -121,5 +170,6 @@ view PlayerSelect(label: Str, drill: Overview, edit chosen: Draft<Text>) {
         }
       </select>
     </label>
+    if problem is some(text) { <small class="danger" role="alert">{text}</small> }
   </div>
 }

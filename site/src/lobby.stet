@@ -42,7 +42,7 @@ pub view HowToPlay() {
     <ol class="stack">
       <li>"The controller will hand invented facts to some of you."</li>
       <li>
-        "Each fact is needed by one person, within a time limit. You won't be told who, or how soon, so go by people's posts."
+        "Each fact is needed by one or more people, each within a time limit. You won't be told who, how many or how soon, so go by people's posts."
       </li>
       <li>
         "Message your colleagues, and "
