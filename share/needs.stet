@@ -8,10 +8,15 @@ pub data Need { key id: Int, person: Text, minutes: Allowance }
 
 // A fact keeps its needs as they were entered, and they're listed in this order everywhere.
 pub fn shortest_first(needs: [Need]) -> List<Need> {
-  claim every i in 1..result.size { result[i - 1].minutes <= result[i].minutes }
-  claim keeps_ties(result, needs, (a, b) => a.minutes < b.minutes)
+  claim is_shortest_first(result, needs)
 
   needs.sorted_by(need => need.minutes)
+}
+
+// Each need is listed once, and ties stay in the order entered.
+pub spec fn is_shortest_first(listed: [Need], entered: [Need]) -> Bool {
+  (every i in 1..listed.size { listed[i - 1].minutes <= listed[i].minutes })
+    and keeps_ties(listed, entered, (a, b) => a.minutes < b.minutes)
 }
 
 test "the shortest allowance comes first, and ties stay in the order entered" {

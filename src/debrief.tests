@@ -273,7 +273,7 @@ test "when a fact is passed on just as it's received, its route is whole or it h
 
       team.end()
       traced = team.cy.client.send(Server.debrief.get(team.drill)).traces[0]
-      route = traced.route.map(leg => leg.recipient)
+      route = traced.deliveries[0].route.map(leg => leg.recipient)
       if statuses == [200, 200] {
         expect route == [team.bo.id, team.cy.id] and traced.holders.is_empty()
       } else {

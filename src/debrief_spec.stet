@@ -30,8 +30,8 @@ pub spec fn lists_all_messages(listed: [SentMessage], db: State, drill_id: Text)
   }
 }
 
-// Each released fact has one trace, which is true to all of the drill's messages. It has a route
-// just if it arrived.
+// Each released fact has one trace, which is true to all of the drill's messages. Each of its
+// needs has a route just if it was met.
 pub spec fn traces_all_releases(traces: [Trace], db: State, drill_id: Text) -> Bool {
   envelopes = transcript(db, drill_id).map(message => message.envelope)
   (every number: Int {
@@ -43,7 +43,7 @@ pub spec fn traces_all_releases(traces: [Trace], db: State, drill_id: Text) -> B
     and (every traced in traces {
       fact_at(db, (drill_id, traced.number)) == some(fact_of(traced).1)
         and is_true_to(traced, envelopes)
-        and traced.route.is_empty() == (traced.delay is none)
+        and traced.deliveries.all(it => it.route.is_empty() == (it.delay is none))
     })
 }
 
@@ -120,7 +120,7 @@ proof fn same_first_messages(one: State, other: State, drill_id: Text, count: Si
   if count > 0 { same_first_messages(one, other, drill_id, count - 1) }
 }
 
-// This is why a fact that arrived has a route.
+// This is why a need that was met has a route.
 proof fn saved_senders_knew(db: State, drill_id: Text, number: Int, first_recipient: Text) {
   require is_valid(db) and are_all_messages(transcript(db, drill_id), db, drill_id)
   require fact_at(db, (drill_id, number))?.plan.first_recipient == first_recipient
@@ -148,7 +148,9 @@ pub proof fn traces_cover_the_drill(
     fact_at(db, (drill_id, traced.number)) == some(fact_of(traced).1)
   }
 
-  prove every traced in traces { traced.route.is_empty() == (traced.delay is none) } by {
+  prove every traced in traces {
+    traced.deliveries.all(it => it.route.is_empty() == (it.delay is none))
+  } by {
     saved_senders_knew(db, drill_id, traced.number, traced.plan.first_recipient)
   }
 

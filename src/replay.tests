@@ -39,8 +39,8 @@ fn Cast.new(now: Moment) -> Cast {
 fn Cast.id(self, name: Name) -> Text { @ids[Int(name)] }
 
 fn Cast.plans(self) -> List<Plan> {
-  (ana, bo, cy) = (@id(:ana), @id(:bo), @id(:cy))
-  [plan_for("Down", ana, [(cy, 1.0)]), plan_for("Rumor", bo, [(ana, 1.0)])]
+  (ana, bo, cy, di) = (@id(:ana), @id(:bo), @id(:cy), @id(:di))
+  [plan_for("Down", ana, [(cy, 1.0)]), plan_for("Rumor", bo, [(ana, 1.0), (di, 1.0)])]
 }
 
 fn Cast.tx(self, user_id: Str, now: Moment) -> Tx {
@@ -158,13 +158,20 @@ fn check_debrief(db: State, cast: Cast, shift: Shift, replay: Replay) {
   for traced in shown.traces {
     (plan, heard) = (plans[traced.number - 1], replay.heard[traced.number - 1])
     released = heard.get(plan.first_recipient)?.at else panic("it wasn't released")
-    arrival = heard.get(plan.needs[0].person)
-    expect traced.delay == arrival.map(it => 1s * max((it.at - released).ms(), 0).ceil_div(1_000))
-    expect [plan.first_recipient] + traced.route.map(leg => leg.recipient)
-      == (arrival?.route else [plan.first_recipient])
+    expect traced.deliveries.map(it => it.need) == plan.needs
+    for delivery in traced.deliveries {
+      arrival = heard.get(delivery.need.person)
+      expect delivery.delay
+        == arrival.map(it => 1s * max((it.at - released).ms(), 0).ceil_div(1_000))
+      expect [plan.first_recipient] + delivery.route.map(leg => leg.recipient)
+        == (arrival?.route else [plan.first_recipient])
+    }
+
     expect traced.stops.map(stop => stop.person) == heard.keys()
-    expect traced.holders
-      == heard.keys().filter(it => it != plan.needs[0].person and heard.get(it)?.told == [])
+    needers = plan.needs.map(need => need.person)
+    var holders = heard.keys().filter(it => heard.get(it)?.told == [])
+    if needers.all(it => heard.has(it)) { holders.retain(it => not needers.has(it)) }
+    expect traced.holders == holders
   }
 }
 

@@ -1,8 +1,9 @@
 // What the debrief has to say of a fact, given its drill's messages in the order that they were
 // sent. tracing.stet is proved to say it. None of this runs.
+import ../share/needs { is_shortest_first }
 import ../share/timing { clocked }
 import ./state { Envelope, Fact }
-import ./tracing { Handover, Trace }
+import ./tracing { Delivery, Handover, Trace }
 
 // There's one trace for each fact that was released, from the earliest on.
 pub spec fn are_traces_of(traces: [Trace], facts: [(Int, Fact)], envelopes: [Envelope]) -> Bool {
@@ -17,22 +18,24 @@ pub spec fn fact_of(traced: Trace) -> (Int, Fact) {
 
 pub spec fn is_true_to(traced: Trace, envelopes: [Envelope]) -> Bool {
   opaque
-  has_its_delay(traced, envelopes)
+  is_shortest_first(traced.deliveries.map(it => it.need), traced.plan.needs)
     and has_its_holders(traced, envelopes)
     and has_its_handovers(traced, envelopes)
     and has_its_stops(traced)
-    and has_its_route(traced, envelopes)
+    and every delivery in traced.deliveries {
+      has_its_delay(traced, delivery, envelopes) and has_its_route(traced, delivery, envelopes)
+    }
 }
 
 pub spec fn brings(envelope: Envelope, number: Int, person: Str) -> Bool {
   envelope.recipient == person and envelope.facts.has(number)
 }
 
-// The delay runs from the release to the first message that brings the fact to whoever needs it.
-pub spec fn has_its_delay(traced: Trace, envelopes: [Envelope]) -> Bool {
-  match envelopes.find_where(it => brings(it, traced.number, traced.plan.needs[0].person)) {
-    some(first) => traced.delay == some(clocked(traced.released, envelopes[first].sent))
-    none => traced.delay is none
+// A need's delay runs from the release to the first message that brings the fact to that person.
+pub spec fn has_its_delay(traced: Trace, delivery: Delivery, envelopes: [Envelope]) -> Bool {
+  match envelopes.find_where(it => brings(it, traced.number, delivery.need.person)) {
+    some(first) => delivery.delay == some(clocked(traced.released, envelopes[first].sent))
+    none => delivery.delay is none
   }
 }
 
@@ -56,16 +59,21 @@ pub spec fn is_first_pass(passed: Duration?, person: Str, handovers: [Handover])
   }
 }
 
+// If anyone who needed it never got it, its holders are everyone who had it and never passed it
+// along. Otherwise they're those people, less all who needed it.
 pub spec fn has_its_holders(traced: Trace, envelopes: [Envelope]) -> Bool {
   (number, plan) = (traced.number, traced.plan)
+  was_anyone_missed =
+    plan.needs.any(need => not envelopes.any(it => brings(it, number, need.person)))
   every person: Text {
     has_had_it = person == plan.first_recipient or envelopes.any(it => brings(it, number, person))
     has_passed_it = any at in 0..traced.handovers.size {
       passes_along(person, at, traced.handovers)
     }
 
+    has_needed_it = plan.needs.any(need => need.person == person)
     traced.holders.has(person)
-      == (has_had_it and not has_passed_it and person != plan.needs[0].person)
+      == (has_had_it and not has_passed_it and (was_anyone_missed or not has_needed_it))
   }
 }
 
@@ -135,14 +143,14 @@ pub spec fn is_first_news(leg: Handover, first_recipient: Str, handovers: [Hando
     and earlier < at
 }
 
-// A fact that arrived has a route, which ends at its delay. That can only fail if someone passed on
+// A need that was met has a route, which ends at its delay. That can only fail if someone passed on
 // a fact before they had it.
-pub spec fn has_its_route(traced: Trace, envelopes: [Envelope]) -> Bool {
-  (plan, route) = (traced.plan, traced.route)
+pub spec fn has_its_route(traced: Trace, delivery: Delivery, envelopes: [Envelope]) -> Bool {
+  (first_recipient, route) = (traced.plan.first_recipient, delivery.route)
   match route.last() {
-    some(last) => is_route(route, plan.needs[0].person, plan.first_recipient, traced.handovers)
-      and traced.delay == some(last.after)
-    none => traced.delay is none or not senders_knew(envelopes, traced.number, plan.first_recipient)
+    some(last) => is_route(route, delivery.need.person, first_recipient, traced.handovers)
+      and delivery.delay == some(last.after)
+    none => delivery.delay is none or not senders_knew(envelopes, traced.number, first_recipient)
   }
 }
 

@@ -2,6 +2,7 @@
 part tracing_proofs
 
 import time { Seconds }
+import ../share/needs { Need, shortest_first }
 import ../share/timing { clocked }
 import ./state { Envelope, Fact, Plan }
 import ./trace_spec
@@ -15,6 +16,10 @@ pub data Handover { sender: Text, recipient: Text, after: Seconds }
 // Someone who knew the fact: when they learned it, and when they first passed it along.
 pub data Stop { key person: Text, received: Seconds, passed: Seconds? }
 
+// How one need fared. `route` has the handovers that first brought the fact to that person, and is
+// empty if none did.
+pub data Delivery { need: Need, delay: Seconds?, route: List<Handover> }
+
 pub data Trace {
   key number: Int,
   plan: Plan,
@@ -22,9 +27,8 @@ pub data Trace {
   handovers: List<Handover>,
   // In the order that they learned it.
   stops: List<Stop>,
-  delay: Seconds?,
-  // The handovers that first brought it to the person who needs it. It's empty if none did.
-  route: List<Handover>,
+  // One for each need, with the shortest allowance first.
+  deliveries: List<Delivery>,
   // Those who held it without passing it along.
   holders: List<Text>,
 }
@@ -63,22 +67,30 @@ pub fn trace(number: Int, plan: Plan, released: Moment, envelopes: [Envelope]) -
   })
 
   prove identical(handovers, handovers_of(envelopes, number, released))
-  proof first_handover_is_first_message(envelopes, number, released, plan.needs[0].person)
   proof same_people(envelopes, number, released)
   proof handovers_follow_messages(envelopes, number, released, plan.first_recipient)
   knowers = knowers_of(plan.first_recipient, handovers)
   stops = knowers.map(person => stop_at(person, plan.first_recipient, handovers))
-  arrival =
-    envelopes.first_where(it => it.recipient == plan.needs[0].person and it.facts.has(number))
+  deliveries =
+    shortest_first(plan.needs).map(need => { delivery_of(need, plan.first_recipient, handovers) })
+
   Trace {
     number,
     plan,
     released,
-    delay: arrival.map(it => clocked(released, it.sent)),
-    route: route_to(plan.needs[0].person, plan.first_recipient, handovers) else [],
-    holders: holders_among(stops, plan.needs[0].person),
+    holders: holders_among(stops, deliveries),
+    deliveries,
     stops,
     handovers,
+  }
+}
+
+// This isn't given the fact's other needs, so they can't make a difference to it.
+fn delivery_of(need: Need, first_recipient: Str, handovers: [Handover]) -> Delivery {
+  Delivery {
+    need,
+    delay: handovers.first_where(it => it.recipient == need.person)?.after,
+    route: route_to(need.person, first_recipient, handovers) else [],
   }
 }
 
@@ -124,13 +136,23 @@ fn first_pass(person: Str, handovers: [Handover]) -> Seconds? {
   none
 }
 
-fn holders_among(stops: [Stop], needed_by: Str) -> List<Text> {
+// Someone who needed a fact only answers for passing it along if another who needed it never got
+// it.
+fn holders_among(stops: [Stop], deliveries: [Delivery]) -> List<Text> {
   claim every person: Text {
     result.has(person)
-      == (person != needed_by and stops.any(it => it.person == person and it.passed is none))
+      == (stops.any(it => it.person == person and it.passed is none)
+        and (deliveries.any(it => it.delay is none)
+          or deliveries.all(it => it.need.person != person)))
   }
 
-  stops.filter(it => it.person != needed_by and it.passed is none).map(it => it.person)
+  have_all_got_it = deliveries.all(it => it.delay is not none)
+  stops
+    .filter(
+      stop => stop.passed is none
+        and not (have_all_got_it and deliveries.any(it => it.need.person == stop.person))
+    )
+    .map(stop => stop.person)
 }
 
 // Follows the fact backward, from each person to whoever told them first.

@@ -1,4 +1,5 @@
-import ../share/needs { Need }
+import ../share/needs { Allowance, Need }
+import ./team { plan_for }
 
 const start = Moment.from_seconds(1_000)
 
@@ -14,11 +15,16 @@ fn sent(sender: Str, recipient: Str, after: Duration, facts: List<Int> = [1]) ->
   Envelope { sender, recipient, sent: start + after, facts }
 }
 
-fn path(traced: Trace) -> List<Text> { traced.route.map(it => "{it.sender}>{it.recipient}") }
+fn path(delivery: Delivery) -> List<Text> { delivery.route.map(it => "{it.sender}>{it.recipient}") }
+
+fn only(traced: Trace) -> Delivery {
+  [delivery] = traced.deliveries else panic("it has one need")
+  delivery
+}
 
 test "a fact that nobody passes on is held by its first recipient" {
   traced = trace(1, to_cy, start, [sent("ana", "cy", 5s, facts: each([], [2]))])
-  expect traced.delay is none and traced.route.is_empty() and traced.holders == ["ana"]
+  expect only(traced).delay is none and only(traced).route.is_empty() and traced.holders == ["ana"]
 }
 
 test "the route is the one that arrived first, and not the shortest" {
@@ -31,7 +37,7 @@ test "the route is the one that arrived first, and not the shortest" {
     sent("cy", "ed", 50s),
   ])
 
-  expect traced.delay == 30s and path(traced) == ["ana>bo", "bo>cy"]
+  expect only(traced).delay == 30s and path(only(traced)) == ["ana>bo", "bo>cy"]
   expect traced.holders == ["di", "ed"]
   expect traced.stops[0] == Stop { person: "ana", received: 0s, passed: 5s }
 }
@@ -39,18 +45,30 @@ test "the route is the one that arrived first, and not the shortest" {
 test "of two messages in the same instant, the one that was saved first counts" {
   traced =
     trace(1, to_cy, start, [sent("ana", "bo", 0s), sent("bo", "cy", 0s), sent("ana", "cy", 0s)])
-  expect traced.delay == 0s and path(traced) == ["ana>bo", "bo>cy"]
+  expect only(traced).delay == 0s and path(only(traced)) == ["ana>bo", "bo>cy"]
 }
 
 test "a delay is rounded up, and is never negative if the clock is set back" {
-  expect trace(1, to_cy, start, [sent("ana", "cy", 5m + 1ms)]).delay == 5m + 1s
-  expect trace(1, to_cy, start, [sent("ana", "cy", -1h)]).delay == 0s
+  expect only(trace(1, to_cy, start, [sent("ana", "cy", 5m + 1ms)])).delay == 5m + 1s
+  expect only(trace(1, to_cy, start, [sent("ana", "cy", -1h)])).delay == 0s
+}
+
+test "someone who needed a fact holds it only if another who needed it never got it" {
+  plan = plan_for("Down", "ana", [("di", 5.0), ("bo", 1.0), ("cy", 2.0)])
+  messages = [sent("ana", "bo", 30s), sent("ana", "ed", 40s), sent("bo", "cy", 150s)]
+  missed = trace(1, plan, start, messages)
+  expect missed.deliveries.map(it => it.delay) == [some(30s), some(150s), none]
+  expect path(missed.deliveries[1]) == ["ana>bo", "bo>cy"] and missed.holders == ["ed", "cy"]
+  expect trace(1, plan, start, messages + [sent("ana", "di", 1h)]).holders == ["ed"]
 }
 
 type Name = ana | bo | cy | di | ed
 
 // The model plays the drill forward. Each player keeps the route by which they first heard.
-test "a trace agrees with a replay of the drill" (moves: List<(Name, Name, Bool, u8)>) {
+test "a trace agrees with a replay of the drill" (
+  wanted: List<(Name, Bool)>,
+  moves: List<(Name, Name, Bool, u8)>,
+) {
   var envelopes = List<Envelope>(), time = 0s
   var routes = Map<Text, List<Text>>()
   var heard = Map<Text, Duration>()
@@ -71,11 +89,28 @@ test "a trace agrees with a replay of the drill" (moves: List<(Name, Name, Bool,
     _ = routes.get_or_insert(to.name, onward)
   }
 
-  traced = trace(1, to_cy, start, envelopes)
-  expect traced.delay == heard.get("cy") and path(traced) == (routes.get("cy") else [])
+  // Each person is allowed one minute or two. Cy needs it if nobody else does.
+  var needs = List<(Text, Allowance)>()
+  for (name, is_urgent) in wanted {
+    if name == :ana or needs.any(it => it.0 == name.name) { continue }
+    needs.push((name.name, if is_urgent { 1.0 } else { 2.0 }))
+  }
+
+  if needs.is_empty() { needs.push(("cy", 2.0)) }
+  traced = trace(1, plan_for("Down", "ana", needs), start, envelopes)
+  expect traced.deliveries.map(it => (it.need.person, it.need.minutes))
+    == needs.filter(it => it.1 == 1.0) + needs.filter(it => it.1 == 2.0)
+  for delivery in traced.deliveries {
+    person = delivery.need.person
+    expect delivery.delay == heard.get(person) and path(delivery) == (routes.get(person) else [])
+    expect only(trace(1, Plan { ..to_cy, needs: [delivery.need] }, start, envelopes)) == delivery
+  }
+
   expect traced.stops
     == heard.map((person, received) => Stop { person, received, passed: passed.get(person) })
-  expect traced.holders == heard.keys().filter(person => person != "cy" and not passed.has(person))
+  var holders = heard.keys().filter(person => not passed.has(person))
+  if needs.all(it => heard.has(it.0)) { holders.retain(person => needs.all(it => it.0 != person)) }
+  expect traced.holders == holders
 }
 
 test "each released fact is traced once, from the earliest on, and ties keep their order" {
@@ -87,5 +122,6 @@ test "each released fact is traced once, from the earliest on, and ties keep the
   ]
 
   traces = trace_all(facts, [sent("ana", "cy", 90s, facts: [1, 4])])
-  expect traces.map(it => (it.number, it.delay)) == [(3, none), (4, some(90s)), (1, some(30s))]
+  expect traces.map(it => (it.number, only(it).delay))
+    == [(3, none), (4, some(90s)), (1, some(30s))]
 }

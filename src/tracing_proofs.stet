@@ -81,11 +81,15 @@ pub proof fn messengers_are_not_holders(traced: Trace, envelopes: [Envelope]) {
   require trace_spec.is_true_to(traced, envelopes)
   require senders_knew(envelopes, traced.number, traced.plan.first_recipient)
 
-  claim every leg in traced.route { not traced.holders.has(leg.sender) }
+  claim every delivery in traced.deliveries {
+    every leg in delivery.route { not traced.holders.has(leg.sender) }
+  }
 
   handovers_follow_messages(envelopes, traced.number, traced.released, traced.plan.first_recipient)
-  prove every leg in traced.route {
-    learned_at(leg.recipient, traced.plan.first_recipient, traced.handovers) is some(at)
-      and passes_along(leg.sender, at, traced.handovers)
+  prove every delivery in traced.deliveries {
+    every leg in delivery.route {
+      learned_at(leg.recipient, traced.plan.first_recipient, traced.handovers) is some(at)
+        and passes_along(leg.sender, at, traced.handovers)
+    }
   }
 }

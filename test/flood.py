@@ -81,7 +81,7 @@ def play(log):
     assert cy.send("room/get", drill_id=drill)["messages"] == []
     assert len(bo.send("room/get", drill_id=drill)["messages"]) == messages
     bo.send("room/send", drill_id=drill, recipient=cy_id, text="", facts=[1])
-    assert len(admin.send("facts/progress", drill_id=drill)[0]["route"]) == 2
+    assert len(admin.send("facts/progress", drill_id=drill)[0]["deliveries"][0]["route"]) == 2
 
     admin.send("drills/end", id=drill)
     assert len(cy.send("debrief/get", drill_id=drill)["messages"]) == messages + 1

@@ -91,7 +91,7 @@ view RepeatButton(id: Str) {
 
 view Totals(findings: [Finding], message_count: Int) {
   live cut_short = findings.count(it => it.status is :open)
-  live slowest = findings.filter_map(it => it.trace.delay).max()
+  live slowest = findings.filter_map(it => it.trace.deliveries[0].delay).max()
 
   <dl class="stats card">
     <div class="outcome-on_time">

@@ -16,7 +16,7 @@ pub view FactReport(
   started: Moment,
 ) {
   live trace = finding.trace
-  live needer = players.first_where(player => player.id == @trace.plan.needs[0].person)
+  live needer = players.first_where(player => player.id == @trace.deliveries[0].need.person)
     else panic("a debrief is only asked for once its list of players is final")
 
   <article class="card report outcome-{finding.status.name}" aria-label={@trace.plan.headline}>
@@ -35,7 +35,7 @@ pub view FactReport(
       <div class="way">
         <dt>"Route"</dt>
         <dd>
-          if @trace.delay is none {
+          if @trace.deliveries[0].delay is none {
             <Spread finding={finding} players={players}/>
           } else {
             <Route trace={@trace} players={players}/>
@@ -53,7 +53,7 @@ pub view FactReport(
 }
 
 view Delay(finding: Finding) {
-  if finding.trace.delay is some(delay) {
+  if finding.trace.deliveries[0].delay is some(delay) {
     margin = stopwatch((finding.allowance - delay).abs())
     <strong>{stopwatch(delay)}</strong>
     if finding.status is :late { " {margin} over" } else { " {margin} to spare" }
@@ -79,11 +79,11 @@ view Spread(finding: Finding, players: [Participant]) {
 view Holders(finding: Finding, players: [Participant]) {
   // The stops are in the order that people heard, which their times can't tell within a second.
   live arrival =
-    finding.trace.stops.find_where(it => it.person == finding.trace.plan.needs[0].person)
+    finding.trace.stops.find_where(it => it.person == finding.trace.deliveries[0].need.person)
 
   if finding.trace.holders.is_empty() {
-    if finding.trace.delay is none {
-      "Everyone who had it passed it on, but never to {name_in(players, finding.trace.plan.needs[0].person)}."
+    if finding.trace.deliveries[0].delay is none {
+      "Everyone who had it passed it on, but never to {name_in(players, finding.trace.deliveries[0].need.person)}."
     } else {
       "Nobody"
     }

@@ -9,15 +9,22 @@ pub data Finding { trace: Trace, allowance: Duration, length: Duration, status: 
 pub fn Finding.new(trace: Trace, ended: Moment) -> Finding {
   // Only a fact that hadn't arrived, and still had time at the end, is left out of the count.
   claim (result.status is :open)
-    == (trace.delay is none and ended - trace.released <= duration_of(trace.plan.needs[0].minutes))
-  claim match trace.delay {
+    == (trace.deliveries[0].delay is none
+      and ended - trace.released <= duration_of(trace.deliveries[0].need.minutes))
+  claim match trace.deliveries[0].delay {
     some(delay) => result.status
-      == if delay <= duration_of(trace.plan.needs[0].minutes) { :on_time } else { :late }
+      == if delay <= duration_of(trace.deliveries[0].need.minutes) { :on_time } else { :late }
     none => result.status is :open | :overdue
   }
 
-  (allowance, length) = (duration_of(trace.plan.needs[0].minutes), clocked(trace.released, ended))
-  Finding { trace, allowance, length, status: outcome.outcome(trace.delay, allowance, length) }
+  (allowance, length) =
+    (duration_of(trace.deliveries[0].need.minutes), clocked(trace.released, ended))
+  Finding {
+    trace,
+    allowance,
+    length,
+    status: outcome.outcome(trace.deliveries[0].delay, allowance, length),
+  }
 }
 
 // How long someone had the fact before they passed it on, or else before the drill ended.

@@ -23,7 +23,7 @@ PlayerRecord is fields.Fields
 
 spec fn had_to_pass(finding: Finding, person: Str) -> Bool {
   finding.trace.stops.any(it => it.person == person)
-    and finding.trace.plan.needs[0].person != person
+    and finding.trace.deliveries[0].need.person != person
 }
 
 fn PlayerRecord.new(
@@ -42,7 +42,7 @@ fn PlayerRecord.new(
   var record = PlayerRecord { id: player.id, name: player.name, post: player.post, sent }
   for finding in findings {
     stop = finding.trace.stops.first_where(it => it.person == player.id) else continue
-    if finding.trace.plan.needs[0].person == player.id {
+    if finding.trace.deliveries[0].need.person == player.id {
       record.needed += 1
     } else if finding.is_held_by(player.id) {
       if finding.status is not :open { record.held += 1 }

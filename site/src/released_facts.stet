@@ -27,10 +27,10 @@ pub view ReleasedFacts(drill: Overview) {
 }
 
 view ReleasedFact(trace: Trace, players: [Participant]) {
-  live allowance = duration_of(trace.plan.needs[0].minutes)
+  live allowance = duration_of(trace.deliveries[0].need.minutes)
   live elapsed = time_between(trace.released, clock.now).round_down(1s)
-  live status = outcome.outcome(trace.delay, @allowance, @elapsed)
-  live taken = trace.delay else @elapsed
+  live status = outcome.outcome(trace.deliveries[0].delay, @allowance, @elapsed)
+  live taken = trace.deliveries[0].delay else @elapsed
 
   <li class="released outcome-{@status.name}">
     <header>
@@ -40,11 +40,11 @@ view ReleasedFact(trace: Trace, players: [Participant]) {
     <div class="allowance" aria-hidden="true">
       <div style.width="{min(100, @taken * 100 / @allowance)}%"></div>
     </div>
-    if trace.delay is none {
+    if trace.deliveries[0].delay is none {
       knowers = locale.list(trace.stops.map(stop => name_in(players, stop.person)))
       <p class="whereabouts">
         "Known to {knowers}. "
-        <b>{name_in(players, trace.plan.needs[0].person)}</b>
+        <b>{name_in(players, trace.deliveries[0].need.person)}</b>
         " needs it."
       </p>
     } else {

@@ -5,11 +5,11 @@ import ../../src/tracing { Trace }
 import ./player_parts { name_in }
 
 pub view Route(trace: Trace, players: [Participant]) {
-  live times = leg_times(trace.route.map(leg => leg.after))
+  live times = leg_times(trace.deliveries[0].route.map(leg => leg.after))
 
   <ol class="route" aria-label="Route">
     <li><span class="stop">{name_in(players, trace.plan.first_recipient)}</span></li>
-    for i, leg in trace.route key i {
+    for i, leg in trace.deliveries[0].route key i {
       <li>
         <span class="leg">{stopwatch(@times[i])}</span>
         " "

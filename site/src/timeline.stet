@@ -18,7 +18,7 @@ data Frame { lanes: List<Text>, span: Duration }
 
 fn Frame.new(finding: Finding) -> Frame {
   var lanes = finding.trace.stops.map(stop => stop.person)
-  lanes.push_unique(finding.trace.plan.needs[0].person)
+  lanes.push_unique(finding.trace.deliveries[0].need.person)
   last_message = finding.trace.handovers.map(it => it.after).max() else 0s
   Frame { lanes, span: max(finding.allowance, last_message) * 5 / 4 }
 }
@@ -39,7 +39,7 @@ fn Frame.ticks(self) -> List<Duration> {
 
 pub view Timeline(finding: Finding, players: [Participant]) {
   live frame = Frame(finding)
-  live needed_by = finding.trace.plan.needs[0].person
+  live needed_by = finding.trace.deliveries[0].need.person
 
   <figure class="timeline">
     <ol class="lanes">
@@ -62,7 +62,11 @@ pub view Timeline(finding: Finding, players: [Participant]) {
       <Axis frame={@frame} finding={finding}/>
       for stop in finding.trace.stops { <Bar frame={@frame} finding={finding} stop={stop}/> }
       for i, handover in finding.trace.handovers key i {
-        <Arrow frame={@frame} handover={handover} is_on_route={finding.trace.route.has(handover)}/>
+        <Arrow
+          frame={@frame}
+          handover={handover}
+          is_on_route={finding.trace.deliveries[0].route.has(handover)}
+        />
       }
     </svg>
   </figure>
@@ -100,7 +104,7 @@ view Bar(frame: Frame, finding: Finding, stop: Stop) {
   live start = frame.x(stop.received)
   live y = frame.y(stop.person)
 
-  if stop.person == finding.trace.plan.needs[0].person {
+  if stop.person == finding.trace.deliveries[0].need.person {
     <circle class="arrival" cx="{@start}%" cy="{@y}" r="7"/>
   } else {
     <line
