@@ -6,7 +6,9 @@ import ./facts { Plan }
 import ./main { play }
 import ./people
 import ./players
-import ./team { Team, gather, hire, plan_for, three_needs }
+import ./rerun
+import ./room { Room }
+import ./team { Actor, Team, gather, hire, plan_for, three_needs }
 import ./drills
 
 with scenarios
@@ -227,5 +229,61 @@ test "a double click drops one need, and not the one that moves under the pointe
     desk.click("Edit New magnitude")
     desk.double_click("Drop need 1")
     expect desk.count(css(".need")) == 2
+  })
+}
+
+// ## While the drill runs
+
+test "the desk shows a fact once, with each need's countdown, or its delay and route"
+    with test_tabs {
+  play(() => {
+    (team, _, eli) = three_needs()
+    team.start()
+    team.release(1)
+    desk = team.cora.open(team)
+    team.tick_at(30s, team.ana, team.bo)
+    team.tick_at(40s, team.ana, eli)
+    team.wait_until(91s)
+    expect desk.texts(css(".released h3")) == ["New magnitude"]
+    expect desk.texts(css(".whereabouts")) == ["Known to Ana, Bo, and Eli. Cy and Dee need it."]
+    expect desk.texts(css(".released .need")) == [
+      "Bo within 1:00 On time: 0:30 Ana 0:30 Bo",
+      "Cy within 2:00 0:30 left",
+      "Dee within 5:00 3:30 left",
+    ]
+
+    expect team.ana.open(team).texts(css(".known h3")) == ["New magnitude"]
+
+    team.tick_at(150s, team.bo, team.cy)
+    team.wait_until(311s)
+    expect desk.texts(css(".released .need"))[1..]
+      == ["Cy within 2:00 Late: 2:30 Ana 0:30 Bo 2:00 Cy", "Dee within 5:00 0:10 overdue"]
+  })
+}
+
+// The times differ from one drill to the next, so they're left out.
+fn untimed_room(team: Team, player: Actor) -> Room {
+  var shown = player.room(team)
+  for edit fact in shown.facts { fact.received = Moment.epoch() }
+  for edit message in shown.messages { message.sent = Moment.epoch() }
+  shown
+}
+
+test "every room is the same whether three people need a fact, or only a fourth" {
+  play(() => {
+    (team, dee, eli) = three_needs()
+    other = Team { ..team, drill: team.cora.client.send(Server.rerun.create(team.drill)) }
+    change_plan(other, only_plan(other), plan_for("New magnitude", team.ana.id, [(eli.id, 9.0)]))
+    for drill in [copy team, copy other] {
+      drill.start()
+      drill.release(1)
+      drill.tick_at(30s, team.ana, team.bo)
+      drill.tick_at(40s, team.ana, eli)
+    }
+
+    expect team.ana.room(team).facts.size == 1
+    for player in [copy team.ana, copy team.bo, copy team.cy, dee, eli] {
+      expect untimed_room(team, player) == untimed_room(other, player)
+    }
   })
 }

@@ -108,3 +108,9 @@ pub fn three_needs() -> (Team, Actor, Actor) {
 
   (team, dee, eli)
 }
+
+// Ticks fact 1 on a message that's sent this long after its release.
+pub fn Team.tick_at(self, time: Duration, from: Actor, to: Actor) {
+  @wait_until(time)
+  @tell(from, to, [1])
+}

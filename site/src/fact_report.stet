@@ -38,7 +38,7 @@ pub view FactReport(
           if @trace.deliveries[0].delay is none {
             <Spread finding={finding} players={players}/>
           } else {
-            <Route trace={@trace} players={players}/>
+            <Route legs={@trace.deliveries[0].route} players={players}/>
           }
         </dd>
       </div>

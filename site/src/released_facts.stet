@@ -5,7 +5,7 @@ import ../../share/timing { duration_of, stopwatch, time_between }
 import ../../src/drills { Overview }
 import ../../src/facts
 import ../../src/players { Participant }
-import ../../src/tracing { Trace }
+import ../../src/tracing { Delivery, Trace }
 import ./clock
 import ./player_parts { name_in }
 import ./route { Route }
@@ -27,30 +27,43 @@ pub view ReleasedFacts(drill: Overview) {
 }
 
 view ReleasedFact(trace: Trace, players: [Participant]) {
-  live allowance = duration_of(trace.deliveries[0].need.minutes)
-  live elapsed = time_between(trace.released, clock.now).round_down(1s)
-  live status = outcome.outcome(trace.deliveries[0].delay, @allowance, @elapsed)
-  live taken = trace.deliveries[0].delay else @elapsed
+  live waiting = trace.deliveries.filter(it => it.delay is none).map(it => it.need.person)
 
-  <li class="released outcome-{@status.name}">
+  <li class="released">
+    <h3>{trace.plan.headline}</h3>
+    if not @waiting.is_empty() {
+      knowers = locale.list(trace.stops.map(stop => name_in(players, stop.person)))
+      <p class="whereabouts">
+        "Known to {knowers}. "
+        <b>{locale.list(@waiting.map(person => name_in(players, person)))}</b>
+        if @waiting.size == 1 { " needs it." } else { " need it." }
+      </p>
+    }
+    for delivery in trace.deliveries key delivery.need.person {
+      <NeedProgress released={trace.released} delivery={delivery} players={players}/>
+    }
+  </li>
+}
+
+view NeedProgress(released: Moment, delivery: Delivery, players: [Participant]) {
+  live allowance = duration_of(delivery.need.minutes)
+  live elapsed = time_between(released, clock.now).round_down(1s)
+  live status = outcome.outcome(delivery.delay, @allowance, @elapsed)
+  live taken = delivery.delay else @elapsed
+
+  <div class="need outcome-{@status.name}">
     <header>
-      <h3>{trace.plan.headline}</h3>
+      <p>
+        <b>{name_in(players, delivery.need.person)}</b>
+        <span class="muted">" within {stopwatch(@allowance)}"</span>
+      </p>
       <span class="badge outcome">{status_text(@status, @taken, @allowance)}</span>
     </header>
     <div class="allowance" aria-hidden="true">
       <div style.width="{min(100, @taken * 100 / @allowance)}%"></div>
     </div>
-    if trace.deliveries[0].delay is none {
-      knowers = locale.list(trace.stops.map(stop => name_in(players, stop.person)))
-      <p class="whereabouts">
-        "Known to {knowers}. "
-        <b>{name_in(players, trace.deliveries[0].need.person)}</b>
-        " needs it."
-      </p>
-    } else {
-      <Route trace={trace} players={players}/>
-    }
-  </li>
+    <Route legs={delivery.route} players={players}/>
+  </div>
 }
 
 fn status_text(status: Outcome, taken: Duration, allowance: Duration) -> Text {

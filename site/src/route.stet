@@ -1,15 +1,18 @@
 // The people through whom a fact arrived, with how long each step took.
 import ../../share/timing { leg_times, stopwatch }
 import ../../src/players { Participant }
-import ../../src/tracing { Trace }
+import ../../src/tracing { Handover }
 import ./player_parts { name_in }
 
-pub view Route(trace: Trace, players: [Participant]) {
-  live times = leg_times(trace.deliveries[0].route.map(leg => leg.after))
+// This draws nothing if there are no legs.
+pub view Route(legs: [Handover], players: [Participant]) {
+  live times = leg_times(legs.map(leg => leg.after))
+
+  first = legs.first() else return
 
   <ol class="route" aria-label="Route">
-    <li><span class="stop">{name_in(players, trace.plan.first_recipient)}</span></li>
-    for i, leg in trace.deliveries[0].route key i {
+    <li><span class="stop">{name_in(players, first.sender)}</span></li>
+    for i, leg in legs key i {
       <li>
         <span class="leg">{stopwatch(@times[i])}</span>
         " "
