@@ -90,26 +90,30 @@ view RepeatButton(id: Str) {
 }
 
 view Totals(findings: [Finding], message_count: Int) {
-  live cut_short = findings.count(it => it.status is :open)
-  live slowest = findings.filter_map(it => it.trace.deliveries[0].delay).max()
+  live needs = findings.flat_map(finding => finding.needs)
+  live cut_short = @needs.count(it => it.status is :open)
+  live slowest = @needs.filter_map(it => it.delivery.delay).max()
 
-  <dl class="stats card">
-    <div class="outcome-on_time">
-      <dt>"On time"</dt>
-      <dd>"{findings.count(it => it.status is :on_time)} of {findings.size - @cut_short}"</dd>
-      if @cut_short > 0 { <dd>"Not counting {@cut_short} cut short"</dd> }
-    </div>
-    <div class="outcome-late">
-      <dt>"Late"</dt>
-      <dd>"{findings.count(it => it.status is :late)}"</dd>
-    </div>
-    <div class="outcome-overdue">
-      <dt>"Never arrived"</dt>
-      <dd>"{findings.count(it => it.status is :overdue)}"</dd>
-    </div>
-    <div><dt>"Longest delay"</dt><dd>{@slowest.map(delay => stopwatch(delay)) else "–"}</dd></div>
-    <div><dt>"Messages"</dt><dd>"{message_count}"</dd></div>
-  </dl>
+  <div class="card stack totals">
+    <dl class="stats">
+      <div class="outcome-on_time">
+        <dt>"On time"</dt>
+        <dd>"{@needs.count(it => it.status is :on_time)} of {@needs.size - @cut_short}"</dd>
+        if @cut_short > 0 { <dd>"Not counting {@cut_short} cut short"</dd> }
+      </div>
+      <div class="outcome-late">
+        <dt>"Late"</dt>
+        <dd>"{@needs.count(it => it.status is :late)}"</dd>
+      </div>
+      <div class="outcome-overdue">
+        <dt>"Never arrived"</dt>
+        <dd>"{@needs.count(it => it.status is :overdue)}"</dd>
+      </div>
+      <div><dt>"Longest delay"</dt><dd>{@slowest.map(delay => stopwatch(delay)) else "–"}</dd></div>
+      <div><dt>"Messages"</dt><dd>"{message_count}"</dd></div>
+    </dl>
+    <small class="muted">"The totals count needs: one for each person who needed a fact."</small>
+  </div>
 }
 
 view FactReports(drill: Overview, results: Debrief, findings: [Finding], started: Moment) {

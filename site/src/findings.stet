@@ -1,30 +1,53 @@
 // What a trace comes to, as of the drill's end.
 import ../../share/outcome { Outcome }
 import ../../share/timing { clocked, duration_of }
-import ../../src/tracing { Stop, Trace }
+import ../../src/tracing { Delivery, Stop, Trace }
+
+// What one need comes to.
+pub data NeedFinding { delivery: Delivery, allowance: Duration, status: Outcome }
 
 // `length` is the time from the fact's release to the end of the drill.
-pub data Finding { trace: Trace, allowance: Duration, length: Duration, status: Outcome }
+pub data Finding { trace: Trace, length: Duration, needs: List<NeedFinding> }
 
 pub fn Finding.new(trace: Trace, ended: Moment) -> Finding {
-  // Only a fact that hadn't arrived, and still had time at the end, is left out of the count.
-  claim (result.status is :open)
-    == (trace.deliveries[0].delay is none
-      and ended - trace.released <= duration_of(trace.deliveries[0].need.minutes))
-  claim match trace.deliveries[0].delay {
-    some(delay) => result.status
-      == if delay <= duration_of(trace.deliveries[0].need.minutes) { :on_time } else { :late }
-    none => result.status is :open | :overdue
+  // Each need's verdict goes by its own delay and allowance. Only one that hadn't been met, and
+  // still had time at the end, is left out of the count.
+  claim result.needs.size == trace.deliveries.size and every i, delivery in trace.deliveries {
+    allowance = duration_of(delivery.need.minutes)
+    identical(result.needs[i].delivery, delivery)
+      and result.needs[i].status == match delivery.delay {
+        some(delay) => if delay <= allowance { :on_time } else { :late }
+        none => if ended - trace.released <= allowance { :open } else { :overdue }
+      }
   }
 
-  (allowance, length) =
-    (duration_of(trace.deliveries[0].need.minutes), clocked(trace.released, ended))
-  Finding {
-    trace,
-    allowance,
-    length,
-    status: outcome.outcome(trace.deliveries[0].delay, allowance, length),
-  }
+  length = clocked(trace.released, ended)
+  needs = trace.deliveries.map(delivery => {
+    allowance = duration_of(delivery.need.minutes)
+    NeedFinding { delivery, allowance, status: outcome.outcome(delivery.delay, allowance, length) }
+  })
+
+  Finding { trace, length, needs }
+}
+
+fn Finding.has_a_need(self, status: Outcome) -> Bool { @needs.any(need => need.status == status) }
+
+// The verdict on the report's badge.
+pub fn Finding.status(self) -> Outcome {
+  // A badge never hides a need that was missed, nor gives a verdict that no need has.
+  claim (result is :on_time) == @needs.all(need => need.status is :on_time)
+  claim (result is :overdue) == @needs.any(need => need.status is :overdue)
+  claim (result is :overdue | :late) == @needs.any(need => need.status is :overdue | :late)
+  claim @needs.is_empty() or @needs.any(need => need.status == result)
+
+  [Outcome.overdue, :late, :open].first_where(status => @has_a_need(status)) else :on_time
+}
+
+// Its holders might still have got it in time to everyone who lacked it.
+pub fn Finding.was_time_left(self) -> Bool { @has_a_need(:open) and not @has_a_need(:overdue) }
+
+pub fn Finding.is_needed_by(self, person: Str) -> Bool {
+  @needs.any(it => it.delivery.need.person == person)
 }
 
 // How long someone had the fact before they passed it on, or else before the drill ended.

@@ -33,7 +33,7 @@ fn PlayerRecord.new(
 ) -> PlayerRecord {
   // Nobody is marked down for a fact that still had time, nor given credit for one that they held.
   claim result.held == findings.count(
-    it => had_to_pass(it, player.id) and it.is_held_by(player.id) and it.status is not :open
+    it => had_to_pass(it, player.id) and it.is_held_by(player.id) and not it.was_time_left()
   )
   claim result.passed
     == findings.count(it => had_to_pass(it, player.id) and not it.is_held_by(player.id))
@@ -45,7 +45,7 @@ fn PlayerRecord.new(
     if finding.trace.deliveries[0].need.person == player.id {
       record.needed += 1
     } else if finding.is_held_by(player.id) {
-      if finding.status is not :open { record.held += 1 }
+      if not finding.was_time_left() { record.held += 1 }
     } else {
       record.passed += 1
       record.longest_wait = max(record.longest_wait else 0s, finding.wait_at(stop))

@@ -20,7 +20,7 @@ fn Frame.new(finding: Finding) -> Frame {
   var lanes = finding.trace.stops.map(stop => stop.person)
   lanes.push_unique(finding.trace.deliveries[0].need.person)
   last_message = finding.trace.handovers.map(it => it.after).max() else 0s
-  Frame { lanes, span: max(finding.allowance, last_message) * 5 / 4 }
+  Frame { lanes, span: max(finding.needs[0].allowance, last_message) * 5 / 4 }
 }
 
 fn Frame.x(self, time: Duration) -> F64 { F64(min(time, @span) * 1_000 / @span) / 10.0 }
@@ -93,10 +93,12 @@ view Axis(frame: Frame, finding: Finding) {
     />
   }
 
-  deadline = frame.x(finding.allowance)
+  deadline = frame.x(finding.needs[0].allowance)
 
   <line class="deadline" x1="{deadline}%" x2="{deadline}%" y1="{margin - 4}" y2="{frame.bottom()}"/>
-  <text class="due" x="{deadline}%" y="{margin - 9}">"Due {stopwatch(finding.allowance)}"</text>
+  <text class="due" x="{deadline}%" y="{margin - 9}">
+    "Due {stopwatch(finding.needs[0].allowance)}"
+  </text>
 }
 
 // A bar lasts until its person passed the fact along.

@@ -1,0 +1,131 @@
+// The debrief of a fact that several people need. Unless a test says otherwise, it's released to
+// Ana, and Bo needs it within one minute, Cy within two and Dee within five.
+import test_tabs { BrowserTab, css }
+import server/scenarios
+import ./main { play }
+import ./team { Actor, Team, three_needs }
+
+with scenarios
+
+type Name = ana | bo | cy | dee | eli
+
+// Plays the ticks, each at its time since the release, and opens the debrief.
+fn debrief_of(ticks: [(Duration, Name, Name)], end: Duration = 6m) -> BrowserTab {
+  (team, dee, eli) = three_needs()
+  players = [copy team.ana, copy team.bo, copy team.cy, dee, eli]
+  team.start()
+  team.release(1)
+  for (time, from, to) in ticks { team.tick_at(time, players[Int(from)], players[Int(to)]) }
+  team.wait_until(end)
+  team.end()
+  team.cy.open(team)
+}
+
+const never_to_dee: List<(Duration, Name, Name)> = [
+  (30s, :ana, :bo),
+  (40s, :ana, :eli),
+  (150s, :bo, :cy),
+]
+
+test "each need has its own verdict, and someone who needed a fact can hold it" with test_tabs {
+  play(() => {
+    tab = debrief_of(never_to_dee)
+    expect tab.texts(css(".report header")) == ["New magnitude Never arrived"]
+    expect tab.texts(css(".need > p")) == [
+      "Bo (Duty seismologist) needed it within 1:00. On time",
+      "Cy (Press officer) needed it within 2:00. Late",
+      "Dee (Shift lead) needed it within 5:00. Never arrived",
+    ]
+
+    expect tab.texts(css(".delay dd")) == [
+      "0:30 0:30 to spare",
+      "2:30 0:30 over",
+      "Hadn't arrived when the drill ended, 6:00 after its release",
+    ]
+
+    expect tab.texts(css(".way dd")) == [
+      "Ana 0:30 Bo",
+      "Ana 0:30 Bo 2:00 Cy",
+      "From Ana it reached Bo, Eli, and Cy, and no further.",
+    ]
+
+    expect tab.texts(css(".holders li")) == ["Eli for 5:20", "Cy for 3:30 (needed it too)"]
+    expect tab.texts(css(".stats dd")) == ["1 of 3", "1", "1", "2:30", "3"]
+    expect tab.has_text(css(".totals"), "The totals count needs")
+  })
+}
+
+test "once everyone who needed a fact has it, none of them is a holder" with test_tabs {
+  play(() => {
+    tab = debrief_of(never_to_dee + [(5m, :eli, :dee)])
+    expect tab.texts(css(".report .badge")) == ["Late", "On time", "Late", "On time"]
+    expect tab.texts(css(".need dd"))[4..] == ["5:00 0:00 to spare", "Ana 0:40 Eli 4:20 Dee"]
+    expect tab.texts(css(".holders dd")) == ["Nobody"]
+    expect tab.texts(css(".stats dd")) == ["2 of 3", "1", "0", "5:00", "4"]
+  })
+}
+
+test "time was left if a need was cut short, even though another was late" with test_tabs {
+  play(() => {
+    tab = debrief_of(never_to_dee, end: 3m)
+    expect tab.texts(css(".report .badge")) == ["Late", "On time", "Late", "Cut short"]
+    expect tab.texts(css(".delay dd"))[2]
+      == "Hadn't arrived when the drill ended, 3:00 after its release, with 2:00 left"
+    expect tab.texts(css(".stats dd"))
+      == ["1 of 2", "Not counting 1 cut short", "1", "0", "2:30", "3"]
+    expect tab.texts(css(".holders li"))
+      == ["Eli for 2:20 (time was left)", "Cy for 0:30 (needed it too) (time was left)"]
+  })
+}
+
+test "time wasn't left if any need never arrived" with test_tabs {
+  play(() => {
+    tab = debrief_of(never_to_dee[..2], end: 3m)
+    expect tab.texts(css(".report .badge"))
+      == ["Never arrived", "On time", "Never arrived", "Cut short"]
+    expect tab.texts(css(".holders li")) == ["Bo for 2:30 (needed it too)", "Eli for 2:20"]
+  })
+}
+
+test "a badge says Cut short before On time, and On time only if every need was" with test_tabs {
+  play(() => {
+    (last, badge) = each((Name.eli, "Cut short"), (Name.dee, "On time"))
+    tab = debrief_of([(10s, :ana, :bo), (20s, :ana, :cy), (30s, :ana, last)], end: 3m)
+    expect tab.texts(css(".report header .badge")) == [badge]
+  })
+}
+
+test "someone who needed a fact and only sent it back is its holder" with test_tabs {
+  play(() => {
+    tab = debrief_of([(30s, :ana, :bo), (45s, :bo, :ana)])
+    expect tab.texts(css(".holders li")) == ["Bo for 5:30 (needed it too)"]
+  })
+}
+
+test "a fact that goes round in a circle names all who never got it" with test_tabs {
+  play(() => {
+    tab = debrief_of([(10s, :ana, :bo), (20s, :bo, :eli), (30s, :eli, :ana)])
+    expect tab.texts(css(".holders dd"))
+      == ["Everyone who had it passed it on, but never to Cy or Dee."]
+  })
+}
+
+test "a route may go through others who need the fact, which has arrived once they all have it"
+    with test_tabs {
+  play(() => {
+    (to_eli, holder) = each((50s, "Eli for 5:10"), (2m, "Eli for 4:00 (it had already arrived)"))
+    ticks: List<(Duration, Name, Name)> = [
+      (20s, :ana, :dee),
+      (40s, :dee, :cy),
+      (to_eli, :ana, :eli),
+      (61s, :cy, :bo),
+      (90s, :ana, :cy),
+    ]
+    tab = debrief_of(ticks.sorted_by(tick => tick.0))
+    expect tab.texts(css(".delay dd"))
+      == ["1:01 0:01 over", "0:40 1:20 to spare", "0:20 4:40 to spare"]
+    expect tab.texts(css(".way dd"))
+      == ["Ana 0:20 Dee 0:20 Cy 0:21 Bo", "Ana 0:20 Dee 0:20 Cy", "Ana 0:20 Dee"]
+    expect tab.texts(css(".holders li")) == [holder]
+  })
+}
