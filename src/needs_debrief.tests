@@ -1,9 +1,9 @@
 // The debrief of a fact that several people need. Unless a test says otherwise, it's released to
 // Ana, and Bo needs it within one minute, Cy within two and Dee within five.
-import test_tabs { BrowserTab, css }
+import test_tabs { BrowserTab, css, role }
 import server/scenarios
 import ./main { play }
-import ./team { Actor, Team, three_needs }
+import ./team { three_needs, under_way }
 
 with scenarios
 
@@ -19,6 +19,15 @@ fn debrief_of(ticks: [(Duration, Name, Name)], end: Duration = 6m) -> BrowserTab
   team.wait_until(end)
   team.end()
   team.cy.open(team)
+}
+
+// Each player's name, then "Needed and got", "Passed on", "Held" and "Slowest to pass on".
+fn players_tab(tab: BrowserTab) -> List<Text> {
+  tab.click(role(:tab, "Players"))
+  tab.texts(css("tbody tr")).map(row => {
+    cells = row.split(' ').list()
+    "{cells[0]} {cells[cells.size - 5..cells.size - 1].join(" ")}"
+  })
 }
 
 const never_to_dee: List<(Duration, Name, Name)> = [
@@ -52,6 +61,8 @@ test "each need has its own verdict, and someone who needed a fact can hold it" 
     expect tab.texts(css(".holders li")) == ["Eli for 5:20", "Cy for 3:30 (needed it too)"]
     expect tab.texts(css(".stats dd")) == ["1 of 3", "1", "1", "2:30", "3"]
     expect tab.has_text(css(".totals"), "The totals count needs")
+    expect players_tab(tab)
+      == ["Ana 0 1 0 0:30", "Bo 1 1 0 2:00", "Cy 1 0 1 –", "Dee 0 0 0 –", "Eli 0 0 1 –"]
   })
 }
 
@@ -62,6 +73,8 @@ test "once everyone who needed a fact has it, none of them is a holder" with tes
     expect tab.texts(css(".need dd"))[4..] == ["5:00 0:00 to spare", "Ana 0:40 Eli 4:20 Dee"]
     expect tab.texts(css(".holders dd")) == ["Nobody"]
     expect tab.texts(css(".stats dd")) == ["2 of 3", "1", "0", "5:00", "4"]
+    expect players_tab(tab)
+      == ["Ana 0 1 0 0:30", "Bo 1 1 0 2:00", "Cy 1 0 0 –", "Dee 1 0 0 –", "Eli 0 1 0 4:20"]
   })
 }
 
@@ -75,6 +88,7 @@ test "time was left if a need was cut short, even though another was late" with 
       == ["1 of 2", "Not counting 1 cut short", "1", "0", "2:30", "3"]
     expect tab.texts(css(".holders li"))
       == ["Eli for 2:20 (time was left)", "Cy for 0:30 (needed it too) (time was left)"]
+    expect players_tab(tab)[2..] == ["Cy 1 0 0 –", "Dee 0 0 0 –", "Eli 0 0 0 –"]
   })
 }
 
@@ -84,6 +98,7 @@ test "time wasn't left if any need never arrived" with test_tabs {
     expect tab.texts(css(".report .badge"))
       == ["Never arrived", "On time", "Never arrived", "Cut short"]
     expect tab.texts(css(".holders li")) == ["Bo for 2:30 (needed it too)", "Eli for 2:20"]
+    expect players_tab(tab)[1..] == ["Bo 1 0 1 –", "Cy 0 0 0 –", "Dee 0 0 0 –", "Eli 0 0 1 –"]
   })
 }
 
@@ -99,6 +114,7 @@ test "someone who needed a fact and only sent it back is its holder" with test_t
   play(() => {
     tab = debrief_of([(30s, :ana, :bo), (45s, :bo, :ana)])
     expect tab.texts(css(".holders li")) == ["Bo for 5:30 (needed it too)"]
+    expect players_tab(tab)[1] == "Bo 1 0 1 –"
   })
 }
 
@@ -127,5 +143,17 @@ test "a route may go through others who need the fact, which has arrived once th
     expect tab.texts(css(".way dd"))
       == ["Ana 0:20 Dee 0:20 Cy 0:21 Bo", "Ana 0:20 Dee 0:20 Cy", "Ana 0:20 Dee"]
     expect tab.texts(css(".holders li")) == [holder]
+    expect players_tab(tab)
+      == ["Ana 0 1 0 0:20", "Bo 1 0 0 –", "Cy 1 1 0 0:21", "Dee 1 1 0 0:20", "Eli 0 0 1 –"]
+  })
+}
+
+test "the only person who needed a fact isn't counted for passing it on" with test_tabs {
+  play(() => {
+    team = under_way()
+    team.tick_at(10s, team.ana, team.cy)
+    team.tick_at(30s, team.cy, team.bo)
+    team.end()
+    expect players_tab(team.cy.open(team)) == ["Ana 0 1 0 0:10", "Bo 0 0 1 –", "Cy 1 0 0 –"]
   })
 }

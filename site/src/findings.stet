@@ -57,6 +57,11 @@ pub fn Finding.wait_at(self, stop: Stop) -> Duration {
 
 pub fn Finding.is_held_by(self, person: Str) -> Bool { @trace.holders.has(person) }
 
+// If just one person needed a fact, what they did with it doesn't count.
+pub fn Finding.is_passed_on_at(self, stop: Stop) -> Bool {
+  stop.passed is not none and (@needs.size > 1 or not @is_needed_by(stop.person))
+}
+
 pub table verdict(status: Outcome) -> Str {
   :on_time => "On time"
   :late    => "Late"

@@ -4,10 +4,10 @@ import extra/data_table
 import ../../share/timing { stopwatch }
 import ../../src/debrief { SentMessage }
 import ../../src/players { Participant }
+import ../../src/tracing { Stop }
 import ./findings { Finding }
 
-// Each fact that a player knew is counted once, as needed, passed or held, unless it was cut short
-// in their hands.
+// A fact counts at most once in each column, and never as both passed and held.
 data PlayerRecord {
   id: Text,
   name: Text,
@@ -21,9 +21,12 @@ data PlayerRecord {
 
 PlayerRecord is fields.Fields
 
-spec fn had_to_pass(finding: Finding, person: Str) -> Bool {
-  finding.trace.stops.any(it => it.person == person)
-    and finding.trace.deliveries[0].need.person != person
+spec fn stop_of(finding: Finding, person: Str) -> Stop? {
+  finding.trace.stops.first_where(it => it.person == person)
+}
+
+spec fn needed_it(finding: Finding, person: Str) -> Bool {
+  any need in finding.needs { need.delivery.need.person == person }
 }
 
 fn PlayerRecord.new(
@@ -31,22 +34,30 @@ fn PlayerRecord.new(
   findings: [Finding],
   messages: [SentMessage],
 ) -> PlayerRecord {
+  claim result.needed
+    == findings.count(it => stop_of(it, player.id) is not none and needed_it(it, player.id))
+
   // Nobody is marked down for a fact that still had time, nor given credit for one that they held.
-  claim result.held == findings.count(
-    it => had_to_pass(it, player.id) and it.is_held_by(player.id) and not it.was_time_left()
-  )
-  claim result.passed
-    == findings.count(it => had_to_pass(it, player.id) and not it.is_held_by(player.id))
+  claim result.held == findings.count(it => {
+    had_time = it.needs.any(need => need.status is :open)
+      and it.needs.all(need => need.status is not :overdue)
+    stop_of(it, player.id) is not none and it.trace.holders.has(player.id) and not had_time
+  })
+
+  claim result.passed == findings.count(it => {
+    stop_of(it, player.id)?.passed is not none
+      and not it.trace.holders.has(player.id)
+      and (it.needs.size > 1 or not needed_it(it, player.id))
+  })
 
   sent = messages.count(message => message.sender == player.id)
   var record = PlayerRecord { id: player.id, name: player.name, post: player.post, sent }
   for finding in findings {
     stop = finding.trace.stops.first_where(it => it.person == player.id) else continue
-    if finding.trace.deliveries[0].need.person == player.id {
-      record.needed += 1
-    } else if finding.is_held_by(player.id) {
+    if finding.is_needed_by(player.id) { record.needed += 1 }
+    if finding.is_held_by(player.id) {
       if not finding.was_time_left() { record.held += 1 }
-    } else {
+    } else if finding.is_passed_on_at(stop) {
       record.passed += 1
       record.longest_wait = max(record.longest_wait else 0s, finding.wait_at(stop))
     }
