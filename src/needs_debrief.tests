@@ -2,8 +2,9 @@
 // Ana, and Bo needs it within one minute, Cy within two and Dee within five.
 import test_tabs { BrowserTab, css, role }
 import server/scenarios
+import ../share/needs { Allowance }
 import ./main { play }
-import ./team { three_needs, under_way }
+import ./team { gather, hire, plan_for, three_needs, under_way }
 
 with scenarios
 
@@ -155,5 +156,76 @@ test "the only person who needed a fact isn't counted for passing it on" with te
     team.tick_at(30s, team.cy, team.bo)
     team.end()
     expect players_tab(team.cy.open(team)) == ["Ana 0 1 0 0:10", "Bo 0 0 1 –", "Cy 1 0 0 –"]
+  })
+}
+
+// ## The timeline
+
+// Reads one attribute of each part of the timeline that the selector finds.
+fn drawn(tab: BrowserTab, parts: [Str], name: Str) -> List<Text> {
+  parts.map(part => tab.attribute(css(".timeline {part}"), name) else "none")
+}
+
+test "the timeline has a row and a due mark for each need, and picks out every route"
+    with test_tabs {
+  play(() => {
+    tab = debrief_of(never_to_dee)
+    expect tab.count(css(".timeline")) == 1
+    expect tab.texts(css(".lanes li"))
+      == ["Ana", "Bo Due 1:00", "Eli", "Cy Due 2:00", "Dee Due 5:00"]
+
+    // It covers 6:15. The lanes' middles are at 38, 70, 102, 134 and 166.
+    expect drawn(tab, [".deadline[y1='57']", ".deadline[y1='121']", ".deadline[y1='153']"], "x1")
+      == ["16%", "32%", "80%"]
+    expect drawn(tab, [".arrival.outcome-on_time", ".arrival.outcome-late"], "cx") == ["8%", "40%"]
+    expect drawn(tab, [".bar:not(.held)[y1='70']", ".bar.held[y1='134']"], "x2") == ["40%", "96%"]
+    expect drawn(tab, [".on-route[x='8%']", ".on-route[x='40%']", ".arrow:not(.on-route)"], "x")
+      == ["8%", "40%", "10.6%"]
+  })
+}
+
+test "routes that branch are all picked out, and a need that ends one has no bar" with test_tabs {
+  play(() => {
+    tab = debrief_of(never_to_dee + [(4m, :ana, :cy), (5m, :eli, :dee)])
+    expect tab.count(css(".on-route")) == 4
+      and drawn(tab, [".arrow:not(.on-route)"], "x") == ["64%"]
+    expect tab.count(css(".arrival")) == 3 and tab.count(css(".bar")) == 3
+  })
+}
+
+// Six people with long names need a fact, some of them at nearly the same time.
+fn six_needs() -> BrowserTab {
+  team = gather()
+  others = ["Dee", "Eli", "Maximiliana-Konstantina", "Gwendolyn"].map(name => hire(name))
+  for other in others { team.seat(other, "Regional liaison") }
+  needers = [copy team.bo, copy team.cy] + others
+  allowances: List<Allowance> = [1.0, 1.0, 1.1, 2.0, 5.0, 5.0]
+  needs = List.filled_by(6, i => (needers[i].id, allowances[i]))
+  _ = team.prepare(plan_for("New magnitude", team.ana.id, needs))
+  team.start()
+  team.release(1)
+  team.tick_at(30s, team.ana, team.bo)
+  team.tick_at(55s, team.bo, others[0])
+  team.tick_at(80s, team.bo, team.cy)
+  team.tick_at(200s, team.ana, others[2])
+  team.wait_until(4m)
+  team.end()
+  team.cy.open(team)
+}
+
+test "with six needs, each due time is on its own row" with test_tabs {
+  play(() => {
+    tab = six_needs()
+    expect tab.texts(css(".lanes li")) == [
+      "Ana",
+      "Bo Due 1:00",
+      "Dee Due 1:06",
+      "Cy Due 1:00",
+      "Maximiliana-Konstantina Due 5:00",
+      "Eli Due 2:00",
+      "Gwendolyn Due 5:00",
+    ]
+
+    expect tab.count(css(".timeline .deadline")) == 6 and tab.count(css(".due")) == 0
   })
 }

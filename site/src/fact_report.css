@@ -15,6 +15,7 @@ ul { margin: 0; padding: 0; list-style: none }
 .need > p { display: flex; align-items: start; justify-content: space-between; gap: .5rem }
 .need > dl { grid-template-columns: 1.5fr 4fr; row-gap: .5rem; padding-top: 0; border-top: 0 }
 .shared { grid-template-columns: minmax(0, 1fr) }
+.shared small { display: inline }
 
 details { border: 0 }
 summary { justify-content: start; padding-block: .25rem; color: var(--primary-text) }

@@ -28,7 +28,7 @@ pub view FactReport(
       if finding.needs is [need] {
         <WhoNeededIt need={need} players={players}/>
       } else {
-        "{finding.needs.size} people needed it."
+        "It was needed by {finding.needs.size} people."
       }
     </p>
     if finding.needs is [need] {

@@ -46,9 +46,11 @@ pub fn Finding.status(self) -> Outcome {
 // Its holders might still have got it in time to everyone who lacked it.
 pub fn Finding.was_time_left(self) -> Bool { @has_a_need(:open) and not @has_a_need(:overdue) }
 
-pub fn Finding.is_needed_by(self, person: Str) -> Bool {
-  @needs.any(it => it.delivery.need.person == person)
+pub fn Finding.need_of(self, person: Str) -> read NeedFinding? {
+  @needs.first_where(it => it.delivery.need.person == person)
 }
+
+pub fn Finding.is_needed_by(self, person: Str) -> Bool { @need_of(person) is not none }
 
 // How long someone had the fact before they passed it on, or else before the drill ended.
 pub fn Finding.wait_at(self, stop: Stop) -> Duration {

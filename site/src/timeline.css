@@ -9,7 +9,9 @@
 
 /* These sizes are timeline.stet's margin and lane_height. */
 .lanes { margin: 0; padding: 22px 0 0; list-style: none }
-.lanes li { height: 32px; margin: 0; overflow: hidden; line-height: 32px; text-overflow: ellipsis; white-space: nowrap }
+.lanes li { display: grid; grid-template-columns: minmax(0, 1fr); align-content: center; height: 32px; margin: 0 }
+.lanes li > * { overflow: hidden; line-height: 1.15; text-overflow: ellipsis; white-space: nowrap }
+.lanes small { font-size: 12px; font-weight: 400; color: var(--muted-foreground) }
 .needs { font-weight: 700; color: var(--outcome) }
 
 svg { overflow: visible }
@@ -20,6 +22,7 @@ text { font-size: 12px; text-anchor: middle; fill: var(--muted-foreground) }
 rect.over { fill: var(--over) }
 .tick { stroke: var(--border) }
 .deadline { stroke: var(--foreground); stroke-dasharray: 4 3 }
+.deadline.own { stroke-width: 2; stroke-dasharray: 5 2 }
 .bar { stroke: var(--waiting); stroke-width: 10; stroke-linecap: round }
 .bar.held { stroke: var(--held) }
 .arrival { fill: var(--outcome) }
@@ -35,4 +38,5 @@ i.waiting { background: var(--waiting) }
 i.held { background: var(--held) }
 i.taken { width: 3px; height: 1rem; background: var(--primary-text) }
 i.aside { width: 1px; height: 1rem; background: var(--muted-foreground) }
+i.deadline { width: 0; height: 1rem; border-left: 2px dashed var(--foreground); border-radius: 0 }
 i.over { height: 1rem; border-radius: 0; background: var(--over) }

@@ -4,7 +4,7 @@
 import ../../share/timing { stopwatch }
 import ../../src/players { Participant }
 import ../../src/tracing { Handover, Stop }
-import ./findings { Finding }
+import ./findings { Finding, NeedFinding }
 import ./player_parts { name_in }
 
 // In pixels. timeline.css has these too.
@@ -18,9 +18,10 @@ data Frame { lanes: List<Text>, span: Duration }
 
 fn Frame.new(finding: Finding) -> Frame {
   var lanes = finding.trace.stops.map(stop => stop.person)
-  lanes.push_unique(finding.trace.deliveries[0].need.person)
+  for delivery in finding.trace.deliveries { lanes.push_unique(delivery.need.person) }
+  last_due = finding.needs.map(need => need.allowance).max() else panic("a fact has a need")
   last_message = finding.trace.handovers.map(it => it.after).max() else 0s
-  Frame { lanes, span: max(finding.needs[0].allowance, last_message) * 5 / 4 }
+  Frame { lanes, span: max(last_due, last_message) * 5 / 4 }
 }
 
 fn Frame.x(self, time: Duration) -> F64 { F64(min(time, @span) * 1_000 / @span) / 10.0 }
@@ -39,12 +40,22 @@ fn Frame.ticks(self) -> List<Duration> {
 
 pub view Timeline(finding: Finding, players: [Participant]) {
   live frame = Frame(finding)
-  live needed_by = finding.trace.deliveries[0].need.person
+  live legs = finding.trace.deliveries.flat_map(delivery => delivery.route)
 
   <figure class="timeline">
     <ol class="lanes">
       for person in @frame.lanes {
-        <li class.needs={person == @needed_by}>{name_in(players, person)}</li>
+        if finding.need_of(person) is some(need) {
+          <li class="needs outcome-{need.status.name}">
+            <span>{name_in(players, person)}</span>
+            if finding.needs.size > 1 {
+              " "
+              <small>"Due {stopwatch(need.allowance)}"</small>
+            }
+          </li>
+        } else {
+          <li><span>{name_in(players, person)}</span></li>
+        }
       }
     </ol>
     <svg
@@ -52,21 +63,20 @@ pub view Timeline(finding: Finding, players: [Participant]) {
       role="img"
       aria-label="A timeline of the messages that are listed below"
     >
-      <rect
-        class="goal"
-        x="0"
-        y="{@frame.y(@needed_by) - lane_height / 2}"
-        width="100%"
-        height="{lane_height}"
-      />
+      for need in finding.needs key need.delivery.need.person {
+        <rect
+          class="goal outcome-{need.status.name}"
+          x="0"
+          y="{@frame.y(need.delivery.need.person) - lane_height / 2 + 1}"
+          width="100%"
+          height="{lane_height - 2}"
+        />
+      }
       <Axis frame={@frame} finding={finding}/>
       for stop in finding.trace.stops { <Bar frame={@frame} finding={finding} stop={stop}/> }
+      <DueMarks frame={@frame} needs={finding.needs}/>
       for i, handover in finding.trace.handovers key i {
-        <Arrow
-          frame={@frame}
-          handover={handover}
-          is_on_route={finding.trace.deliveries[0].route.has(handover)}
-        />
+        <Arrow frame={@frame} handover={handover} is_on_route={@legs.has(handover)}/>
       }
     </svg>
   </figure>
@@ -92,23 +102,28 @@ view Axis(frame: Frame, finding: Finding) {
       height="{frame.bottom() - margin}"
     />
   }
-
-  deadline = frame.x(finding.needs[0].allowance)
-
-  <line class="deadline" x1="{deadline}%" x2="{deadline}%" y1="{margin - 4}" y2="{frame.bottom()}"/>
-  <text class="due" x="{deadline}%" y="{margin - 9}">
-    "Due {stopwatch(finding.needs[0].allowance)}"
-  </text>
 }
 
-// A bar lasts until its person passed the fact along.
+// Several labels along the top would run together on a phone. So then each mark keeps to its own
+// lane, and its time is under that person's name.
+view DueMarks(frame: Frame, needs: [NeedFinding]) {
+  for need in needs key need.delivery.need.person {
+    (x, y) = (frame.x(need.allowance), frame.y(need.delivery.need.person))
+    if needs.size == 1 {
+      <line class="deadline" x1="{x}%" x2="{x}%" y1="{margin - 4}" y2="{frame.bottom()}"/>
+      <text class="due" x="{x}%" y="{margin - 9}">"Due {stopwatch(need.allowance)}"</text>
+    } else {
+      <line class="deadline own" x1="{x}%" x2="{x}%" y1="{y - 13}" y2="{y + 13}"/>
+    }
+  }
+}
+
+// A bar lasts until its person passed the fact along. A dot is where it reached one who needed it.
 view Bar(frame: Frame, finding: Finding, stop: Stop) {
   live start = frame.x(stop.received)
   live y = frame.y(stop.person)
 
-  if stop.person == finding.trace.deliveries[0].need.person {
-    <circle class="arrival" cx="{@start}%" cy="{@y}" r="7"/>
-  } else {
+  if finding.is_held_by(stop.person) or finding.is_passed_on_at(stop) {
     <line
       class="bar"
       class.held={finding.is_held_by(stop.person)}
@@ -117,6 +132,9 @@ view Bar(frame: Frame, finding: Finding, stop: Stop) {
       y1="{@y}"
       y2="{@y}"
     />
+  }
+  if finding.need_of(stop.person) is some(need) {
+    <circle class="arrival outcome-{need.status.name}" cx="{@start}%" cy="{@y}" r="7"/>
   }
 }
 
@@ -136,8 +154,9 @@ pub view TimelineKey() {
   <ul class="key" aria-label="Key to the timelines">
     <li><i class="waiting"></i>"Had it, before passing it on"</li>
     <li><i class="held"></i>"Never passed it on"</li>
-    <li><i class="taken"></i>"On the route"</li>
+    <li><i class="taken"></i>"On a route"</li>
     <li><i class="aside"></i>"Other messages"</li>
+    <li><i class="deadline"></i>"Due"</li>
     <li><i class="over"></i>"After the drill"</li>
   </ul>
 }
