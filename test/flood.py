@@ -1,60 +1,21 @@
 #!/usr/bin/env python3
 # One player sends the built server the longest messages and lessons that it takes, until they're
 # refused. Everyone else must still be able to play the drill and read its debrief.
-import http.client, json, os, re, subprocess, tempfile, time, uuid
+import tempfile
+from built_server import PASSWORD, Client, logged, serving, signed_in
 
-PORT = int(os.environ["PORT"])
-PASSWORD = "a-long-password"
 LONGEST = "\U0001F30B" * 2_000
 TOO_MANY = 40_000  # This many can't be read within a request's limit on memory.
 
 
-class Client:
-    def __init__(self):
-        self.connection = http.client.HTTPConnection("127.0.0.1", PORT, timeout=30)
-        self.cookie = ""
-
-    def post(self, path, **arguments):
-        headers = {
-            "content-type": "application/json",
-            "idempotency-key": str(uuid.uuid4()),
-            "cookie": self.cookie,
-        }
-        body = json.dumps(arguments, ensure_ascii=False).encode()
-        self.connection.request("POST", f"/_calls/{path}", body, headers)
-        reply = self.connection.getresponse()
-        if cookies := reply.headers.get_all("set-cookie"):
-            self.cookie = "; ".join(cookie.split(";")[0] for cookie in cookies)
-        return reply.status, json.loads(reply.read())
-
-    def send(self, path, **arguments):
-        status, result = self.post(path, **arguments)
-        assert status == 200, f"{path} gave {status}: {result}"
-        return result
-
-    # Returns how many of the calls were accepted.
-    def flood(self, path, **arguments):
-        for accepted in range(TOO_MANY):
-            status, result = self.post(path, **arguments)
-            if status != 200:
-                assert status == 400, f"{path} gave {status}: {result}"
-                return accepted
-        return TOO_MANY
-
-
-def logged(log, pattern):
-    for _ in range(600):
-        with open(log) as printed:
-            if found := re.search(pattern, printed.read(), re.S):
-                return found
-        time.sleep(0.05)
-    raise TimeoutError(f"the server didn't log {pattern}")
-
-
-def signed_in(name):
-    client = Client()
-    client.send("account/sign_in", email=f"{name}@example.com", password=PASSWORD)
-    return client
+# Returns how many of the calls were accepted.
+def flood(client, path, **arguments):
+    for accepted in range(TOO_MANY):
+        status, result = client.post(path, **arguments)
+        if status != 200:
+            assert status == 400, f"{path} gave {status}: {result}"
+            return accepted
+    return TOO_MANY
 
 
 def play(log):
@@ -76,7 +37,7 @@ def play(log):
     admin.send("drills/start", id=drill)
     admin.send("facts/release", drill_id=drill, seen={"number": 1, "plan": plan})
 
-    messages = ana.flood("room/send", drill_id=drill, recipient=bo_id, text=LONGEST, facts=[1])
+    messages = flood(ana, "room/send", drill_id=drill, recipient=bo_id, text=LONGEST, facts=[1])
     assert messages == 2_000
     assert cy.send("room/get", drill_id=drill)["messages"] == []
     assert len(bo.send("room/get", drill_id=drill)["messages"]) == messages
@@ -85,26 +46,11 @@ def play(log):
 
     admin.send("drills/end", id=drill)
     assert len(cy.send("debrief/get", drill_id=drill)["messages"]) == messages + 1
-    lessons = ana.flood("lessons/add", drill_id=drill, text=LONGEST)
+    lessons = flood(ana, "lessons/add", drill_id=drill, text=LONGEST)
     assert lessons == 100
     cy.send("lessons/add", drill_id=drill, text="Write less.")
     assert len(cy.send("lessons/list", drill_id=drill)) == lessons + 1
 
 
-with tempfile.TemporaryDirectory() as folder:
-    settings = {
-        "DATA": f"{folder}/data",
-        "ADMIN_EMAIL": "admin@example.com",
-        "ADMIN_PASSWORD": PASSWORD,
-        "SMTP": "log",
-    }
-    with open(f"{folder}/log", "w") as log:
-        server = subprocess.Popen(
-            [os.environ["PROGRAM"]], env=os.environ | settings, stdout=log, stderr=log
-        )
-    try:
-        logged(log.name, f"ready {PORT}")
-        play(log.name)
-    finally:
-        server.terminate()
-        server.wait()
+with tempfile.TemporaryDirectory() as folder, serving(folder) as log:
+    play(log)
