@@ -9,6 +9,8 @@ pub data Need { key id: Int, person: Text, minutes: Allowance }
 // A fact keeps its needs as they were entered, and they're listed in this order everywhere.
 pub fn shortest_first(needs: [Need]) -> List<Need> {
   claim is_shortest_first(result, needs)
+  claim every need in result { needs.has(need) }
+  claim every need in needs { result.has(need) }
 
   needs.sorted_by(need => need.minutes)
 }

@@ -118,6 +118,11 @@ fn check_people(db: State, drill_id: Str, plan: Plan) {
 }
 
 fn check_nobody_left(db: State, tx: Tx, drill_id: Str, plan: Plan) {
+  claim if succeeds {
+    not players.has_left(tx.members, plan.first_recipient)
+      and plan.needs.all(need => not players.has_left(tx.members, need.person))
+  }
+
   people = [plan.first_recipient] + shortest_first(plan.needs).map(need => need.person)
   leavers = people.filter(id => players.has_left(tx.members, id))
   var names = leavers.map(id => players.name_in(db, drill_id, id))

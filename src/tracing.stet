@@ -72,7 +72,20 @@ pub fn trace(number: Int, plan: Plan, released: Moment, envelopes: [Envelope]) -
   knowers = knowers_of(plan.first_recipient, handovers)
   stops = knowers.map(person => stop_at(person, plan.first_recipient, handovers))
   deliveries =
-    shortest_first(plan.needs).map(need => { delivery_of(need, plan.first_recipient, handovers) })
+    shortest_first(plan.needs).map(need => delivery_of(need, plan.first_recipient, handovers))
+  prove every need in plan.needs { deliveries.any(it => it.need.person == need.person) }
+  prove every delivery in deliveries { plan.needs.any(need => need.person == delivery.need.person) }
+  prove every delivery in deliveries {
+    match envelopes.find_where(it => brings(it, number, delivery.need.person)) {
+      some(first) => delivery.delay == some(clocked(released, envelopes[first].sent))
+      none => delivery.delay is none
+    }
+  } by {
+    first_handover_is_first_message(envelopes, number, released, delivery.need.person)
+  }
+
+  prove deliveries.any(it => it.delay is none)
+    == plan.needs.any(need => not envelopes.any(it => brings(it, number, need.person)))
 
   Trace {
     number,

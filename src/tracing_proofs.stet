@@ -93,3 +93,27 @@ pub proof fn messengers_are_not_holders(traced: Trace, envelopes: [Envelope]) {
     }
   }
 }
+
+// A need's delay and route are the same whoever else needs the fact, or if nobody else does.
+pub fn needs_are_independent(
+  number: Int,
+  plan: Plan,
+  other: Plan,
+  released: Moment,
+  envelopes: [Envelope],
+) -> ProofOnly<Bool> {
+  claim result
+
+  if other.first_recipient != plan.first_recipient { return proof_only(true) }
+  traced = trace(number, plan, released, envelopes)
+  retraced = trace(number, other, released, envelopes)
+  proof_only(
+    every one in traced.deliveries {
+      every same in retraced.deliveries {
+        if one.need.person == same.need.person {
+          one.delay == same.delay and one.route == same.route
+        }
+      }
+    }
+  )
+}
