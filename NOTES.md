@@ -46,10 +46,10 @@ There are none. The owner's answers to earlier ones are under "Settled by the ow
 - Wherever needs are listed, the shortest allowance comes first, and ties stay in the order entered. In the fact's form, rows don't move while it's open, and new ones go last.
 - An example in the form fills in the allowance of the first need only.
 - However many need it, a fact has one release, one card, one tick, one report, one timeline and one list of holders.
-- The desk shows each need under its fact, with its own countdown, or its delay and route. The timeline has a row and a due mark for each, and picks out all the routes.
+- The desk shows each need under its fact, with its own countdown, or its delay and route. The timeline has a row and a due mark for each, and picks out all the routes. Its rows are in the order that people heard, and then come those who needed it and never got it.
 - If a fact has no holder and someone who needed it never got it, the debrief says that everyone who had it passed it on, and names all who never got it.
 - A need that's met exactly as its allowance runs out is on time.
-- A need that hadn't been met, and still had time at the end, is **cut short**, and is left out of the totals.
+- A need that hadn't been met, and still had time at the end, is **cut short**, and is left out of the totals. For naming holders, that person still never got it.
 - The totals count needs, and say so. "Longest delay" is the longest of any need.
 - A report's badge is the first of these that any of its needs has: Never arrived, Late, Cut short, On time.
 - **Time was left** if some need was cut short and none has the verdict Never arrived. Just then, the fact's holders are marked "(time was left)", and it's left out of "Held" on the Players tab, where the other columns count it.
