@@ -1,7 +1,9 @@
 # Notes
 
 ## Open questions
-There are none. The owner's answers to earlier ones are under "Settled by the owner".
+- **Should "Bo has this" also show when Bo got the fact from someone else?** The ticket asks for a mark on each fact that a colleague already has. But if Cy told Bo, a mark in Ana's room would tell her what those two sent each other, which no room may do. A mark for a release to Bo would too: it would show whom the controller chose, and that he had passed the fact on. So for now, a fact is marked only once it's been ticked between the writer and that colleague, and a colleague may have one that isn't marked. Marking more means giving up that rule.
+
+The owner's answers to earlier ones are under "Settled by the owner".
 
 ## Rules that always hold
 
@@ -23,6 +25,8 @@ There are none. The owner's answers to earlier ones are under "Settled by the ow
 - A drill's messages keep the order that the server saved them in, and "first" goes by that order and not by the clock.
 - A player can pass on only facts that they have received.
 - A player receives a fact only by its release, or by a message on which it's ticked.
+- A fact is never marked for a colleague who doesn't have it.
+- Those marks change nothing about what can be sent, or about any delay, route, verdict or holder.
 
 ### Until a drill ends
 - Nobody can read a message that they didn't send or receive.
@@ -42,11 +46,15 @@ There are none. The owner's answers to earlier ones are under "Settled by the ow
 - Writing about a fact doesn't pass it on. Only the tick does.
 - Ticking a fact to someone who had ticked it to you in an earlier message is **sending it back**, and isn't passing it along. Every other tick is, even to someone who already knew. The room and the debrief both go by this, however long ago the drill ended.
 - Sending a fact back is allowed, and the debrief shows the message.
+- In the list of facts to tick, one is marked "Bo has this" just if the writer has ticked it to Bo in this drill, or he has ticked it to them. The mark has the name that he plays under, and stays if he leaves.
+- That mark appears within about two seconds, and the boxes' order, their ticks and a half-written message stay. On a phone it stays with its headline, and nothing scrolls sideways.
 - A fact is refused if it has no need, names a player twice, or has its first recipient among its needs, and the refusal says which.
 - Wherever needs are listed, the shortest allowance comes first, and ties stay in the order entered. In the fact's form, rows don't move while it's open, and new ones go last.
 - An example in the form fills in the allowance of the first need only.
 - However many need it, a fact has one release, one card, one tick, one report, one timeline and one list of holders.
 - The desk shows each need under its fact, with its own countdown, or its delay and route. The timeline has a row and a due mark for each, and picks out all the routes. Its rows are in the order that people heard, and then come those who needed it and never got it.
+- A timeline runs a quarter past its last message or its longest allowance, whichever is later. That leaves out any allowance of more than three times the later of the shortest allowance and the last message. If the server's clock was set back, the last message is the one with the latest time.
+- A due mark that falls past a timeline's right edge is a small arrow at the end of that person's row, and the time stays under their name. One that's exactly on the edge is an ordinary mark. The key always explains the arrow.
 - If a fact has no holder and someone who needed it never got it, the debrief says that everyone who had it passed it on, and names all who never got it.
 - A need that's met exactly as its allowance runs out is on time.
 - A need that hadn't been met, and still had time at the end, is **cut short**, and is left out of the totals. For naming holders, that person still never got it.
