@@ -144,6 +144,14 @@ fn check_room(db: State, plans: [Plan], shift: Shift, person: Str, replay: Repla
     heard = replay.heard[known.number - 1].get(person) else panic("they haven't heard it")
     expect known.headline == plans[known.number - 1].headline and known.received == heard.at
     expect known.source == heard.route.get(heard.route.size - 2) and known.told == heard.told
+
+    // A mark is for a tick either way between the two, and never for someone who lacks the fact.
+    everyone = replay.heard[known.number - 1]
+    marked = everyone.keys().filter(other => {
+      heard.tellers.has(other) or everyone.get(other)?.tellers.has(person) == true
+    })
+
+    expect known.shared_with == Set.of(marked)
   }
 }
 

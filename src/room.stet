@@ -16,6 +16,9 @@ pub data KnownFact {
   received: Moment,
   source: Text?,
   told: List<Text>,
+  // Those whom they've ticked it to, or who have ticked it to them. Others may have it too, but
+  // saying so would give away messages that this player can't read.
+  shared_with: Set<Text>,
 }
 
 // A message that the player sent to `colleague`, or got from them.
@@ -69,14 +72,15 @@ fn known_fact(learned: Learned, wording: Wording, messages: [OwnMessage]) -> Kno
   }
 
   carriers = messages.filter(message => message.facts.has(learned.number))
-  var told = List<Text>(), met = Set<Text>()
+  var told = List<Text>(), shared_with = Set<Text>()
   for done, message in carriers {
     invariant every colleague: Text {
       first = carriers[..done].first_where(it => it.colleague == colleague)
-      met.has(colleague) == (first is not none) and told.has(colleague) == (first?.is_mine == true)
+      shared_with.has(colleague) == (first is not none)
+        and told.has(colleague) == (first?.is_mine == true)
     }
 
-    is_first = met.add(message.colleague)
+    is_first = shared_with.add(message.colleague)
     if is_first and message.is_mine { told.push(message.colleague) }
   }
 
@@ -87,6 +91,7 @@ fn known_fact(learned: Learned, wording: Wording, messages: [OwnMessage]) -> Kno
     received: learned.at,
     source: if learned.is_from_colleague { carriers.first()?.colleague } else { none },
     told,
+    shared_with,
   }
 }
 

@@ -49,6 +49,19 @@ test "a player can't tell that two others have written to each other" {
   })
 }
 
+test "a player can't tell that a fact which they know has reached a colleague by way of another" {
+  set_time_limit(5m)
+  two_worlds.run(play, worlds => {
+    team = under_way()
+    team.tell(team.ana, team.bo, [1])
+    _ = worlds.secretly(owner: team.bo.client, outsiders: [copy team.ana.client], () => {
+      team.bo.client.post_call(Server.room.send(team.drill, team.cy.id, "For you only.", [1]))
+    })
+
+    probe_facts(team, team.ana)
+  })
+}
+
 test "no player can tell who needs a fact, or how soon, even once it has arrived" {
   set_time_limit(5m)
   two_worlds.run(play, worlds => {
