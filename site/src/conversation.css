@@ -32,6 +32,7 @@ fieldset { display: flex; flex-flow: row wrap; gap: .375rem; max-height: 28dvh; 
 legend { margin-bottom: .375rem; font-size: .8125rem; font-weight: 400; color: var(--muted-foreground) }
 label { padding: .25rem .625rem; border: 1px solid var(--border); border-radius: var(--radius); cursor: pointer }
 label:has(:checked) { border-color: var(--primary); background: var(--primary-tint) }
+.has { display: inline-block; padding-block: .0625rem; line-height: 1.35; vertical-align: baseline; white-space: normal }
 .write { display: flex; align-items: end; gap: .5rem }
 .write button { flex: none }
 textarea { flex: 1; min-width: 0; min-height: 0; max-height: 8rem; resize: none }

@@ -70,9 +70,24 @@ pub view Composer(drill_id: Str, colleague: Participant, facts: [KnownFact], hid
         <legend>"Tick the facts that this message passes on"</legend>
         // A new fact goes last, so that no box moves just as it's being ticked.
         for fact in facts.reversed() {
+          is_marked = fact.shared_with.has(colleague.id)
+          mark_id: HtmlName = "has-{colleague.id}-{fact.number}"
           <label>
-            <input type="checkbox" value={fact.number} checked={edit @draft.facts}/>
-            {fact.headline}
+            // To a screen reader the mark is a description, so a box's name never changes.
+            <input
+              type="checkbox"
+              aria-label={fact.headline}
+              aria-describedby={if is_marked { mark_id }}
+              value={fact.number}
+              checked={edit @draft.facts}
+            />
+            <span>
+              {fact.headline}
+              if is_marked {
+                " "
+                <span class="badge primary has" id={mark_id}>"{colleague.name} has this"</span>
+              }
+            </span>
           </label>
         }
       </fieldset>

@@ -12,3 +12,6 @@
 }
 
 small { font-variant-numeric: tabular-nums }
+
+/* On one line, a long name would make the cards scroll sideways. */
+.status { white-space: normal }
