@@ -229,3 +229,72 @@ test "with six needs, each due time is on its own row" with test_tabs {
     expect tab.count(css(".timeline .deadline")) == 6 and tab.count(css(".due")) == 0
   })
 }
+
+// Bo, Cy and then others need a fact within these allowances. Ana ticks it to one of them after
+// another at these times, and the drill ends at 4:00.
+fn timeline_of(allowances: [Allowance], times: [Duration]) -> BrowserTab {
+  team = gather()
+  others = ["Dee", "Eli", "Fay", "Gus"][..max(allowances.size - 2, 0)].map(name => hire(name))
+  for other in others { team.seat(other, "Regional liaison") }
+  needers = [copy team.bo, copy team.cy] + others
+  needs = List.filled_by(allowances.size, i => (needers[i].id, allowances[i]))
+  _ = team.prepare(plan_for("New magnitude", team.ana.id, needs))
+  team.start()
+  team.release(1)
+  for i, time in times { team.tick_at(time, team.ana, needers[i]) }
+  team.wait_until(4m)
+  team.end()
+  team.cy.open(team)
+}
+
+// How far across the due marks are, in the first rows under Ana's.
+fn due_marks(tab: BrowserTab, rows: Size) -> List<Text> {
+  List.filled_by(rows, row => drawn(tab, [".deadline[y1='{57 + 32 * row}']"], "x1")[0])
+}
+
+test "a far longer allowance doesn't stretch the timeline, and gets an arrow" with test_tabs {
+  set_time_limit(2m)
+  play(() => {
+    allowances: List<Allowance> = [1.0, 2.0, 2.0, 3.0, 5.0, 30.0]
+    has_long_need = each(true, false)
+    tab = timeline_of(allowances[..if has_long_need { 6 } else { 5 }], [30s, 75s, 230s])
+
+    // It covers 6:15 either way.
+    expect tab.texts(css(".time")) == ["0:00", "2:00", "4:00"]
+    expect due_marks(tab, 5) == ["16%", "32%", "32%", "48%", "80%"]
+    expect drawn(tab, [".arrival[cy='134']"], "cx") == ["61.3%"]
+    expect tab.count(css(".timeline .deadline")) == 5
+    if has_long_need {
+      expect tab.texts(css(".lanes li"))[6] == "Gus Due 30:00"
+      expect drawn(tab, [".due-later"], "x") + drawn(tab, [".due-later"], "y") == ["100%", "230"]
+      expect tab.texts(css(".key li:has(.due-later)")) == ["Due later than the timeline shows"]
+    } else {
+      expect tab.count(css(".timeline .due-later")) == 0
+    }
+  })
+}
+
+test "an allowance of exactly three times the last message still sets the scale" with test_tabs {
+  play(() => {
+    tab = timeline_of([1.0, 2.0, 6.0], [30s, 2m])
+    expect due_marks(tab, 3) == ["13.3%", "26.6%", "80%"]
+    expect tab.count(css(".timeline .due-later")) == 0
+  })
+}
+
+test "a fact's only allowance sets the scale, however soon it was met" with test_tabs {
+  play(() => {
+    tab = timeline_of([30.0], [30s])
+    expect drawn(tab, [".deadline"], "x1") + drawn(tab, [".arrival"], "cx") == ["80%", "1.3%"]
+    expect tab.texts(css(".due")) == ["Due 30:00"] and tab.count(css(".timeline .due-later")) == 0
+  })
+}
+
+test "an allowance that doesn't set the scale keeps its mark, up to the very edge" with test_tabs {
+  play(() => {
+    // With no message, it goes by the shortest allowance, and covers 7:30.
+    tab = timeline_of([2.0, 6.0, 7.0, 7.5, 7.6], [])
+    expect due_marks(tab, 4) == ["26.6%", "80%", "93.3%", "100%"]
+    expect tab.count(css(".timeline .deadline")) == 4 and drawn(tab, [".due-later"], "y") == ["198"]
+  })
+}

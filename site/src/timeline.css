@@ -23,6 +23,7 @@ rect.over { fill: var(--over) }
 .tick { stroke: var(--border) }
 .deadline { stroke: var(--foreground); stroke-dasharray: 4 3 }
 .deadline.own { stroke-width: 2; stroke-dasharray: 5 2 }
+.due-later { fill: none; stroke: var(--foreground); stroke-width: 2; stroke-linecap: round; stroke-linejoin: round }
 .bar { stroke: var(--waiting); stroke-width: 10; stroke-linecap: round }
 .bar.held { stroke: var(--held) }
 .arrival { fill: var(--outcome) }

@@ -19,9 +19,28 @@ data Frame { lanes: List<Text>, span: Duration }
 fn Frame.new(finding: Finding) -> Frame {
   var lanes = finding.trace.stops.map(stop => stop.person)
   for delivery in finding.trace.deliveries { lanes.push_unique(delivery.need.person) }
-  last_due = finding.needs.map(need => need.allowance).max() else panic("a fact has a need")
   last_message = finding.trace.handovers.map(it => it.after).max() else 0s
-  Frame { lanes, span: max(last_due, last_message) * 5 / 4 }
+  Frame {
+    lanes,
+    span: last_to_fit(finding.needs.map(need => need.allowance), last_message) * 5 / 4,
+  }
+}
+
+// The latest time that sets the scale. A far longer allowance would squeeze the arrows together.
+fn last_to_fit(allowances: [Duration], last_message: Duration) -> Duration {
+  shortest = allowances.min() else panic("a fact has a need")
+  base = max(shortest, last_message)
+  max(base, allowances.filter(it => it <= base * 3).max() else base)
+}
+
+test last_to_fit {
+  [1m, 2m, 2m, 3m, 5m, 30m], 230s => 5m
+  [1m, 2m, 6m], 2m                => 6m
+  [1m, 2m, 6m], 119s              => 2m
+  [30m], 30s                      => 30m
+  [3m, 30m, 1m], 0s               => 3m
+  [1m, 3m, 9m], 0s                => 3m
+  [1m, 30m], 4m                   => 4m
 }
 
 fn Frame.x(self, time: Duration) -> F64 { F64(min(time, @span) * 1_000 / @span) / 10.0 }
@@ -105,18 +124,23 @@ view Axis(frame: Frame, finding: Finding) {
 }
 
 // Several labels along the top would run together on a phone. So then each mark keeps to its own
-// lane, and its time is under that person's name.
+// lane, and its time is under that person's name. A fact's only need is never past the edge.
 view DueMarks(frame: Frame, needs: [NeedFinding]) {
   for need in needs key need.delivery.need.person {
     (x, y) = (frame.x(need.allowance), frame.y(need.delivery.need.person))
     if needs.size == 1 {
       <line class="deadline" x1="{x}%" x2="{x}%" y1="{margin - 4}" y2="{frame.bottom()}"/>
       <text class="due" x="{x}%" y="{margin - 9}">"Due {stopwatch(need.allowance)}"</text>
+    } else if need.allowance > frame.span {
+      <svg class="due-later" x="100%" y="{y}"><LaterArrow/></svg>
     } else {
       <line class="deadline own" x1="{x}%" x2="{x}%" y1="{y - 13}" y2="{y + 13}"/>
     }
   }
 }
+
+// It ends just left of the origin.
+view LaterArrow() { <path d="M-16 0h13m-5 -5l5 5l-5 5"/> }
 
 // A bar lasts until its person passed the fact along. A dot is where it reached one who needed it.
 view Bar(frame: Frame, finding: Finding, stop: Stop) {
@@ -157,6 +181,12 @@ pub view TimelineKey() {
     <li><i class="taken"></i>"On a route"</li>
     <li><i class="aside"></i>"Other messages"</li>
     <li><i class="deadline"></i>"Due"</li>
+    <li>
+      <svg class="due-later" viewBox="-18 -8 18 16" width="18" height="16" aria-hidden="true">
+        <LaterArrow/>
+      </svg>
+      "Due later than the timeline shows"
+    </li>
     <li><i class="over"></i>"After the drill"</li>
   </ul>
 }
