@@ -28,9 +28,25 @@ fn Frame.new(finding: Finding) -> Frame {
 
 // The latest time that sets the scale. A far longer allowance would squeeze the arrows together.
 fn last_to_fit(allowances: [Duration], last_message: Duration) -> Duration {
+  require last_message >= 0s
+
+  claim result == last_message
+    or (allowances.has(result) and is_near(result, allowances, last_message))
+  claim every it in allowances {
+    if is_near(it, allowances, last_message) { it <= result }
+  }
+
+  // No message is cut off, and some due mark always shows.
+  claim last_message <= result and any allowance in allowances { allowance <= result }
+
   shortest = allowances.min() else panic("a fact has a need")
   base = max(shortest, last_message)
   max(base, allowances.filter(it => it <= base * 3).max() else base)
+}
+
+// Within three times the last message, or three times the shortest allowance.
+spec fn is_near(due: Duration, allowances: [Duration], last_message: Duration) -> Bool {
+  due <= last_message * 3 or every other in allowances { due <= other * 3 }
 }
 
 test last_to_fit {
