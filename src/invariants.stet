@@ -1,5 +1,6 @@
-// What's true of all the saved rows together, which the proofs about the debrief rest on. Every
-// change is proved to keep it, and a new release tests it on the rows that it starts with.
+// What's true of all the saved rows together, which the proofs about the debrief and the room rest
+// on. Every change is proved to keep it, and a new release tests it on the rows that it starts
+// with.
 import server/private_rows
 import ./rules { opened }
 import ./state { Fact, Message, State }
@@ -11,6 +12,7 @@ pub spec fn is_valid(db: State) -> Bool {
     and releases_are_in_started_drills(db)
     and receipts_have_sources(db)
     and senders_had_receipts(db)
+    and recipients_have_receipts(db)
 }
 
 pub proof fn new_state_is_valid() { claim is_valid(State {}) }
@@ -71,6 +73,17 @@ pub spec fn senders_had_receipts(db: State) -> Bool {
   }
 }
 
+// This is why a fact that a player has ticked to a colleague can be marked as one that they have.
+spec fn recipients_have_receipts(db: State) -> Bool {
+  every key: (Text, Int) {
+    if message_at(db, key) is some(message) {
+      every number in message.envelope.facts {
+        db.receipts.row((key.0, message.envelope.recipient, number)) is not none
+      }
+    }
+  }
+}
+
 pub spec fn fact_at(db: State, key: (Text, Int)) -> Fact? {
   stored = try db.facts.row(key)
   stored.read(private_rows.read_as(stored.owner))
@@ -100,6 +113,7 @@ pub proof fn sending_keeps_sources(before: State, after: State, key: (Text, Int)
   require message_at(after, key) is some(message)
     and (every number in message.envelope.facts {
       before.receipts.row((key.0, message.envelope.sender, number)) is not none
+        and after.receipts.row((key.0, message.envelope.recipient, number)) is not none
     })
     and every held: (Text, Text, Int) {
       after.receipts.row(held) == before.receipts.row(held)
@@ -112,6 +126,7 @@ pub proof fn sending_keeps_sources(before: State, after: State, key: (Text, Int)
 
   claim if is_valid(before) { receipts_have_sources(after) }
   claim if is_valid(before) { senders_had_receipts(after) }
+  claim if is_valid(before) { recipients_have_receipts(after) }
 }
 
 // ## The test that a new release makes
@@ -157,7 +172,10 @@ fn receipts_are_valid(db: State) -> Bool {
 
 fn messages_are_valid(db: State) -> Bool {
   claim result
-    == (messages_belong_to_drills(db) and messages_have_no_gaps(db) and senders_had_receipts(db))
+    == (messages_belong_to_drills(db)
+      and messages_have_no_gaps(db)
+      and senders_had_receipts(db)
+      and recipients_have_receipts(db))
 
   for row in db.messages.all() {
     (drill_id, sent) = row.key()
@@ -167,6 +185,7 @@ fn messages_are_valid(db: State) -> Bool {
     for number in envelope.facts {
       receipt = db.receipts.get((drill_id, envelope.sender, number)) else return false
       if (receipt.message else -1) >= sent { return false }
+      if not db.receipts.has((drill_id, envelope.recipient, number)) { return false }
     }
   }
 

@@ -30,17 +30,45 @@ pub data Room { facts: List<KnownFact>, messages: List<OwnMessage>, read_counts:
 export query get(user: User, db: State, drill_id: Text) -> Room {
   claim succeeds == (db.drills.has(drill_id) and db.players.has((drill_id, user.id)))
 
+  claim if succeeds {
+    every fact in result.facts { marks_follow(fact, result.messages) }
+  }
+
+  // A fact is never marked for a colleague who doesn't have it.
+  claim if succeeds and invariants.is_valid(db) {
+    every fact in result.facts {
+      every colleague in fact.shared_with {
+        db.receipts.row((drill_id, colleague, fact.number)) is not none
+      }
+    }
+  }
+
   _ = access.played_drill(db, user, drill_id)
   held = access.receipts(db.receipts, user, drill_id).map(learned => {
     (learned, access.wording(db, user, drill_id, learned.number))
   })
 
-  arrange(
-    user.id,
-    held,
-    access.messages(db, user, drill_id),
-    access.read_counts(db.read_counts, user, drill_id),
-  )
+  readable = access.messages(db, user, drill_id)
+  prove if invariants.is_valid(db) {
+    every message in readable { both_have_its_facts(db, drill_id, message.envelope) }
+  }
+
+  arrange(user.id, held, readable, access.read_counts(db.read_counts, user, drill_id))
+}
+
+// A fact is marked for a colleague just if a message between the two has it ticked.
+spec fn marks_follow(fact: KnownFact, messages: [OwnMessage]) -> Bool {
+  every colleague: Text {
+    fact.shared_with.has(colleague)
+      == messages.any(it => it.colleague == colleague and it.facts.has(fact.number))
+  }
+}
+
+spec fn both_have_its_facts(db: State, drill_id: Text, envelope: Envelope) -> Bool {
+  every number in envelope.facts {
+    db.receipts.row((drill_id, envelope.sender, number)) is not none
+      and db.receipts.row((drill_id, envelope.recipient, number)) is not none
+  }
 }
 
 // This is given only what the player may see, which is what lets secrecy.stet prove that.
@@ -50,6 +78,15 @@ fn arrange(
   readable: [Message],
   read_counts: Map<Text, Size>,
 ) -> Room {
+  claim every fact in result.facts { marks_follow(fact, result.messages) }
+  claim every own in result.messages {
+    any message in readable {
+      identical(message.envelope.facts, own.facts)
+        and (message.envelope.sender == own.colleague
+          or message.envelope.recipient == own.colleague)
+    }
+  }
+
   messages = readable.filter_map(message => as_own(message, player_id))
   facts = held.filter_map(((learned, wording)) => known_fact(learned, try wording, messages))
   Room { facts: facts.sorted_by(fact => fact.received).reversed(), messages, read_counts }
@@ -70,6 +107,8 @@ fn known_fact(learned: Learned, wording: Wording, messages: [OwnMessage]) -> Kno
     first = messages.first_where(it => it.colleague == colleague and it.facts.has(learned.number))
     result.told.has(colleague) == (first?.is_mine == true)
   }
+
+  claim marks_follow(result, messages)
 
   carriers = messages.filter(message => message.facts.has(learned.number))
   var told = List<Text>(), shared_with = Set<Text>()

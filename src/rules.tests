@@ -397,3 +397,7 @@ test "a release doesn't start if someone knew or passed on a fact that nobody ha
     db.messages.put(("d", 0), message_from("bo", "ana", [1]))
   })
 }
+
+test "a release doesn't start if a ticked fact never reached its message's recipient" {
+  expect not starts_after(db => db.messages.put(("d", 1), message_from("ana", "bo", [1])))
+}
