@@ -1,5 +1,36 @@
 # Reviews
 
+## 2027-01-09, second review, of ec8f4d8
+
+**Two bugs found, both in how the room is drawn.** I saw no wrong delay, route, verdict or holder, no leak, and no loss of saved data.
+
+### Bugs
+1. **In a larger drill, the list of colleagues is drawn on top of itself, and a click can open the wrong person.**
+   - Input: start a drill of 20 players, with names such as "Bo Hansen" and the posts that the form suggests. Open a player's room in Chromium, with a page of 1366 × 650, as on a small laptop.
+   - Right answer: every name and post can be read, and clicking either opens that colleague. Posts are a player's only clue to who needs a fact, and nothing limits the number of players.
+   - What it did: each name was printed over the post above it, and the list scrolled by only 6 pixels. Clicking the middle of Bo Hansen's post, "Duty seismologist", opened Cy Okafor's conversation.
+   - The rows overlap from 15 players, or from 24 at 1920 × 950. If every third post is "Duty seismologist, offshore network, night shift", they overlap with 11, and with 16 the first colleague's name is out of sight. A phone is fine with 30.
+2. **A name in Hebrew or Arabic scrambles the line on a fact's card.** This is minor.
+   - Input: a player named דנה כהן ticks a fact to a colleague.
+   - Right answer: under "What you know", the card reads "From NAME, 0:11 ago", as for any other name.
+   - What it did: the time was drawn before the name, as "From 0:11 ,NAME ago".
+
+### What I tried
+All of it was on the built server, and the pages were in Chromium.
+- A shared desk: Back after signing out, signing out in another tab, a session that ends mid-message, and someone else then signing in. Nobody saw another's messages, drafts or half-written facts.
+- Accounts: inviting or withdrawing a member or someone of higher rank, a link used twice, two admins demoting each other at once, and a restart with a member's address as ADMIN_EMAIL.
+- The controller's forms: a reload, dropping every need, a chosen player being removed, and a fact being removed, replaced or released under an open dialog.
+- A debrief of 30 players, with clashing, emoji and right-to-left names. I sorted the Players tab, searched and paged the messages, and opened each tab on a phone.
+- Load: with 13 pages open, 3,000 messages saved and five more a second, marks and facts came within a quarter of a second. Eight tabs in one browser worked, as did a device whose clock was an hour fast.
+- A data file cut in half, emptied or with one bit changed, and a second server on the same folder. Each time the server refused to start, and said why.
+
+### For the owner to decide
+1. **A new fact moves the tick boxes, so a click can tick the wrong one.** At 1366 × 650, Ana had "Station KR-07 has stopped sending data". A second fact arrived, the first box moved up a row, and the new one took its exact place. A click there ticked the new fact.
+2. **Someone who never accepted their invitation can be named as a holder.** Neither the desk's list of players nor the room shows that Ivy has no password yet. The drill started, a fact was released to her, and the debrief said that she held it.
+3. **The controller's lessons can look like a player's.** With both named Cy, both lessons are signed "Cy". Only players get a number, and the controller can change their name after the end.
+4. **Escape throws away a filled-in "New fact" form,** without asking. After a reload, its words are quoted, but the chosen players are gone.
+5. **On a phone, "New fact" notices can cover the message box and Send,** as two at once did while the player was typing.
+
 ## 2027-01-09, of 907d523
 
 **No bug found.**
