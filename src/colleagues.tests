@@ -1,8 +1,12 @@
 // The room's list of colleagues, as Chromium draws it.
+import calls { Edit }
 import test_tabs { BoundingBox, BrowserTab, css }
 import server/scenarios
+import ./account { UserName }
 import ./main { play }
-import ./team { Team, hire, under_way }
+import ./players { Post }
+import ./team { Team, hire, plan, under_way }
+import ./people
 
 with scenarios
 
@@ -44,6 +48,59 @@ test "in a large drill, no colleague is drawn over another, and a click opens th
         ana.click(css(".colleagues button:nth-child({i + 1}) {part}"))
         expect ana.texts(css(".conversation .who b")) == [name]
       }
+    }
+  })
+}
+
+// Each row holds its own words, and no two rows or words share a spot. So whatever a player can
+// read belongs to the row that a click there would press.
+fn check_rows(tab: BrowserTab, row: Str, words: Str) {
+  rows = tab.bounding_boxes(css(row))
+  for i, whole in rows {
+    expect not rows[..i].any(other => other.overlaps(whole))
+    parts = tab.bounding_boxes(css("{row}:nth-of-type({i + 1}) :is({words})"))
+    for j, part in parts {
+      expect whole.y <= part.y and bottom(part) <= bottom(whole)
+      expect whole.x <= part.x and part.x + part.width <= whole.x + whole.width
+      expect not parts[..j].any(other => other.overlaps(part))
+    }
+  }
+}
+
+test "however full a room is, and in any window, each row of each list holds its own words"
+    with test_tabs {
+  set_time_limit(5m)
+  play(() => {
+    team = under_way()
+    names: List<UserName> = ["Di", "Maximiliana Konstantina Featherstonhaugh", "W".repeat(100)]
+    posts: List<Post> = ["Analyst", long_post, "W".repeat(60), "Civil protection liaison"]
+    for i in 0..each(1, 12, 36) {
+      player = hire("P{i}")
+      _ = player.client.send(Server.account.rename(Edit.of("P{i}", names[i % 3])))
+      team.seat(player, posts[i % 4])
+      for _ in 0..i % 2 * 11 { team.tell(player, team.ana, []) }
+      if i % 5 == 0 {
+        team.cora.client.send(Server.people.set_disabled(player.id, true))
+      }
+
+      if i % 3 == 0 {
+        number =
+          team.prepare(plan("The north station is silent. ".repeat(i % 4 + 1), team.bo, team.cy))
+        team.release(number)
+        team.tell(team.bo, team.ana, [number])
+      }
+    }
+
+    ana = team.ana.open(team)
+    ana.click(css(".colleagues button[aria-label^='Write to Bo']"))
+    for (width, height) in [(1366, 650), (1920, 950), (1000, 400), (800, 1100), (390, 800)] {
+      ana.resize(width, height)
+      check_rows(ana, ".bubble", "p, small")
+      check_rows(ana, ".composer label", "input, .has")
+      check_rows(ana, ".known", "h3, small, .status")
+      check_rows(ana, ".colleagues button", ".avatar, .badge, small, .unread")
+      check_rows(ana, ".colleagues button", "b, small")
+      expect not ana.overflows_horizontally(css(".colleagues"))
     }
   })
 }
