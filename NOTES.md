@@ -27,6 +27,7 @@ The owner's answers to earlier ones are under "Settled by the owner".
 - A player receives a fact only by its release, or by a message on which it's ticked.
 - A fact is never marked for a colleague who doesn't have it.
 - Those marks change nothing about what can be sent, or about any delay, route, verdict or holder.
+- A click on a colleague opens that colleague. However many play, every name, post and unread count can be read, by scrolling if need be.
 
 ### Until a drill ends
 - Nobody can read a message that they didn't send or receive.

@@ -17,7 +17,8 @@ h1 { font-size: 1.25rem }
 .room > header b { font-weight: 600; color: var(--foreground) }
 aside { overflow-y: auto }
 
-.colleagues { display: grid; align-content: start; gap: .125rem; overflow-y: auto }
+/* Rows of `auto` would be squeezed to fit the list, and it wouldn't scroll. */
+.colleagues { display: grid; grid-auto-rows: max-content; gap: .125rem; overflow-y: auto }
 .colleagues button { display: flex; align-items: center; gap: .625rem; padding: .5rem; border-radius: var(--radius) }
 .colleagues button:hover { background: var(--muted) }
 .colleagues button[aria-current] { background: var(--primary-tint) }
