@@ -1,0 +1,90 @@
+// Where the boxes in the list of facts to tick are drawn, as more facts arrive.
+import test_tabs { BoundingBox, BrowserTab, becomes_true, css }
+import server/scenarios
+import ./main { play }
+import ./state { Headline }
+import ./team { Actor, Team, gather, plan }
+
+with scenarios
+
+const station: Headline = "Station KR-07 has stopped sending data"
+const magnitude: Headline = "The magnitude has been revised from 6.1 to 7.0"
+
+// Releases a new fact to this player, and returns its number.
+fn give(team: Team, player: Actor, headline: Headline) -> Int {
+  number =
+    team.prepare(plan(headline, player, if player.id == team.cy.id { team.bo } else { team.cy }))
+  team.release(number)
+  number
+}
+
+// Ana has the station, which is fact 1.
+fn started() -> Team {
+  team = gather()
+  _ = team.prepare(plan(station, team.ana, team.cy))
+  team.start()
+  team.release(1)
+  team
+}
+
+// Each fact's headline, and where its box is in the window.
+fn places(tab: BrowserTab) -> List<(Text, BoundingBox)> {
+  boxes = tab.bounding_boxes(css(".composer input"))
+  List.filled_by(boxes.size, i => {
+    (tab.name_of(css(".composer:not([hidden]) label:nth-of-type({i + 1}) input")), boxes[i])
+  })
+}
+
+// Lets one more fact reach the tab, and expects the earlier boxes to be just where they were.
+fn check_arrival(tab: BrowserTab, arrive: fn()) {
+  before = places(tab)
+  arrive()
+  expect becomes_true(2s, () => tab.texts(css(".composer label")).size == before.size + 1)
+  expect places(tab)[..before.size] == before
+}
+
+// Clicks the middle of this spot in the window, without scrolling. It fails if a notice covers it.
+fn click_at(tab: BrowserTab, spot: BoundingBox) {
+  room = tab.bounding_box(css(".room"))
+  tab.point_at(
+    css(".room"),
+    spot.x + spot.width / 2.0 - room.x,
+    spot.y + spot.height / 2.0 - room.y,
+  )
+  tab.pointer_down()
+  tab.pointer_up()
+}
+
+test "as a writer's facts grow to 12, no box moves, and each can be ticked" with test_tabs {
+  set_time_limit(3m)
+  play(() => {
+    team = started()
+    ana = team.ana.open(team)
+    (width, height) = each((1366, 650), (390, 800))
+    ana.resize(width, height)
+    ana.click("Write to Bo")
+    ana.type("Message to Bo", "Half a mess")
+
+    first = ana.bounding_box(station)
+    check_arrival(ana, () => { _ = give(team, team.ana, magnitude) })
+    check_arrival(ana, () => team.tell(team.bo, team.ana, [give(team, team.bo, "Sirens failed")]))
+    click_at(ana, first)
+    expect ana.is_checked(station) and not ana.is_checked(magnitude)
+    for headline in [copy magnitude, "Sirens failed"] { ana.click(headline) }
+
+    for count in 4..=12 {
+      headline: Headline = "The clock at station MT-{count} is 1.8 seconds fast"
+      check_arrival(ana, () => if count % 2 == 0 {
+        _ = give(team, team.ana, headline)
+      } else {
+        team.tell(team.bo, team.ana, [give(team, team.bo, headline)])
+      })
+
+      ana.click(headline)
+    }
+
+    ana.click("Send with 12 facts")
+    expect team.bo.room(team).messages.last().map(it => (it.text, it.facts.size))
+      == ("Half a mess", 12)
+  })
+}
