@@ -1,9 +1,9 @@
 // Where the boxes in the list of facts to tick are drawn, as more facts arrive.
 import test_tabs { BoundingBox, BrowserTab, becomes_true, css }
-import server/scenarios
+import server/scenarios { move_clock }
 import ./main { play }
 import ./state { Headline }
-import ./team { Actor, Team, gather, plan }
+import ./team { Actor, Team, gather, hire, plan }
 
 with scenarios
 
@@ -86,5 +86,57 @@ test "as a writer's facts grow to 12, no box moves, and each can be ticked" with
     ana.click("Send with 12 facts")
     expect team.bo.room(team).messages.last().map(it => (it.text, it.facts.size))
       == ("Half a mess", 12)
+  })
+}
+
+// The ways that a fact can arrive. Each changes something else in the room too.
+type Arrival =
+  | release
+  | with_words
+  | from_another_colleague
+  | with_marks_for_the_rest
+  | after_the_clock_went_back
+
+// Ana is writing to Bo, and `other` is a colleague whom she isn't writing to.
+fn arrive(team: Team, arrival: Arrival, other: Actor, headline: Headline) {
+  match arrival {
+    :release => _ = give(team, team.ana, headline)
+    :with_words =>
+      team.tell(team.bo, team.ana, [give(team, team.bo, headline)], text: "Look. ".repeat(40))
+    :from_another_colleague => team.tell(other, team.ana, [give(team, other, headline)])
+    :with_marks_for_the_rest => {
+      known = team.ana.room(team).facts.map(fact => fact.number)
+      team.tell(team.ana, other, known)
+      team.tell(other, team.bo, known)
+      team.tell(team.bo, team.ana, known + [give(team, team.bo, headline)])
+    }
+    :after_the_clock_went_back => {
+      move_clock(-2m)
+      _ = give(team, team.ana, headline)
+    }
+  }
+}
+
+test "however a fact arrives, in any window, the other boxes stay put and can be clicked"
+    with test_tabs {
+  set_time_limit(5m)
+  play(() => {
+    (team, dee) = (started(), hire("Dee Featherstonhaugh"))
+    team.seat(dee, "Duty seismologist, offshore network, night shift")
+    ana = team.ana.open(team)
+    (width, height) = each((1366, 650), (1000, 400), (800, 1100), (390, 800))
+    ana.resize(width, height)
+    ana.click("Write to Bo")
+    ana.type("Message to Bo", "Half a mess")
+
+    // The headlines grow, so that a mark pushes some of them onto another line.
+    for i, arrival in Arrival.all + Arrival.all.reversed() {
+      last = css(".composer:not([hidden]) label:last-of-type input")
+      ana.hover(last)  // This scrolls to it.
+      (aimed_at, spot) = (ana.name_of(last), ana.bounding_box(last))
+      check_arrival(ana, () => arrive(team, arrival, dee, "Fact {i} {"is so ".repeat(2 * i + 4)}"))
+      click_at(ana, spot)
+      expect ana.is_checked(aimed_at)
+    }
   })
 }
