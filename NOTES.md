@@ -28,6 +28,7 @@ The owner's answers to earlier ones are under "Settled by the owner".
 - A fact is never marked for a colleague who doesn't have it.
 - Those marks change nothing about what can be sent, or about any delay, route, verdict or holder.
 - A click on a colleague opens that colleague. However many play, every name, post and unread count can be read, by scrolling if need be.
+- A fact's arrival moves no other fact's box.
 
 ### Until a drill ends
 - Nobody can read a message that they didn't send or receive.
@@ -48,7 +49,9 @@ The owner's answers to earlier ones are under "Settled by the owner".
 - Ticking a fact to someone who had ticked it to you in an earlier message is **sending it back**, and isn't passing it along. Every other tick is, even to someone who already knew. The room and the debrief both go by this, however long ago the drill ended.
 - Sending a fact back is allowed, and the debrief shows the message.
 - In the list of facts to tick, one is marked "Bo has this" just if the writer has ticked it to Bo in this drill, or he has ticked it to them. The mark has the name that he plays under, and stays if he leaves.
-- That mark appears within about two seconds, and the boxes' order, their ticks and a half-written message stay. On a phone it stays with its headline, and nothing scrolls sideways, so a long line on a card under "What you know" wraps.
+- The list of facts to tick keeps its size, and scrolls. A new fact goes last, even if the server's clock was set back, though after a reload they go by their times. Each row keeps a place for its mark.
+- On a phone, a conversation keeps its height too, and a room's notices are at the top of the window. They cover the boxes only if the page has been scrolled that far.
+- A mark appears within about two seconds, and the boxes' order, their ticks and a half-written message stay. On a phone it stays with its headline, and nothing scrolls sideways, so a long line on a card under "What you know" wraps.
 - A fact is refused if it has no need, names a player twice, or has its first recipient among its needs, and the refusal says which.
 - Wherever needs are listed, the shortest allowance comes first, and ties stay in the order entered. In the fact's form, rows don't move while it's open, and new ones go last.
 - An example in the form fills in the allowance of the first need only.

@@ -43,7 +43,7 @@ fn check_arrival(tab: BrowserTab, arrive: fn()) {
   expect places(tab)[..before.size] == before
 }
 
-// Clicks the middle of this spot in the window, without scrolling. It fails if a notice covers it.
+// Clicks the middle of this spot in the window.
 fn click_at(tab: BrowserTab, spot: BoundingBox) {
   room = tab.bounding_box(css(".room"))
   tab.point_at(
@@ -80,6 +80,9 @@ test "as a writer's facts grow to 12, no box moves, and each can be ticked" with
         team.tell(team.bo, team.ana, [give(team, team.bo, headline)])
       })
 
+      list = ana.bounding_box(css(".boxes"))
+      notices = ana.bounding_boxes(css(".toast"))
+      expect not notices.any(notice => notice.overlaps(list))
       ana.click(headline)
     }
 
@@ -137,6 +140,12 @@ test "however a fact arrives, in any window, the other boxes stay put and can be
       check_arrival(ana, () => arrive(team, arrival, dee, "Fact {i} {"is so ".repeat(2 * i + 4)}"))
       click_at(ana, spot)
       expect ana.is_checked(aimed_at)
+    }
+
+    // A browser scrolls by itself to keep some things still, so try it down among the cards too.
+    for i, arrival in Arrival.all {
+      ana.hover(css(".known:nth-of-type({i + 1})"))
+      check_arrival(ana, () => arrive(team, arrival, dee, "Late fact {i}"))
     }
   })
 }

@@ -176,7 +176,7 @@ test "on a phone, a long name's mark stays with its long headline" with test_tab
     ana.resize(390, 800)
     expect boxes_for(ana, name) == ["{headline} {name} has this", "Sirens failed"]
     expect is_inside(ana, ".has", ".composer label:has(.has)")
-    for part in ["html", ".colleagues", ".thread", "fieldset", "label", ".has", "aside"] {
+    for part in ["html", ".colleagues", ".thread", "fieldset", ".boxes", "label", ".has", "aside"] {
       expect not ana.overflows_horizontally(css(part))
     }
   })

@@ -47,6 +47,7 @@ view Bubble(message: OwnMessage, facts: [KnownFact]) {
 
 data Outgoing { text: Prose = "", facts: List<Int> = [] }
 
+// `facts` is in the order of their boxes.
 pub view Composer(drill_id: Str, colleague: Participant, facts: [KnownFact], hidden: Bool) {
   var draft = Draft<Outgoing>.blank()
   live ticks = @draft.facts.size
@@ -68,28 +69,11 @@ pub view Composer(drill_id: Str, colleague: Participant, facts: [KnownFact], hid
     if not facts.is_empty() {
       <fieldset>
         <legend>"Tick the facts that this message passes on"</legend>
-        // A new fact goes last, so that no box moves just as it's being ticked.
-        for fact in facts.reversed() {
-          is_marked = fact.shared_with.has(colleague.id)
-          mark_id: HtmlName = "has-{colleague.id}-{fact.number}"
-          <label>
-            // To a screen reader the mark is a description, so a box's name never changes.
-            <input
-              type="checkbox"
-              aria-label={fact.headline}
-              aria-describedby={if is_marked { mark_id }}
-              value={fact.number}
-              checked={edit @draft.facts}
-            />
-            <span>
-              {fact.headline}
-              if is_marked {
-                " "
-                <span class="badge primary has" id={mark_id}>"{colleague.name} has this"</span>
-              }
-            </span>
-          </label>
-        }
+        <div class="boxes">
+          for fact in facts {
+            <TickBox fact={fact} colleague={colleague} ticked={edit @draft.facts}/>
+          }
+        </div>
       </fieldset>
     }
     <div class="write">
@@ -107,4 +91,30 @@ pub view Composer(drill_id: Str, colleague: Participant, facts: [KnownFact], hid
     </div>
     <drafts.Autosave name="message to {colleague.id}"/>
   </form>
+}
+
+view TickBox(fact: KnownFact, colleague: Participant, edit ticked: Draft<List<Int>>) {
+  live is_marked = fact.shared_with.has(colleague.id)
+  live mark = "{colleague.name} has this"
+  mark_id: HtmlName = "has-{colleague.id}-{fact.number}"
+
+  <label>
+    // To a screen reader the mark is a description, so a box's name never changes.
+    <input
+      type="checkbox"
+      aria-label={fact.headline}
+      aria-describedby={if @is_marked { mark_id }}
+      value={fact.number}
+      checked={edit @ticked}
+    />
+    <span>
+      "{fact.headline} "
+      if @is_marked {
+        <span class="badge primary has" id={mark_id}>{@mark}</span>
+      } else {
+        // This keeps the mark's place, or the boxes below could move when it came.
+        <span class="badge spare" data-mark={@mark}></span>
+      }
+    </span>
+  </label>
 }

@@ -19,19 +19,24 @@ aside { overflow-y: auto }
 
 /* Rows of `auto` would be squeezed to fit the list, and it wouldn't scroll. */
 .colleagues { display: grid; grid-auto-rows: max-content; gap: .125rem; overflow-y: auto }
-.colleagues button { display: flex; align-items: center; gap: .625rem; padding: .5rem; border-radius: var(--radius) }
+.colleagues button { position: relative; display: flex; align-items: start; gap: .625rem; padding: .5rem; border-radius: var(--radius) }
 .colleagues button:hover { background: var(--muted) }
 .colleagues button[aria-current] { background: var(--primary-tint) }
 
+/* A name always leaves room for the largest count, so that one which comes or goes moves nothing. */
+.colleagues :global(.who)::before { content: ""; float: inline-end; width: 2.25rem; height: 1px }
+
 .unread {
-  min-width: 1.375rem;
-  padding-inline: .375rem;
+  position: absolute;
+  inset-inline-end: .25rem;
+  min-width: 1.25rem;
+  padding-inline: .25rem;
   border-radius: 1rem;
   background: var(--signal);
   color: var(--night);
-  font-size: .8125rem;
+  font-size: .75rem;
   font-weight: 700;
-  line-height: 1.375rem;
+  line-height: 1.125rem;
   text-align: center;
 }
 

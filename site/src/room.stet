@@ -66,6 +66,16 @@ view ColleagueButton(colleague: Participant, has_left: Bool, unread: Int, ...but
 
 // `has_left` is about the colleague whose conversation is open.
 view Conversation(drill: Overview, room: Room, colleagues: [Participant], to: Str, has_left: Bool) {
+  // A new fact's box goes last, even if the server's clock was set back, so that no other moves.
+  var listed = List<Int>()
+  live to_tick = room.facts.reversed().sorted_by(it => @listed.find(it.number) else @listed.size)
+
+  task keep_order {
+    restart on room.facts.size
+
+    @listed = @to_tick.map(fact => fact.number)
+  }
+
   <section class="conversation" aria-label="Conversation">
     if colleagues.first_where(it => it.id == to) is some(colleague) {
       <header><NameAndPost player={colleague} has_left={has_left}/></header>
@@ -82,7 +92,7 @@ view Conversation(drill: Overview, room: Room, colleagues: [Participant], to: St
       <Composer
         drill_id={drill.id}
         colleague={colleague}
-        facts={room.facts}
+        facts={@to_tick}
         hidden={colleague.id != to}
       />
     }
