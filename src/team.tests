@@ -1,15 +1,17 @@
 // The people that most scenes begin with, and the steps that they take.
 import calls { Seen }
 import test_tabs { BrowserTab }
-import server/scenarios { TestClient, wait }
+import server/scenarios { TestClient, anonymous, checkpoint, wait }
 import ../share/needs { Allowance, Need }
+import ./account { email_of, mailed_code }
 import ./drills { Details }
 import ./facts
-import ./people { invited }
+import ./people { id_of, invited }
 import ./players
+import ./reset
 import ./roles { Role }
 import ./room { Room }
-import ./state { Headline, Plan, Prose }
+import ./state { Headline, Plan, Prose, UserName }
 
 pub data Actor { id: Text, client: TestClient }
 
@@ -35,6 +37,17 @@ pub fn gather() -> Team {
 pub fn Team.seat(self, player: Actor, post: players.Post) {
   @cora.client.send(Server.players.add(@drill, player.id, post))
 }
+
+// Invites someone and adds them as a player. Returns them, and the code in their mail.
+pub fn Team.seat_invitee(self, name: UserName) -> (Actor, Text) {
+  since = checkpoint()
+  @cora.client.send(Server.people.invite(name, email_of(name), :member))
+  invitee = Actor { id: id_of(@cora.client, name), client: anonymous() }
+  @seat(invitee, "Analyst")
+  (invitee, mailed_code(name, since))
+}
+
+pub fn accept_invitation(code: Text) { anonymous().send(Server.reset.set_password(code, "a-password")) }
 
 pub fn Actor.open(self, team: Team) -> BrowserTab { @client.open_tab("/drills/{team.drill}") }
 
