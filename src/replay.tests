@@ -9,7 +9,7 @@ import ./drills
 import ./facts { PreparedFact }
 import ./room
 import ./state { database, Drill, Plan, Player, State }
-import ./team { plan_for }
+import ./team { plan_for, some_password }
 
 type Name = ana | bo | cy | di
 
@@ -20,21 +20,32 @@ type Step =
   | release(Shift, Bool)
   | tell(Shift, Name, Name, ticks: (Bool, Bool))
   | disable_or_enable(Name)
+  | accept_invitation
   | pause(ms: u16)
   | set_clock_back(ms: u16)
 
 // The players' accounts. `ids` is in the order of `Name`.
-data Cast { accounts: members.Members, ids: List<Text>, leavers: Set<Text> = Set() }
+data Cast {
+  accounts: members.Members,
+  ids: List<Text>,
+  invitee: Text?,
+  password: members.PasswordHash,
+  leavers: Set<Text> = Set(),
+}
 
-fn Cast.new(now: Moment) -> Cast {
+fn Cast.new(now: Moment, invitee: Name?) -> Cast {
+  password = some_password()
   var tx = fake_tx("cora", now), ids = List<Text>()
   for name in Name.all {
     email = "{name.name}@example.com"
-    ids.push(members.add_account(edit tx, email, members.no_password(), database).id)
+    theirs = if name == invitee { members.no_password() } else { copy password }
+    ids.push(members.add_account(edit tx, email, theirs, database).id)
   }
 
-  Cast { accounts: tx.members, ids }
+  Cast { accounts: tx.members, invitee: invitee.map(name => ids[Int(name)]), ids, password }
 }
+
+fn Cast.can_sign_in(self, id: Str) -> Bool { not @leavers.has(id) and @invitee != id }
 
 fn Cast.id(self, name: Name) -> Text { @ids[Int(name)] }
 
@@ -62,6 +73,13 @@ fn Cast.disable_or_enable(edit self, name: Name, now: Moment) {
   @accounts = tx.members
 }
 
+fn Cast.accept_invitation(edit self, now: Moment) {
+  id = @invitee.take() else return
+  var tx = @tx(id, now)
+  members.set_password(edit tx, id, @password, members.allowed_by_app(), database)
+  @accounts = tx.members
+}
+
 // How someone first heard a fact. `route` has everyone that it came through, and then themselves.
 // `told` has those whom they passed it along to, and `tellers` those who have ticked it to them.
 data Heard { at: Moment, route: List<Text>, told: List<Text> = [], tellers: List<Text> = [] }
@@ -76,7 +94,7 @@ data Replay {
 fn Replay.release(edit self, cast: Cast, fact: Int, now: Moment) -> Bool {
   plan = cast.plans()[fact]
   first = plan.first_recipient
-  if cast.leavers.has(first) or plan.needs.any(need => cast.leavers.has(need.person)) {
+  if not cast.can_sign_in(first) or not plan.needs.all(need => cast.can_sign_in(need.person)) {
     return false
   }
 
@@ -94,7 +112,7 @@ fn Replay.tell(
   ticked: [Int],
   now: Moment,
 ) -> Bool {
-  if from == to or cast.leavers.has(to) or not ticked.all(fact => @heard[fact].has(from)) {
+  if from == to or not cast.can_sign_in(to) or not ticked.all(fact => @heard[fact].has(from)) {
     return false
   }
 
@@ -185,10 +203,11 @@ fn check_debrief(db: State, cast: Cast, shift: Shift, replay: Replay) {
 
 test "every room and debrief agrees with a replay of two drills" (
   is_under_way: Bool,
+  invitee: Name?,
   steps: List<Step>,
 ) {
   var now = Moment.from_seconds(1_000_000), replays = [Replay {}, Replay {}]
-  var cast = Cast(now)
+  var cast = Cast(now, invitee)
   var db = two_drills(cast, now)
   plans = cast.plans()
   opening: List<Step> = if is_under_way {
@@ -209,7 +228,7 @@ test "every room and debrief agrees with a replay of two drills" (
       }
       :tell(shift, sender, recipient, ticks) => {
         (from, to) = (cast.id(sender), cast.id(recipient))
-        if cast.leavers.has(from) { continue }  // They can't sign in.
+        if not cast.can_sign_in(from) { continue }
         ticked = [0, 1].filter(fact => if fact == 0 { ticks.0 } else { ticks.1 })
         var tx = cast.tx(from, now)
         expect is_accepted(
@@ -225,6 +244,7 @@ test "every room and debrief agrees with a replay of two drills" (
         ) == replays[Int(shift)].tell(cast, from, to, "{at}", ticked, now)
       }
       :disable_or_enable(name) => cast.disable_or_enable(name, now)
+      :accept_invitation => cast.accept_invitation(now)
       :pause(ms) => now += 1ms * Int(ms)
       :set_clock_back(ms) => now -= 1ms * Int(ms)
     }

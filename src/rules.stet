@@ -193,19 +193,23 @@ pub fn entrants_can_sign_in(before: State, after: State, tx: Tx) -> Bool {
   })
 }
 
-// Someone has left if they're disabled, or have no account since their invitation was withdrawn.
-pub fn leavers_get_nothing(before: State, after: State, tx: Tx) -> Bool {
+pub fn absentees_get_nothing(before: State, after: State, tx: Tx) -> Bool {
   messages_are_readable = after.messages.all_changes(before.messages, (_, _, message) => {
     envelope = opened(message)?.envelope else return true
-    tx.members.get(envelope.recipient)?.disabled == false
+    can_take_part(tx, envelope.recipient)
   })
 
   messages_are_readable and after.facts.all_changes(before.facts, (_, _, stored) => {
     fact = opened(stored) else return true
     fact.released is none
-      or (tx.members.get(fact.plan.first_recipient)?.disabled == false
-        and fact.plan.needs.all(need => tx.members.get(need.person)?.disabled == false))
+      or (can_take_part(tx, fact.plan.first_recipient)
+        and fact.plan.needs.all(need => can_take_part(tx, need.person)))
   })
+}
+
+// An invitee has no password yet, and once their invitation is withdrawn they have no account.
+fn can_take_part(tx: Tx, person_id: Str) -> Bool {
+  tx.members.get(person_id) is some(account) and not account.disabled and not account.invited
 }
 
 fn is_running(db: State, drill_id: Str) -> Bool {

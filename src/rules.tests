@@ -4,7 +4,7 @@ import server/members
 import server/saved_state
 import ./invariants
 import ./state { database, Drill, Envelope, Fact, Lesson, Message, Phase, Player, Receipt }
-import ./team { plan_for }
+import ./team { plan_for, some_password }
 
 const now = Moment.from_seconds(600)
 const running = Phase.running(Moment.epoch())
@@ -59,7 +59,7 @@ fn broken_by(user_id: Str, phase: Phase, make_edit: fn(edit State)) -> Text {
 // The sample's players have no accounts, so even a good message or release breaks this rule. It's
 // the last, so a change that's refused for it has kept all the others.
 const last_rule =
-  "no message goes to a player who has left, and no fact is released to them or for them"
+  "no message goes to a player who can't sign in, and no fact is released to them or for them"
 
 test "only a controller can set someone else's name" {
   expect broken_by(each("ana", "cora"), :preparing, db => db.names.put("ana", "Ana")) == ""
@@ -309,13 +309,14 @@ test "nobody has more than their limit of a drill's lessons" {
   }
 }
 
-type Account = enabled | disabled | withdrawn
+type Account = enabled | invited | disabled | withdrawn
 
 // Returns the new account's id.
 fn add_account(edit tx: Tx, email: Str, account: Account) -> Text {
-  id = members.add_account(edit tx, email, members.no_password(), database).id
+  password = if account is :invited | :withdrawn { members.no_password() } else { some_password() }
+  id = members.add_account(edit tx, email, password, database).id
   match account {
-    :enabled => {}
+    :enabled | :invited => {}
     :disabled => members.disable(edit tx, id, members.allowed_by_app(), database)
     :withdrawn => members.remove_account(edit tx, id, members.allowed_by_app(), database)
   }
@@ -323,7 +324,7 @@ fn add_account(edit tx: Tx, email: Str, account: Account) -> Text {
   id
 }
 
-test "a drill can start, or take a latecomer, just if those who enter it can sign in" {
+test "a drill can start, or take a latecomer, just if none who enter it has left" {
   var tx = saved_state.fake_tx("cora", now, Role.controller.rank())
   account = each(Account.all)
   id = add_account(edit tx, "di@example.com", account)
@@ -336,14 +337,14 @@ test "a drill can start, or take a latecomer, just if those who enter it can sig
   after.players.put(("d", id), player)
   saved_state.run_rules(before, after, edit tx)
   expect tx.broken_rule.map(rule => "{rule.text()}")
-    == if account is :enabled {
+    == if account is :enabled | :invited {
       none
     } else {
       some("nobody enters a running drill who can no longer sign in")
     }
 }
 
-test "a message or a release is allowed just if nobody that it's meant for has left" {
+test "a message or a release is allowed just if all that it's meant for can sign in" {
   (is_message, dis, eds) = (each(true, false), each(Account.all), each(Account.all))
   var tx = saved_state.fake_tx(if is_message { "ana" } else { "cora" }, now)
   di = add_account(edit tx, "di@example.com", dis)

@@ -315,11 +315,11 @@ pub State is saved_state.Stored {
     )
     proved require kept_presence
 
-    kept_leavers = tx.keeps_rule(
-      "no message goes to a player who has left, and no fact is released to them or for them",
-      rules.leavers_get_nothing(before, after, tx),
+    kept_absentees = tx.keeps_rule(
+      "no message goes to a player who can't sign in, and no fact is released to them or for them",
+      rules.absentees_get_nothing(before, after, tx),
     )
-    proved require kept_leavers
+    proved require kept_absentees
   }
 
   // This runs after every change too, and on an empty `before` when a new release starts. Only then

@@ -1,6 +1,10 @@
 // The people that most scenes begin with, and the steps that they take.
 import calls { Seen }
+import sim
+import system
 import test_tabs { BrowserTab }
+import server/members
+import server/saved_state
 import server/scenarios { TestClient, anonymous, checkpoint, wait }
 import ../share/needs { Allowance, Need }
 import ./account { email_of, mailed_code }
@@ -11,7 +15,7 @@ import ./players
 import ./reset
 import ./roles { Role }
 import ./room { Room }
-import ./state { Headline, Plan, Prose, UserName }
+import ./state { database, Headline, Plan, Prose, UserName }
 
 pub data Actor { id: Text, client: TestClient }
 
@@ -21,6 +25,15 @@ pub data Team { drill: Text, cora: Actor, ana: Actor, bo: Actor, cy: Actor }
 pub fn hire(name: Str, role: Role = :member) -> Actor {
   (client, id) = invited(name, role)
   Actor { id, client }
+}
+
+// For an account that's made outside a scene. One without a password is only an invitee.
+pub fn some_password() -> members.PasswordHash {
+  sim.fast_hashes()
+  with Fs, Disk, FileInfo, FileControl = system.FakeDisk.new(), Env = system.FakeEnv {} {
+    // Hashing asks a store how long a password may be.
+    with saved_state.Store = database.open() { members.hash_password("a-password", database) }
+  }
 }
 
 // Sets up a drill that has no facts yet.
@@ -47,7 +60,9 @@ pub fn Team.seat_invitee(self, name: UserName) -> (Actor, Text) {
   (invitee, mailed_code(name, since))
 }
 
-pub fn accept_invitation(code: Text) { anonymous().send(Server.reset.set_password(code, "a-password")) }
+pub fn accept_invitation(code: Text) {
+  anonymous().send(Server.reset.set_password(code, "a-password"))
+}
 
 pub fn Actor.open(self, team: Team) -> BrowserTab { @client.open_tab("/drills/{team.drill}") }
 
