@@ -1,6 +1,7 @@
 # Notes
 
 ## Open questions
+- **Before the start, should everyone who has left be marked?** Until now nobody was. The ticket has an invitee marked before the start too, and only as "Has left" if she has also left. So the desk now shows that for an invitee who is withdrawn or disabled, and still shows nothing for a disabled member. The start is refused for either, by name.
 - **Should "Bo has this" also show when Bo got the fact from someone else?** The ticket asks for a mark on each fact that a colleague already has. But if Cy told Bo, a mark in Ana's room would tell her what those two sent each other, which no room may do. A mark for a release to Bo would too: it would show whom the controller chose, and that he had passed the fact on. So for now, a fact is marked only once it's been ticked between the writer and that colleague, and a colleague may have one that isn't marked. Marking more means giving up that rule.
 
 The owner's answers to earlier ones are under "Settled by the owner".
@@ -16,7 +17,7 @@ The owner's answers to earlier ones are under "Settled by the owner".
 ### During a drill
 - A drill is prepared, then runs, and then ends. It never goes back, and once it has ended, its players, facts and messages never change.
 - Someone has **left** if they're disabled, or their invitation was withdrawn. A drill doesn't start with them, or take them as a latecomer.
-- No message or release reaches a player who has left, and no fact that they need is released.
+- No message or release reaches a player who has left, or who hasn't accepted their invitation, and no fact that they need is released.
 - A player keeps the name that they had when the drill started, or when they were added if that was later.
 - A fact has one or more **needs**, each a player and their own allowance. No player has two of them, and its first recipient has none.
 - A fact is released once, by hand, while the drill runs. It goes to its first recipient and to nobody else, and can't be changed or removed afterward, and nor can its needs.
@@ -70,9 +71,11 @@ The owner's answers to earlier ones are under "Settled by the owner".
 - Times since a release are rounded up to a whole second.
 - If the server's clock is set back during a drill, no time is negative, and a route's legs still add up to its delay.
 - While a drill runs, its controller can still add players, change posts and the briefing, and add, change or remove facts that haven't been released.
-- While a drill runs, a player who has left is marked "Has left" in the others' rooms and on the desk, within about two seconds. A drill that hasn't started, or has ended, shows no mark.
-- A message or a release that's refused because someone has left says who, and names them all. The message's writer keeps their draft. A fact can still be prepared for them, but not released.
-- What happened before a player left stands, including the facts that they hold or need. Enabling them again lifts the mark and the refusals.
+- While a drill runs, a player who has left is marked "Has left" in the others' rooms and on the desk, within about two seconds. One who hasn't accepted their invitation, and hasn't left, is marked "Hasn't joined" in the same way. The fact's form shows both marks.
+- Before the start, only the controller sees marks, and only on players who never accepted: "Hasn't joined", or "Has left" if they have. A drill that has ended shows no mark.
+- Someone who hasn't joined can be added to a drill, and it can start with them.
+- A message or a release that's refused because of such players names them all, and says who hasn't joined and who has left. The message's writer keeps their draft. A fact can still be prepared for them, but not released.
+- What happened before a player left stands, including the facts that they hold or need. So does whatever an earlier version let reach an invitee. Enabling a player again lifts "Has left" and its refusals, and accepting lifts "Hasn't joined" and its.
 - A drill needs one fact to start, and can only be deleted before it starts. A player can only be removed before then too, and not while a fact goes first to them or any need names them.
 - A fact that was never released is listed in the debrief by its headline, and isn't counted. "Run it again" copies it whole, and copies every fact's needs.
 - A fact that was saved before there could be several needs has one.

@@ -2,6 +2,7 @@
 // test the user themselves.
 import calls
 import server/backend { User }
+import server/members { Member }
 import server/private_rows { Private }
 import server/store
 import ./debrief_spec { are_all_facts, are_all_messages, transcript }
@@ -86,6 +87,16 @@ fn may_see_all(db: State, user: User, drill_id: Str) -> Bool {
 pub fn check_colleague(db: State, user: User, drill_id: Str, person_id: Str) {
   if person_id == user.id or not db.players.has((drill_id, person_id)) {
     fail calls.invalid("Choose one of the other players.")
+  }
+}
+
+// Whether to tell someone who is in a drill that one of its players can't sign in. Before the
+// start, only its controller is told, and only of those who never accepted their invitation.
+pub fn may_see_absence(its: Drill, user: User, account: Member?) -> Bool {
+  match its.phase {
+    :preparing => its.controller_id == user.id and account?.invited != false
+    :running(_) => true
+    :ended(_, _) => false
   }
 }
 

@@ -47,7 +47,11 @@ test "only controllers can tell what a member's email address is" with scenarios
 // Sends the calls that two_worlds can't make up, about a drill that both people are in.
 fn probe_a_drill(admin: TestClient, spy: Actor, other_id: Text) {
   drill = admin.send(Server.drills.create(Details { title: "Night shift", briefing: "" }))
-  for id in [copy spy.id, copy other_id] { admin.send(Server.players.add(drill, id, "Analyst")) }
+  cy = hire("Cy")  // A message to the other is refused, since she hasn't joined.
+  for id in [copy spy.id, copy other_id, copy cy.id] {
+    admin.send(Server.players.add(drill, id, "Analyst"))
+  }
+
   planned = plan("Station down", spy, Actor { ..spy, id: other_id })
   number = admin.send(Server.facts.add(drill, planned))
   seen = Seen.of(PreparedFact { number, plan: planned })
@@ -60,6 +64,7 @@ fn probe_a_drill(admin: TestClient, spy: Actor, other_id: Text) {
     _ = outsider.post_call(Server.facts.remove(drill, seen))
     _ = outsider.post_call(Server.facts.release(drill, seen))
     _ = outsider.post_call(Server.room.send(drill, other_id, "Hello", []))
+    _ = outsider.post_call(Server.room.send(drill, cy.id, "Hello", []))
     _ = outsider.post_call(Server.people.withdraw(other_id))
   }
 }
@@ -73,7 +78,7 @@ const only_for_admins = """
 const not_for_players = """
   /_calls/people/* /_calls/players/* /_calls/facts/* /_calls/rerun/*
   /_calls/drills/* except /_calls/drills/list
-  /_calls/drills/overview /_calls/drills/server_time /_calls/players/leavers
+  /_calls/drills/overview /_calls/drills/server_time /_calls/players/absences
   """
 
 // This is called for each of two teams, on one server. A team is a controller and their players.

@@ -94,7 +94,7 @@ export mutation release(
   plan = unreleased_plan(db, user, drill_id, number)
   seen.check_unchanged(PreparedFact { number, plan })
   check_people(db, drill_id, plan)
-  check_nobody_left(db, tx, drill_id, plan)
+  check_nobody_is_absent(db, tx, drill_id, plan)
   db.learn(drill_id, plan.first_recipient, [number], Receipt { at: tx.now })
   db.facts.put((drill_id, number), Private(drill_id, Fact { plan, released: tx.now }))
 }
@@ -117,16 +117,14 @@ fn check_people(db: State, drill_id: Str, plan: Plan) {
   }
 }
 
-fn check_nobody_left(db: State, tx: Tx, drill_id: Str, plan: Plan) {
+fn check_nobody_is_absent(db: State, tx: Tx, drill_id: Str, plan: Plan) {
   claim if succeeds {
-    not players.has_left(tx.members, plan.first_recipient)
-      and plan.needs.all(need => not players.has_left(tx.members, need.person))
+    players.absence_of(tx.members, plan.first_recipient) is none
+      and plan.needs.all(need => players.absence_of(tx.members, need.person) is none)
   }
 
   people = [plan.first_recipient] + shortest_first(plan.needs).map(need => need.person)
-  leavers = people.filter(id => players.has_left(tx.members, id))
-  var names = leavers.map(id => players.name_in(db, drill_id, id))
-  last = names.pop() else return
-  who = if names.is_empty() { "{last} has" } else { "{names.join(", ")} and {last} have" }
-  fail calls.invalid("{who} left. Change this fact before you release it.")
+  if people.all(id => players.absence_of(tx.members, id) is none) { return }
+  why = players.explain_absences(db, tx.members, drill_id, people)
+  fail calls.invalid("{why}. Change this fact before you release it.")
 }

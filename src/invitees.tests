@@ -1,9 +1,16 @@
 // A player who has been invited, and hasn't accepted.
+import calls { Seen }
+import tasks
 import test_tabs { BrowserTab, becomes_true, css }
 import server/scenarios { wait }
+import ./account { signed_in }
+import ./facts { PreparedFact }
 import ./main { play }
 import ./people
-import ./team { accept_invitation, gather, plan, plan_for }
+import ./players
+import ./reset
+import ./room
+import ./team { accept_invitation, gather, hire, plan, plan_for, under_way }
 
 with scenarios
 
@@ -109,5 +116,42 @@ test "a refusal says who hasn't joined and who has left, and leaving outranks no
         and not shown.contains("Has left")
         and not shown.contains("Hasn't joined")
     }
+  })
+}
+
+test "before the start, an invitee who has left is marked for that alone, and only the controller is told"
+    with test_tabs {
+  play(() => {
+    team = gather()
+    ((ivy, _), (jo, _)) = (team.seat_invitee("Ivy"), team.seat_invitee("Jo"))
+    asking = Server.players.absences(team.drill)
+    expect team.cora.client.send(asking).size == 2 and team.ana.client.send(asking).is_empty()
+    expect hire("Dev", :controller).client.send(asking) fails e and e.kind is :not_found
+
+    team.cora.client.send(Server.people.withdraw(ivy.id))
+    team.cora.client.send(Server.people.set_disabled(jo.id, true))
+    expect marked(team.cora.open(team)) == ["Ivy Has left Analyst", "Jo Has left Analyst"]
+    expect team.ana.client.send(asking).is_empty()
+  })
+}
+
+test "when she accepts just as facts are sent to her, she gets just the accepted ones" {
+  play(() => {
+    team = under_way()
+    (ivy, code) = team.seat_invitee("Ivy")
+    planned = plan("Sirens failed", ivy, team.cy)
+    seen = Seen.of(PreparedFact { number: team.prepare(planned), plan: planned })
+    simulate(only: [], () => {
+      statuses = tasks.map_index(3, i => match i {
+        0 => team.ana.client.post_call(Server.room.send(team.drill, ivy.id, "", [1])).status()
+        1 => team.cora.client.post_call(Server.facts.release(team.drill, seen)).status()
+        else => ivy.client.post_call(Server.reset.set_password(code, "a-password")).status()
+      })
+
+      expect statuses[2] == 200 and statuses.all(status => status is 200 | 400)
+      room = signed_in("Ivy").send(Server.room.get(team.drill))
+      expect room.facts.map(it => it.number).sorted()
+        == [1, 2].filter(number => statuses[number - 1] == 200)
+    })
   })
 }

@@ -7,10 +7,10 @@ import ./debrief
 import ./facts { PreparedFact }
 import ./main { play }
 import ./people
-import ./players
+import ./players { Absence }
 import ./rerun
 import ./room
-import ./team { Actor, Team, plan, under_way, under_way_with_dee }
+import ./team { Actor, Team, accept_invitation, plan, under_way, under_way_with_dee }
 
 with scenarios
 
@@ -115,7 +115,8 @@ test "a player whose invitation is withdrawn is told apart from the one who repl
     expect marked(ana).is_empty() and marked(desk).is_empty()
 
     team.cora.client.send(Server.people.withdraw(mistyped.id))
-    eli = seat_eli(team, "eli@example.com")
+    (eli, code) = team.seat_invitee("Eli")
+    accept_invitation(code)
     expect team.tell(team.ana, mistyped, [1]) fails e
       and e.message == "Eli has left, so your message wasn't sent."
     for planned in [plan("To Eli", mistyped, team.cy), plan("For Eli", team.cy, mistyped)] {
@@ -140,15 +141,17 @@ test "a refused release names both of its people if both have left" {
   })
 }
 
-test "nobody is marked before the drill starts, or once it has ended" {
+test "a disabled member isn't marked before the drill starts, or once it has ended" {
   play(() => {
     (team, _) = bo_leaves()
-    leavers = Server.players.leavers(team.drill)
-    expect team.ana.client.send(leavers) == [team.bo.id]
+    absences = Server.players.absences(team.drill)
+    expect team.ana.client.send(absences) == Map.of([copy team.bo.id], id => (id, Absence.left))
     team.end()
-    expect team.ana.client.send(leavers).is_empty()
+    expect team.ana.client.send(absences).is_empty()
     copy_id = team.cora.client.send(Server.rerun.create(team.drill))
-    expect team.ana.client.send(Server.players.leavers(copy_id)).is_empty()
+    for person in [copy team.ana, copy team.cora] {
+      expect person.client.send(Server.players.absences(copy_id)).is_empty()
+    }
   })
 }
 

@@ -136,10 +136,10 @@ test "a desk in the background follows a fact to a latecomer" with test_tabs {
   })
 }
 
-type Absence = hidden_briefly | hidden_for_long | offline
+type Away = hidden_briefly | hidden_for_long | offline
 
 // A screen's queries are answered one by one, so this has it catch up in many orders.
-fn while_away(tab: BrowserTab, absence: Absence, changes: fn()) {
+fn while_away(tab: BrowserTab, absence: Away, changes: fn()) {
   if absence is :offline { tab.set_network(:offline) } else { tab.hide() }
   changes()
   simulate(only: [], () => {
@@ -155,7 +155,7 @@ test "a screen that catches up names a latecomer wherever they appear" with test
     (team, di) = (under_way(), hire("Di"))
     is_desk = each(true, false)
     tab = if is_desk { team.cora.open(team) } else { team.bo.open(team) }
-    while_away(tab, each(Absence.all), () => {
+    while_away(tab, each(Away.all), () => {
       team.seat(di, "Latecomer")
       _ = team.prepare(plan("Clock drift", di, team.ana))
       team.release(team.prepare(plan("Sirens failed", team.bo, di)))
@@ -182,7 +182,7 @@ test "a desk that catches up drops a player who has gone, along with their fact"
     planned = plan("Station down", team.ana, team.cy)
     seen = Seen.of(PreparedFact { number: team.prepare(planned), plan: planned })
     desk = team.cora.open(team)
-    while_away(desk, each(Absence.all), () => {
+    while_away(desk, each(Away.all), () => {
       team.cora.client.send(Server.facts.remove(team.drill, seen))
       team.cora.client.send(Server.players.remove(team.drill, team.cy.id))
     })

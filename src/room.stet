@@ -152,6 +152,7 @@ export mutation send(
       and before.players.row((drill_id, recipient)) is not none
       and recipient != user.id
       and (old tx).members.get(recipient)?.disabled == false
+      and (old tx).members.get(recipient)?.invited == false
       and not (text.is_blank() and facts.is_empty())
       and (before.sent_counts.row((drill_id, user.id)) else 0) < 2_000
       and every number in facts { before.receipts.row((drill_id, user.id, number)) is not none })
@@ -188,9 +189,9 @@ export mutation send(
   }
 
   access.check_colleague(db, user, drill_id, recipient)
-  if players.has_left(tx.members, recipient) {
-    name = players.name_in(db, drill_id, recipient)
-    fail calls.invalid("{name} has left, so your message wasn't sent.")
+  if players.absence_of(tx.members, recipient) is not none {
+    why = players.explain_absences(db, tx.members, drill_id, [recipient])
+    fail calls.invalid("{why}, so your message wasn't sent.")
   }
 
   if text.is_blank() and facts.is_empty() { fail calls.invalid("Write something, or tick a fact.") }

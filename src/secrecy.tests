@@ -218,7 +218,7 @@ test "an outsider is told that a running drill doesn't exist, whatever they ask 
     expect outsider.send(Server.facts.list(team.drill)) fails e and e.kind is :not_found
     expect outsider.send(Server.facts.progress(team.drill)) fails e and e.kind is :not_found
     expect outsider.send(Server.players.candidates(team.drill)) fails e and e.kind is :not_found
-    expect outsider.send(Server.players.leavers(team.drill)) fails e and e.kind is :not_found
+    expect outsider.send(Server.players.absences(team.drill)) fails e and e.kind is :not_found
     expect outsider.send(Server.debrief.get(team.drill)) fails e and e.kind is :not_found
     expect outsider.send(Server.drills.end(team.drill)) fails e and e.kind is :not_found
     expect anonymous().send(Server.room.get(team.drill)) fails e and e.kind is :signed_out

@@ -157,7 +157,7 @@ view PlanFields(drill: Overview, saved: [Need], edit plan: Draft<Plan>) {
 }
 
 view PlayerSelect(label: Str, drill: Overview, edit chosen: Draft<Text>, problem: Text? = none) {
-  live leavers = Server.players.leavers(drill.id)
+  live absences = Server.players.absences(drill.id)
 
   <div>
     <label>
@@ -165,7 +165,11 @@ view PlayerSelect(label: Str, drill: Overview, edit chosen: Draft<Text>, problem
       <select value={edit @chosen} required>
         <option value="">"Choose a player"</option>
         for player in drill.players {
-          mark = if @leavers?.has(player.id) == true { " (has left)" } else { "" }
+          mark = match @absences?.get(player.id) {
+            some(:not_joined) => " (Hasn't joined)"
+            some(:left) => " (has left)"
+            none => ""
+          }
           <option value={player.id}>"{player.name}, {player.post}{mark}"</option>
         }
       </select>

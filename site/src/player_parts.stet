@@ -1,14 +1,17 @@
 // How a player is shown, wherever they appear.
 import avatar { Avatar }
-import ../../src/players { Participant }
+import ../../src/players { Absence, Participant }
 
-pub view NameAndPost(player: Participant, has_left: Bool = false) {
+pub view NameAndPost(player: Participant, absence: Absence? = none) {
   <Avatar name={player.name}/>
   <div class="who">
     <b>{player.name}</b>
-    if has_left {
+    if absence is some(why) {
       " "
-      <span class="badge danger">"Has left"</span>
+      match why {
+        :not_joined => <span class="badge warning">"Hasn't joined"</span>
+        :left => <span class="badge danger">"Has left"</span>
+      }
     }
     <small>{player.post}</small>
   </div>

@@ -2,7 +2,7 @@
 import icons { Icon }
 import widgets/dialog
 import ../../src/drills { Overview }
-import ../../src/players { Participant }
+import ../../src/players { Absence, Participant }
 import ../../src/room { Room }
 import ./clock { ExerciseBanner }
 import ./conversation { Composer, Thread }
@@ -14,7 +14,7 @@ import ./player_parts { NameAndPost }
 pub view MessageRoom(drill: Overview, me: Participant, started: Moment, edit to: Text) {
   live room = Server.room.get(drill.id)
   live colleagues = drill.players.filter(player => player.id != me.id)
-  live leavers = Server.players.leavers(drill.id)
+  live absences = Server.players.absences(drill.id)
 
   <main class="room">
     <ExerciseBanner started={started}/>
@@ -30,7 +30,7 @@ pub view MessageRoom(drill: Overview, me: Participant, started: Moment, edit to:
         for colleague in @colleagues {
           <ColleagueButton
             colleague={colleague}
-            has_left={@leavers?.has(colleague.id) == true}
+            absence={@absences?.get(colleague.id)}
             unread={unread_from(mine, colleague.id)}
             aria-current={if colleague.id == @to { "true" }}
             on.click={@to = colleague.id}
@@ -42,7 +42,7 @@ pub view MessageRoom(drill: Overview, me: Participant, started: Moment, edit to:
         room={mine}
         colleagues={@colleagues}
         to={@to}
-        has_left={@leavers?.has(@to) == true}
+        absence={@absences?.get(@to)}
       />
       <aside><KnownFacts facts={mine.facts} players={drill.players}/></aside>
     }
@@ -54,18 +54,28 @@ fn unread_from(room: Room, colleague_id: Str) -> Int {
   max(0, received - (room.read_counts.get(colleague_id) else 0))
 }
 
-view ColleagueButton(colleague: Participant, has_left: Bool, unread: Int, ...button) {
-  live absence = if has_left { ", who has left" } else { "" }
+view ColleagueButton(colleague: Participant, absence: Absence?, unread: Int, ...button) {
+  live mark = match absence {
+    some(:not_joined) => ", who hasn't joined"
+    some(:left) => ", who has left"
+    none => ""
+  }
   live note = if unread > 0 { ", {unread} unread" } else { "" }
 
-  <button class="plain" aria-label="Write to {colleague.name}{@absence}{@note}" ...>
-    <NameAndPost player={colleague} has_left={has_left}/>
+  <button class="plain" aria-label="Write to {colleague.name}{@mark}{@note}" ...>
+    <NameAndPost player={colleague} absence={absence}/>
     if unread > 0 { <span class="unread">"{unread}"</span> }
   </button>
 }
 
-// `has_left` is about the colleague whose conversation is open.
-view Conversation(drill: Overview, room: Room, colleagues: [Participant], to: Str, has_left: Bool) {
+// `absence` is about the colleague whose conversation is open.
+view Conversation(
+  drill: Overview,
+  room: Room,
+  colleagues: [Participant],
+  to: Str,
+  absence: Absence?,
+) {
   // A new fact's box goes last, even if the server's clock was set back, so that no other moves.
   var listed = List<Int>()
   live to_tick = room.facts.reversed().sorted_by(it => @listed.find(it.number) else @listed.size)
@@ -78,7 +88,7 @@ view Conversation(drill: Overview, room: Room, colleagues: [Participant], to: St
 
   <section class="conversation" aria-label="Conversation">
     if colleagues.first_where(it => it.id == to) is some(colleague) {
-      <header><NameAndPost player={colleague} has_left={has_left}/></header>
+      <header><NameAndPost player={colleague} absence={absence}/></header>
       <Thread key={colleague.id} drill_id={drill.id} room={room} colleague={colleague}/>
     } else {
       <div class="unchosen">

@@ -6,7 +6,7 @@ import widgets/combobox
 import widgets/dialog
 import ../../src/account
 import ../../src/drills { Overview }
-import ../../src/players { Participant }
+import ../../src/players { Absence, Participant }
 import ./layout { Field, FormButtons, FormDialog }
 import ./player_parts { NameAndPost }
 
@@ -17,7 +17,7 @@ const usual_posts: List<Text> = [
 
 pub view RosterCard(drill: Overview) {
   live is_controller = Server.account.is_controller()
-  live leavers = Server.players.leavers(drill.id)
+  live absences = Server.players.absences(drill.id)
 
   <section class="card stack">
     <h2>"Players"</h2>
@@ -26,7 +26,7 @@ pub view RosterCard(drill: Overview) {
     }
     <ul class="list roster">
       for player in drill.players {
-        <PlayerRow drill={drill} player={player} has_left={@leavers?.has(player.id) == true}/>
+        <PlayerRow drill={drill} player={player} absence={@absences?.get(player.id)}/>
       }
     </ul>
     <datalist id="posts">
@@ -36,11 +36,11 @@ pub view RosterCard(drill: Overview) {
   </section>
 }
 
-view PlayerRow(drill: Overview, player: Participant, has_left: Bool) {
+view PlayerRow(drill: Overview, player: Participant, absence: Absence?) {
   var is_editing = false
 
   <li>
-    <NameAndPost player={player} has_left={has_left}/>
+    <NameAndPost player={player} absence={absence}/>
     <button
       class="ghost icon small"
       aria-label="Change {player.name}'s post"
