@@ -1,8 +1,9 @@
 // When a message in the open conversation counts as read.
+import random
 import test_tabs { BoundingBox, BrowserTab, becomes_true, css }
 import server/scenarios { wait }
 import ./main { play }
-import ./team { Team, under_way }
+import ./team { Team, hire, under_way }
 
 with scenarios
 
@@ -53,5 +54,67 @@ test "a message that comes while its reader has scrolled up is unread until she 
     team.tell(team.bo, team.ana, [], text: "Never mind.")
     check_count(ana, 0)
     expect place_of(ana, "Never mind.").overlaps(thread)
+  })
+}
+
+// How many of the conversation's messages there are, up to the last that has at least this many
+// pixels of its height in sight.
+fn reached(tab: BrowserTab, window_height: Int, pixels: F64) -> Int {
+  thread = tab.bounding_box(css(".thread"))
+  (top, bottom) = (max(thread.y, 0.0), min(thread.y + thread.height, F64(window_height)))
+  last = tab.bounding_boxes(css(".bubble"))
+    .find_last_where(it => { min(it.y + it.height, bottom) - max(it.y, top) >= pixels })
+
+  (last else -1) + 1
+}
+
+type Step = short_message | long_message | scroll_thread | scroll_page_to_top | reload
+
+test "however she scrolls, a message is unread just until it or a later one has been in sight"
+    with test_tabs {
+  set_time_limit(5m)
+  play(() => {
+    // On the phone, the colleagues push the conversation out of the window.
+    (width, height, others) = each((1366, 650, 0), (390, 600, 16))
+    var rng = random.new(each(1, 2))
+    team = under_way()
+    for i in 0..others { team.seat(hire("P{i}"), "Analyst") }
+    bo_writes(team, 8)
+    ana = team.ana.open(team)
+    ana.resize(width, height)
+    ana.click("Write to Bo, 8 unread")
+
+    // A message with only its edge in sight may count either way.
+    var sent = 8, glimpsed = 0, shown = 0
+    for _ in 0..30 {
+      wait(2s)
+      glimpsed = max(glimpsed, reached(ana, height, 10.0))
+      shown = max(shown, reached(ana, height, 50.0))
+      count = ana.texts(css(".unread")).first()?.to_int() else 0
+      expect sent - glimpsed <= count <= sent - shown
+      expect ana.title() == if count == 0 { "Night shift" } else { "({count}) Night shift" }
+
+      step = Step.all[rng.below(Step.all.size)]
+      distance = F64(rng.below(700) - 400)
+      match step {
+        :short_message | :long_message => {
+          team.tell(
+            team.bo,
+            team.ana,
+            [],
+            text: "Look. ".repeat(if step is :long_message { 200 } else { 1 }),
+          )
+          sent += 1
+        }
+        :scroll_thread => {
+          ana.hover(css(".thread"))  // This brings it into the window.
+          wait(2s)
+          glimpsed = max(glimpsed, reached(ana, height, 10.0))
+          ana.scroll_by(css(".thread"), 0.0, distance)
+        }
+        :scroll_page_to_top => { ana.hover(css(".exercise")) }
+        :reload => ana.reload()
+      }
+    }
   })
 }
