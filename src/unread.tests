@@ -57,11 +57,31 @@ test "a message that comes while its reader has scrolled up is unread until she 
   })
 }
 
+test "on a phone, a message that comes behind the top bar is unread" with test_tabs {
+  set_time_limit(2m)
+  play(() => {
+    team = under_way()
+    bo_writes(team, 8)
+    ana = team.ana.open(team)
+    ana.resize(390, 450)
+    ana.click("Write to Bo, 8 unread")
+    ana.hover(css(".thread"))
+    check_count(ana, 0)
+
+    ana.scroll_by(css(".thread"), 0.0, place_of(ana, "Message 8").y - 10.0)
+    team.tell(team.bo, team.ana, [], text: "Is the station back?")
+    check_count(ana, 1)
+    expect place_of(ana, "Is the station back?").overlaps(ana.bounding_box(css(".shell > header")))
+  })
+}
+
 // How many of the conversation's messages there are, up to the last that has at least this many
 // pixels of its height in sight.
 fn reached(tab: BrowserTab, window_height: Int, pixels: F64) -> Int {
   thread = tab.bounding_box(css(".thread"))
-  (top, bottom) = (max(thread.y, 0.0), min(thread.y + thread.height, F64(window_height)))
+  bar = tab.bounding_box(css(".shell > header"))
+  (top, bottom) =
+    (max(thread.y, bar.y + bar.height), min(thread.y + thread.height, F64(window_height)))
   last = tab.bounding_boxes(css(".bubble"))
     .find_last_where(it => { min(it.y + it.height, bottom) - max(it.y, top) >= pixels })
 

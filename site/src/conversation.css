@@ -2,6 +2,7 @@
 .quiet { margin: auto; text-align: center }
 
 .bubble {
+  position: relative;
   display: grid;
   gap: .375rem;
   align-self: start;
@@ -13,6 +14,9 @@
 
 .bubble.mine { align-self: end; background: var(--primary-tint) }
 .bubble small { justify-self: end; font-size: .75rem; line-height: 1; color: var(--muted-foreground) }
+
+/* A message isn't in sight while only its edge shows. */
+.middle { position: absolute; inset: 1.5rem 0; pointer-events: none }
 
 .carried {
   display: flex;

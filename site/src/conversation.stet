@@ -1,4 +1,5 @@
 // One private conversation: what has been said, and the form that adds to it.
+import browser
 import drafts
 import editing { Draft }
 import icons { Icon }
@@ -10,13 +11,21 @@ import ../../src/state { Prose }
 
 pub view Thread(drill_id: Str, room: Room, colleague: Participant) {
   live messages = room.messages.filter(message => message.colleague == colleague.id)
-  live received = @messages.count(message => not message.is_mine)
+  live read_count = room.read_counts.get(colleague.id) else 0
+  live received_at =
+    List.filled_by(@messages.size, at => at).filter(at => not @messages[at].is_mine)
+  live first_unread = @received_at.get(@read_count) else @messages.size
+
+  // How many of the colleague's messages have been in sight, or come before one that has.
+  var seen: Size = 0
+
+  fn note_seen(position: Int) { @seen = max(@seen, @received_at.count(at => at <= position)) }
 
   task mark_read {
-    run while tab.visible and @received > (room.read_counts.get(colleague.id) else 0)
-    restart on @received
+    run while tab.visible and @seen > @read_count
+    restart on @seen
 
-    await Server.room.mark_read(drill_id, colleague.id, @received)
+    await Server.room.mark_read(drill_id, colleague.id, @seen)
   }
 
   <div
@@ -31,17 +40,35 @@ pub view Thread(drill_id: Str, room: Room, colleague: Participant) {
         "Nothing yet. Only you and {colleague.name} can read this until the drill ends."
       </p>
     }
-    for i, message in @messages key i { <Bubble message={message} facts={room.facts}/> }
+    for i, message in @messages key i {
+      <Bubble
+        message={message}
+        facts={room.facts}
+        is_new={i >= @first_unread}
+        on.seen={note_seen(i)}
+      />
+    }
   </div>
 }
 
-view Bubble(message: OwnMessage, facts: [KnownFact]) {
+// `on.seen` is called when one that `is_new` comes into sight.
+view Bubble(message: OwnMessage, facts: [KnownFact], is_new: Bool, on.seen) {
+  fn watch(element: HTMLElement) {
+    observer = IntersectionObserver(
+      entries => if entries.any(it => it.is_intersecting) { on.seen() },
+      root_margin: "-52px 0px 0px",  // The page scrolls under the bar at its top.
+    )
+
+    observer.observe(element)
+  }
+
   <div class="bubble" class.mine={message.is_mine}>
     if not message.text.is_blank() { <p class="typed">{message.text}</p> }
     for fact in facts if message.facts.has(fact.number) {
       <p class="carried"><Icon name={icons.check}/>{fact.headline}</p>
     }
     <small>{locale.moment_time(message.sent)}</small>
+    if is_new { <span class="middle" on.mount={watch(element)}></span> }
   </div>
 }
 
