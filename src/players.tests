@@ -95,6 +95,32 @@ test "a new name shows in the drills that haven't started, and a new post in any
   })
 }
 
+test "a name that differs from another only in its white space is numbered, on every screen"
+    with test_tabs {
+  set_time_limit(2m)
+  play(() => {
+    team = gather()
+    spaced = each("Ana  Lee", "Ana\u{a0}Lee", "Ana\tLee")
+    _ = team.ana.client.send(Server.account.rename(Edit.of("Ana", "Ana Lee")))
+    _ = team.bo.client.send(Server.account.rename(Edit.of("Bo", spaced)))
+    _ = team.cy.client.send(Server.account.rename(Edit.of("Cy", "AnaLee")))
+    desk = team.cora.open(team)
+    names: List<Text> = ["Ana Lee", "Ana Lee (2)", "AnaLee"]
+    expect as_read(desk, ".roster b") == names
+
+    for holder in [copy team.ana, copy team.bo] { _ = team.prepare(plan("Down", holder, team.cy)) }
+    team.start()
+    for number in [1, 2] { team.release(number) }
+    expect as_read(team.cy.open(team), ".colleagues b") == names[..2]
+    team.end()
+    expect becomes_true(2s, () => as_read(desk, ".holders b").sorted() == names[..2])
+  })
+}
+
+fn as_read(tab: BrowserTab, selector: Str) -> List<Text> {
+  tab.texts(css(selector)).map(text => text.replace("\u{a0}", " "))
+}
+
 // These clash by their case, by their spaces, or with a name that has been numbered.
 const awkward_names: List<UserName> = ["Ana", "ana", " Ana ", "Ana (2)", "Ana (3)", "Bo"]
 
