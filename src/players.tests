@@ -122,27 +122,54 @@ fn as_read(tab: BrowserTab, selector: Str) -> List<Text> {
 }
 
 // These clash by their case, by their spaces, or with a name that has been numbered.
-const awkward_names: List<UserName> = ["Ana", "ana", " Ana ", "Ana (2)", "Ana (3)", "Bo"]
+const awkward_names: List<Text> = [
+  "Ana", "ana", " Ana ", "Ana (2)", "Ana (3)", "Bo", "Ana Lee", "AnaLee", "Ana Lee (2)",
+]
+
+// Unicode's White_Space.
+const blanks = " \t\n\u{b}\u{c}\r\u{85}\u{a0}\u{1680}\u{2000}\u{2001}\u{2002}\u{2003}\u{2004}\u{2005}\u{2006}\u{2007}\u{2008}\u{2009}\u{200a}\u{2028}\u{2029}\u{202f}\u{205f}\u{3000}"
+
+// What a reader makes of a name. This mustn't share the code's way of comparing them.
+fn as_seen(name: Str) -> Text {
+  var plain = ""
+  for c in name.chars {
+    plain.push_char(if blanks.contains("{c}") { ' ' } else { c })
+  }
+
+  plain.lower_ascii().words().list().join(" ")
+}
+
+// Has a run of these blanks in place of each space.
+fn spelled(choice: u8, gap: [u8]) -> UserName {
+  all = blanks.chars.list()
+  run = if gap.is_empty() {
+    " "
+  } else {
+    gap[..min(gap.size, 3)].map(it => "{all[Int(it) % all.size]}").join("")
+  }
+
+  awkward_names[Int(choice) % awkward_names.size].replace(" ", run)
+}
 
 // Each step adds a player, and says whether the drill has started by then.
 test "no two players in a drill have the same name, and only a clash changes one" (
-  steps: List<(u8, u8, Bool)>,
+  steps: List<(u8, u8, List<u8>, Bool)>,
 ) {
   var db = State {}, saved = List<Participant>()
-  for (person, choice, is_running) in steps {
+  for (person, choice, gap, is_running) in steps {
     id = "{person}"
     if db.names.has(id) { continue }
-    db.names.put(id, awkward_names[Int(choice) % awkward_names.size])
+    db.names.put(id, spelled(choice, gap))
     db.players.put(("d", id), Player { post: "Analyst" })
     if is_running { save_names(edit db, "d") }
 
     shown = roster(db, "d")
-    keys = Set.of(shown.map(it => unicode.name_key(it.name)))
+    keys = Set.of(shown.map(it => as_seen(it.name)))
     expect shown.size == db.players.size() and keys.size == shown.size
     expect saved.all(it => shown.has(it))
     for player in shown {
       own = account.name_of(db, player.id)
-      expect player.name.trim().starts_with(own.trim()) and keys.has(unicode.name_key(own))
+      expect unicode.trim(player.name).starts_with(unicode.trim(own)) and keys.has(as_seen(own))
     }
 
     if is_running { saved = shown }
