@@ -81,7 +81,7 @@ The owner's answers to earlier ones are under "Settled by the owner".
 - A fact that was saved before there could be several needs has one.
 - A message needs words, a ticked fact, or both. Its sender isn't told whether it has been read.
 - A message is unread, beside its sender's name and in the tab's title, until it or a later one in that conversation has been in sight in a tab that's showing. So opening a conversation, or sending in it, goes to its end and reads it all, unless the page has been scrolled away from it. A message that arrives doesn't move a reader who has scrolled up.
-- If two players have the same name, one is shown with a number, as in "Ana (2)".
+- If two players have the same name, one is shown with a number, as in "Ana (2)". In comparing and sorting names, case is ignored, and any run of white space counts as one space. Names that a drill has already fixed stay, even if they clash.
 - A half-written message or lesson is kept on its writer's device until they send it, discard it or sign out. A message that the end cut off is shown to them under the debrief.
 - Once a drill has ended, anyone in it can add up to 100 lessons, and remove their own.
 - A controller who loses the role keeps their drills, but can't add players to them or run them again.

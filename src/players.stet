@@ -15,21 +15,26 @@ pub data Participant { key id: Text, name: Text, post: Post }
 // A drill's players, in the order of their names. Call this once `access` has let the user in.
 pub fn roster(db: State, drill_id: Str) -> List<Participant> {
   rows = db.players.all().under(drill_id).to_list()
-  var taken = Set.of(rows.filter_map(((_, player)) => unicode.name_key(try player.name)))
+  var taken = Set.of(rows.filter_map(((_, player)) => name_key(try player.name)))
   var everyone = List<Participant>()
   for ((_, id), player) in rows {
     name = player.name else take_name(edit taken, account.name_of(db, id))
     everyone.push(Participant { id, name, post: player.post })
   }
 
-  everyone.sort_by(player => unicode.lower(player.name))
+  everyone.sort_by(player => unicode.lower(single_spaced(player.name)))
   everyone
 }
+
+// A page draws any run of white space as one space.
+fn single_spaced(name: Str) -> Text { unicode.words(name).join(" ") }
+
+fn name_key(name: Str) -> Text { unicode.name_key(single_spaced(name)) }
 
 // The debrief shows people by name alone, so a second Ana is "Ana (2)".
 fn take_name(edit taken: Set<Text>, own: Str) -> Text {
   var name = Text(own), number = 1
-  while not taken.add(unicode.name_key(name)) {
+  while not taken.add(name_key(name)) {
     number += 1
     name = "{unicode.trim(own)} ({number})"
   }

@@ -176,6 +176,16 @@ test "no two players in a drill have the same name, and only a clash changes one
   }
 }
 
+test "clashing names that were fixed by an earlier version stay, and a latecomer's is numbered" {
+  var db = State {}
+  db.players.put(("d", "1"), Player { post: "Analyst", name: "Ana  Lee" })
+  db.players.put(("d", "2"), Player { post: "Analyst", name: "Ana\tLee" })
+  db.players.put(("d", "3"), Player { post: "Analyst" })
+  db.names.put("3", "Ana Lee")
+  save_names(edit db, "d")
+  expect roster(db, "d").map(it => it.name) == ["Ana  Lee", "Ana\tLee", "Ana Lee (2)"]
+}
+
 test "a desk in the background follows a fact to a latecomer" with test_tabs {
   play(() => {
     (team, di) = (under_way(), hire("Di"))
