@@ -87,6 +87,24 @@ test "the debrief gives each fact's verdict, delay, route and holders" with test
   })
 }
 
+test "a drill isn't said to have run for less time than its fact was out" with test_tabs {
+  play(() => {
+    team = gather()
+    _ = team.prepare(plan("Station down", team.ana, team.cy, minutes: 1.0))
+    team.start()
+    wait(0.1s)
+    team.release(1)
+    wait(70.3s)
+    team.end()
+
+    tab = team.bo.open(team)
+    expect tab.texts(css(".intent"))[0].starts_with("Released to Ana at 0:00.")
+    expect tab.texts(css(".delay dd"))
+      == ["Hadn't arrived when the drill ended, 1:11 after its release"]
+    expect tab.has_text(css("hgroup"), "Ran for 1:11 ·")
+  })
+}
+
 // Reads one attribute of each part of a fact's timeline that the selector finds.
 fn drawn(tab: BrowserTab, fact: Str, parts: [Str], name: Str) -> List<Text> {
   parts.map(part => tab.attribute(css("[aria-label='{fact}'] .timeline {part}"), name) else "none")
