@@ -37,6 +37,11 @@ test clocked {
   Moment.epoch(), Moment.epoch() - 1ms => 0s
 }
 
+// The debrief's "Ran for".
+pub fn run_time(started: Moment, ended: Moment) -> Duration {
+  time_between(started, ended).round_down(1s)
+}
+
 // Rounding never changes a verdict: a time is within its allowance just when the exact time was.
 pub proof fn rounding_is_fair(released: Moment, at: Moment, minutes: Minutes) {
   require 0.0 <= minutes <= 1_440.0

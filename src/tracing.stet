@@ -3,7 +3,7 @@ part tracing_proofs
 
 import time { Seconds }
 import ../share/needs { Need, shortest_first }
-import ../share/timing { clocked }
+import ../share/timing { clocked, run_time }
 import ./state { Envelope, Fact, Plan }
 import ./trace_spec
 import ./trace_spec {

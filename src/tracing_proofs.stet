@@ -117,3 +117,20 @@ pub fn needs_are_independent(
     }
   )
 }
+
+// Unless the server's clock was changed, a fact is released after the start, and each message is
+// sent before the end. No delay or other time in its trace is then longer than the drill ran.
+pub proof fn times_fit_the_drill(
+  traced: Trace,
+  envelopes: [Envelope],
+  started: Moment,
+  ended: Moment,
+) {
+  require trace_spec.is_true_to(traced, envelopes)
+  require started <= traced.released and every envelope in envelopes { envelope.sent <= ended }
+
+  spec ran = run_time(started, ended)
+  claim every delivery in traced.deliveries { (delivery.delay else 0s) <= ran }
+  claim every handover in traced.handovers { 0s <= handover.after <= ran }
+  claim every stop in traced.stops { stop.received >= 0s and (stop.passed else 0s) <= ran }
+}

@@ -5,7 +5,7 @@ import locale
 import router
 import widgets/tabs
 import widgets/toasts
-import ../../share/timing { stopwatch, time_between }
+import ../../share/timing { run_time, stopwatch }
 import ../../src/account
 import ../../src/debrief { Debrief }
 import ../../src/drills { Overview }
@@ -33,7 +33,7 @@ pub view DebriefRoom(drill: Overview, started: Moment, ended: Moment, edit part:
       <hgroup>
         <h1>"Debrief: {drill.details.title}"</h1>
         <p>
-          "{locale.date_time(started)} · Ran for {stopwatch(time_between(started, ended))} · Controlled by {drill.controller}"
+          "{locale.date_time(started)} · Ran for {stopwatch(run_time(started, ended))} · Controlled by {drill.controller}"
         </p>
       </hgroup>
       if drill.me is none and @is_controller == true { <RepeatButton id={drill.id}/> }

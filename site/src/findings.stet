@@ -1,6 +1,6 @@
 // What a trace comes to, as of the drill's end.
 import ../../share/outcome { Outcome }
-import ../../share/timing { clocked, duration_of }
+import ../../share/timing { clocked, duration_of, run_time }
 import ../../src/tracing { Delivery, Stop, Trace }
 
 // What one need comes to.
@@ -55,6 +55,16 @@ pub fn Finding.is_needed_by(self, person: Str) -> Bool { @need_of(person) is not
 // How long someone had the fact before they passed it on, or else before the drill ended.
 pub fn Finding.wait_at(self, stop: Stop) -> Duration {
   max((stop.passed else @length) - stop.received, 0s)
+}
+
+// No fact was out, or held, for longer than the drill ran. src/tracing_proofs.stet shows that a
+// trace's stops are like this one, unless the server's clock was changed.
+pub proof fn waits_fit_the_drill(trace: Trace, stop: Stop, started: Moment, ended: Moment) {
+  spec ran = run_time(started, ended)
+
+  require started <= trace.released and stop.received >= 0s and (stop.passed else 0s) <= ran
+
+  claim Finding(trace, ended).length <= ran and Finding(trace, ended).wait_at(stop) <= ran
 }
 
 pub fn Finding.is_held_by(self, person: Str) -> Bool { @trace.holders.has(person) }
