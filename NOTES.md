@@ -43,6 +43,7 @@ The owner's answers to earlier ones are under "Settled by the owner".
 - Every need that was met has a route: the messages that first told each person on the way, who may need the fact too.
 - Each need's delay, route and verdict are just what they'd be if that person alone needed the fact.
 - If anyone who needed a fact never got it, its holders are everyone who had it and never passed it along. Otherwise they're those people, less all who needed it.
+- Unless the server's clock was changed, no delay or time held is longer than the drill ran.
 - Of a fact that was never released, a player is sent only its number and headline.
 
 ## Other rules
@@ -68,7 +69,7 @@ The owner's answers to earlier ones are under "Settled by the owner".
 - **Time was left** if some need was cut short and none has the verdict Never arrived. Just then, the fact's holders are marked "(time was left)", and it's left out of "Held" on the Players tab, where the other columns count it.
 - A holder who needed the fact is marked "(needed it too)". One who heard after everyone who needed it is marked "(it had already arrived)".
 - On the Players tab, someone who needed a fact and got it counts under "Needed and got". If it has several needs, they also count under "Passed on" and "Slowest to pass on" if they passed it along, or under "Held" if they're a holder. A fact counts at most once in each column.
-- Times since a release are rounded up to a whole second.
+- Times since a release, and the debrief's "Ran for", are rounded up to a whole second. Other times since the start are rounded down.
 - If the server's clock is set back during a drill, no time is negative, and a route's legs still add up to its delay.
 - While a drill runs, its controller can still add players, change posts and the briefing, and add, change or remove facts that haven't been released.
 - While a drill runs, a player who has left is marked "Has left" in the others' rooms and on the desk, within about two seconds. One who hasn't accepted their invitation, and hasn't left, is marked "Hasn't joined" in the same way. The fact's form shows both marks.

@@ -37,9 +37,12 @@ test clocked {
   Moment.epoch(), Moment.epoch() - 1ms => 0s
 }
 
-// The debrief's "Ran for".
-pub fn run_time(started: Moment, ended: Moment) -> Duration {
-  time_between(started, ended).round_down(1s)
+// The debrief's "Ran for". It's rounded up too, or a fact could seem to outlast its drill.
+pub fn run_time(started: Moment, ended: Moment) -> Duration { clocked(started, ended) }
+
+test run_time {
+  Moment.epoch(), Moment.epoch() + 70s   => 70s
+  Moment.epoch(), Moment.epoch() + 70.4s => 71s
 }
 
 // Rounding never changes a verdict: a time is within its allowance just when the exact time was.

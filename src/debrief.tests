@@ -83,7 +83,7 @@ test "the debrief gives each fact's verdict, delay, route and holders" with test
       "Cy for 1:00 (time was left)",
     ]
     expect tab.texts(css(".unreleased li")) == ["Clock drift"]
-    expect tab.has_text(css("hgroup"), "Ran for 5:19 · Controlled by Cora")
+    expect tab.has_text(css("hgroup"), "Ran for 5:20 · Controlled by Cora")
   })
 }
 
