@@ -2,7 +2,6 @@
 
 ## Open questions
 - **Before the start, should everyone who has left be marked?** Until now nobody was. The ticket has an invitee marked before the start too, and only as "Has left" if she has also left. So the desk now shows that for an invitee who is withdrawn or disabled, and still shows nothing for a disabled member. The start is refused for either, by name.
-- **Should "Bo has this" also show when Bo got the fact from someone else?** The ticket asks for a mark on each fact that a colleague already has. But if Cy told Bo, a mark in Ana's room would tell her what those two sent each other, which no room may do. A mark for a release to Bo would too: it would show whom the controller chose, and that he had passed the fact on. So for now, a fact is marked only once it's been ticked between the writer and that colleague, and a colleague may have one that isn't marked. Marking more means giving up that rule.
 
 The owner's answers to earlier ones are under "Settled by the owner".
 
@@ -95,3 +94,4 @@ The owner's answers to earlier ones are under "Settled by the owner".
 - The limit of 2,000 messages from each player stays.
 - "Everyone", when a drill ends, is its controller and its players. People outside a drill never see it.
 - During a drill, the controller sees who has passed which fact to whom. They read the words with everyone else at the end.
+- "Bo has this" isn't shown when Bo got the fact from someone else, or by its release. A room tells nothing of what the others send each other.
