@@ -1,7 +1,7 @@
 # Notes
 
 ## Open questions
-- **Before the start, should everyone who has left be marked?** Until now nobody was. The ticket has an invitee marked before the start too, and only as "Has left" if she has also left. So the desk now shows that for an invitee who is withdrawn or disabled, and still shows nothing for a disabled member. The start is refused for either, by name.
+- **Before the start, should everyone who has left be marked?** An invitee is marked before the start too, and only as "Has left" if she has also left. So the desk shows that for an invitee who is withdrawn or disabled. It shows nothing yet for a member who joined and was then disabled, since nobody has asked for that. The start is refused for either, by name.
 
 The owner's answers to earlier ones are under "Settled by the owner".
 
@@ -75,7 +75,7 @@ The owner's answers to earlier ones are under "Settled by the owner".
 - Before the start, only the controller sees marks, and only on players who never accepted: "Hasn't joined", or "Has left" if they have. A drill that has ended shows no mark.
 - Someone who hasn't joined can be added to a drill, and it can start with them.
 - A message or a release that's refused because of such players names them all, and says who hasn't joined and who has left. The message's writer keeps their draft. A fact can still be prepared for them, but not released.
-- What happened before a player left stands, including the facts that they hold or need. So does whatever an earlier version let reach an invitee. Enabling a player again lifts "Has left" and its refusals, and accepting lifts "Hasn't joined" and its.
+- What happened before a player left stands, including the facts that they hold or need. So does whatever an earlier version let reach an invitee. The mark and the refusals end once a player can sign in, by being enabled again or by accepting.
 - A drill needs one fact to start, and can only be deleted before it starts. A player can only be removed before then too, and not while a fact goes first to them or any need names them.
 - A fact that was never released is listed in the debrief by its headline, and isn't counted. "Run it again" copies it whole, and copies every fact's needs.
 - A fact that was saved before there could be several needs has one.
