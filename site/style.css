@@ -26,7 +26,7 @@ main, dialog { overflow-wrap: anywhere }
    fact's notice would cover its tick boxes there. */
 @media (width < 48rem) {
   .shell:has(.room) > header > nav { display: none }
-  body:has(.room) .toasts { --toasts-inset: 3rem 1rem auto auto }
+  .shell:has(> .room) ~ * .toasts { --toasts-inset: 3rem 1rem auto auto }
 }
 
 /* Here a new fact's card makes the page longer, and a scroll bar that it brought would move things. */
