@@ -93,9 +93,7 @@ fn set_up_team(name: Str) -> Customer {
 
   // The test reads the first drill, so that one has to have messages, released facts and a player
   // who has left.
-  gone = hire("gone-{name}")
-  running_drill(team, name).seat(gone, name)
-  admin.send(Server.people.set_disabled(gone.id, true))
+  controller.disable(running_drill(team, name).recruit("gone-{name}", name))
   ended = running_drill(team, name)
   ended.end()
   controller.client.send(Server.lessons.add(ended.drill, "{name} lesson"))

@@ -124,8 +124,8 @@ test "however a fact arrives, in any window, the other boxes stay put and can be
     with test_tabs {
   set_time_limit(5m)
   play(() => {
-    (team, dee) = (started(), hire("Dee Featherstonhaugh"))
-    team.seat(dee, "Duty seismologist, offshore network, night shift")
+    team = started()
+    dee = team.recruit("Dee Featherstonhaugh", "Duty seismologist, offshore network, night shift")
     ana = team.ana.open(team)
     (width, height) = each((1366, 650), (1000, 400), (800, 1100), (390, 800))
     ana.resize(width, height)

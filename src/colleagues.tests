@@ -1,12 +1,10 @@
 // The room's list of colleagues, as Chromium draws it.
-import calls { Edit }
 import test_tabs { BoundingBox, BrowserTab, css }
 import server/scenarios
 import ./account { UserName }
 import ./main { play }
 import ./players { Post }
 import ./team { Team, hire, plan, under_way }
-import ./people
 
 with scenarios
 
@@ -16,7 +14,7 @@ const long_post = "Duty seismologist, offshore network, night shift"
 fn crowded(players: Int) -> Team {
   team = under_way()
   for i in 3..players {
-    team.seat(hire("Player {i.zero_pad(2)}"), if i % 3 == 0 { long_post } else { "Shift lead" })
+    _ = team.recruit("Player {i.zero_pad(2)}", if i % 3 == 0 { long_post } else { "Shift lead" })
   }
 
   team
@@ -72,17 +70,14 @@ test "however full a room is, and in any window, each row of each list holds its
   set_time_limit(5m)
   play(() => {
     team = under_way()
-    names: List<UserName> = ["Di", "Maximiliana Konstantina Featherstonhaugh", "W".repeat(100)]
+    names: List<UserName> = ["Dee", "Maximiliana Konstantina Featherstonhaugh", "W".repeat(100)]
     posts: List<Post> = ["Analyst", long_post, "W".repeat(60), "Civil protection liaison"]
     for i in 0..each(1, 12, 36) {
       player = hire("P{i}")
-      _ = player.client.send(Server.account.rename(Edit.of("P{i}", names[i % 3])))
+      player.rename(names[i % 3])
       team.seat(player, posts[i % 4])
       for _ in 0..i % 2 * 11 { team.tell(player, team.ana, []) }
-      if i % 5 == 0 {
-        team.cora.client.send(Server.people.set_disabled(player.id, true))
-      }
-
+      if i % 5 == 0 { team.cora.disable(player) }
       if i % 3 == 0 {
         number =
           team.prepare(plan("The north station is silent. ".repeat(i % 4 + 1), team.bo, team.cy))

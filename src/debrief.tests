@@ -13,12 +13,11 @@ with scenarios
 // a second short, which leaves room for the calls themselves.
 fn played() -> Team {
   team = gather()
-  (ana, bo, cy, di) = (team.ana, team.bo, team.cy, hire("Di"))
-  team.seat(di, "Shift lead")
+  (ana, bo, cy, dee) = (team.ana, team.bo, team.cy, team.recruit("Dee", "Shift lead"))
   rumor = team.prepare(plan("False rumor", cy, ana, minutes: 10.0))
   station = team.prepare(plan("Station down", ana, cy))
   magnitude = team.prepare(plan("New magnitude", bo, ana, minutes: 1.0))
-  sirens = team.prepare(plan("Sirens failed", cy, di, minutes: 4.0))
+  sirens = team.prepare(plan("Sirens failed", cy, dee, minutes: 4.0))
   _ = team.prepare(plan("Clock drift", ana, bo))
   team.start()
 
@@ -32,7 +31,7 @@ fn played() -> Team {
   team.tell(bo, ana, [], text: "The magnitude is wrong.")
   wait(25s)
   team.tell(cy, ana, [magnitude], text: "Did Bo tell you?")  // 1:40
-  team.tell(ana, di, [station], text: "For the log.")
+  team.tell(ana, dee, [station], text: "For the log.")
   team.tell(ana, cy, [station], text: "Just in case.")
   wait(140s)
   team.release(rumor)  // 4:00
@@ -77,7 +76,7 @@ test "the debrief gives each fact's verdict, delay, route and holders" with test
     ]
 
     expect tab.texts(css(".holders dd")) == [
-      "Di for 3:20 (it had already arrived)",
+      "Dee for 3:20 (it had already arrived)",
       "Nobody",
       "Bo for 4:30",
       "Cy for 1:00 (time was left)",
@@ -114,8 +113,8 @@ test "a timeline puts each wait and message at its time, in its person's lane" w
   play(() => {
     team = played()
     tab = team.cora.open(team)
-    expect tab.texts(css(".lanes")) == ["Ana Bo Cy Di", "Bo Cy Ana", "Cy Bo Di", "Cy Ana"]
-    expect tab.texts(css(".lanes .needs")) == ["Cy", "Ana", "Di", "Ana"]
+    expect tab.texts(css(".lanes")) == ["Ana Bo Cy Dee", "Bo Cy Ana", "Cy Bo Dee", "Cy Ana"]
+    expect tab.texts(css(".lanes .needs")) == ["Cy", "Ana", "Dee", "Ana"]
 
     // This one covers 6:15, which is a quarter more than its allowance. Lanes are 32 pixels apart.
     fact = "Station down"
@@ -137,7 +136,7 @@ test "a timeline puts each wait and message at its time, in its person's lane" w
     expect tab.texts(css(".carriers li")) == [
       "0:30 Ana to Bo Is this yours?",
       "1:15 Bo to Cy Two things.",
-      "1:40 Ana to Di For the log.",
+      "1:40 Ana to Dee For the log.",
       "1:40 Ana to Cy, who already knew Just in case.",
     ]
   })
@@ -147,8 +146,7 @@ test "a message to someone who already knew, or after the fact arrived, is marke
     with test_tabs {
   play(() => {
     team = gather()
-    (ana, bo, cy, di) = (team.ana, team.bo, team.cy, hire("Di"))
-    team.seat(di, "Shift lead")
+    (ana, bo, cy, dee) = (team.ana, team.bo, team.cy, team.recruit("Dee", "Shift lead"))
     _ = team.prepare(plan("Station down", ana, cy))
     team.start()
     team.release(1)
@@ -159,7 +157,7 @@ test "a message to someone who already knew, or after the fact arrived, is marke
       (copy ana, copy bo),
       (copy ana, copy cy),
       (copy cy, copy ana),
-      (copy cy, copy di),
+      (copy cy, copy dee),
     ] {
       team.tell(from, to, [1], text: "")
     }
@@ -167,10 +165,10 @@ test "a message to someone who already knew, or after the fact arrived, is marke
     wait(20s)
     team.end()
     tab = ana.open(team)
-    expect tab.texts(css(".holders li")) == ["Bo for 0:20", "Di for 0:20 (it had already arrived)"]
+    expect tab.texts(css(".holders li")) == ["Bo for 0:20", "Dee for 0:20 (it had already arrived)"]
     tab.click("Messages that carried it (4)")
     expect tab.texts(css(".carriers li"))
-      == ["0:10 Ana to Bo", "0:10 Ana to Cy", "0:10 Cy to Ana, who already knew", "0:10 Cy to Di"]
+      == ["0:10 Ana to Bo", "0:10 Ana to Cy", "0:10 Cy to Ana, who already knew", "0:10 Cy to Dee"]
   })
 }
 
@@ -183,7 +181,7 @@ test "the debrief adds up what each player did" with test_tabs {
       "Ana Field technician 1 1 0 0:30 3",
       "Bo Duty seismologist 0 2 1 1:15 2",
       "Cy Press officer 1 2 0 0:30 2",
-      "Di Shift lead 0 0 1 – 0",
+      "Dee Shift lead 0 0 1 – 0",
     ]
   })
 }
@@ -217,7 +215,7 @@ test "after the end, a player can read and search everyone's messages" with test
       "1:34 Bo Cy Two things. Station down New magnitude",
       "1:34 Bo Ana The magnitude is wrong.",
       "1:59 Cy Ana Did Bo tell you? New magnitude",
-      "1:59 Ana Di For the log. Station down",
+      "1:59 Ana Dee For the log. Station down",
       "1:59 Ana Cy Just in case. Station down",
     ]
 
@@ -263,11 +261,11 @@ test "a player's room turns into the debrief when the controller ends the drill"
 test "no time is negative, and a route's legs add up, if the server's clock is set back"
     with test_tabs {
   play(() => {
-    (team, di) = (under_way(), hire("Di"))
-    team.seat(di, "Shift lead")
+    team = under_way()
+    dee = team.recruit("Dee", "Shift lead")
     wait(599.5s)
     team.tell(team.ana, team.bo, [1])
-    team.tell(team.ana, di, [1])
+    team.tell(team.ana, dee, [1])
     move_clock(-8m)
     wait(5s)
     team.tell(team.bo, team.cy, [1])
@@ -276,7 +274,7 @@ test "no time is negative, and a route's legs add up, if the server's clock is s
     tab = team.ana.open(team)
     expect tab.texts(css(".delay strong")) == ["2:05"]
     expect tab.texts(css(".way dd")) == ["Ana 2:05 Bo 0:00 Cy"]
-    expect tab.texts(css(".holders dd")) == ["Di for 0:00"]
+    expect tab.texts(css(".holders dd")) == ["Dee for 0:00"]
   })
 }
 
@@ -305,7 +303,7 @@ test "someone who held a fact can't put it on a colleague by taking their name" 
   play(() => {
     team = under_way()
     team.end()
-    _ = team.ana.client.send(Server.account.rename(Edit.of("Ana", "Bo")))
+    team.ana.rename("Bo")
     expect team.cy.open(team).texts(css(".holders b")) == ["Ana"]
   })
 }
@@ -313,7 +311,7 @@ test "someone who held a fact can't put it on a colleague by taking their name" 
 test "the debrief says which of two people with one name held a fact" with test_tabs {
   play(() => {
     team = gather()
-    _ = team.bo.client.send(Server.account.rename(Edit.of("Bo", "Ana")))
+    team.bo.rename("Ana")
     _ = team.prepare(plan("Station down", team.ana, team.cy))
     team.start()
     team.release(1)

@@ -3,7 +3,7 @@ import server/scenarios
 import ./account { joined, signed_in }
 import ./main { play }
 import ./people { invited }
-import ./team { gather, hire, plan, under_way }
+import ./team { admin, gather, hire, plan, under_way }
 import ./debrief
 
 with scenarios
@@ -105,10 +105,10 @@ test "the drill's clock goes by the server's, and not the device's" with test_ta
 
 test "disabling a controller ends the drill that they were running, and no other" {
   play(() => {
-    (team, admin) = (under_way(), signed_in("admin"))
-    admin.send(Server.people.set_disabled(team.cy.id, true))
+    team = under_way()
+    admin().disable(team.cy)
     expect team.ana.client.send(Server.drills.overview(team.drill)).phase is :running(_)
-    admin.send(Server.people.set_disabled(team.cora.id, true))
+    admin().disable(team.cora)
     expect team.ana.client.send(Server.debrief.get(team.drill)).traces.size == 1
   })
 }
@@ -116,9 +116,9 @@ test "disabling a controller ends the drill that they were running, and no other
 test "a controller who loses the role can finish their drill, but not add to its players"
     with test_tabs {
   play(() => {
-    (team, di) = (under_way(), hire("Di"))
+    (team, dee) = (under_way(), hire("Dee"))
     signed_in("admin").send(Server.people.set_role(team.cora.id, :member))
-    expect team.seat(di, "Latecomer") fails e and e.kind is :forbidden
+    expect team.seat(dee, "Latecomer") fails e and e.kind is :forbidden
     desk = team.cora.open(team)
     expect not desk.is_visible("Add player")
     desk.click("End the drill")

@@ -56,8 +56,8 @@ test "an example fills in the form, and each mistake in it is explained" with te
 
 test "a fact names only players, and they can't be removed while it does" {
   play(() => {
-    (team, di) = (gather(), hire("Di"))
-    expect team.prepare(plan("Leak", di, team.ana)) fails e and e.kind is :invalid
+    (team, dee) = (gather(), hire("Dee"))
+    expect team.prepare(plan("Leak", dee, team.ana)) fails e and e.kind is :invalid
     expect team.prepare(plan("Leak", team.ana, team.cora)) fails e and e.kind is :invalid
 
     _ = team.prepare(plan("Station down", team.ana, team.bo))

@@ -6,7 +6,6 @@ import server/scenarios { wait }
 import ./account { signed_in }
 import ./facts { PreparedFact }
 import ./main { play }
-import ./people
 import ./players
 import ./reset
 import ./room
@@ -88,15 +87,15 @@ test "a refusal says who hasn't joined and who has left, and leaving outranks no
     _ = team.prepare(plan_for("Rumor", team.ana.id, [(team.bo.id, 1.0), (ivy.id, 2.0)]))
     _ = team.prepare(plan_for("Sirens", jo.id, [(team.bo.id, 1.0), (ivy.id, 2.0)]))
     team.start()
-    team.cora.client.send(Server.people.set_disabled(team.bo.id, true))
+    team.cora.disable(team.bo)
     expect team.release(1) fails e
       and e.message == "Ivy hasn't joined, and Bo has left. Change this fact before you release it."
     expect team.release(2) fails e
       and e.message.starts_with("Jo and Ivy haven't joined, and Bo has left. ")
 
     tabs = [team.ana.open(team), team.cora.open(team)]
-    team.cora.client.send(Server.people.withdraw(ivy.id))
-    team.cora.client.send(Server.people.set_disabled(jo.id, true))
+    team.cora.withdraw(ivy)
+    team.cora.disable(jo)
     all_left: List<Text> = [
       "Bo Has left Duty seismologist",
       "Ivy Has left Analyst",
@@ -105,7 +104,7 @@ test "a refusal says who hasn't joined and who has left, and leaving outranks no
     expect becomes_true(2.5s, () => tabs.all(tab => marked(tab) == all_left))
     expect team.release(2) fails e and e.message.starts_with("Jo, Bo and Ivy have left. ")
 
-    team.cora.client.send(Server.people.set_disabled(jo.id, false))
+    team.cora.enable(jo)
     expect becomes_true(2.5s, () => tabs.all(tab => marked(tab)[2] == "Jo Hasn't joined Analyst"))
     team.end()
     wait(3s)
@@ -128,8 +127,8 @@ test "before the start, an invitee who has left is marked for that alone, and on
     expect team.cora.client.send(asking).size == 2 and team.ana.client.send(asking).is_empty()
     expect hire("Dev", :controller).client.send(asking) fails e and e.kind is :not_found
 
-    team.cora.client.send(Server.people.withdraw(ivy.id))
-    team.cora.client.send(Server.people.set_disabled(jo.id, true))
+    team.cora.withdraw(ivy)
+    team.cora.disable(jo)
     expect marked(team.cora.open(team)) == ["Ivy Has left Analyst", "Jo Has left Analyst"]
     expect team.ana.client.send(asking).is_empty()
   })

@@ -8,15 +8,10 @@ import ./facts { PreparedFact }
 import ./main { play }
 import ./people
 import ./players { Absence }
-import ./rerun
 import ./room
 import ./team { Actor, Team, accept_invitation, plan, under_way, under_way_with_dee }
 
 with scenarios
-
-fn set_disabled(team: Team, player: Actor, is_disabled: Bool) {
-  team.cora.client.send(Server.people.set_disabled(player.id, is_disabled))
-}
 
 // The names that are marked "Has left" in a room's list of colleagues, or a desk's list of players.
 fn marked(tab: BrowserTab) -> List<Text> {
@@ -32,7 +27,7 @@ fn bo_leaves() -> (Team, Actor) {
   _ = team.prepare(plan("Sirens failed", team.bo, team.cy))
   _ = team.prepare(plan("False rumor", team.ana, team.bo))
   team.tell(team.ana, team.bo, [1])
-  set_disabled(team, team.bo, true)
+  team.cora.disable(team.bo)
   (team, dee)
 }
 
@@ -87,7 +82,7 @@ test "a refused message stays in its form, and goes once its reader is enabled a
     expect ana.has_text(css(".conversation"), "Bo has left, so your message wasn't sent.")
     expect ana.value("Message to Bo") == "Are you there?" and ana.is_checked("Station down")
 
-    set_disabled(team, team.bo, false)
+    team.cora.enable(team.bo)
     expect becomes_true(3s, () => [ana, desk].all(tab => not tab.screen().contains("Has left")))
     ana.click("Send with 1 fact")
     expect ana.texts(css(".bubble .typed")) == ["Heads up.", "Are you there?"]
@@ -114,7 +109,7 @@ test "a player whose invitation is withdrawn is told apart from the one who repl
     (ana, desk) = (team.ana.open(team), team.cora.open(team))
     expect marked(ana).is_empty() and marked(desk).is_empty()
 
-    team.cora.client.send(Server.people.withdraw(mistyped.id))
+    team.cora.withdraw(mistyped)
     (eli, code) = team.seat_invitee("Eli")
     accept_invitation(code)
     expect team.tell(team.ana, mistyped, [1]) fails e
@@ -135,7 +130,7 @@ test "a player whose invitation is withdrawn is told apart from the one who repl
 test "a refused release names both of its people if both have left" {
   play(() => {
     (team, _) = bo_leaves()
-    set_disabled(team, team.cy, true)
+    team.cora.disable(team.cy)
     expect team.release(2) fails e
       and e.message == "Bo and Cy have left. Change this fact before you release it."
   })
@@ -148,9 +143,9 @@ test "a disabled member isn't marked before the drill starts, or once it has end
     expect team.ana.client.send(absences) == Map.of([copy team.bo.id], id => (id, Absence.left))
     team.end()
     expect team.ana.client.send(absences).is_empty()
-    copy_id = team.cora.client.send(Server.rerun.create(team.drill))
+    again = team.run_again()
     for person in [copy team.ana, copy team.cora] {
-      expect person.client.send(Server.players.absences(copy_id)).is_empty()
+      expect person.client.send(Server.players.absences(again.drill)).is_empty()
     }
   })
 }

@@ -3,11 +3,8 @@
 import calls { Edit }
 import test_tabs { BrowserTab, becomes_true, css }
 import server/scenarios { wait }
-import ./account
 import ./debrief
 import ./main { play }
-import ./people
-import ./rerun
 import ./team { Team, gather, hire, plan, under_way }
 
 with scenarios
@@ -70,13 +67,13 @@ test "words without a tick earn no mark, and nor does a refused message" with te
     ana.click("Send")
     expect ana.count(css(".bubble")) == 2 and boxes(ana) == marked_for_bo
 
-    team.cora.client.send(Server.people.set_disabled(team.bo.id, true))
+    team.cora.disable(team.bo)
     ana.click("Sirens failed")
     ana.click("Send with 1 fact")
     expect ana.has_text(css(".conversation"), "Bo has left, so your message wasn't sent.")
     expect boxes(ana) == marked_for_bo
 
-    team.cora.client.send(Server.people.set_disabled(team.bo.id, false))
+    team.cora.enable(team.bo)
     wait(3s)
     expect not ana.screen().contains("Has left") and boxes(ana) == marked_for_bo
   })
@@ -95,7 +92,7 @@ test "a marked fact can be sent back, which isn't passing it on, and a rerun has
 
     team.end()
     expect team.bo.client.send(Server.debrief.get(team.drill)).traces[0].holders == [team.bo.id]
-    again = Team { ..team, drill: team.cora.client.send(Server.rerun.create(team.drill)) }
+    again = team.run_again()
     again.start()
     for number in [1, 2] { again.release(number) }
     ana = team.ana.open(again)
@@ -124,7 +121,7 @@ test "a mark comes by itself, and leaves a half-written message as it was" with 
 test "a mark has the name that the colleague plays under" with test_tabs {
   play(() => {
     team = told_to_bo()
-    _ = team.bo.client.send(Server.account.rename(Edit.of("Bo", "Robert")))
+    team.bo.rename("Robert")
     expect boxes_for(team.ana.open(team), "Bo") == marked_for_bo
   })
 }
@@ -164,7 +161,7 @@ test "on a phone, a long name's mark stays with its long headline" with test_tab
     )
 
     (team, dee) = (gather(), hire("Dee"))
-    _ = dee.client.send(Server.account.rename(Edit.of("Dee", name)))
+    dee.rename(name)
     team.seat(dee, "Shift lead")
     _ = team.prepare(plan(headline, team.ana, team.cy))
     _ = team.prepare(plan("Sirens failed", team.ana, team.cy))

@@ -4,9 +4,7 @@ import test_tabs { BrowserTab, css }
 import server/scenarios { wait }
 import ./facts { Plan }
 import ./main { play }
-import ./people
 import ./players
-import ./rerun
 import ./room { Room }
 import ./team { Actor, Team, gather, hire, plan_for, three_needs }
 import ./drills
@@ -100,17 +98,14 @@ test "a release names all who have left, and once it's made the needs are fixed"
     (team, dee, eli) = three_needs()
     (cora, planned) = (team.cora.client, only_plan(team))
     team.start()
-    for leaver in [copy team.cy, copy dee] {
-      cora.send(Server.people.set_disabled(leaver.id, true))
-    }
-
+    for leaver in [copy team.cy, copy dee] { team.cora.disable(leaver) }
     expect team.release(1) fails e
       and e.message == "Cy and Dee have left. Change this fact before you release it."
 
-    cora.send(Server.people.set_disabled(team.ana.id, true))
+    team.cora.disable(team.ana)
     expect team.release(1) fails e
       and e.message == "Ana, Cy and Dee have left. Change this fact before you release it."
-    cora.send(Server.people.set_disabled(team.ana.id, false))
+    team.cora.enable(team.ana)
 
     (ana, bo) = (team.ana.id, team.bo.id)
     kept = plan_for("New magnitude", ana, [(bo, 1.0), (eli.id, 3.0)])
@@ -139,8 +134,8 @@ fn fill_in_need(desk: BrowserTab, row: Int, player: Str, minutes: Str) {
 test "a controller adds, changes and drops needs, and ties stay in the order entered"
     with test_tabs {
   play(() => {
-    (team, dee) = (gather(), hire("Dee"))
-    team.seat(dee, "Shift lead")
+    team = gather()
+    _ = team.recruit("Dee", "Shift lead")
     desk = team.cora.open(team)
     desk.click("Add a fact")
     desk.type("The fact", "New magnitude")
@@ -272,7 +267,7 @@ fn untimed_room(team: Team, player: Actor) -> Room {
 test "every room is the same whether three people need a fact, or only a fourth" {
   play(() => {
     (team, dee, eli) = three_needs()
-    other = Team { ..team, drill: team.cora.client.send(Server.rerun.create(team.drill)) }
+    other = team.run_again()
     change_plan(other, only_plan(other), plan_for("New magnitude", team.ana.id, [(eli.id, 9.0)]))
     for drill in [copy team, copy other] {
       drill.start()

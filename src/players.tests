@@ -4,39 +4,41 @@ import server/scenarios
 import ./account { UserName, signed_in }
 import ./facts { PreparedFact }
 import ./main { play }
-import ./people { id_of }
-import ./team { gather, hire, plan, under_way }
+import ./team { admin, gather, hire, plan, under_way }
 import ./drills
-import ./rerun
 
 with scenarios
 
 test "a controller adds a player, changes their post and removes them" with test_tabs {
   play(() => {
-    (team, di) = (gather(), hire("Di"))
-    (desk, home) = (team.cora.open(team), di.client.open_tab("/"))
-    desk.type("Person", "Di (di@example.com)")
+    (team, dee) = (gather(), hire("Dee"))
+    (desk, home) = (team.cora.open(team), dee.client.open_tab("/"))
+    desk.type("Person", "Dee (dee@example.com)")
     desk.type("Post", "Network engineer")
     desk.click("Add player")
-    expect desk.texts(css(".roster .who"))
-      == ["Ana Field technician", "Bo Duty seismologist", "Cy Press officer", "Di Network engineer"]
+    expect desk.texts(css(".roster .who")) == [
+      "Ana Field technician",
+      "Bo Duty seismologist",
+      "Cy Press officer",
+      "Dee Network engineer",
+    ]
 
-    desk.click("Change Di's post")
+    desk.click("Change Dee's post")
     desk.type("New post", "Shift lead")
     desk.click("Save")
     expect becomes_true(2s, () => home.is_visible("Your post: Shift lead · Controller: Cora"))
 
-    desk.click("Remove Di")
+    desk.click("Remove Dee")
     desk.click("Remove")
     expect becomes_true(2s, () => home.is_visible("You aren't in a drill yet"))
-    expect di.client.send(Server.drills.overview(team.drill)) fails e and e.kind is :not_found
+    expect dee.client.send(Server.drills.overview(team.drill)) fails e and e.kind is :not_found
   })
 }
 
 test "a controller can't add themselves, someone twice, or someone who can't sign in" {
   play(() => {
-    (team, leaver) = (gather(), hire("Di"))
-    signed_in("admin").send(Server.people.set_disabled(leaver.id, true))
+    (team, leaver) = (gather(), hire("Dee"))
+    admin().disable(leaver)
     expect team.seat(team.cora, "Lead") fails e and e.message.contains("you can't play")
     expect team.seat(team.ana, "Lead") fails e and e.message == "They're already playing."
     expect team.seat(leaver, "Lead") fails e and e.message.contains("can't sign in")
@@ -51,7 +53,7 @@ test "a player can't change the roster, even if they control other drills" {
   play(() => {
     (team, dev) = (gather(), hire("Dev", :controller))
     team.seat(dev, "Shift lead")
-    adding = Server.players.add(team.drill, hire("Di").id, "Lead")
+    adding = Server.players.add(team.drill, hire("Dee").id, "Lead")
     renaming = Server.players.set_post(team.drill, dev.id, Edit.of("Shift lead", "Director"))
     expect dev.client.send(adding) fails e and e.kind is :forbidden
     expect dev.client.send(renaming) fails e and e.kind is :forbidden
@@ -64,18 +66,15 @@ test "an invitee can be given a post, but has to be taken out if they're withdra
   play(() => {
     team = gather()
     cora = team.cora.client
-    cora.send(Server.people.invite("Di", "di@example.com", :member))
-    id = id_of(cora, "Di")
-    cora.send(Server.players.add(team.drill, id, "Shift lead"))
-    cora.send(Server.people.withdraw(id))
+    (dee, _) = team.seat_invitee("Dee")
+    team.cora.withdraw(dee)
     expect cora.send(Server.drills.overview(team.drill)).players.map(it => it.name)
-      == ["Ana", "Bo", "Cy", "Di"]
+      == ["Ana", "Bo", "Cy", "Dee"]
 
     _ = team.prepare(plan("Station down", team.ana, team.cy))
-    expect team.start() fails e and e.message.starts_with("Di can't sign in")
-    cora.send(Server.players.remove(team.drill, id))
-    cora.send(Server.people.invite("Ed", "ed@example.com", :member))
-    cora.send(Server.players.add(team.drill, id_of(cora, "Ed"), "Shift lead"))
+    expect team.start() fails e and e.message.starts_with("Dee can't sign in")
+    cora.send(Server.players.remove(team.drill, dee.id))
+    _ = team.seat_invitee("Eli")
     team.start()
   })
 }
@@ -84,14 +83,14 @@ test "a new name shows in the drills that haven't started, and a new post in any
   play(() => {
     team = under_way()
     cora = team.cora.client
-    next = cora.send(Server.rerun.create(team.drill))
-    _ = team.ana.client.send(Server.account.rename(Edit.of("Ana", "Anna")))
+    again = team.run_again()
+    team.ana.rename("Anna")
     _ = cora.send(
       Server.players.set_post(team.drill, team.ana.id, Edit.of("Field technician", "Lead"))
     )
     expect cora.send(Server.drills.overview(team.drill)).players[0]
       == Participant { id: team.ana.id, name: "Ana", post: "Lead" }
-    expect cora.send(Server.drills.overview(next)).players[0].name == "Anna"
+    expect cora.send(Server.drills.overview(again.drill)).players[0].name == "Anna"
   })
 }
 
@@ -101,9 +100,9 @@ test "a name that differs from another only in its white space is numbered, on e
   play(() => {
     team = gather()
     spaced = each("Ana  Lee", "Ana\u{a0}Lee", "Ana\tLee")
-    _ = team.ana.client.send(Server.account.rename(Edit.of("Ana", "Ana Lee")))
-    _ = team.bo.client.send(Server.account.rename(Edit.of("Bo", spaced)))
-    _ = team.cy.client.send(Server.account.rename(Edit.of("Cy", "AnaLee")))
+    team.ana.rename("Ana Lee")
+    team.bo.rename(spaced)
+    team.cy.rename("AnaLee")
     desk = team.cora.open(team)
     names: List<Text> = ["Ana Lee", "Ana Lee (2)", "AnaLee"]
     expect as_read(desk, ".roster b") == names
@@ -188,14 +187,14 @@ test "clashing names that were fixed by an earlier version stay, and a latecomer
 
 test "a desk in the background follows a fact to a latecomer" with test_tabs {
   play(() => {
-    (team, di) = (under_way(), hire("Di"))
+    (team, dee) = (under_way(), hire("Dee"))
     desk = team.cora.open(team)
     desk.hide()
-    team.seat(di, "Latecomer")
-    team.tell(team.ana, di, [1])
+    team.seat(dee, "Latecomer")
+    team.tell(team.ana, dee, [1])
     scenarios.wait(7s)
     desk.show()
-    expect desk.texts(css(".whereabouts")) == ["Known to Ana and Di. Cy needs it."]
+    expect desk.texts(css(".whereabouts")) == ["Known to Ana and Dee. Cy needs it."]
   })
 }
 
@@ -215,25 +214,25 @@ fn while_away(tab: BrowserTab, absence: Away, changes: fn()) {
 test "a screen that catches up names a latecomer wherever they appear" with test_tabs {
   set_time_limit(2m)
   play(() => {
-    (team, di) = (under_way(), hire("Di"))
+    (team, dee) = (under_way(), hire("Dee"))
     is_desk = each(true, false)
     tab = if is_desk { team.cora.open(team) } else { team.bo.open(team) }
     while_away(tab, each(Away.all), () => {
-      team.seat(di, "Latecomer")
-      _ = team.prepare(plan("Clock drift", di, team.ana))
-      team.release(team.prepare(plan("Sirens failed", team.bo, di)))
-      team.tell(team.bo, di, [3])
-      team.tell(team.ana, di, [1])
-      team.tell(di, team.bo, [1])
+      team.seat(dee, "Latecomer")
+      _ = team.prepare(plan("Clock drift", dee, team.ana))
+      team.release(team.prepare(plan("Sirens failed", team.bo, dee)))
+      team.tell(team.bo, dee, [3])
+      team.tell(team.ana, dee, [1])
+      team.tell(dee, team.bo, [1])
     })
 
     if is_desk {
-      expect tab.texts(css(".prepared .plan")) == ["Di gets it first · Ana needs it within 5:00"]
-      expect tab.texts(css(".route .stop")) == ["Bo", "Di"]
-      expect tab.texts(css(".whereabouts")) == ["Known to Ana, Di, and Bo. Cy needs it."]
+      expect tab.texts(css(".prepared .plan")) == ["Dee gets it first · Ana needs it within 5:00"]
+      expect tab.texts(css(".route .stop")) == ["Bo", "Dee"]
+      expect tab.texts(css(".whereabouts")) == ["Known to Ana, Dee, and Bo. Cy needs it."]
     } else {
-      expect tab.texts(css(".known small"))[0].starts_with("From Di")
-      expect tab.texts(css(".known .status")) == ["You haven't passed this on", "You told Di"]
+      expect tab.texts(css(".known small"))[0].starts_with("From Dee")
+      expect tab.texts(css(".known .status")) == ["You haven't passed this on", "You told Dee"]
     }
   })
 }

@@ -11,7 +11,7 @@ import ./room
 import ./state { database, Drill, Plan, Player, State }
 import ./team { plan_for, some_password }
 
-type Name = ana | bo | cy | di
+type Name = ana | bo | cy | dee
 
 // Both drills have the same people and the same two facts, so anything that strays is noticed.
 type Shift = day | night
@@ -50,8 +50,8 @@ fn Cast.can_sign_in(self, id: Str) -> Bool { not @leavers.has(id) and @invitee !
 fn Cast.id(self, name: Name) -> Text { @ids[Int(name)] }
 
 fn Cast.plans(self) -> List<Plan> {
-  (ana, bo, cy, di) = (@id(:ana), @id(:bo), @id(:cy), @id(:di))
-  [plan_for("Down", ana, [(cy, 1.0)]), plan_for("Rumor", bo, [(ana, 1.0), (di, 1.0)])]
+  (ana, bo, cy, dee) = (@id(:ana), @id(:bo), @id(:cy), @id(:dee))
+  [plan_for("Down", ana, [(cy, 1.0)]), plan_for("Rumor", bo, [(ana, 1.0), (dee, 1.0)])]
 }
 
 fn Cast.tx(self, user_id: Str, now: Moment) -> Tx {

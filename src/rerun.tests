@@ -5,8 +5,7 @@ import ./debrief
 import ./drills
 import ./main { play }
 import ./state { Plan }
-import ./team { Team, plan, under_way, under_way_with_dee }
-import ./people
+import ./team { Team, admin, plan, under_way, under_way_with_dee }
 
 with scenarios
 
@@ -39,8 +38,8 @@ test "a copy doesn't start with a player who has since left" {
   play(() => {
     team = under_way()
     team.end()
-    signed_in("admin").send(Server.people.set_disabled(team.ana.id, true))
-    again = Team { ..team, drill: team.cora.client.send(Server.rerun.create(team.drill)) }
+    admin().disable(team.ana)
+    again = team.run_again()
     expect again.start() fails e
       and e.message == "Ana can't sign in any more. Take them out of the drill first."
   })

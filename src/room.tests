@@ -54,21 +54,21 @@ test "knowing a fact in one drill is no use in another" {
 
 test "messages go only between two players, and only while the drill runs" {
   play(() => {
-    (team, di) = (gather(), hire("Di"))
+    (team, dee) = (gather(), hire("Dee"))
     _ = team.prepare(plan("Station down", team.ana, team.cy))
     expect team.tell(team.ana, team.bo, []) fails e and e.message.contains("hasn't started")
 
     team.start()
-    for recipient in [copy team.ana, copy team.cora, copy di] {
+    for recipient in [copy team.ana, copy team.cora, copy dee] {
       expect team.tell(team.ana, recipient, []) fails e and e.message.contains("other players")
     }
 
     expect team.tell(team.ana, team.bo, [], text: " ") fails e
       and e.message.contains("Write something")
     expect team.tell(team.cora, team.bo, []) fails e and e.kind is :forbidden
-    expect team.tell(di, team.bo, []) fails e and e.kind is :not_found
-    team.seat(di, "Latecomer")
-    team.tell(di, team.bo, [])
+    expect team.tell(dee, team.bo, []) fails e and e.kind is :not_found
+    team.seat(dee, "Latecomer")
+    team.tell(dee, team.bo, [])
 
     team.end()
     expect team.tell(team.ana, team.bo, []) fails e and e.message.contains("wasn't sent")

@@ -95,10 +95,11 @@ test "someone else may end a drill whose controller is disabled, and do nothing 
 
 test "only a drill's controller can choose its players, who stay once it has started" {
   rule = "only a drill's controller can choose its players, who stay once it has started"
-  expect broken_by("cora", :preparing, db => db.players.put(("d", "di"), player)) == ""
+  expect broken_by("cora", :preparing, db => db.players.put(("d", "dee"), player)) == ""
   expect broken_by("cora", :preparing, db => db.players.remove(("d", "cy"))) == ""
-  expect broken_by(each("dev", "di"), :preparing, db => db.players.put(("d", "di"), player)) == rule
-  expect broken_by("cora", ended, db => db.players.put(("d", "di"), player)) == rule
+  expect broken_by(each("dev", "dee"), :preparing, db => db.players.put(("d", "dee"), player))
+    == rule
+  expect broken_by("cora", ended, db => db.players.put(("d", "dee"), player)) == rule
   expect broken_by("cora", running, db => db.players.remove(("d", "cy"))) == rule
 }
 
@@ -156,8 +157,9 @@ test "a fact is released while its drill runs, and reaches its first recipient" 
   expect broken_by("cora", running, db => db.facts.put(("d", 2), fact_for("bo", released: now)))
     == rule
 
-  // Di isn't playing.
-  (first_recipient, one, other) = each(("di", "cy", "ana"), ("bo", "di", "cy"), ("bo", "cy", "di"))
+  // Dee isn't playing.
+  (first_recipient, one, other) =
+    each(("dee", "cy", "ana"), ("bo", "dee", "cy"), ("bo", "cy", "dee"))
   plan = plan_for("Sirens failed", first_recipient, [(one, 5.0), (other, 5.0)])
   expect rule == broken_by("cora", running, db => {
     db.facts.put(("d", 2), Private("d", Fact { plan, released: now }))
@@ -327,7 +329,7 @@ fn add_account(edit tx: Tx, email: Str, account: Account) -> Text {
 test "a drill can start, or take a latecomer, just if none who enter it has left" {
   var tx = saved_state.fake_tx("cora", now, Role.controller.rank())
   account = each(Account.all)
-  id = add_account(edit tx, "di@example.com", account)
+  id = add_account(edit tx, "dee@example.com", account)
   var before = State {}
   is_latecomer = each(false, true)
   before.drills.put("d", drill_in(if is_latecomer { :running(now) } else { :preparing }))
@@ -345,26 +347,26 @@ test "a drill can start, or take a latecomer, just if none who enter it has left
 }
 
 test "a message or a release is allowed just if all that it's meant for can sign in" {
-  (is_message, dis, eds) = (each(true, false), each(Account.all), each(Account.all))
+  (is_message, dees, elis) = (each(true, false), each(Account.all), each(Account.all))
   var tx = saved_state.fake_tx(if is_message { "ana" } else { "cora" }, now)
-  di = add_account(edit tx, "di@example.com", dis)
-  ed = add_account(edit tx, "ed@example.com", eds)
+  dee = add_account(edit tx, "dee@example.com", dees)
+  eli = add_account(edit tx, "eli@example.com", elis)
   flo = add_account(edit tx, "flo@example.com", :enabled)
   var before = sample(running)
-  for id in [copy di, copy ed, copy flo] { before.players.put(("d", id), player) }
+  for id in [copy dee, copy eli, copy flo] { before.players.put(("d", id), player) }
 
   var after = copy before
   if is_message {
-    tell(edit after, "ana", di, each([], [1]))
+    tell(edit after, "ana", dee, each([], [1]))
   } else {
     plan =
-      plan_for("Rumor", di, each([(ed, 5.0)], [(flo, 1.0), (ed, 5.0)], [(ed, 1.0), (flo, 5.0)]))
+      plan_for("Rumor", dee, each([(eli, 5.0)], [(flo, 1.0), (eli, 5.0)], [(eli, 1.0), (flo, 5.0)]))
     after.facts.put(("d", 2), Private("d", Fact { plan, released: now }))
-    after.receipts.put(("d", di, 2), Receipt { at: now })
+    after.receipts.put(("d", dee, 2), Receipt { at: now })
   }
 
   saved_state.run_rules(before, after, edit tx)
-  is_allowed = dis is :enabled and (is_message or eds is :enabled)
+  is_allowed = dees is :enabled and (is_message or elis is :enabled)
   expect tx.broken_rule.map(rule => "{rule.text()}")
     == if is_allowed { none } else { some(last_rule) }
 }

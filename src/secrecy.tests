@@ -12,7 +12,6 @@ import ./drills
 import ./account { UserName }
 import ./lessons
 import ./people
-import ./rerun
 
 with scenarios
 
@@ -122,7 +121,7 @@ test "even after the end, no player can tell more of an unreleased fact than its
     )
 
     team.end()
-    again = Team { ..team, drill: team.cora.client.send(Server.rerun.create(team.drill)) }
+    again = team.run_again()
     again.start()
     guess = Seen.of(PreparedFact { number: 2, plan: one })
     for spy in [copy team.ana, copy team.bo] {
@@ -188,10 +187,10 @@ test "once a drill has started, nothing in it follows a player's new name" {
   set_time_limit(5m)
   (is_latecomer, has_ended) = each((false, false), (true, true))
   two_worlds.run(play, worlds => {
-    (team, di) = (under_way(), hire("Di"))
-    team.seat(di, "Latecomer")
+    team = under_way()
+    dee = team.recruit("Dee", "Latecomer")
     (player, name) = if is_latecomer {
-      (copy di, UserName("Di"))
+      (copy dee, UserName("Dee"))
     } else {
       (copy team.ana, UserName("Ana"))
     }

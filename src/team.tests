@@ -1,5 +1,5 @@
 // The people that most scenes begin with, and the steps that they take.
-import calls { Seen }
+import calls { Edit, Seen }
 import sim
 import system
 import test_tabs { BrowserTab }
@@ -7,11 +7,12 @@ import server/members
 import server/saved_state
 import server/scenarios { TestClient, anonymous, checkpoint, wait }
 import ../share/needs { Allowance, Need }
-import ./account { email_of, mailed_code }
+import ./account { email_of, mailed_code, signed_in }
 import ./drills { Details }
 import ./facts
 import ./people { id_of, invited }
 import ./players
+import ./rerun
 import ./reset
 import ./roles { Role }
 import ./room { Room }
@@ -25,6 +26,26 @@ pub data Team { drill: Text, cora: Actor, ana: Actor, bo: Actor, cy: Actor }
 pub fn hire(name: Str, role: Role = :member) -> Actor {
   (client, id) = invited(name, role)
   Actor { id, client }
+}
+
+pub fn admin() -> Actor {
+  client = signed_in("admin")
+  Actor { id: id_of(client, "admin"), client }
+}
+
+pub fn Actor.disable(self, other: Actor) {
+  @client.send(Server.people.set_disabled(other.id, true))
+}
+
+pub fn Actor.enable(self, other: Actor) {
+  @client.send(Server.people.set_disabled(other.id, false))
+}
+
+pub fn Actor.withdraw(self, invitee: Actor) { @client.send(Server.people.withdraw(invitee.id)) }
+
+pub fn Actor.rename(self, name: UserName) {
+  was = @client.send(Server.account.my_name())
+  _ = @client.send(Server.account.rename(Edit.of(was, name)))
 }
 
 // For an account that's made outside a scene. One without a password is only an invitee.
@@ -49,6 +70,13 @@ pub fn gather() -> Team {
 
 pub fn Team.seat(self, player: Actor, post: players.Post) {
   @cora.client.send(Server.players.add(@drill, player.id, post))
+}
+
+// Makes an account for someone, and adds them as a player.
+pub fn Team.recruit(self, name: Str, post: players.Post) -> Actor {
+  player = hire(name)
+  @seat(player, post)
+  player
 }
 
 // Invites someone and adds them as a player. Returns them, and the code in their mail.
@@ -84,6 +112,11 @@ pub fn Team.prepare(self, planned: Plan) -> Int {
 pub fn Team.start(self) { @cora.client.send(Server.drills.start(@drill)) }
 pub fn Team.end(self) { @cora.client.send(Server.drills.end(@drill)) }
 
+// The same people, in the copy that "Run it again" makes.
+pub fn Team.run_again(self) -> Team {
+  Team { ..self, drill: @cora.client.send(Server.rerun.create(@drill)) }
+}
+
 pub fn Team.release(self, number: Int) {
   waiting = @cora.client.send(Server.facts.list(@drill))
   fact = waiting.first_where(it => it.number == number) else panic("it isn't waiting")
@@ -107,8 +140,8 @@ pub fn under_way() -> Team {
 
 // The same with Dee as a fourth player, and only one minute for the fact.
 pub fn under_way_with_dee() -> (Team, Actor) {
-  (team, dee) = (gather(), hire("Dee"))
-  team.seat(dee, "Shift lead")
+  team = gather()
+  dee = team.recruit("Dee", "Shift lead")
   _ = team.prepare(plan("Station down", team.ana, team.cy, minutes: 1.0))
   team.start()
   team.release(1)
@@ -125,9 +158,8 @@ pub fn Team.wait_until(self, time: Duration) {
 // Sets up a drill with Dee and Eli too, whose fact 1 goes first to Ana. Bo needs it within one
 // minute, Cy within two and Dee within five, though Dee's need was entered first.
 pub fn three_needs() -> (Team, Actor, Actor) {
-  (team, dee, eli) = (gather(), hire("Dee"), hire("Eli"))
-  team.seat(dee, "Shift lead")
-  team.seat(eli, "Analyst")
+  team = gather()
+  (dee, eli) = (team.recruit("Dee", "Shift lead"), team.recruit("Eli", "Analyst"))
   _ = team.prepare(plan_for("New magnitude", team.ana.id, [
     (dee.id, 5.0),
     (team.bo.id, 1.0),

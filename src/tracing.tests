@@ -29,16 +29,16 @@ test "a fact that nobody passes on is held by its first recipient" {
 
 test "the route is the one that arrived first, and not the shortest" {
   traced = trace(1, to_cy, start, [
-    sent("ana", "di", 5s),
+    sent("ana", "dee", 5s),
     sent("ana", "bo", 10s),
     sent("bo", "ana", 20s),
     sent("bo", "cy", 30s),
     sent("ana", "cy", 40s),
-    sent("cy", "ed", 50s),
+    sent("cy", "eli", 50s),
   ])
 
   expect only(traced).delay == 30s and path(only(traced)) == ["ana>bo", "bo>cy"]
-  expect traced.holders == ["di", "ed"]
+  expect traced.holders == ["dee", "eli"]
   expect traced.stops[0] == Stop { person: "ana", received: 0s, passed: 5s }
 }
 
@@ -54,15 +54,15 @@ test "a delay is rounded up, and is never negative if the clock is set back" {
 }
 
 test "someone who needed a fact holds it only if another who needed it never got it" {
-  plan = plan_for("Down", "ana", [("di", 5.0), ("bo", 1.0), ("cy", 2.0)])
-  messages = [sent("ana", "bo", 30s), sent("ana", "ed", 40s), sent("bo", "cy", 150s)]
+  plan = plan_for("Down", "ana", [("dee", 5.0), ("bo", 1.0), ("cy", 2.0)])
+  messages = [sent("ana", "bo", 30s), sent("ana", "eli", 40s), sent("bo", "cy", 150s)]
   missed = trace(1, plan, start, messages)
   expect missed.deliveries.map(it => it.delay) == [some(30s), some(150s), none]
-  expect path(missed.deliveries[1]) == ["ana>bo", "bo>cy"] and missed.holders == ["ed", "cy"]
-  expect trace(1, plan, start, messages + [sent("ana", "di", 1h)]).holders == ["ed"]
+  expect path(missed.deliveries[1]) == ["ana>bo", "bo>cy"] and missed.holders == ["eli", "cy"]
+  expect trace(1, plan, start, messages + [sent("ana", "dee", 1h)]).holders == ["eli"]
 }
 
-type Name = ana | bo | cy | di | ed
+type Name = ana | bo | cy | dee | eli
 
 // The model plays the drill forward. Each player keeps the route by which they first heard.
 test "a trace agrees with a replay of the drill" (

@@ -98,7 +98,7 @@ test "however she scrolls, a message is unread just until it or a later one has 
     (width, height, others) = each((1366, 650, 0), (390, 600, 16))
     var rng = random.new(each(1, 2))
     team = under_way()
-    for i in 0..others { team.seat(hire("P{i}"), "Analyst") }
+    for i in 0..others { _ = team.recruit("P{i}", "Analyst") }
     bo_writes(team, 8)
     ana = team.ana.open(team)
     ana.resize(width, height)
