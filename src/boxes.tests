@@ -97,7 +97,7 @@ type Arrival =
   | release
   | with_words
   | from_another_colleague
-  | with_marks_for_the_rest
+  | with_badges_for_the_rest
   | after_the_clock_went_back
 
 // Ana is writing to Bo, and `other` is a colleague whom she isn't writing to.
@@ -107,7 +107,7 @@ fn arrive(team: Team, arrival: Arrival, other: Actor, headline: Headline) {
     :with_words =>
       team.tell(team.bo, team.ana, [give(team, team.bo, headline)], text: "Look. ".repeat(40))
     :from_another_colleague => team.tell(other, team.ana, [give(team, other, headline)])
-    :with_marks_for_the_rest => {
+    :with_badges_for_the_rest => {
       known = team.ana.room(team).facts.map(fact => fact.number)
       team.tell(team.ana, other, known)
       team.tell(other, team.bo, known)
@@ -132,7 +132,7 @@ test "however a fact arrives, in any window, the other boxes stay put and can be
     ana.click("Write to Bo")
     ana.type("Message to Bo", "Half a mess")
 
-    // The headlines grow, so that a mark pushes some of them onto another line.
+    // The headlines grow, so that a badge pushes some of them onto another line.
     for i, arrival in Arrival.all + Arrival.all.reversed() {
       last = css(".composer:not([hidden]) label:last-of-type input")
       ana.hover(last)  // This scrolls to it.

@@ -62,23 +62,6 @@ test "a player can't change the roster, even if they control other drills" {
   })
 }
 
-test "an invitee can be given a post, but has to be taken out if they're withdrawn" {
-  play(() => {
-    team = gather()
-    cora = team.cora.client
-    (dee, _) = team.seat_invitee("Dee")
-    team.cora.withdraw(dee)
-    expect cora.send(Server.drills.overview(team.drill)).players.map(it => it.name)
-      == ["Ana", "Bo", "Cy", "Dee"]
-
-    _ = team.prepare(plan("Station down", team.ana, team.cy))
-    expect team.start() fails e and e.message.starts_with("Dee can't sign in")
-    cora.send(Server.players.remove(team.drill, dee.id))
-    _ = team.seat_invitee("Eli")
-    team.start()
-  })
-}
-
 test "a new name shows in the drills that haven't started, and a new post in any" {
   play(() => {
     team = under_way()

@@ -1,5 +1,5 @@
-// The marks in the list of facts to tick. Unless a test says otherwise, "Station down" and "Sirens
-// failed" have been released to Ana, and Cy needs both.
+// The badge that says "Bo has this" on a fact to tick. Unless a test says otherwise, "Station down"
+// and "Sirens failed" have been released to Ana, and Cy needs both.
 import calls { Edit }
 import test_tabs { BrowserTab, becomes_true, css }
 import server/scenarios { wait }
@@ -9,8 +9,8 @@ import ./team { Team, gather, hire, plan, under_way }
 
 with scenarios
 
-const unmarked: List<Text> = ["Station down", "Sirens failed"]
-const marked_for_bo: List<Text> = ["Station down Bo has this", "Sirens failed"]
+const no_badges: List<Text> = ["Station down", "Sirens failed"]
+const badge_for_bo: List<Text> = ["Station down Bo has this", "Sirens failed"]
 
 fn two_facts() -> Team {
   team = under_way()
@@ -32,54 +32,54 @@ fn boxes_for(tab: BrowserTab, name: Str) -> List<Text> {
   boxes(tab)
 }
 
-test "a ticked fact is marked for its reader alone, also after a reload" with test_tabs {
+test "a ticked fact has a badge for its reader alone, also after a reload" with test_tabs {
   play(() => {
     team = two_facts()
     ana = team.ana.open(team)
-    expect boxes_for(ana, "Cy") == unmarked and boxes_for(ana, "Bo") == unmarked
+    expect boxes_for(ana, "Cy") == no_badges and boxes_for(ana, "Bo") == no_badges
     ana.click("Station down")
     ana.click("Send with 1 fact")
-    expect boxes(ana) == marked_for_bo and boxes_for(ana, "Cy") == unmarked
+    expect boxes(ana) == badge_for_bo and boxes_for(ana, "Cy") == no_badges
 
     ana.reload()
-    expect boxes_for(ana, "Bo") == marked_for_bo and boxes_for(ana, "Cy") == unmarked
+    expect boxes_for(ana, "Bo") == badge_for_bo and boxes_for(ana, "Cy") == no_badges
   })
 }
 
-test "a fact is marked for the colleague who sent it" with test_tabs {
+test "a fact has a badge for the colleague who sent it" with test_tabs {
   play(() => {
     team = told_to_bo()
     bo = team.bo.open(team)
     expect boxes_for(bo, "Cy") == ["Station down"]
     expect boxes_for(bo, "Ana") == ["Station down Ana has this"]
 
-    mark_id = bo.attribute("Station down", "aria-describedby") else panic("it has no description")
-    expect bo.texts(css("[id='{mark_id}']")) == ["Ana has this"]
+    badge_id = bo.attribute("Station down", "aria-describedby") else panic("it has no description")
+    expect bo.texts(css("[id='{badge_id}']")) == ["Ana has this"]
   })
 }
 
-test "words without a tick earn no mark, and nor does a refused message" with test_tabs {
+test "words without a tick earn no badge, and nor does a refused message" with test_tabs {
   play(() => {
     team = told_to_bo()
     ana = team.ana.open(team)
     ana.click("Write to Bo")
     ana.type("Message to Bo", "The sirens failed")
     ana.click("Send")
-    expect ana.count(css(".bubble")) == 2 and boxes(ana) == marked_for_bo
+    expect ana.count(css(".bubble")) == 2 and boxes(ana) == badge_for_bo
 
     team.cora.disable(team.bo)
     ana.click("Sirens failed")
     ana.click("Send with 1 fact")
     expect ana.has_text(css(".conversation"), "Bo has left, so your message wasn't sent.")
-    expect boxes(ana) == marked_for_bo
+    expect boxes(ana) == badge_for_bo
 
     team.cora.enable(team.bo)
     wait(3s)
-    expect not ana.screen().contains("Has left") and boxes(ana) == marked_for_bo
+    expect not ana.screen().contains("Has left") and boxes(ana) == badge_for_bo
   })
 }
 
-test "a marked fact can be sent back, which isn't passing it on, and a rerun has no marks"
+test "a fact with a badge can be sent back, which isn't passing it on, and a rerun has no badges"
     with test_tabs {
   play(() => {
     team = told_to_bo()
@@ -96,11 +96,11 @@ test "a marked fact can be sent back, which isn't passing it on, and a rerun has
     again.start()
     for number in [1, 2] { again.release(number) }
     ana = team.ana.open(again)
-    expect boxes_for(ana, "Bo") == unmarked and boxes_for(ana, "Cy") == unmarked
+    expect boxes_for(ana, "Bo") == no_badges and boxes_for(ana, "Cy") == no_badges
   })
 }
 
-test "a mark comes by itself, and leaves a half-written message as it was" with test_tabs {
+test "a badge comes by itself, and leaves a half-written message as it was" with test_tabs {
   play(() => {
     team = two_facts()
     ana = team.ana.open(team)
@@ -112,27 +112,27 @@ test "a mark comes by itself, and leaves a half-written message as it was" with 
     phone.click("Write to Bo")
     phone.click("Station down")
     phone.click("Send with 1 fact")
-    expect becomes_true(2s, () => boxes(ana) == marked_for_bo)
+    expect becomes_true(2s, () => boxes(ana) == badge_for_bo)
     expect ana.value("Message to Bo") == "Half a mess" and ana.is_focused("Message to Bo")
     expect ana.is_checked("Sirens failed") and not ana.is_checked("Station down")
   })
 }
 
-test "a mark has the name that the colleague plays under" with test_tabs {
+test "a badge has the name that the colleague plays under" with test_tabs {
   play(() => {
     team = told_to_bo()
     team.bo.rename("Robert")
-    expect boxes_for(team.ana.open(team), "Bo") == marked_for_bo
+    expect boxes_for(team.ana.open(team), "Bo") == badge_for_bo
   })
 }
 
-test "a fact that reached a colleague by way of another isn't marked, until the two exchange it"
+test "a fact that reached a colleague by way of another has no badge, until the two exchange it"
     with test_tabs {
   play(() => {
     team = told_to_bo()
     team.tell(team.bo, team.cy, [1])
     (ana, cy) = (team.ana.open(team), team.cy.open(team))
-    expect boxes_for(ana, "Cy") == unmarked and boxes_for(cy, "Ana") == ["Station down"]
+    expect boxes_for(ana, "Cy") == no_badges and boxes_for(cy, "Ana") == ["Station down"]
 
     team.tell(team.cy, team.ana, [1])
     expect becomes_true(2s, () => boxes(ana) == ["Station down Cy has this", "Sirens failed"])
@@ -148,7 +148,7 @@ fn is_inside(tab: BrowserTab, inner: Str, outer: Str) -> Bool {
     and part.y + part.height <= whole.y + whole.height
 }
 
-test "on a phone, a long name's mark stays with its long headline" with test_tabs {
+test "on a phone, a long name's badge stays with its long headline" with test_tabs {
   set_time_limit(2m)
   play(() => {
     (headline, name) = each(
