@@ -3,7 +3,7 @@ import test_tabs { BoundingBox, BrowserTab, becomes_true, css }
 import server/scenarios { move_clock }
 import ./main { play }
 import ./state { Headline }
-import ./team { Actor, Team, gather, hire, plan }
+import ./team { Actor, Team, gather, plan }
 
 with scenarios
 

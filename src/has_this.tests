@@ -1,6 +1,6 @@
 // The badge that says "Bo has this" on a fact to tick. Unless a test says otherwise, "Station down"
 // and "Sirens failed" have been released to Ana, and Cy needs both.
-import calls { Edit }
+import calls
 import test_tabs { BrowserTab, becomes_true, css }
 import server/scenarios { wait }
 import ./debrief

@@ -1,7 +1,7 @@
 import calls { Seen }
 import test_tabs { BrowserTab, becomes_true, css }
 import server/scenarios
-import ./account { UserName, signed_in }
+import ./account { UserName }
 import ./facts { PreparedFact }
 import ./main { play }
 import ./team { admin, gather, hire, plan, under_way }

@@ -1,9 +1,9 @@
 // When a message in the open conversation counts as read.
 import random
-import test_tabs { BoundingBox, BrowserTab, becomes_true, css }
+import test_tabs { BoundingBox, BrowserTab, css }
 import server/scenarios { wait }
 import ./main { play }
-import ./team { Team, hire, under_way }
+import ./team { Team, under_way }
 
 with scenarios
 
