@@ -1,9 +1,10 @@
-// When a message in the open conversation counts as read.
+// Which messages count as unread, beside a colleague's name and in the tab's title.
 import random
 import test_tabs { BoundingBox, BrowserTab, css }
-import server/scenarios { wait }
+import server/scenarios { becomes_true, wait }
 import ./main { play }
-import ./team { Team, under_way }
+import ./room
+import ./team { Team, plan, under_way }
 
 with scenarios
 
@@ -23,6 +24,45 @@ fn check_count(tab: BrowserTab, count: Int) {
   } else {
     expect tab.texts(css(".unread")) == ["{count}"] and tab.title() == "({count}) Night shift"
   }
+}
+
+test "each colleague has their own count, on any device, and a hidden tab reads nothing"
+    with test_tabs {
+  play(() => {
+    team = under_way()
+    team.tell(team.bo, team.ana, [])
+    for sender in [copy team.ana, copy team.cy, copy team.ana] { team.tell(sender, team.bo, []) }
+    bo = team.bo.open(team)
+    expect bo.texts(css(".colleagues button"))
+      == ["A Ana Field technician 2", "C Cy Press officer 1"]
+    bo.click("Write to Ana, 2 unread")
+    expect becomes_true(2s, () => bo.texts(css(".unread")) == ["1"])
+
+    // The conversation is still open, but nobody is looking at it.
+    bo.hide()
+    team.tell(team.ana, team.bo, [])
+    wait(1m)
+    team.bo.client.send(Server.room.mark_read(team.drill, team.ana.id, 1))
+    phone = team.bo.client.open_tab("/drills/{team.drill}", browser: "phone")
+    expect phone.texts(css(".unread")) == ["1", "1"]
+  })
+}
+
+test "a tab in the background has the news in its title, and announces it on return"
+    with test_tabs {
+  play(() => {
+    team = under_way()
+    bo = team.bo.open(team)
+    bo.hide()
+    team.tell(team.cy, team.bo, [])
+    expect becomes_true(10s, () => bo.title() == "(1) Night shift")
+    team.release(team.prepare(plan("Sirens failed", team.bo, team.cy)))
+    expect becomes_true(10s, () => bo.title() == "New fact: Sirens failed")
+
+    wait(1m)
+    bo.show()
+    expect bo.is_visible("New fact: Sirens failed") and bo.title() == "(1) Night shift"
+  })
 }
 
 test "a message that comes while its reader has scrolled up is unread until she scrolls down"
