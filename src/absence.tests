@@ -291,6 +291,43 @@ test "before the start, an invitee who has left is marked for that alone, and on
   })
 }
 
+test "before the start a disabled member isn't marked, but the refused start names him"
+    with test_tabs {
+  play(() => {
+    team = gather()
+    _ = team.seat_invitee("Ivy")
+    _ = team.prepare(plan("Station down", team.ana, team.cy))
+    team.cora.disable(team.bo)
+    expect marked(team.cora.open(team)) == ["Ivy Hasn't joined Analyst"]
+    expect team.start() fails e
+      and e.message == "Bo can't sign in any more. Take them out of the drill first."
+
+    team.cora.enable(team.bo)
+    team.start()
+    team.end()
+    expect marked(team.cora.open(team.run_again())) == ["Ivy Hasn't joined Analyst"]
+  })
+}
+
+test "a refused release lists each kind of absence with the shortest allowance first" {
+  play(() => {
+    team = gather()
+    ((ivy, _), (jo, _)) = (team.seat_invitee("Ivy"), team.seat_invitee("Jo"))
+    _ = team.prepare(plan_for("Rumor", team.ana.id, [
+      (ivy.id, 4.0),
+      (team.cy.id, 3.0),
+      (jo.id, 2.0),
+      (team.bo.id, 5.0),
+    ]))
+
+    team.start()
+    for leaver in [copy team.bo, copy team.cy] { team.cora.disable(leaver) }
+    expect team.release(1) fails e
+      and e.message
+        == "Jo and Ivy haven't joined, and Cy and Bo have left. Change this fact before you release it."
+  })
+}
+
 // ## Races
 
 // Ana ticks fact 1 to this player, and fact 2 is released to them, just as their account changes.

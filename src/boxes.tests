@@ -1,9 +1,9 @@
 // Where the boxes in the list of facts to tick are drawn, as more facts arrive.
 import test_tabs { BoundingBox, BrowserTab, becomes_true, css }
-import server/scenarios { move_clock }
+import server/scenarios { move_clock, wait }
 import ./main { play }
 import ./state { Headline }
-import ./team { Actor, Team, gather, plan }
+import ./team { Actor, Team, gather, plan, under_way }
 
 with scenarios
 
@@ -89,6 +89,25 @@ test "as a writer's facts grow to 12, no box moves, and each can be ticked" with
     ana.click("Send with 12 facts")
     expect team.bo.room(team).messages.last().map(it => (it.text, it.facts.size))
       == ("Half a mess", 12)
+  })
+}
+
+test "if the clock was set back, a new fact's box goes last for every colleague, until a reload"
+    with test_tabs {
+  play(() => {
+    team = under_way()
+    ana = team.ana.open(team)
+    move_clock(-2m)
+    _ = give(team, team.ana, "Sirens failed")
+    _ = team.recruit("Dee", "Latecomer")
+    wait(2s)
+    for name in ["Bo", "Cy", "Dee"] {
+      ana.click("Write to {name}")
+      expect ana.texts(css(".composer label")) == ["Station down", "Sirens failed"]
+    }
+
+    ana.reload()
+    expect ana.texts(css(".composer label")) == ["Sirens failed", "Station down"]
   })
 }
 

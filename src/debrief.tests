@@ -6,7 +6,7 @@ import server/scenarios { kill, move_clock, start, wait }
 import ./account { signed_in }
 import ./ended_drills { Name, Tick, debrief_of, never_to_dee, played, players_tab }
 import ./main { play }
-import ./team { gather, plan, under_way }
+import ./team { gather, plan, plan_for, under_way }
 import ./room
 
 with scenarios
@@ -275,5 +275,35 @@ test "a route may go through others who need the fact, which has arrived once th
     expect tab.texts(css(".holders li")) == [holder]
     expect players_tab(tab)
       == ["Ana 0 1 0 0:20", "Bo 1 0 0 –", "Cy 1 1 0 0:21", "Dee 1 1 0 0:20", "Eli 0 0 1 –"]
+  })
+}
+
+test "a report with two needs and one with a single need each have their own form" with test_tabs {
+  play(() => {
+    team = gather()
+    _ = team.prepare(plan_for("Sirens failed", team.ana.id, [(team.cy.id, 2.0), (team.bo.id, 1.0)]))
+    _ = team.prepare(plan("Station down", team.ana, team.cy, minutes: 2.0))
+    team.start()
+    team.release(1)
+    team.wait_until(10.2s)
+    team.release(2)
+    team.wait_until(40s)
+    team.tell(team.ana, team.cy, [1, 2])
+    expect team.cora.open(team).texts(css(".released h3")) == ["Station down", "Sirens failed"]
+    team.wait_until(3m)
+    team.end()
+
+    tab = team.bo.open(team)
+    expect tab.texts(css(".report h2")) == ["Sirens failed", "Station down"]
+    intents = tab.texts(css(".intent"))
+    expect intents[0].ends_with(". It was needed by 2 people.")
+    expect intents[1].ends_with(". Cy (Press officer) needed it within 2:00.")
+    expect tab.texts(css("[aria-label='Sirens failed'] .badge"))
+      == ["Never arrived", "Never arrived", "On time"]
+    expect tab.texts(css(".need b")) == ["Bo (Duty seismologist)", "Cy (Press officer)"]
+    expect tab.texts(css("[aria-label='Station down'] .badge")) == ["On time"]
+    expect tab.texts(css("[aria-label='Station down'] .delay strong")) == ["0:30"]
+    expect tab.texts(css(".holders dd")) == ["Cy for 2:20 (needed it too)", "Nobody"]
+    expect tab.texts(css(".stats > div"))[0] == "On time 2 of 3"
   })
 }

@@ -51,3 +51,20 @@ test "a half-written lesson waits while its writer looks something up" with test
     expect becomes_true(2s, () => ana.value("What should change?") == "Tell the")
   })
 }
+
+test "someone who has written 100 lessons has to remove one to add another" {
+  set_time_limit(2m)
+  play(() => {
+    team = under_way()
+    team.end()
+    (ana, listing) = (team.ana.client, Server.lessons.list(team.drill))
+    for i in 1..=100 { ana.send(Server.lessons.add(team.drill, "Lesson {i}")) }
+    expect ana.send(Server.lessons.add(team.drill, "More")) fails e
+      and e.message == "You've written 100 lessons here. Remove one to add another."
+
+    ana.send(Server.lessons.remove(team.drill, ana.send(listing)[0].id))
+    ana.send(Server.lessons.add(team.drill, "More"))
+    seen = team.bo.client.send(listing).map(lesson => lesson.text)
+    expect seen.size == 100 and seen.first() == "Lesson 2" and seen.last() == "More"
+  })
+}

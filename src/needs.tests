@@ -168,6 +168,23 @@ test "a controller adds, changes and drops needs, and ties stay in the order ent
   })
 }
 
+test "an example fills in the allowance of the first need only" with test_tabs {
+  play(() => {
+    team = gather()
+    desk = team.cora.open(team)
+    desk.click("Add a fact")
+    desk.type("First recipient", "Ana, Field technician")
+    fill_in_need(desk, 1, "Bo, Duty seismologist", "7")
+    desk.click("Add someone who needs it")
+    fill_in_need(desk, 2, "Cy, Press officer", "9")
+    desk.click("New magnitude")
+    desk.click("Save fact")
+    expect desk.texts(css(".prepared h3")) == ["The magnitude has been revised from 6.1 to 7.0"]
+    expect desk.texts(css(".prepared .plan"))
+      == ["Ana gets it first · Bo needs it within 2:00 · Cy needs it within 9:00"]
+  })
+}
+
 test "the form says which need is wrong, and saves nothing" with test_tabs {
   play(() => {
     (team, _, _) = three_needs()

@@ -1,3 +1,4 @@
+import calls { Edit }
 import tasks
 import test_tabs { becomes_true, css }
 import server/scenarios { kill, move_clock, start, wait }
@@ -164,6 +165,25 @@ test "a half-written message in a conversation that isn't open outlasts a reload
     ana.reload()
     ana.click("Write to Bo")
     expect becomes_true(2s, () => ana.value("Message to Bo") == "For Bo")
+  })
+}
+
+test "a half-written message and its ticks wait while the briefing is read" with test_tabs {
+  play(() => {
+    team = under_way()
+    was = drills.Details { title: "Night shift", briefing: "" }
+    briefed = drills.Details { ..was, briefing: "It is 03:10." }
+    _ = team.cora.client.send(Server.drills.update(team.drill, Edit.of(was, briefed)))
+    ana = team.ana.open(team)
+    ana.click("Write to Bo")
+    ana.type("Message to Bo", "Half a mess")
+    ana.click("Station down")
+    ana.click("Briefing")
+    expect ana.is_visible("It is 03:10.") and ana.is_visible("How it works")
+
+    ana.click("Back to the drill")
+    expect not ana.is_visible("How it works")
+    expect ana.value("Message to Bo") == "Half a mess" and ana.is_checked("Station down")
   })
 }
 

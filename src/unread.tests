@@ -16,7 +16,7 @@ fn place_of(tab: BrowserTab, text: Str) -> BoundingBox {
   tab.bounding_box(css(".bubble .typed", text: text))
 }
 
-// Expects this count both beside Bo's name and in the tab's title, once the page has settled.
+// Expects this count both beside a name and in the tab's title, once the page has settled.
 fn check_count(tab: BrowserTab, count: Int) {
   wait(2s)
   if count == 0 {
@@ -94,6 +94,36 @@ test "a message that comes while its reader has scrolled up is unread until she 
     team.tell(team.bo, team.ana, [], text: "Never mind.")
     check_count(ana, 0)
     expect place_of(ana, "Never mind.").overlaps(thread)
+  })
+}
+
+test "sending a message goes to the end of its conversation, and reads that one alone"
+    with test_tabs {
+  set_time_limit(2m)
+  play(() => {
+    team = under_way()
+    for _ in 0..10 {
+      bo_writes(team, 1)
+      team.tell(team.ana, team.bo, [])
+    }
+
+    team.tell(team.cy, team.ana, [])
+    ana = team.ana.open(team)
+    ana.resize(1366, 650)
+    ana.click("Write to Bo, 10 unread")
+    check_count(ana, 1)
+
+    ana.scroll_by(css(".thread"), 0.0, -10_000.0)
+    bo_writes(team, 2)
+    wait(2s)
+    expect ana.is_visible("Write to Bo, 2 unread") and ana.is_visible("Write to Cy, 1 unread")
+    expect ana.texts(css(".unread")) == ["2", "1"] and ana.title() == "(3) Night shift"
+
+    ana.type("Message to Bo", "On it")
+    ana.click("Send")
+    check_count(ana, 1)
+    expect ana.is_visible("Write to Cy, 1 unread")
+    expect place_of(ana, "On it").overlaps(ana.bounding_box(css(".thread")))
   })
 }
 
