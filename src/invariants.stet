@@ -1,5 +1,5 @@
 // What's true of all the saved rows together, which the proofs about the debrief and the room rest
-// on. Every change is proved to keep it, and a new release tests it on the rows that it starts
+// on. Every change is proved to keep it, and a new version tests it on the rows that it starts
 // with.
 import server/private_rows
 import ./rules { opened }
@@ -129,7 +129,7 @@ pub proof fn sending_keeps_sources(before: State, after: State, key: (Text, Int)
   claim if is_valid(before) { recipients_have_receipts(after) }
 }
 
-// ## The test that a new release makes
+// ## The test that a new version makes
 
 pub fn all_rows_are_valid(db: State) -> Bool {
   claim result == is_valid(db)

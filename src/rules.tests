@@ -1,5 +1,5 @@
 // These tests break each rule on purpose. The mutations never do, so nothing else would notice if a
-// rule were weakened or removed.
+// rule were weakened or removed. The good changes beside them break no rule at all.
 import server/members
 import server/saved_state
 import ./invariants
@@ -15,8 +15,39 @@ fn drill_in(phase: Phase) -> Drill {
   Drill { controller_id: "cora", title: "Night shift", briefing: "", phase }
 }
 
-fn fact_for(first_recipient: Str, released: Moment? = none, owner: Str = "d") -> Private<Fact> {
-  needed_by = if first_recipient == "cy" { "ana" } else { "cy" }
+type Account = enabled | invited | disabled | withdrawn
+
+// Returns the new account's id.
+fn add_account(edit tx: Tx, email: Str, account: Account) -> Text {
+  password = if account is :invited | :withdrawn { members.no_password() } else { some_password() }
+  id = members.add_account(edit tx, email, password, database).id
+  match account {
+    :enabled | :invited => {}
+    :disabled => members.disable(edit tx, id, members.allowed_by_app(), database)
+    :withdrawn => members.remove_account(edit tx, id, members.allowed_by_app(), database)
+  }
+
+  id
+}
+
+// The ids of the sample's players, and their accounts. All three can sign in.
+data Crew { ana: Text, bo: Text, cy: Text, accounts: members.Members }
+
+fn Crew.new() -> Crew {
+  var tx = saved_state.fake_tx("cora", now)
+  ana = add_account(edit tx, "ana@example.com", :enabled)
+  bo = add_account(edit tx, "bo@example.com", :enabled)
+  cy = add_account(edit tx, "cy@example.com", :enabled)
+  Crew { ana, bo, cy, accounts: tx.members }
+}
+
+fn Crew.fact_for(
+  self,
+  first_recipient: Str,
+  released: Moment? = none,
+  owner: Str = "d",
+) -> Private<Fact> {
+  needed_by = if first_recipient == @cy { @ana } else { @cy }
   plan = plan_for("Station down", first_recipient, [(needed_by, 5.0)])
   Private(owner, Fact { plan, released })
 }
@@ -32,50 +63,58 @@ fn message_from(
 
 // Cora controls the drill "d", in which Ana, Bo and Cy play. Fact 1 has been released to Ana, and
 // fact 2 hasn't been released. Bo has written to Ana, and Ana has written a lesson.
-fn sample(phase: Phase) -> State {
+fn Crew.sample(self, phase: Phase) -> State {
   var db = State {}
   db.drills.put("d", drill_in(phase))
-  for id in ["ana", "bo", "cy"] { db.players.put(("d", id), player) }
-  db.facts.put(("d", 1), fact_for("ana", released: Moment.epoch()))
-  db.facts.put(("d", 2), fact_for("ana"))
-  db.receipts.put(("d", "ana", 1), Receipt { at: Moment.epoch() })
-  db.messages.put(("d", 0), message_from("bo", "ana", []))
-  db.sent_counts.put(("d", "bo"), 1)
-  db.lessons.put(("d", "anas"), Lesson { author_id: "ana", text: "Speak up." })
+  for id in [@ana, @bo, @cy] { db.players.put(("d", id), player) }
+  db.facts.put(("d", 1), @fact_for(@ana, released: Moment.epoch()))
+  db.facts.put(("d", 2), @fact_for(@ana))
+  db.receipts.put(("d", @ana, 1), Receipt { at: Moment.epoch() })
+  db.messages.put(("d", 0), message_from(@bo, @ana, []))
+  db.sent_counts.put(("d", @bo), 1)
+  db.lessons.put(("d", "anas"), Lesson { author_id: @ana, text: "Speak up." })
   db
 }
 
-// Returns the name of the first rule that the edit breaks, or "" if it's allowed. Cora and Dev have
-// the controller's role.
-fn broken_by(user_id: Str, phase: Phase, make_edit: fn(edit State)) -> Text {
+// Cora and Dev have the controller's role.
+fn Crew.tx(self, user_id: Str) -> Tx {
   role = if user_id is "cora" | "dev" { Role.controller } else { Role.member }
-  before = sample(phase)
-  var after = copy before, tx = saved_state.fake_tx(user_id, now, role.rank())
-  make_edit(edit after)
-  saved_state.run_rules(before, after, edit tx)
-  if tx.broken_rule is some(rule) { "{rule.text()}" } else { "" }
+  var tx = saved_state.fake_tx(user_id, now, role.rank())
+  tx.members = copy @accounts
+  tx
 }
 
-// The sample's players have no accounts, so even a good message or release breaks this rule. It's
-// the last, so a change that's refused for it has kept all the others.
-const last_rule =
-  "no message goes to a player who can't sign in, and no fact is released to them or for them"
+// Returns the name of the first rule that the edit breaks, or none if it's allowed.
+fn Crew.broken_by(self, user_id: Str, phase: Phase, make_edit: fn(edit State)) -> Text? {
+  before = @sample(phase)
+  var after = copy before, tx = @tx(user_id)
+  make_edit(edit after)
+  saved_state.run_rules(before, after, edit tx)
+  tx.broken_rule.map(it => "{it.text()}")
+}
 
 test "only a controller can set someone else's name" {
-  expect broken_by(each("ana", "cora"), :preparing, db => db.names.put("ana", "Ana")) == ""
-  expect broken_by("bo", :preparing, db => db.names.put("ana", "Ana")).contains("else's name")
+  crew = Crew()
+  (ana, bo) = (crew.ana, crew.bo)
+  expect crew.broken_by(each(ana, "cora"), :preparing, db => db.names.put(ana, "Ana")) is none
+  expect crew.broken_by(bo, :preparing, db => db.names.put(ana, "Ana"))
+    == "only a controller can set someone else's name"
 }
 
 test "only a controller can create a drill, and only they can change it" {
+  crew = Crew()
   rule = "only a controller can create a drill, and only they can change it"
-  anas = Drill { ..drill_in(:preparing), controller_id: "ana" }
+  anas = Drill { ..drill_in(:preparing), controller_id: crew.ana }
   renamed = Drill { ..drill_in(:preparing), title: "Day shift" }
-  expect broken_by("cora", :preparing, db => db.drills.put(each("d", "new"), renamed)) == ""
-  expect broken_by("dev", :preparing, db => db.drills.put(each("d", "new"), renamed)) == rule
-  expect broken_by("dev", :preparing, db => db.drills.remove("d")) == rule
-  expect broken_by("dev", running, db => db.drills.put("d", drill_in(:ended(Moment.epoch(), now))))
-    == rule
-  expect broken_by("ana", :preparing, db => db.drills.put("new", anas)) == rule
+  expect crew.broken_by("cora", :preparing, db => db.drills.put(each("d", "new"), renamed)) is none
+  expect crew.broken_by("dev", :preparing, db => db.drills.put(each("d", "new"), renamed)) == rule
+  expect crew.broken_by("dev", :preparing, db => db.drills.remove("d")) == rule
+  expect crew.broken_by(
+    "dev",
+    running,
+    db => db.drills.put("d", drill_in(:ended(Moment.epoch(), now))),
+  ) == rule
+  expect crew.broken_by(crew.ana, :preparing, db => db.drills.put("new", anas)) == rule
 }
 
 test "someone else may end a drill whose controller is disabled, and do nothing more to it" {
@@ -94,119 +133,137 @@ test "someone else may end a drill whose controller is disabled, and do nothing 
 }
 
 test "only a drill's controller can choose its players, who stay once it has started" {
+  crew = Crew()
   rule = "only a drill's controller can choose its players, who stay once it has started"
-  expect broken_by("cora", :preparing, db => db.players.put(("d", "dee"), player)) == ""
-  expect broken_by("cora", :preparing, db => db.players.remove(("d", "cy"))) == ""
-  expect broken_by(each("dev", "dee"), :preparing, db => db.players.put(("d", "dee"), player))
+  expect crew.broken_by("cora", :preparing, db => db.players.put(("d", "dee"), player)) is none
+  expect crew.broken_by("cora", :preparing, db => db.players.remove(("d", crew.cy))) is none
+  expect crew.broken_by(each("dev", "dee"), :preparing, db => db.players.put(("d", "dee"), player))
     == rule
-  expect broken_by("cora", ended, db => db.players.put(("d", "dee"), player)) == rule
-  expect broken_by("cora", running, db => db.players.remove(("d", "cy"))) == rule
+  expect crew.broken_by("cora", ended, db => db.players.put(("d", "dee"), player)) == rule
+  expect crew.broken_by("cora", running, db => db.players.remove(("d", crew.cy))) == rule
 }
 
 test "nobody plays in a drill that they control" {
-  expect broken_by("cora", :preparing, db => db.players.put(("d", "cora"), player))
+  crew = Crew()
+  expect crew.broken_by("cora", :preparing, db => db.players.put(("d", "cora"), player))
     == "nobody plays in a drill that they control"
 }
 
 test "the name that someone plays under never changes" {
-  var before = sample(running)
-  before.players.put(("d", "bo"), Player { ..player, name: "Bo" })
+  crew = Crew()
+  bo = crew.bo
+  var before = crew.sample(running)
+  before.players.put(("d", bo), Player { ..player, name: "Bo" })
   var after = copy before
-  after.players.put(("d", "bo"), Player { post: "Shift lead", name: "Bo" })
+  after.players.put(("d", bo), Player { post: "Shift lead", name: "Bo" })
   expect playing_names_stay(before, after)
-  after.players.put(("d", "bo"), Player { ..player, name: each(none, some("Cy")) })
+  after.players.put(("d", bo), Player { ..player, name: each(none, some("Cy")) })
   expect not playing_names_stay(before, after)
 }
 
 test "only a drill's controller can change its facts, and none once it's released" {
+  crew = Crew()
+  (ana, bo) = (crew.ana, crew.bo)
   rule = "only a drill's controller can change its facts, and none once it's released"
-  expect broken_by("cora", running, db => db.facts.put(("d", each(2, 3)), fact_for("bo"))) == ""
-  expect broken_by(each("ana", "dev"), running, db => db.facts.remove(("d", 2))) == rule
-  expect broken_by("cora", ended, db => db.facts.put(("d", 3), fact_for("bo"))) == rule
-  expect broken_by("cora", running, db => db.facts.put(("d", 1), fact_for("bo"))) == rule
-  expect broken_by("cora", running, db => db.facts.remove(("d", 1))) == rule
+  expect crew.broken_by("cora", running, db => db.facts.put(("d", each(2, 3)), crew.fact_for(bo)))
+    is none
+  expect crew.broken_by(each(ana, "dev"), running, db => db.facts.remove(("d", 2))) == rule
+  expect crew.broken_by("cora", ended, db => db.facts.put(("d", 3), crew.fact_for(bo))) == rule
+  expect crew.broken_by("cora", running, db => db.facts.put(("d", 1), crew.fact_for(bo))) == rule
+  expect crew.broken_by("cora", running, db => db.facts.remove(("d", 1))) == rule
 }
 
 test "a drill is prepared, then runs, then ends, and never goes back" {
+  crew = Crew()
   rule = "a drill is prepared, then runs, then ends, and never goes back"
   (starting, ending) = (drill_in(:running(now)), drill_in(:ended(Moment.epoch(), now)))
-  expect broken_by("cora", running, db => db.drills.put("d", ending)) == ""
-  expect broken_by("cora", :preparing, db => db.drills.put("d", ending)) == rule
-  expect broken_by("cora", each(running, ended), db => db.drills.put("d", starting)) == rule
-  expect broken_by("cora", each(running, ended), db => db.drills.remove("d")) == rule
-  expect broken_by("cora", ended, db => db.drills.put("d", ending)) == rule
+  expect crew.broken_by("cora", :preparing, db => db.drills.put("d", starting)) is none
+  expect crew.broken_by("cora", running, db => db.drills.put("d", ending)) is none
+  expect crew.broken_by("cora", :preparing, db => db.drills.put("d", ending)) == rule
+  expect crew.broken_by("cora", each(running, ended), db => db.drills.put("d", starting)) == rule
+  expect crew.broken_by("cora", each(running, ended), db => db.drills.remove("d")) == rule
+  expect crew.broken_by("cora", ended, db => db.drills.put("d", ending)) == rule
 
   // The times that it saves are the real ones.
   earlier = now - 1m
-  expect broken_by("cora", :preparing, db => db.drills.put("d", drill_in(:running(earlier))))
+  expect crew.broken_by("cora", :preparing, db => db.drills.put("d", drill_in(:running(earlier))))
     == rule
   backdated = each(Phase.ended(Moment.epoch(), earlier), :ended(earlier, now))
-  expect broken_by("cora", running, db => db.drills.put("d", drill_in(backdated))) == rule
+  expect crew.broken_by("cora", running, db => db.drills.put("d", drill_in(backdated))) == rule
 }
 
-fn release_to_bo(edit db: State, at: Moment = now) {
-  db.facts.put(("d", 2), fact_for("bo", released: at))
-  db.receipts.put(("d", "bo", 2), Receipt { at: now })
+fn Crew.release_to_bo(self, edit db: State, at: Moment = now) {
+  db.facts.put(("d", 2), @fact_for(@bo, released: at))
+  db.receipts.put(("d", @bo, 2), Receipt { at: now })
 }
 
 test "a fact is released while its drill runs, and reaches its first recipient" {
+  crew = Crew()
+  (ana, bo, cy) = (crew.ana, crew.bo, crew.cy)
   rule = "a fact is released while its drill runs, and reaches its first recipient"
-  expect broken_by("cora", running, db => release_to_bo(edit db)) == last_rule
-  expect broken_by("cora", :preparing, db => release_to_bo(edit db)) == rule
-  expect broken_by("cora", running, db => release_to_bo(edit db, at: now - 1m)) == rule
-  expect broken_by("cora", running, db => db.facts.put(("d", 2), fact_for("bo", released: now)))
-    == rule
+  expect crew.broken_by("cora", running, db => crew.release_to_bo(edit db)) is none
+  expect crew.broken_by("cora", :preparing, db => crew.release_to_bo(edit db)) == rule
+  expect crew.broken_by("cora", running, db => crew.release_to_bo(edit db, at: now - 1m)) == rule
+  expect crew.broken_by(
+    "cora",
+    running,
+    db => db.facts.put(("d", 2), crew.fact_for(bo, released: now)),
+  ) == rule
 
   // Dee isn't playing.
-  (first_recipient, one, other) =
-    each(("dee", "cy", "ana"), ("bo", "dee", "cy"), ("bo", "cy", "dee"))
+  (first_recipient, one, other) = each(("dee", cy, ana), (bo, "dee", cy), (bo, cy, "dee"))
   plan = plan_for("Sirens failed", first_recipient, [(one, 5.0), (other, 5.0)])
-  expect rule == broken_by("cora", running, db => {
+  expect rule == crew.broken_by("cora", running, db => {
     db.facts.put(("d", 2), Private("d", Fact { plan, released: now }))
     db.receipts.put(("d", first_recipient, 2), Receipt { at: now })
   })
 }
 
 test "a player learns a fact only when it's given to them, and never loses it" {
+  crew = Crew()
+  (ana, bo, cy) = (crew.ana, crew.bo, crew.cy)
   rule = "a player learns a fact only when it's given to them, and never loses it"
   receipt = Receipt { at: now }
-  expect broken_by("bo", running, db => db.receipts.put(("d", "bo", each(1, 2)), receipt)) == rule
-  expect broken_by("ana", running, db => db.receipts.put(("d", "ana", each(1, 2)), receipt)) == rule
-  expect broken_by("cora", running, db => db.receipts.remove(("d", "ana", 1))) == rule
-  expect rule == broken_by("cora", running, db => {
-    release_to_bo(edit db)
-    db.receipts.put(("d", "cy", 2), receipt)
+  expect crew.broken_by(bo, running, db => db.receipts.put(("d", bo, each(1, 2)), receipt)) == rule
+  expect crew.broken_by(ana, running, db => db.receipts.put(("d", ana, each(1, 2)), receipt))
+    == rule
+  expect crew.broken_by("cora", running, db => db.receipts.remove(("d", ana, 1))) == rule
+  expect rule == crew.broken_by("cora", running, db => {
+    crew.release_to_bo(edit db)
+    db.receipts.put(("d", cy, 2), receipt)
   })
 
   // The message is to Bo, and has only fact 1.
-  (person_id, number) = each(("cy", 1), ("bo", 2))
-  expect rule == broken_by("ana", running, db => {
-    tell(edit db, "ana", "bo", [1])
+  (person_id, number) = each((cy, 1), (bo, 2))
+  expect rule == crew.broken_by(ana, running, db => {
+    tell(edit db, ana, bo, [1])
     db.receipts.put(("d", person_id, number), Receipt { at: now, message: 1 })
   })
 }
 
 test "a receipt has the time and the message at which its fact was first heard" {
+  crew = Crew()
+  (ana, bo) = (crew.ana, crew.bo)
   rule = "a player learns a fact only when it's given to them, and never loses it"
-  expect rule == broken_by("ana", running, db => {
-    tell(edit db, "ana", "bo", [1])
-    db.receipts.put(("d", "bo", 1), Receipt { at: now - 1m, message: 1 })
+  expect rule == crew.broken_by(ana, running, db => {
+    tell(edit db, ana, bo, [1])
+    db.receipts.put(("d", bo, 1), Receipt { at: now - 1m, message: 1 })
   })
 
   // Bo is told by message 1, and then again by message 2.
-  var before = sample(running)
-  tell(edit before, "ana", "bo", [1])
+  var before = crew.sample(running)
+  tell(edit before, ana, bo, [1])
   var after = copy before
-  after.messages.put(("d", 2), message_from("ana", "bo", [1]))
-  tx = saved_state.fake_tx("ana", now)
+  after.messages.put(("d", 2), message_from(ana, bo, [1]))
+  tx = saved_state.fake_tx(ana, now)
   expect receipts_are_earned(before, after, tx)
-  after.receipts.put(("d", "bo", 1), Receipt { at: now, message: 2 })
+  after.receipts.put(("d", bo, 1), Receipt { at: now, message: 2 })
   expect not receipts_are_earned(before, after, tx)
 
   // Nor can a receipt be added later, for a message that's already saved.
-  before.receipts.remove(("d", "bo", 1))
+  before.receipts.remove(("d", bo, 1))
   after = copy before
-  after.receipts.put(("d", "bo", 1), Receipt { at: now, message: 1 })
+  after.receipts.put(("d", bo, 1), Receipt { at: now, message: 1 })
   expect not receipts_are_earned(before, after, tx)
 }
 
@@ -218,33 +275,41 @@ fn tell(edit db: State, sender: Str, recipient: Str, facts: List<Int>, sent: Mom
 }
 
 test "a message goes from its sender to another player while the drill runs, and never changes" {
+  crew = Crew()
+  (ana, bo, cy) = (crew.ana, crew.bo, crew.cy)
   rule = "a message goes from its sender to another player while the drill runs, and never changes"
-  expect broken_by("ana", running, db => tell(edit db, "ana", "bo", [])) == last_rule
-  expect broken_by("cy", running, db => tell(edit db, "ana", "bo", [])) == rule
-  expect broken_by("cora", running, db => tell(edit db, "cora", "bo", [])) == rule
-  expect broken_by("ana", running, db => tell(edit db, "ana", each("ana", "cora"), [])) == rule
-  expect broken_by("ana", each(:preparing, ended), db => tell(edit db, "ana", "bo", [])) == rule
-  expect broken_by("ana", running, db => tell(edit db, "ana", "bo", [], sent: now - 1m)) == rule
-  expect broken_by("bo", running, db => db.messages.put(("d", 0), message_from("bo", "cy", [])))
+  expect crew.broken_by(ana, running, db => tell(edit db, ana, bo, [])) is none
+  expect crew.broken_by(cy, running, db => tell(edit db, ana, bo, [])) == rule
+  expect crew.broken_by("cora", running, db => tell(edit db, "cora", bo, [])) == rule
+  expect crew.broken_by(ana, running, db => tell(edit db, ana, each(ana, "cora"), [])) == rule
+  expect crew.broken_by(ana, each(:preparing, ended), db => tell(edit db, ana, bo, [])) == rule
+  expect crew.broken_by(ana, running, db => tell(edit db, ana, bo, [], sent: now - 1m)) == rule
+  expect crew.broken_by(bo, running, db => db.messages.put(("d", 0), message_from(bo, cy, [])))
     == rule
-  expect broken_by("bo", running, db => db.messages.remove(("d", 0))) == rule
+  expect crew.broken_by(bo, running, db => db.messages.remove(("d", 0))) == rule
 }
 
 test "a player passes on only facts that they have received" {
+  crew = Crew()
+  (ana, bo, cy) = (crew.ana, crew.bo, crew.cy)
   rule = "a player passes on only facts that they have received"
-  expect broken_by("ana", running, db => tell(edit db, "ana", "bo", [1])) == last_rule
-  expect broken_by("ana", running, db => tell(edit db, "ana", "bo", [1, 2])) == rule
-  expect broken_by("bo", running, db => tell(edit db, "bo", "cy", [1])) == rule
+  expect crew.broken_by(ana, running, db => tell(edit db, ana, bo, [1])) is none
+  expect crew.broken_by(ana, running, db => tell(edit db, ana, bo, [1, 2])) == rule
+  expect crew.broken_by(bo, running, db => tell(edit db, bo, cy, [1])) == rule
 }
 
 test "a message's recipient learns each fact that's ticked on it" {
-  expect broken_by("ana", running, db => db.messages.put(("d", 1), message_from("ana", "bo", [1])))
+  crew = Crew()
+  (ana, bo) = (crew.ana, crew.bo)
+  expect crew.broken_by(ana, running, db => db.messages.put(("d", 1), message_from(ana, bo, [1])))
     == "a message's recipient learns each fact that's ticked on it"
 }
 
 test "only a player can mark their own messages as read" {
-  expect broken_by("ana", running, db => db.read_counts.put(("d", "ana", "bo"), 1)) == ""
-  expect broken_by("bo", running, db => db.read_counts.put(("d", "ana", "bo"), 1))
+  crew = Crew()
+  (ana, bo) = (crew.ana, crew.bo)
+  expect crew.broken_by(ana, running, db => db.read_counts.put(("d", ana, bo), 1)) is none
+  expect crew.broken_by(bo, running, db => db.read_counts.put(("d", ana, bo), 1))
     == "only a player can mark their own messages as read"
 }
 
@@ -253,77 +318,73 @@ fn write_lesson(edit db: State, author_id: Str) {
 }
 
 test "only the people in a drill that has ended write its lessons, and each changes only their own" {
+  crew = Crew()
+  (ana, bo) = (crew.ana, crew.bo)
   rule =
     "only the people in a drill that has ended write its lessons, and each changes only their own"
-  expect broken_by("bo", ended, db => write_lesson(edit db, "bo")) == ""
-  expect broken_by("bo", running, db => write_lesson(edit db, "bo")) == rule
-  expect broken_by("bo", ended, db => write_lesson(edit db, "ana")) == rule
-  expect broken_by("dev", ended, db => write_lesson(edit db, "dev")) == rule
-  expect broken_by("cora", ended, db => db.lessons.remove(("d", "anas"))) == rule
+  expect crew.broken_by(bo, ended, db => write_lesson(edit db, bo)) is none
+  expect crew.broken_by(bo, running, db => write_lesson(edit db, bo)) == rule
+  expect crew.broken_by(bo, ended, db => write_lesson(edit db, ana)) == rule
+  expect crew.broken_by("dev", ended, db => write_lesson(edit db, "dev")) == rule
+  expect crew.broken_by("cora", ended, db => db.lessons.remove(("d", "anas"))) == rule
 }
 
 test "a fact or a message belongs to its drill" {
+  crew = Crew()
+  (ana, bo) = (crew.ana, crew.bo)
   rule = "a fact or a message belongs to its drill"
-  expect broken_by("cora", running, db => db.facts.put(("d", 2), fact_for("bo", owner: "cora")))
-    == rule
-  envelope = Envelope { sender: "ana", recipient: "bo", sent: now, facts: [] }
-  anas = Private("ana", Message { envelope, text: "Hello" })
-  expect broken_by("ana", running, db => db.messages.put(("d", 1), anas)) == rule
+  expect crew.broken_by(
+    "cora",
+    running,
+    db => db.facts.put(("d", 2), crew.fact_for(bo, owner: "cora")),
+  ) == rule
+  envelope = Envelope { sender: ana, recipient: bo, sent: now, facts: [] }
+  anas = Private(ana, Message { envelope, text: "Hello" })
+  expect crew.broken_by(ana, running, db => db.messages.put(("d", 1), anas)) == rule
 }
 
 test "a new message is numbered next after its drill's earlier ones" {
-  message = message_from("ana", "bo", [])
-  expect broken_by("ana", running, db => tell(edit db, "ana", "bo", [])) == last_rule
-  expect broken_by("ana", running, db => db.messages.put(("d", each(-1, 2)), message))
+  crew = Crew()
+  (ana, bo) = (crew.ana, crew.bo)
+  message = message_from(ana, bo, [])
+  expect crew.broken_by(ana, running, db => tell(edit db, ana, bo, [])) is none
+  expect crew.broken_by(ana, running, db => db.messages.put(("d", each(-1, 2)), message))
     == "a new message is numbered next after its drill's earlier ones"
 }
 
 test "each message is counted against its sender's limit, and nobody else's" {
+  crew = Crew()
+  (bo, cy) = (crew.bo, crew.cy)
   rule = "each message is counted against its sender's limit, and nobody else's"
-  expect broken_by("bo", running, db => tell(edit db, "bo", "cy", [])) == last_rule
-  expect broken_by("bo", running, db => db.sent_counts.remove(("d", "bo"))) == rule
-  (person_id, count) = each(("bo", 1), ("bo", 3), ("cy", 1))
-  expect rule == broken_by("bo", running, db => {
-    tell(edit db, "bo", "cy", [])
+  expect crew.broken_by(bo, running, db => tell(edit db, bo, cy, [])) is none
+  expect crew.broken_by(bo, running, db => db.sent_counts.remove(("d", bo))) == rule
+  (person_id, count) = each((bo, 1), (bo, 3), (cy, 1))
+  expect rule == crew.broken_by(bo, running, db => {
+    tell(edit db, bo, cy, [])
     db.sent_counts.put(("d", person_id), count)
   })
 
-  var before = sample(running)
+  var before = crew.sample(running)
   for sent in [1_999, 2_000] {
-    before.sent_counts.put(("d", "bo"), Size(sent))
+    before.sent_counts.put(("d", bo), Size(sent))
     var after = copy before
-    tell(edit after, "bo", "cy", [])
-    expect messages_are_within_limit(before, after, saved_state.fake_tx("bo", now))
-      == (sent < 2_000)
+    tell(edit after, bo, cy, [])
+    expect messages_are_within_limit(before, after, saved_state.fake_tx(bo, now)) == (sent < 2_000)
   }
 }
 
 test "nobody has more than their limit of a drill's lessons" {
+  crew = Crew()
+  rule = "nobody has more than their limit of a drill's lessons"
   for count in [100, 101] {
-    broken = broken_by("bo", ended, db => {
+    broken = crew.broken_by(crew.bo, ended, db => {
       for i in 0..count {
-        db.lessons.put(("d", "{i}"), Lesson { author_id: "bo", text: "Ask." })
+        db.lessons.put(("d", "{i}"), Lesson { author_id: crew.bo, text: "Ask." })
       }
     })
 
-    expect broken
-      == if count == 100 { "" } else { "nobody has more than their limit of a drill's lessons" }
+    expect broken == if count == 100 { none } else { some(rule) }
   }
-}
-
-type Account = enabled | invited | disabled | withdrawn
-
-// Returns the new account's id.
-fn add_account(edit tx: Tx, email: Str, account: Account) -> Text {
-  password = if account is :invited | :withdrawn { members.no_password() } else { some_password() }
-  id = members.add_account(edit tx, email, password, database).id
-  match account {
-    :enabled | :invited => {}
-    :disabled => members.disable(edit tx, id, members.allowed_by_app(), database)
-    :withdrawn => members.remove_account(edit tx, id, members.allowed_by_app(), database)
-  }
-
-  id
 }
 
 test "a drill can start, or take a latecomer, just if none who enter it has left" {
@@ -338,7 +399,7 @@ test "a drill can start, or take a latecomer, just if none who enter it has left
   after.drills.put("d", drill_in(:running(now)))
   after.players.put(("d", id), player)
   saved_state.run_rules(before, after, edit tx)
-  expect tx.broken_rule.map(rule => "{rule.text()}")
+  expect tx.broken_rule.map(it => "{it.text()}")
     == if account is :enabled | :invited {
       none
     } else {
@@ -347,17 +408,20 @@ test "a drill can start, or take a latecomer, just if none who enter it has left
 }
 
 test "a message or a release is allowed just if all that it's meant for can sign in" {
+  crew = Crew()
+  rule =
+    "no message goes to a player who can't sign in, and no fact is released to them or for them"
   (is_message, dees, elis) = (each(true, false), each(Account.all), each(Account.all))
-  var tx = saved_state.fake_tx(if is_message { "ana" } else { "cora" }, now)
+  var tx = crew.tx(if is_message { crew.ana } else { "cora" })
   dee = add_account(edit tx, "dee@example.com", dees)
   eli = add_account(edit tx, "eli@example.com", elis)
   flo = add_account(edit tx, "flo@example.com", :enabled)
-  var before = sample(running)
+  var before = crew.sample(running)
   for id in [copy dee, copy eli, copy flo] { before.players.put(("d", id), player) }
 
   var after = copy before
   if is_message {
-    tell(edit after, "ana", dee, each([], [1]))
+    tell(edit after, crew.ana, dee, each([], [1]))
   } else {
     plan =
       plan_for("Rumor", dee, each([(eli, 5.0)], [(flo, 1.0), (eli, 5.0)], [(eli, 1.0), (flo, 5.0)]))
@@ -367,40 +431,50 @@ test "a message or a release is allowed just if all that it's meant for can sign
 
   saved_state.run_rules(before, after, edit tx)
   is_allowed = dees is :enabled and (is_message or elis is :enabled)
-  expect tx.broken_rule.map(rule => "{rule.text()}")
-    == if is_allowed { none } else { some(last_rule) }
+  expect tx.broken_rule.map(it => "{it.text()}") == if is_allowed { none } else { some(rule) }
 }
 
-// Says whether a release would start on the sample's rows after this edit.
-fn starts_after(make_edit: fn(edit State)) -> Bool {
-  var db = sample(running)
+// ## The check of saved rows when a new version starts
+
+// Says whether a new version would start on the sample's rows after this edit.
+fn Crew.starts_after(self, make_edit: fn(edit State)) -> Bool {
+  var db = @sample(running)
   make_edit(edit db)
   invariants.all_rows_are_valid(db)
 }
 
-test "a release doesn't start on rows that have the wrong owner, or a gap in their numbers" {
-  message = message_from("ana", "bo", [])
-  expect starts_after(db => db.messages.put(("d", 1), message))
-  expect not starts_after(db => db.messages.put(each(("d", -1), ("d", 2), ("other", 0)), message))
-  expect not starts_after(db => db.facts.put(("d", 2), fact_for("bo", owner: "cora")))
+test "a new version doesn't start on rows that have the wrong owner, or a gap in their numbers" {
+  crew = Crew()
+  (ana, bo) = (crew.ana, crew.bo)
+  message = message_from(ana, bo, [])
+  expect crew.starts_after(db => db.messages.put(("d", 1), message))
+  expect not crew.starts_after(
+    db => db.messages.put(each(("d", -1), ("d", 2), ("other", 0)), message)
+  )
+  expect not crew.starts_after(db => db.facts.put(("d", 2), crew.fact_for(bo, owner: "cora")))
 }
 
-test "a release doesn't start if someone knew or passed on a fact that nobody had given them" {
-  expect starts_after(db => tell(edit db, "ana", "bo", [1]))
-  expect not starts_after(db => tell(edit db, "bo", "cy", [1]))
-  expect not starts_after(db => db.drills.put("d", drill_in(:preparing)))
+test "a new version doesn't start if someone knew or passed on a fact that nobody had given them" {
+  crew = Crew()
+  (ana, bo, cy) = (crew.ana, crew.bo, crew.cy)
+  expect crew.starts_after(db => tell(edit db, ana, bo, [1]))
+  expect not crew.starts_after(db => tell(edit db, bo, cy, [1]))
+  expect not crew.starts_after(db => db.drills.put("d", drill_in(:preparing)))
 
   // Fact 1 was released to Ana, fact 2 wasn't released, and message 0 has no facts.
-  (key, message) = each((("d", "bo", 1), none), (("d", "ana", 2), none), (("d", "ana", 1), some(0)))
-  expect not starts_after(db => db.receipts.put(key, Receipt { at: now, message }))
+  (person_id, number, message) = each<(Text, Int, Int?)>((bo, 1, none), (ana, 2, none), (ana, 1, 0))
+  receipt = Receipt { at: now, message }
+  expect not crew.starts_after(db => db.receipts.put(("d", person_id, number), receipt))
 
   // Bo is only told by the message after his own.
-  expect not starts_after(db => {
-    tell(edit db, "ana", "bo", [1])
-    db.messages.put(("d", 0), message_from("bo", "ana", [1]))
+  expect not crew.starts_after(db => {
+    tell(edit db, ana, bo, [1])
+    db.messages.put(("d", 0), message_from(bo, ana, [1]))
   })
 }
 
-test "a release doesn't start if a ticked fact never reached its message's recipient" {
-  expect not starts_after(db => db.messages.put(("d", 1), message_from("ana", "bo", [1])))
+test "a new version doesn't start if a ticked fact never reached its message's recipient" {
+  crew = Crew()
+  message = message_from(crew.ana, crew.bo, [1])
+  expect not crew.starts_after(db => db.messages.put(("d", 1), message))
 }

@@ -322,7 +322,7 @@ pub State is saved_state.Stored {
     proved require kept_absentees
   }
 
-  // This runs after every change too, and on an empty `before` when a new release starts. Only then
+  // This runs after every change too, and on an empty `before` when a new version starts. Only then
   // does it have to look at all the rows.
   fn invariants(before: State, after: State, edit checks: saved_state.Checks) {
     checks.guard_rule(
