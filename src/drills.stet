@@ -3,7 +3,7 @@ import calls { Edit }
 import server/backend { Now, Staff, Tx, User }
 import ./access
 import ./account
-import ./players { Participant }
+import ./playing_names { Participant }
 import ./players
 import ./state { Drill, Phase, Prose, State, Title }
 
@@ -44,7 +44,7 @@ export query overview(user: User, db: State, id: Text) -> Overview {
   claim succeeds == access.is_in(db, user.id, id)
 
   drill = access.drill(db, user, id)
-  roster = players.roster(db, id)
+  roster = playing_names.roster(db, id)
   Overview {
     id,
     details: Details(drill),
@@ -85,7 +85,7 @@ export mutation start(user: User, edit db: State, edit tx: Tx, id: Text) {
 
   // A fact names at least two players, so a drill that has one has enough of those too.
   if db.facts.count_under(id) == 0 { fail calls.invalid("Prepare at least one fact first.") }
-  players.save_names(edit db, id)
+  playing_names.save_names(edit db, id)
   players.check_can_sign_in(db, tx, id)  // Its refusal uses those names.
   db.drills.put(id, Drill { ..drill, phase: :running(tx.now) })
 }

@@ -2,7 +2,7 @@
 import calls
 import server/backend { Tx, User }
 import ./access
-import ./players
+import ./playing_names
 import ./state { Lesson, LessonText, State, max_lessons_each }
 
 pub data ListedLesson { key id: Text, author: Text, text: Text, is_mine: Bool }
@@ -15,7 +15,7 @@ export query list(user: User, db: State, drill_id: Text) -> List<ListedLesson> {
 
   access.lessons(db, user, drill_id).map(((id, lesson)) => ListedLesson {
     id,
-    author: players.name_in(db, drill_id, lesson.author_id),
+    author: playing_names.name_in(db, drill_id, lesson.author_id),
     text: lesson.text,
     is_mine: lesson.author_id == user.id,
   })

@@ -1,59 +1,14 @@
 // Who plays in a drill, and in what post.
 import calls { Edit }
-import unicode
 import server/backend { Staff, Tx, User }
 import server/members { Members }
 import ./access
 import ./account
+import ./playing_names
 import ./roles
 import ./state { database, Player, State }
 
 pub type Post = state.Post
-
-pub data Participant { key id: Text, name: Text, post: Post }
-
-// A drill's players, in the order of their names. Call this once `access` has let the user in.
-pub fn roster(db: State, drill_id: Str) -> List<Participant> {
-  rows = db.players.all().under(drill_id).to_list()
-  var taken = Set.of(rows.filter_map(((_, player)) => name_key(try player.name)))
-  var everyone = List<Participant>()
-  for ((_, id), player) in rows {
-    name = player.name else take_name(edit taken, account.name_of(db, id))
-    everyone.push(Participant { id, name, post: player.post })
-  }
-
-  everyone.sort_by(player => unicode.lower(single_spaced(player.name)))
-  everyone
-}
-
-// A page draws any run of white space as one space.
-fn single_spaced(name: Str) -> Text { unicode.words(name).join(" ") }
-
-fn name_key(name: Str) -> Text { unicode.name_key(single_spaced(name)) }
-
-// The debrief shows people by name alone, so a second Ana is "Ana (2)".
-fn take_name(edit taken: Set<Text>, own: Str) -> Text {
-  var name = Text(own), number = 1
-  while not taken.add(name_key(name)) {
-    number += 1
-    name = "{unicode.trim(own)} ({number})"
-  }
-
-  name
-}
-
-pub fn name_in(db: State, drill_id: Str, person_id: Str) -> Text {
-  db.players.get((drill_id, person_id))?.name else account.name_of(db, person_id)
-}
-
-// Otherwise a player could take a colleague's name, to write as them or to change the debrief.
-pub fn save_names(edit db: State, drill_id: Text) {
-  for shown in roster(db, drill_id) {
-    _ = db.players.update((drill_id, shown.id), player => {
-      if player.name is none { player.name = shown.name }
-    })
-  }
-}
 
 // They've been disabled, or have no account because their invitation was withdrawn.
 pub fn has_left(accounts: Members, person_id: Str) -> Bool {
@@ -112,8 +67,9 @@ fn absences_in(db: State, accounts: Members, user: User, drill_id: Text) -> Map<
 pub fn explain_absences(db: State, accounts: Members, drill_id: Str, people: [Text]) -> Text {
   var clauses = List<Text>()
   for absence in Absence.all {
-    var names =
-      people.filter(id => absence_of(accounts, id) == absence).map(id => name_in(db, drill_id, id))
+    var names = people
+      .filter(id => absence_of(accounts, id) == absence)
+      .map(id => playing_names.name_in(db, drill_id, id))
     last = names.pop() else continue
     who = if names.is_empty() { last } else { "{names.join(", ")} and {last}" }
     clauses.push("{who} {predicate(absence, names.is_empty())}")
@@ -133,7 +89,7 @@ table predicate(absence: Absence, is_one_person: Bool) -> Str {
 pub fn check_can_sign_in(db: State, tx: Tx, drill_id: Str) {
   keys = db.players.all().under(drill_id).keys()
   (_, leaver) = keys.first_where(key => has_left(tx.members, key.1)) else return
-  name = name_in(db, drill_id, leaver)
+  name = playing_names.name_in(db, drill_id, leaver)
   fail calls.invalid("{name} can't sign in any more. Take them out of the drill first.")
 }
 
@@ -177,7 +133,7 @@ export mutation add(
   }
 
   db.players.insert((drill_id, person_id), Player { post })
-  if drill.phase is :running(_) { save_names(edit db, drill_id) }
+  if drill.phase is :running(_) { playing_names.save_names(edit db, drill_id) }
 }
 
 export mutation set_post(

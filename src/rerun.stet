@@ -2,7 +2,7 @@
 import server/backend { Staff, Tx, User }
 import server/private_rows { Private }
 import ./access
-import ./players { Participant }
+import ./playing_names { Participant }
 import ./state { Drill, Fact, Plan, Player, State }
 
 // Makes a new drill with the same briefing, players and facts, none of them released.
@@ -11,7 +11,7 @@ export mutation create(staff: Staff, edit db: State, edit tx: Tx, id: Text) -> T
   original = access.controlled_drill(db, user, id)
   new_id = tx.new_id()
   db.drills.insert(new_id, Drill { ..original, controller_id: tx.user_id, phase: :preparing })
-  seat_again(edit db, new_id, tx.user_id, players.roster(db, id))
+  seat_again(edit db, new_id, tx.user_id, playing_names.roster(db, id))
   plant_again(edit db, new_id, access.facts(db, user, id))
   new_id
 }

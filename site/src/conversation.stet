@@ -5,7 +5,7 @@ import editing { Draft }
 import icons { Icon }
 import locale
 import tab
-import ../../src/players { Participant }
+import ../../src/playing_names { Participant }
 import ../../src/room { KnownFact, OwnMessage, Room }
 import ../../src/state { Prose }
 

@@ -2,7 +2,7 @@
 import locale
 import ../../share/timing { clocked, stopwatch, time_between }
 import ../../src/debrief { SentMessage }
-import ../../src/players { Participant }
+import ../../src/playing_names { Participant }
 import ../../src/tracing { Trace }
 import ./findings { Finding, NeedFinding, verdict }
 import ./player_parts { name_in }

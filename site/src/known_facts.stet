@@ -3,7 +3,7 @@ import locale
 import tab
 import widgets/toasts
 import ../../share/timing { stopwatch, time_between }
-import ../../src/players { Participant }
+import ../../src/playing_names { Participant }
 import ../../src/room { KnownFact }
 import ./clock
 import ./player_parts { name_in }

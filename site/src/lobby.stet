@@ -1,6 +1,6 @@
 // What a player sees until the drill starts.
 import ../../src/drills { Overview }
-import ../../src/players { Participant }
+import ../../src/playing_names { Participant }
 import ./player_parts { NameAndPost }
 
 pub view Lobby(drill: Overview, me: Participant) {

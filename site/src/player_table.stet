@@ -3,7 +3,7 @@ import fields
 import extra/data_table
 import ../../share/timing { stopwatch }
 import ../../src/debrief { SentMessage }
-import ../../src/players { Participant }
+import ../../src/playing_names { Participant }
 import ../../src/tracing { Stop }
 import ./findings { Finding }
 

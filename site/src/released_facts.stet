@@ -4,7 +4,7 @@ import ../../share/outcome { Outcome }
 import ../../share/timing { duration_of, stopwatch, time_between }
 import ../../src/drills { Overview }
 import ../../src/facts
-import ../../src/players { Participant }
+import ../../src/playing_names { Participant }
 import ../../src/tracing { Delivery, Trace }
 import ./clock
 import ./player_parts { name_in }

@@ -2,7 +2,8 @@
 import icons { Icon }
 import widgets/dialog
 import ../../src/drills { Overview }
-import ../../src/players { Absence, Participant }
+import ../../src/players { Absence }
+import ../../src/playing_names { Participant }
 import ../../src/room { Room }
 import ./clock { ExerciseBanner }
 import ./conversation { Composer, Thread }

@@ -6,7 +6,8 @@ import widgets/combobox
 import widgets/dialog
 import ../../src/account
 import ../../src/drills { Overview }
-import ../../src/players { Absence, Participant }
+import ../../src/players { Absence }
+import ../../src/playing_names { Participant }
 import ./layout { Field, FormButtons, FormDialog }
 import ./player_parts { NameAndPost }
 

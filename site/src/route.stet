@@ -1,6 +1,6 @@
 // The people through whom a fact arrived, with how long each step took.
 import ../../share/timing { leg_times, stopwatch }
-import ../../src/players { Participant }
+import ../../src/playing_names { Participant }
 import ../../src/tracing { Handover }
 import ./player_parts { name_in }
 

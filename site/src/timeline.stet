@@ -2,7 +2,7 @@
 // arrow from one lane to another. Across is in percent, so that the words keep their size on a
 // phone.
 import ../../share/timing { stopwatch }
-import ../../src/players { Participant }
+import ../../src/playing_names { Participant }
 import ../../src/tracing { Handover, Stop }
 import ./findings { Finding, NeedFinding }
 import ./player_parts { name_in }

@@ -3,7 +3,7 @@ import fields
 import extra/data_table { DataTable }
 import ../../share/timing { stopwatch, time_between }
 import ../../src/debrief { Debrief }
-import ../../src/players { Participant }
+import ../../src/playing_names { Participant }
 import ./player_parts { name_in }
 
 data Entry { position: Int, time: Duration, from: Text, to: Text, text: Text, facts: Text }
