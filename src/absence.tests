@@ -9,7 +9,7 @@ import ./drills
 import ./facts { PreparedFact }
 import ./main { play }
 import ./people
-import ./players { Absence }
+import ./players
 import ./reset
 import ./room
 import ./team {

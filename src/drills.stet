@@ -1,10 +1,10 @@
 // Drills: listing them, setting one up, and starting and ending it.
 import calls { Edit }
 import server/backend { Now, Staff, Tx, User }
+import ./absence
 import ./access
 import ./account
 import ./playing_names { Participant }
-import ./players
 import ./state { Drill, Phase, Prose, State, Title }
 
 pub data Details { title: Title, briefing: Prose }
@@ -86,7 +86,7 @@ export mutation start(user: User, edit db: State, edit tx: Tx, id: Text) {
   // A fact names at least two players, so a drill that has one has enough of those too.
   if db.facts.count_under(id) == 0 { fail calls.invalid("Prepare at least one fact first.") }
   playing_names.save_names(edit db, id)
-  players.check_can_sign_in(db, tx, id)  // Its refusal uses those names.
+  absence.check_nobody_has_left(db, tx, id)  // Its refusal uses those names.
   db.drills.put(id, Drill { ..drill, phase: :running(tx.now) })
 }
 

@@ -5,6 +5,7 @@ import ./main { play }
 import ./people { invited }
 import ./team { admin, gather, hire, plan, under_way }
 import ./debrief
+import ./players
 
 with scenarios
 

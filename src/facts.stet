@@ -4,10 +4,10 @@ import calls { Edit, Seen }
 import server/backend { Tx, User }
 import server/private_rows { Private }
 import ../share/needs { shortest_first }
+import ./absence
 import ./access
 import ./debrief_spec
 import ./invariants { is_valid }
-import ./players
 import ./state { Fact, Receipt, State }
 import ./tracing { Trace }
 
@@ -119,12 +119,11 @@ fn check_people(db: State, drill_id: Str, plan: Plan) {
 
 fn check_nobody_is_absent(db: State, tx: Tx, drill_id: Str, plan: Plan) {
   claim if succeeds {
-    players.absence_of(tx.members, plan.first_recipient) is none
-      and plan.needs.all(need => players.absence_of(tx.members, need.person) is none)
+    absence.absence_of(tx.members, plan.first_recipient) is none
+      and plan.needs.all(need => absence.absence_of(tx.members, need.person) is none)
   }
 
   people = [plan.first_recipient] + shortest_first(plan.needs).map(need => need.person)
-  if people.all(id => players.absence_of(tx.members, id) is none) { return }
-  why = players.explain_absences(db, tx.members, drill_id, people)
+  why = absence.explain(db, tx.members, drill_id, people) else return
   fail calls.invalid("{why}. Change this fact before you release it.")
 }

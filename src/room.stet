@@ -2,9 +2,9 @@
 import calls
 import server/backend { Tx, User }
 import server/private_rows { Private }
+import ./absence
 import ./access { Learned, Wording }
 import ./invariants
-import ./players
 import ./state { Envelope, Message, Prose, Receipt, State, max_messages_each }
 
 // `source` is the colleague who first told them, or none if the controller did. `told` has those
@@ -189,8 +189,7 @@ export mutation send(
   }
 
   access.check_colleague(db, user, drill_id, recipient)
-  if players.absence_of(tx.members, recipient) is not none {
-    why = players.explain_absences(db, tx.members, drill_id, [recipient])
+  if absence.explain(db, tx.members, drill_id, [recipient]) is some(why) {
     fail calls.invalid("{why}, so your message wasn't sent.")
   }
 

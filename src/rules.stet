@@ -179,7 +179,7 @@ pub fn lessons_are_within_limit(before: State, after: State) -> Bool {
 }
 
 // A player enters when the drill starts, or when they're added to one that's running.
-pub fn entrants_can_sign_in(before: State, after: State, tx: Tx) -> Bool {
+pub fn no_entrant_has_left(before: State, after: State, tx: Tx) -> Bool {
   at_the_start = after.drills.all_changes(before.drills, (id, _, _) => {
     is_running(before, id)
       or not is_running(after, id)

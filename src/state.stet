@@ -311,7 +311,7 @@ pub State is saved_state.Stored {
 
     kept_presence = tx.keeps_rule(
       "nobody enters a running drill who can no longer sign in",
-      rules.entrants_can_sign_in(before, after, tx),
+      rules.no_entrant_has_left(before, after, tx),
     )
     proved require kept_presence
 

@@ -1,6 +1,6 @@
 // How a player is shown, wherever they appear.
 import avatar { Avatar }
-import ../../src/players { Absence }
+import ../../src/absence { Absence }
 import ../../src/playing_names { Participant }
 
 pub view NameAndPost(player: Participant, absence: Absence? = none) {

@@ -1,8 +1,9 @@
 // What a player sees while the drill runs: their colleagues, one conversation, and their facts.
 import icons { Icon }
 import widgets/dialog
+import ../../src/absence { Absence }
 import ../../src/drills { Overview }
-import ../../src/players { Absence }
+import ../../src/players
 import ../../src/playing_names { Participant }
 import ../../src/room { Room }
 import ./clock { ExerciseBanner }

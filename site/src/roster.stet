@@ -4,9 +4,10 @@ import icons { Icon }
 import text_search
 import widgets/combobox
 import widgets/dialog
+import ../../src/absence { Absence }
 import ../../src/account
 import ../../src/drills { Overview }
-import ../../src/players { Absence }
+import ../../src/players
 import ../../src/playing_names { Participant }
 import ./layout { Field, FormButtons, FormDialog }
 import ./player_parts { NameAndPost }
