@@ -7,7 +7,7 @@ import ../../src/facts { Plan, PreparedFact }
 import ../../src/players
 import ../../src/state { Headline, Prose }
 import ./layout { Field, FormButtons, FormDialog, TextField }
-import ./player_parts { name_in }
+import ./player_parts { name_in, words_for }
 
 // A fact to start from. The controller still has to say who gets it and who needs it.
 data Example { key label: Text, headline: Headline, detail: Prose, minutes: Allowance }
@@ -165,11 +165,7 @@ view PlayerSelect(label: Str, drill: Overview, edit chosen: Draft<Text>, problem
       <select value={edit @chosen} required>
         <option value="">"Choose a player"</option>
         for player in drill.players {
-          mark = match @absences?.get(player.id) {
-            some(:not_joined) => " (Hasn't joined)"
-            some(:left) => " (has left)"
-            none => ""
-          }
+          mark = (@absences?.get(player.id)).map(why => words_for(why).in_option) else ""
           <option value={player.id}>"{player.name}, {player.post}{mark}"</option>
         }
       </select>

@@ -3,16 +3,33 @@ import avatar { Avatar }
 import ../../src/absence { Absence }
 import ../../src/playing_names { Participant }
 
+// How an absence is put on a badge, in a list of options, and to a screen reader.
+pub data AbsenceWords { badge: Text, tone: Literal, in_option: Text, spoken: Text }
+
+pub fn words_for(absence: Absence) -> AbsenceWords {
+  match absence {
+    :not_joined => AbsenceWords {
+      badge: "Hasn't joined",
+      tone: "warning",
+      in_option: " (Hasn't joined)",
+      spoken: ", who hasn't joined",
+    }
+    :left => AbsenceWords {
+      badge: "Has left",
+      tone: "danger",
+      in_option: " (has left)",
+      spoken: ", who has left",
+    }
+  }
+}
+
 pub view NameAndPost(player: Participant, absence: Absence? = none) {
   <Avatar name={player.name}/>
   <div class="who">
     <b>{player.name}</b>
     if absence is some(why) {
       " "
-      match why {
-        :not_joined => <span class="badge warning">"Hasn't joined"</span>
-        :left => <span class="badge danger">"Has left"</span>
-      }
+      <span class="badge {words_for(why).tone}">{words_for(why).badge}</span>
     }
     <small>{player.post}</small>
   </div>

@@ -10,7 +10,7 @@ import ./clock { ExerciseBanner }
 import ./conversation { Composer, Thread }
 import ./known_facts { KnownFacts }
 import ./lobby { Briefing, HowToPlay }
-import ./player_parts { NameAndPost }
+import ./player_parts { NameAndPost, words_for }
 
 // `to` is the id of the colleague whose conversation is open.
 pub view MessageRoom(drill: Overview, me: Participant, started: Moment, edit to: Text) {
@@ -57,11 +57,7 @@ fn unread_from(room: Room, colleague_id: Str) -> Int {
 }
 
 view ColleagueButton(colleague: Participant, absence: Absence?, unread: Int, ...button) {
-  live mark = match absence {
-    some(:not_joined) => ", who hasn't joined"
-    some(:left) => ", who has left"
-    none => ""
-  }
+  live mark = absence.map(why => words_for(why).spoken) else ""
   live note = if unread > 0 { ", {unread} unread" } else { "" }
 
   <button class="plain" aria-label="Write to {colleague.name}{@mark}{@note}" ...>
