@@ -22,16 +22,9 @@ hgroup > p { margin-top: .25rem }
 /* People type names and titles, which may be one long word. */
 main, dialog { overflow-wrap: anywhere }
 
-/* On a phone, the message form needs the room that the bar at the bottom would take, and a new
-   fact's notice would cover its tick boxes there. */
+/* On a phone, the message form needs the room that the bar at the bottom would take. */
 @media (width < 48rem) {
   .shell:has(.room) > header > nav { display: none }
-  .shell:has(> .room) ~ * .toasts { --toasts-inset: 3rem 1rem auto auto }
-}
-
-/* Here a new fact's card makes the page longer, and a scroll bar that it brought would move things. */
-@media (width < 62rem) {
-  html:has(.room) { scrollbar-gutter: stable }
 }
 
 .form-dialog { width: 36rem }

@@ -91,7 +91,7 @@ test "however full a room is, and in any window, each row of each list holds its
     for (width, height) in [(1366, 650), (1920, 950), (1000, 400), (800, 1100), (390, 800)] {
       ana.resize(width, height)
       check_rows(ana, ".bubble", "p, small")
-      check_rows(ana, ".composer label", "input, .has")
+      check_rows(ana, ".composer label", "input, .has-this")
       check_rows(ana, ".known", "h3, small, .status")
       check_rows(ana, ".colleagues button", ".avatar, .badge, small, .unread")
       check_rows(ana, ".colleagues button", "b, small")

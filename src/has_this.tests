@@ -172,8 +172,10 @@ test "on a phone, a long name's badge stays with its long headline" with test_ta
     ana = team.ana.open(team)
     ana.resize(390, 800)
     expect boxes_for(ana, name) == ["{headline} {name} has this", "Sirens failed"]
-    expect is_inside(ana, ".has", ".composer label:has(.has)")
-    for part in ["html", ".colleagues", ".thread", "fieldset", ".boxes", "label", ".has", "aside"] {
+    expect is_inside(ana, ".has-this", ".composer label:has(.has-this)")
+    for part in [
+      "html", ".colleagues", ".thread", "fieldset", ".boxes", "label", ".has-this", "aside",
+    ] {
       expect not ana.overflows_horizontally(css(part))
     }
   })

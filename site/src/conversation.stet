@@ -1,15 +1,37 @@
 // One private conversation: what has been said, and the form that adds to it.
 import browser
-import drafts
-import editing { Draft }
 import icons { Icon }
 import locale
 import tab
+import ../../src/absence { Absence }
 import ../../src/playing_names { Participant }
 import ../../src/room { KnownFact, OwnMessage, Room }
-import ../../src/state { Prose }
+import ./composer { Composers }
+import ./player_parts { NameAndPost }
 
-pub view Thread(drill_id: Str, room: Room, colleague: Participant) {
+// `to` is the id of the colleague whose conversation is open, and `absence` is about them.
+pub view Conversation(
+  drill_id: Str,
+  room: Room,
+  colleagues: [Participant],
+  to: Str,
+  absence: Absence?,
+) {
+  <section class="conversation" aria-label="Conversation">
+    if colleagues.first_where(it => it.id == to) is some(colleague) {
+      <header><NameAndPost player={colleague} absence={absence}/></header>
+      <Thread key={colleague.id} drill_id={drill_id} room={room} colleague={colleague}/>
+    } else {
+      <div class="unchosen">
+        <Icon name={icons.messages_square}/>
+        <p>"Choose a colleague to write to."</p>
+      </div>
+    }
+    <Composers drill_id={drill_id} colleagues={colleagues} to={to} facts={room.facts}/>
+  </section>
+}
+
+view Thread(drill_id: Str, room: Room, colleague: Participant) {
   live messages = room.messages.filter(message => message.colleague == colleague.id)
   live read_count = room.read_counts.get(colleague.id) else 0
   live received_at =
@@ -70,78 +92,4 @@ view Bubble(message: OwnMessage, facts: [KnownFact], is_new: Bool, on.seen) {
     <small>{locale.moment_time(message.sent)}</small>
     if is_new { <span class="middle" on.mount={watch(element)}></span> }
   </div>
-}
-
-data Outgoing { text: Prose = "", facts: List<Int> = [] }
-
-// `facts` is in the order of their boxes.
-pub view Composer(drill_id: Str, colleague: Participant, facts: [KnownFact], hidden: Bool) {
-  var draft = Draft<Outgoing>.blank()
-  live ticks = @draft.facts.size
-
-  fn send(message: Outgoing) {
-    await Server.room.send(drill_id, colleague.id, message.text, message.facts)
-  }
-
-  <form
-    class="composer"
-    hidden={hidden}
-    edits={edit @draft}
-    key={colleague.id}
-    on.submit={
-      await send(form)
-      form.reset()
-    }
-  >
-    if not facts.is_empty() {
-      <fieldset>
-        <legend>"Tick the facts that this message passes on"</legend>
-        <div class="boxes">
-          for fact in facts {
-            <TickBox fact={fact} colleague={colleague} ticked={edit @draft.facts}/>
-          }
-        </div>
-      </fieldset>
-    }
-    <div class="write">
-      <textarea
-        aria-label="Message to {colleague.name}"
-        placeholder="Write a message"
-        rows="1"
-        maxlength="2000"
-        value={edit @draft.text}
-        on.keydown.enter.prevent={form.submit()}
-      ></textarea>
-      <button class="primary">
-        if @ticks == 0 { "Send" } else { "Send with {@ticks.with_noun("fact", "facts")}" }
-      </button>
-    </div>
-    <drafts.Autosave name="message to {colleague.id}"/>
-  </form>
-}
-
-view TickBox(fact: KnownFact, colleague: Participant, edit ticked: Draft<List<Int>>) {
-  live is_marked = fact.shared_with.has(colleague.id)
-  live mark = "{colleague.name} has this"
-  mark_id: HtmlName = "has-{colleague.id}-{fact.number}"
-
-  <label>
-    // To a screen reader the mark is a description, so a box's name never changes.
-    <input
-      type="checkbox"
-      aria-label={fact.headline}
-      aria-describedby={if @is_marked { mark_id }}
-      value={fact.number}
-      checked={edit @ticked}
-    />
-    <span>
-      "{fact.headline} "
-      if @is_marked {
-        <span class="badge primary has" id={mark_id}>{@mark}</span>
-      } else {
-        // This keeps the mark's place, or the boxes below could move when it came.
-        <span class="badge spare" data-mark={@mark}></span>
-      }
-    </span>
-  </label>
 }

@@ -23,9 +23,7 @@ aside { overflow-y: auto }
 .colleagues button:hover { background: var(--muted) }
 .colleagues button[aria-current] { background: var(--primary-tint) }
 
-/* A name always leaves room for the largest count, so that one which comes or goes moves nothing. */
-.colleagues :global(.who)::before { content: ""; float: inline-end; width: 2.25rem; height: 1px }
-
+/* composer.css keeps a place for this beside the name. */
 .unread {
   position: absolute;
   inset-inline-end: .25rem;
@@ -39,19 +37,6 @@ aside { overflow-y: auto }
   line-height: 1.125rem;
   text-align: center;
 }
-
-.conversation {
-  display: flex;
-  flex-direction: column;
-  min-height: 0;
-  border: 1px solid var(--border);
-  border-radius: var(--radius);
-  background: var(--card);
-}
-
-.conversation > header { display: flex; align-items: center; gap: .625rem; padding: .625rem 1rem; border-bottom: 1px solid var(--border) }
-.unchosen { display: grid; justify-items: center; gap: .5rem; margin: auto; padding: 2rem; color: var(--muted-foreground) }
-.unchosen :global(svg) { width: 2rem; height: 2rem }
 
 @media (width < 62rem) {
   .room { grid-template: none / minmax(0, 1fr); height: auto; min-height: 0 }

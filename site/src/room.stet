@@ -7,7 +7,7 @@ import ../../src/players
 import ../../src/playing_names { Participant }
 import ../../src/room { Room }
 import ./clock { ExerciseBanner }
-import ./conversation { Composer, Thread }
+import ./conversation { Conversation }
 import ./known_facts { KnownFacts }
 import ./lobby { Briefing, HowToPlay }
 import ./player_parts { NameAndPost, words_for }
@@ -40,7 +40,7 @@ pub view MessageRoom(drill: Overview, me: Participant, started: Moment, edit to:
         }
       </nav>
       <Conversation
-        drill={drill}
+        drill_id={drill.id}
         room={mine}
         colleagues={@colleagues}
         to={@to}
@@ -64,47 +64,6 @@ view ColleagueButton(colleague: Participant, absence: Absence?, unread: Int, ...
     <NameAndPost player={colleague} absence={absence}/>
     if unread > 0 { <span class="unread">"{unread}"</span> }
   </button>
-}
-
-// `absence` is about the colleague whose conversation is open.
-view Conversation(
-  drill: Overview,
-  room: Room,
-  colleagues: [Participant],
-  to: Str,
-  absence: Absence?,
-) {
-  // A new fact's box goes last, even if the server's clock was set back, so that no other moves.
-  var listed = List<Int>()
-  live to_tick = room.facts.reversed().sorted_by(it => @listed.find(it.number) else @listed.size)
-
-  task keep_order {
-    restart on room.facts.size
-
-    @listed = @to_tick.map(fact => fact.number)
-  }
-
-  <section class="conversation" aria-label="Conversation">
-    if colleagues.first_where(it => it.id == to) is some(colleague) {
-      <header><NameAndPost player={colleague} absence={absence}/></header>
-      <Thread key={colleague.id} drill_id={drill.id} room={room} colleague={colleague}/>
-    } else {
-      <div class="unchosen">
-        <Icon name={icons.messages_square}/>
-        <p>"Choose a colleague to write to."</p>
-      </div>
-    }
-
-    // Each keeps its own form, so a half-written message waits while the player answers another.
-    for colleague in colleagues {
-      <Composer
-        drill_id={drill.id}
-        colleague={colleague}
-        facts={@to_tick}
-        hidden={colleague.id != to}
-      />
-    }
-  </section>
 }
 
 view BriefingButton(text: Str) {
