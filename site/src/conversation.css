@@ -28,9 +28,6 @@
 .bubble.mine { align-self: end; background: var(--primary-tint) }
 .bubble small { justify-self: end; font-size: .75rem; line-height: 1; color: var(--muted-foreground) }
 
-/* A message isn't in sight while only its edge shows. */
-.middle { position: absolute; inset: 1.5rem 0; pointer-events: none }
-
 .carried {
   display: flex;
   gap: .375rem;

@@ -1,5 +1,4 @@
 // One private conversation: what has been said, and the form that adds to it.
-import browser
 import icons { Icon }
 import locale
 import tab
@@ -8,6 +7,7 @@ import ../../src/playing_names { Participant }
 import ../../src/room { KnownFact, OwnMessage, Room }
 import ./composer { Composers }
 import ./player_parts { NameAndPost }
+import ./unread { Reading, SightSensor }
 
 // `to` is the id of the colleague whose conversation is open, and `absence` is about them.
 pub view Conversation(
@@ -33,18 +33,13 @@ pub view Conversation(
 
 view Thread(drill_id: Str, room: Room, colleague: Participant) {
   live messages = room.messages.filter(message => message.colleague == colleague.id)
-  live read_count = room.read_counts.get(colleague.id) else 0
-  live received_at =
-    List.filled_by(@messages.size, at => at).filter(at => not @messages[at].is_mine)
-  live first_unread = @received_at.get(@read_count) else @messages.size
+  live reading = Reading(room, colleague.id)
 
   // How many of the colleague's messages have been in sight, or come before one that has.
   var seen: Size = 0
 
-  fn note_seen(position: Int) { @seen = max(@seen, @received_at.count(at => at <= position)) }
-
   task mark_read {
-    run while tab.visible and @seen > @read_count
+    run while tab.visible and @seen > @reading.read_count
     restart on @seen
 
     await Server.room.mark_read(drill_id, colleague.id, @seen)
@@ -63,33 +58,22 @@ view Thread(drill_id: Str, room: Room, colleague: Participant) {
       </p>
     }
     for i, message in @messages key i {
-      <Bubble
-        message={message}
-        facts={room.facts}
-        is_new={i >= @first_unread}
-        on.seen={note_seen(i)}
-      />
+      <Bubble message={message} facts={room.facts}>
+        if @reading.is_ahead(i) {
+          <SightSensor on.seen={@seen = max(@seen, @reading.received[i])}/>
+        }
+      </Bubble>
     }
   </div>
 }
 
-// `on.seen` is called when one that `is_new` comes into sight.
-view Bubble(message: OwnMessage, facts: [KnownFact], is_new: Bool, on.seen) {
-  fn watch(element: HTMLElement) {
-    observer = IntersectionObserver(
-      entries => if entries.any(it => it.is_intersecting) { on.seen() },
-      root_margin: "-52px 0px 0px",  // The page scrolls under the bar at its top.
-    )
-
-    observer.observe(element)
-  }
-
+view Bubble(message: OwnMessage, facts: [KnownFact], children: view()) {
   <div class="bubble" class.mine={message.is_mine}>
     if not message.text.is_blank() { <p class="typed">{message.text}</p> }
     for fact in facts if message.facts.has(fact.number) {
       <p class="carried"><Icon name={icons.check}/>{fact.headline}</p>
     }
     <small>{locale.moment_time(message.sent)}</small>
-    if is_new { <span class="middle" on.mount={watch(element)}></span> }
+    children()
   </div>
 }

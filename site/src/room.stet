@@ -5,12 +5,13 @@ import ../../src/absence { Absence }
 import ../../src/drills { Overview }
 import ../../src/players
 import ../../src/playing_names { Participant }
-import ../../src/room { Room }
+import ../../src/room
 import ./clock { ExerciseBanner }
 import ./conversation { Conversation }
 import ./known_facts { KnownFacts }
 import ./lobby { Briefing, HowToPlay }
 import ./player_parts { NameAndPost, words_for }
+import ./unread { Reading }
 
 // `to` is the id of the colleague whose conversation is open.
 pub view MessageRoom(drill: Overview, me: Participant, started: Moment, edit to: Text) {
@@ -26,14 +27,15 @@ pub view MessageRoom(drill: Overview, me: Participant, started: Moment, edit to:
       <BriefingButton text={drill.details.briefing}/>
     </header>
     if @room is some(mine) {
-      news = @colleagues.sum(it => unread_from(mine, it.id))
+      unread_counts = @colleagues.map(it => Reading(mine, it.id).unread())
+      news = unread_counts.sum()
       if news > 0 { <title>"({news}) {drill.details.title}"</title> }
       <nav class="colleagues" aria-label="Colleagues">
-        for colleague in @colleagues {
+        for i, colleague in @colleagues {
           <ColleagueButton
             colleague={colleague}
             absence={@absences?.get(colleague.id)}
-            unread={unread_from(mine, colleague.id)}
+            unread={unread_counts[i]}
             aria-current={if colleague.id == @to { "true" }}
             on.click={@to = colleague.id}
           />
@@ -49,11 +51,6 @@ pub view MessageRoom(drill: Overview, me: Participant, started: Moment, edit to:
       <aside><KnownFacts facts={mine.facts} players={drill.players}/></aside>
     }
   </main>
-}
-
-fn unread_from(room: Room, colleague_id: Str) -> Int {
-  received = room.messages.count(it => it.colleague == colleague_id and not it.is_mine)
-  max(0, received - (room.read_counts.get(colleague_id) else 0))
 }
 
 view ColleagueButton(colleague: Participant, absence: Absence?, unread: Int, ...button) {
