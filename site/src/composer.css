@@ -6,10 +6,11 @@
   grid-auto-rows: max-content;
   gap: .375rem;
 
-  /* A shadow along the bottom says that there's more, and is covered once it's scrolled to its end. */
+  /* A shadow along the bottom says that there's more, and is covered once it's scrolled to its end.
+     The cover can't reach into the scroll bar's gutter, so the shadow stops short of that. */
   background:
     linear-gradient(transparent, var(--card) 50%) bottom / 100% 1.5rem no-repeat local,
-    linear-gradient(transparent, var(--border)) bottom / 100% .5rem no-repeat;
+    linear-gradient(transparent, var(--border)) left bottom / calc(100% - 1.25rem) .5rem no-repeat;
 }
 
 legend { margin-bottom: .375rem; font-size: .8125rem; font-weight: 400; color: var(--muted-foreground) }
