@@ -1,10 +1,9 @@
 // One fact's part of the debrief: each need's delay and route, and who held it.
 import locale
-import ../../share/timing { clocked, stopwatch, time_between }
+import ../../share/timing { stopwatch, time_between }
 import ../../src/debrief { SentMessage }
 import ../../src/playing_names { Participant }
-import ../../src/tracing { Trace }
-import ./findings { Finding, NeedFinding, verdict }
+import ./findings { Carrier, Excuse, Finding, NeedFinding, verdict }
 import ./player_parts { name_in }
 import ./route { Route }
 import ./timeline { Timeline }
@@ -50,7 +49,7 @@ pub view FactReport(
       <dl class="shared"><Holders finding={finding} players={players}/></dl>
     }
     <Timeline finding={finding} players={players}/>
-    <Carriers trace={@trace} players={players} messages={messages}/>
+    <Carriers carriers={finding.carriers(messages)} players={players}/>
   </article>
 }
 
@@ -99,17 +98,13 @@ view Spread(finding: Finding, players: [Participant]) {
 }
 
 view Holders(finding: Finding, players: [Participant]) {
-  live missed = finding.trace.deliveries
-    .filter(it => it.delay is none)
-    .map(it => name_in(players, it.need.person))
-
-  // The stops are in the order that people heard, which their times can't tell within a second.
-  live last_arrival = finding.trace.stops.find_last_where(it => finding.is_needed_by(it.person))
+  live holders = finding.holders()
+  live missed = finding.missed().map(person => name_in(players, person))
 
   <div class="holders">
     <dt>"Held without passing it along"</dt>
     <dd>
-      if finding.trace.holders.is_empty() {
+      if @holders.is_empty() {
         if @missed.is_empty() {
           "Nobody"
         } else {
@@ -117,15 +112,13 @@ view Holders(finding: Finding, players: [Participant]) {
         }
       }
       <ul>
-        for position, stop in finding.trace.stops if finding.is_held_by(stop.person) {
+        for holder in @holders {
           <li>
-            <b>{name_in(players, stop.person)}</b>
-            " for {stopwatch(finding.wait_at(stop))}"
-            if finding.is_needed_by(stop.person) { <small class="muted">" (needed it too)"</small> }
-            if @missed.is_empty() and @last_arrival is some(arrived) and position > arrived {
-              <small class="muted">" (it had already arrived)"</small>
-            } else if finding.was_time_left() {
-              <small class="muted">" (time was left)"</small>
+            <b>{name_in(players, holder.person)}</b>
+            " for {stopwatch(holder.held_for)}"
+            if holder.needed_it { <small class="muted">" (needed it too)"</small> }
+            if holder.excuse is some(excuse) {
+              <small class="muted">" ({excuse_text(excuse)})"</small>
             }
           </li>
         }
@@ -134,22 +127,23 @@ view Holders(finding: Finding, players: [Participant]) {
   </div>
 }
 
-// The messages on which the fact was ticked, with their words.
-view Carriers(trace: Trace, players: [Participant], messages: [SentMessage]) {
-  live carriers = messages.filter(message => message.facts.has(trace.number))
+table excuse_text(excuse: Excuse) -> Str {
+  :already_arrived => "it had already arrived"
+  :time_was_left   => "time was left"
+}
 
-  if not @carriers.is_empty() {
+view Carriers(carriers: [Carrier], players: [Participant]) {
+  if not carriers.is_empty() {
     <details>
-      <summary>"Messages that carried it ({@carriers.size})"</summary>
+      <summary>"Messages that carried it ({carriers.size})"</summary>
       <ol class="carriers">
-        for i, message in @carriers key i {
-          already_knew = message.recipient == trace.plan.first_recipient
-            or @carriers[..i].any(earlier => earlier.recipient == message.recipient)
+        for i, carrier in carriers key i {
+          message = carrier.message
           <li>
-            <span class="muted">{stopwatch(clocked(trace.released, message.sent))}</span>
+            <span class="muted">{stopwatch(carrier.after)}</span>
             <div>
               <b>"{name_in(players, message.sender)} to {name_in(players, message.recipient)}"</b>
-              if already_knew { <span class="muted">", who already knew"</span> }
+              if carrier.already_knew { <span class="muted">", who already knew"</span> }
               <p class="typed">{message.text}</p>
             </div>
           </li>

@@ -1,6 +1,7 @@
 // What a trace comes to, as of the drill's end.
 import ../../share/outcome { Outcome }
 import ../../share/timing { clocked, duration_of, run_time }
+import ../../src/debrief { SentMessage }
 import ../../src/tracing { Delivery, Stop, Trace }
 
 // What one need comes to.
@@ -72,6 +73,64 @@ pub fn Finding.is_held_by(self, person: Str) -> Bool { @trace.holders.has(person
 // If just one person needed a fact, what they did with it doesn't count.
 pub fn Finding.is_passed_on_at(self, stop: Stop) -> Bool {
   stop.passed is not none and (@needs.size > 1 or not @is_needed_by(stop.person))
+}
+
+// Those who needed the fact and never got it.
+pub fn Finding.missed(self) -> List<Text> {
+  @trace.deliveries.filter(it => it.delay is none).map(it => it.need.person)
+}
+
+// Why holding a fact may have done no harm.
+pub type Excuse = already_arrived | time_was_left
+
+pub data Holder { key person: Text, held_for: Duration, needed_it: Bool, excuse: Excuse? }
+
+// In the order that they heard.
+pub fn Finding.holders(self) -> List<Holder> {
+  // Where the last who needed it got it, if they all did. The stops are in the order that people
+  // heard, which their times can't tell within a second.
+  arrival = if @missed().is_empty() {
+    @trace.stops.find_last_where(it => @is_needed_by(it.person))
+  } else {
+    none
+  }
+
+  was_time_left = @was_time_left()
+  var holders = List<Holder>()
+  for position, stop in @trace.stops {
+    if not @is_held_by(stop.person) { continue }
+    excuse: Excuse? = if arrival is some(arrived) and position > arrived {
+      :already_arrived
+    } else if was_time_left {
+      :time_was_left
+    } else {
+      none
+    }
+
+    holders.push(Holder {
+      person: stop.person,
+      held_for: @wait_at(stop),
+      needed_it: @is_needed_by(stop.person),
+      excuse,
+    })
+  }
+
+  holders
+}
+
+// A message on which the fact was ticked. `after` is the time since the release.
+pub data Carrier { message: SentMessage, after: Duration, already_knew: Bool }
+
+pub fn Finding.carriers(self, messages: [SentMessage]) -> List<Carrier> {
+  var knowers = Set.of([@trace.plan.first_recipient]), carriers = List<Carrier>()
+  for message in messages {
+    if not message.facts.has(@trace.number) { continue }
+    is_news = knowers.add(message.recipient)
+    after = clocked(@trace.released, message.sent)
+    carriers.push(Carrier { message, after, already_knew: not is_news })
+  }
+
+  carriers
 }
 
 pub table verdict(status: Outcome) -> Str {
