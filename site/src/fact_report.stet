@@ -6,7 +6,7 @@ import ../../src/playing_names { Participant }
 import ./findings { Carrier, Excuse, Finding, NeedFinding, verdict }
 import ./player_parts { name_in }
 import ./route { Route }
-import ./timeline { Timeline }
+import ./timeline { OneNeedTimeline, SeveralNeedsTimeline }
 
 pub view FactReport(
   finding: Finding,
@@ -14,43 +14,50 @@ pub view FactReport(
   messages: [SentMessage],
   started: Moment,
 ) {
-  live trace = finding.trace
+  live plan = finding.trace.plan
+  live released_at = stopwatch(time_between(started, finding.trace.released))
+  live release = "Released to {name_in(players, @plan.first_recipient)} at {@released_at}."
+  live carriers = finding.carriers(messages)
 
-  <article class="card report outcome-{finding.status().name}" aria-label={@trace.plan.headline}>
+  <article class="card report outcome-{finding.status().name}" aria-label={@plan.headline}>
     <header>
-      <h2>{@trace.plan.headline}</h2>
+      <h2>{@plan.headline}</h2>
       <span class="badge outcome">{verdict(finding.status())}</span>
     </header>
-    if not @trace.plan.detail.is_blank() { <p class="muted typed">{@trace.plan.detail}</p> }
-    <p class="intent">
-      "Released to {name_in(players, @trace.plan.first_recipient)} at {stopwatch(time_between(started, @trace.released))}. "
-      if finding.needs is [need] {
-        <WhoNeededIt need={need} players={players}/>
-      } else {
-        "It was needed by {finding.needs.size} people."
-      }
-    </p>
+    if not @plan.detail.is_blank() { <p class="muted typed">{@plan.detail}</p> }
     if finding.needs is [need] {
-      <dl>
-        <DelayAndRoute finding={finding} need={need} players={players}/>
-        <Holders finding={finding} players={players}/>
-      </dl>
+      <OneNeed finding={finding} need={need} players={players} release={@release}/>
     } else {
-      for need in finding.needs key need.delivery.need.person {
-        <div class="need outcome-{need.status.name}">
-          <p>
-            <span><WhoNeededIt need={need} players={players}/></span>
-            " "
-            <span class="badge outcome">{verdict(need.status)}</span>
-          </p>
-          <dl><DelayAndRoute finding={finding} need={need} players={players}/></dl>
-        </div>
-      }
-      <dl class="shared"><Holders finding={finding} players={players}/></dl>
+      <SeveralNeeds finding={finding} players={players} release={@release}/>
     }
-    <Timeline finding={finding} players={players}/>
-    <Carriers carriers={finding.carriers(messages)} players={players}/>
+    <Carriers carriers={@carriers} players={players}/>
   </article>
+}
+
+// The report's badge is this need's, so the need has no heading of its own.
+view OneNeed(finding: Finding, need: NeedFinding, players: [Participant], release: Str) {
+  <p class="intent">"{release} " <WhoNeededIt need={need} players={players}/></p>
+  <dl>
+    <DelayAndRoute finding={finding} need={need} players={players}/>
+    <Holders finding={finding} players={players}/>
+  </dl>
+  <OneNeedTimeline finding={finding} need={need} players={players}/>
+}
+
+view SeveralNeeds(finding: Finding, players: [Participant], release: Str) {
+  <p class="intent">"{release} It was needed by {finding.needs.size} people."</p>
+  for need in finding.needs key need.delivery.need.person {
+    <div class="need outcome-{need.status.name}">
+      <p>
+        <span><WhoNeededIt need={need} players={players}/></span>
+        " "
+        <span class="badge outcome">{verdict(need.status)}</span>
+      </p>
+      <dl><DelayAndRoute finding={finding} need={need} players={players}/></dl>
+    </div>
+  }
+  <dl class="shared"><Holders finding={finding} players={players}/></dl>
+  <SeveralNeedsTimeline finding={finding} players={players}/>
 }
 
 view WhoNeededIt(need: NeedFinding, players: [Participant]) {

@@ -73,48 +73,83 @@ fn Frame.ticks(self) -> List<Duration> {
   List.filled_by(@span / step + 1, i => step * i).filter(time => @x(time) < 95.0)
 }
 
-pub view Timeline(finding: Finding, players: [Participant]) {
+// The due mark crosses every lane, with its time above. An only need is never past the edge.
+pub view OneNeedTimeline(finding: Finding, need: NeedFinding, players: [Participant]) {
   live frame = Frame(finding)
-  live legs = finding.trace.deliveries.flat_map(delivery => delivery.route)
+  live x = @frame.x(need.allowance)
 
   <figure class="timeline">
-    <ol class="lanes">
-      for person in @frame.lanes {
-        if finding.need_of(person) is some(need) {
-          <li class="needs outcome-{need.status.name}">
-            <span>{name_in(players, person)}</span>
-            if finding.needs.size > 1 {
-              " "
-              <small>"Due {stopwatch(need.allowance)}"</small>
-            }
-          </li>
+    <Lanes frame={@frame} finding={finding} players={players} has_due_times={false}/>
+    <Drawing frame={@frame} finding={finding}>
+      <line class="deadline" x1="{@x}%" x2="{@x}%" y1="{margin - 4}" y2="{@frame.bottom()}"/>
+      <text class="due" x="{@x}%" y="{margin - 9}">"Due {stopwatch(need.allowance)}"</text>
+    </Drawing>
+  </figure>
+}
+
+// Several times along the top would run together on a phone. So each due mark keeps to its own
+// lane, and its time is under that person's name.
+pub view SeveralNeedsTimeline(finding: Finding, players: [Participant]) {
+  live frame = Frame(finding)
+
+  <figure class="timeline">
+    <Lanes frame={@frame} finding={finding} players={players} has_due_times={true}/>
+    <Drawing frame={@frame} finding={finding}>
+      for need in finding.needs key need.delivery.need.person {
+        (x, y) = (@frame.x(need.allowance), @frame.y(need.delivery.need.person))
+        if need.allowance > @frame.span {
+          <svg class="due-later" x="100%" y="{y}"><LaterArrow/></svg>
         } else {
-          <li><span>{name_in(players, person)}</span></li>
+          <line class="deadline own" x1="{x}%" x2="{x}%" y1="{y - 13}" y2="{y + 13}"/>
         }
       }
-    </ol>
-    <svg
-      height="{@frame.bottom() + margin}"
-      role="img"
-      aria-label="A timeline of the messages that are listed below"
-    >
-      for need in finding.needs key need.delivery.need.person {
-        <rect
-          class="goal outcome-{need.status.name}"
-          x="0"
-          y="{@frame.y(need.delivery.need.person) - lane_height / 2 + 1}"
-          width="100%"
-          height="{lane_height - 2}"
-        />
-      }
-      <Axis frame={@frame} finding={finding}/>
-      for stop in finding.trace.stops { <Bar frame={@frame} finding={finding} stop={stop}/> }
-      <DueMarks frame={@frame} needs={finding.needs}/>
-      for i, handover in finding.trace.handovers key i {
-        <Arrow frame={@frame} handover={handover} is_on_route={@legs.has(handover)}/>
-      }
-    </svg>
+    </Drawing>
   </figure>
+}
+
+view Lanes(frame: Frame, finding: Finding, players: [Participant], has_due_times: Bool) {
+  <ol class="lanes">
+    for person in frame.lanes {
+      if finding.need_of(person) is some(need) {
+        <li class="needs outcome-{need.status.name}">
+          <span>{name_in(players, person)}</span>
+          if has_due_times {
+            " "
+            <small>"Due {stopwatch(need.allowance)}"</small>
+          }
+        </li>
+      } else {
+        <li><span>{name_in(players, person)}</span></li>
+      }
+    }
+  </ol>
+}
+
+// `children` draws the due marks, which go over the bars and under the arrows.
+view Drawing(frame: Frame, finding: Finding, children: view()) {
+  live legs = finding.trace.deliveries.flat_map(delivery => delivery.route)
+
+  <svg
+    height="{frame.bottom() + margin}"
+    role="img"
+    aria-label="A timeline of the messages that are listed below"
+  >
+    for need in finding.needs key need.delivery.need.person {
+      <rect
+        class="goal outcome-{need.status.name}"
+        x="0"
+        y="{frame.y(need.delivery.need.person) - lane_height / 2 + 1}"
+        width="100%"
+        height="{lane_height - 2}"
+      />
+    }
+    <Axis frame={frame} finding={finding}/>
+    for stop in finding.trace.stops { <Bar frame={frame} finding={finding} stop={stop}/> }
+    children()
+    for i, handover in finding.trace.handovers key i {
+      <Arrow frame={frame} handover={handover} is_on_route={@legs.has(handover)}/>
+    }
+  </svg>
 }
 
 view Axis(frame: Frame, finding: Finding) {
@@ -136,22 +171,6 @@ view Axis(frame: Frame, finding: Finding) {
       width="{100.0 - frame.x(finding.length)}%"
       height="{frame.bottom() - margin}"
     />
-  }
-}
-
-// Several labels along the top would run together on a phone. So then each mark keeps to its own
-// lane, and its time is under that person's name. A fact's only need is never past the edge.
-view DueMarks(frame: Frame, needs: [NeedFinding]) {
-  for need in needs key need.delivery.need.person {
-    (x, y) = (frame.x(need.allowance), frame.y(need.delivery.need.person))
-    if needs.size == 1 {
-      <line class="deadline" x1="{x}%" x2="{x}%" y1="{margin - 4}" y2="{frame.bottom()}"/>
-      <text class="due" x="{x}%" y="{margin - 9}">"Due {stopwatch(need.allowance)}"</text>
-    } else if need.allowance > frame.span {
-      <svg class="due-later" x="100%" y="{y}"><LaterArrow/></svg>
-    } else {
-      <line class="deadline own" x1="{x}%" x2="{x}%" y1="{y - 13}" y2="{y + 13}"/>
-    }
   }
 }
 
